@@ -1,0 +1,50 @@
+// The parts that a player can tap. A bar has four beats, and each beat has four slots.
+
+pub const slots_per_beat = 4
+pub const slots_per_bar = 16
+
+// In a grid, an x is a stroke. Lilt is a lean that comes round again every `cycle` slots.
+pub table Pattern | title: Str     | hint: Str                | grid: Str          | cycle: Int {
+  pulse           | "Cottons"      | "Straight pulse"         | "x...x...x...x..." | 8
+  eighths         | "Quick wash"   | "Eighths, even or swung" | "x.x.x.x.x.x.x.x." | 4
+  offbeats        | "Delicates"    | "Only the offbeats"      | "..x...x...x...x." | 8
+  tresillo        | "Mixed colors" | "Three, three, two"      | "x..x..x.x..x..x." | 8
+  telecoteco      | "Heavy duty"   | "Samba's telecoteco"     | "x.x.x.xx.x.x.xx." | 4
+}
+
+pub fn Pattern.has_stroke(self, slot: Int) -> Bool { @grid[slot.floor_mod(slots_per_bar)] == 'x' }
+
+// The slots that have a stroke, from `from` up to but not including `to`.
+pub fn Pattern.slots(self, from: Int, to: Int) -> List<Int> {
+  var slots = List<Int>()
+  for slot in from..to {
+    if @has_stroke(slot) { slots.push(slot) }
+  }
+
+  slots
+}
+
+// Where a slot falls in the cycle. Strokes in the same place share a lilt.
+pub fn Pattern.place(self, slot: Int) -> Int { slot.floor_mod(@cycle) }
+
+// The place of the first stroke. Delay is measured there, and lilt is measured against it.
+pub fn Pattern.anchor(self) -> Int { @grid.find('x') else panic("every pattern has a stroke") }
+
+// The fewest slots from one stroke to the next.
+pub fn Pattern.shortest_gap(self) -> Int {
+  slots = @slots(0, 2 * slots_per_bar)
+  var shortest = slots_per_bar
+  for i in 1..slots.size { shortest = min(shortest, slots[i] - slots[i - 1]) }
+
+  shortest
+}
+
+// How a musician counts a slot aloud: 1 e & a, 2 e & a.
+pub fn syllable(slot: Int) -> Text {
+  match slot % slots_per_beat {
+    0 => "{slot / slots_per_beat + 1}"
+    1 => "e"
+    2 => "&"
+    else => "a"
+  }
+}
