@@ -1,0 +1,145 @@
+// Splits the errors of a silence into three parts that add up to them again.
+//
+// Drift is the slow curve that the player's pulse follows. Lilt is a lean that comes back at the
+// same place in each cycle. Wobble is what's left.
+import ./delay { Hit }
+import ./plan { Plan }
+
+// One hit for each place goes to its lilt, and this many more are needed for tempo and wobble.
+const spare_hits = 3
+
+// The drift curve looks about this many slots each way.
+const smoothing_slots = 12.0
+
+// Wobble alone makes a little lilt and tempo by chance. So one is only reported if it's this many
+// standard errors from nothing, and large enough to hear.
+const standard_errors = 3.0
+const faintest_lilt = 8.0
+const faintest_drift = 30.0
+
+// One tap's error in milliseconds, taken apart. Late is positive.
+pub data Split { slot: Int, drift: F64, lilt: F64, wobble: F64 }
+
+pub fn Split.error(self) -> F64 { @drift + @lilt + @wobble }
+
+// How many milliseconds late a place in the cycle falls, compared with the anchor.
+pub data Lilt { key place: Int, lean: F64 }
+
+pub type Trend = rushing | holding | dragging
+
+// `slope` is the milliseconds lost in each slot, and `wobble` is a standard deviation.
+pub data Timing { splits: List<Split>, slope: F64, trend: Trend, lilts: List<Lilt>, wobble: F64 }
+
+// Parallel lines through the errors, one for each place. Fitting them together is what keeps a
+// lilt from tilting the tempo, and a tempo from looking like a lilt.
+type Lines { slope: F64, heights: Map<Int, F64> }
+
+// The hits are in order. Returns none if there are too few to tell the parts apart.
+pub fn separate(plan: Plan, hits: [Hit]) -> Timing? {
+  places = hits.group_by(hit => plan.pattern.place(hit.slot))
+  if hits.size < places.size + spare_hits or not places.has(plan.pattern.anchor()) { return none }
+
+  lines = fit_lines(places)
+  leftovers = hits.map(hit => level(hit, lines.slope) - lines.height(plan.pattern.place(hit.slot)))
+  wobble = unevenness(leftovers, places.size)
+  lilts = consistent_lilts(places, lines, plan.pattern.anchor(), wobble)
+
+  Timing {
+    splits: split(plan, hits, lines.slope, lilts),
+    slope: lines.slope,
+    trend: trend_of(hits, lines.slope, wobble),
+    lilts,
+    wobble,
+  }
+}
+
+// A hit's error without the part that a steady tempo explains.
+fn level(hit: Hit, slope: F64) -> F64 { F64(hit.error) - slope * F64(hit.slot) }
+
+fn mean(hits: [Hit], value: fn(Hit) -> F64) -> F64 { hits.sum(value) / F64(hits.size) }
+
+fn fit_lines(places: Map<Int, List<Hit>>) -> Lines {
+  var rise = 0.0, run = 0.0
+  for _, hits in places {
+    middle = mean(hits, hit => F64(hit.slot))
+    rise += hits.sum(hit => (F64(hit.slot) - middle) * F64(hit.error))
+    run += hits.sum(hit => (F64(hit.slot) - middle).powi(2))
+  }
+
+  slope = rise / run
+  var heights = Map<Int, F64>()
+  for place, hits in places { heights[place] = mean(hits, hit => level(hit, slope)) }
+
+  Lines { slope, heights }
+}
+
+fn Lines.height(self, place: Int) -> F64 {
+  @heights.get(place) else panic("every place that was tapped has a line")
+}
+
+// This goes by the steps between neighbors, so that a tempo that bends slowly adds next to nothing.
+fn unevenness(leftovers: [F64], places: Int) -> F64 {
+  var squares = 0.0
+  for i in 1..leftovers.size { squares += (leftovers[i] - leftovers[i - 1]).powi(2) }
+
+  // A step has the variance of two taps, and fitting each place has used up about one step.
+  (squares / F64(2 * (leftovers.size - 1 - places))).sqrt()
+}
+
+fn consistent_lilts(
+  places: Map<Int, List<Hit>>,
+  lines: Lines,
+  anchor: Int,
+  wobble: F64,
+) -> List<Lilt> {
+  anchor_hits = places.get(anchor) else panic("the anchor was tapped")
+  var lilts = List<Lilt>()
+  for place, hits in places {
+    lean = lines.height(place) - lines.height(anchor)
+    chance = wobble * (1.0 / F64(hits.size) + 1.0 / F64(anchor_hits.size)).sqrt()
+    has_repeated = hits.size > 1 and anchor_hits.size > 1
+    if has_repeated and lean.abs() >= max(faintest_lilt, standard_errors * chance) {
+      lilts.push(Lilt { place, lean })
+    }
+  }
+
+  lilts.sorted_by(lilt => lilt.place)
+}
+
+fn trend_of(hits: [Hit], slope: F64, wobble: F64) -> Trend {
+  lost = slope * F64(hits[hits.size - 1].slot - hits[0].slot)
+
+  // This is the standard error of a line's rise over evenly spread points.
+  chance = wobble * (12.0 / F64(hits.size)).sqrt()
+  if lost.abs() < max(faintest_drift, standard_errors * chance) { return :holding }
+  if lost < 0.0 { :rushing } else { :dragging }
+}
+
+fn split(plan: Plan, hits: [Hit], slope: F64, lilts: [Lilt]) -> List<Split> {
+  leans = hits.map(hit => lean_at(lilts, plan.pattern.place(hit.slot)))
+  levels = List.filled_by(hits.size, i => (hits[i].slot, level(hits[i], slope) - leans[i]))
+  List.filled_by(hits.size, i => {
+    Hit { slot, error } = hits[i]
+    drift = slope * F64(slot) + smoothed(levels, slot)
+    Split { slot, drift, lilt: leans[i], wobble: F64(error) - drift - leans[i] }
+  })
+}
+
+fn lean_at(lilts: [Lilt], place: Int) -> F64 {
+  lilts.first_where(lilt => lilt.place == place)?.lean else 0.0
+}
+
+// The height at `slot` of a line through the (slot, value) points that are near it.
+fn smoothed(points: [(Int, F64)], slot: Int) -> F64 {
+  near = points.map(((other, value)) => (F64(other - slot) / smoothing_slots, value))
+  total = near.sum(((x, _)) => bell(x))
+  mean_x = near.sum(((x, _)) => bell(x) * x) / total
+  mean_y = near.sum(((x, y)) => bell(x) * y) / total
+  rise = near.sum(((x, y)) => bell(x) * (x - mean_x) * (y - mean_y))
+  run = near.sum(((x, _)) => bell(x) * (x - mean_x).powi(2))
+
+  // A point with no neighbors has no slope.
+  if run < 0.001 { mean_y } else { mean_y - mean_x * rise / run }
+}
+
+fn bell(x: F64) -> F64 { (-x * x / 2.0).exp() }

@@ -1,0 +1,67 @@
+import random
+import ./delay { Hit }
+import ./pattern { Pattern }
+import ./plan { Plan }
+
+// The timing of an eight-bar silence. `error` is given the slots since the silence began.
+fn timing_of(pattern: Pattern, error: fn(Int) -> Int) -> Timing {
+  plan = Plan { pattern, tempo: 100, soak_bars: 8 }
+  hits = plan.strokes(:soak, :spin).map(slot => Hit { slot, error: error(slot - 80) })
+  separate(plan, hits) else panic("every stroke was tapped")
+}
+
+fn leans(timing: Timing) -> List<(Int, F64)> {
+  timing.lilts.map(lilt => (lilt.place, lilt.lean.round()))
+}
+
+test "rushing is neither wobble nor lilt" {
+  timing = timing_of(Pattern.all[each(0..5)], slot => -3 * slot)
+  expect timing.trend == :rushing and timing.slope.is_near(-3.0, 0.001)
+  expect timing.wobble < 0.001 and timing.lilts.is_empty()
+}
+
+test "a lilt is neither drift nor wobble" {
+  timing = timing_of(:tresillo, slot => [0, 0, 0, -25, 0, 0, 40, 0][slot % 8])
+  expect leans(timing) == [(3, -25.0), (6, 40.0)]
+  expect timing.trend == :holding and timing.wobble < 0.001
+  expect timing.splits.all(part => part.drift.abs() < 0.001)
+}
+
+test "a tempo that sags more and more is drift, and not wobble" {
+  timing = timing_of(:eighths, slot => slot * slot / 40)
+  expect timing.trend == :dragging and timing.wobble < 3.0 and timing.lilts.is_empty()
+  expect timing.splits.all(part => part.wobble.abs() < 5.0)
+}
+
+test "wobble is measured at its true size, and seldom passes for a lilt or a trend" {
+  pattern = Pattern.all[each(0..5)]
+  var rng = random.new(1), timings = List<Timing>()
+  for _ in 0..100 {
+    timings.push(timing_of(pattern, _ => (20.0 * rng.normal()).round().to_int_clamped()))
+  }
+
+  expect (timings.sum(timing => timing.wobble) / 100.0).is_near(20.0, 1.0)
+  expect timings.count(timing => timing.trend != :holding or not timing.lilts.is_empty()) <= 5
+}
+
+test "all three at once are told apart" {
+  var rng = random.new(2)
+  timing =
+    timing_of(:eighths, slot => 2 * slot + slot % 4 * 30 + (12.0 * rng.normal()).to_int_clamped())
+  expect timing.slope.is_near(2.0, 0.15) and timing.wobble.is_near(12.0, 3.0)
+  expect timing.lilts.size == 1 and timing.lilts[0].lean.is_near(60.0, 8.0)
+}
+
+test "whichever strokes are tapped, the parts add up to the errors" (errors: List<i8?>) {
+  plan = Plan { pattern: :telecoteco, tempo: 100, soak_bars: 16 }
+  var hits = List<Hit>()
+  for i, slot in plan.strokes(:soak, :spin) {
+    if i < errors.size and errors[i] is some(error) { hits.push(Hit { slot, error }) }
+  }
+
+  timing = separate(plan, hits) else return
+  expect timing.wobble.is_finite()
+  for i, hit in hits {
+    expect timing.splits[i].error().is_near(F64(hit.error), 0.001)
+  }
+}
