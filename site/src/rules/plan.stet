@@ -6,7 +6,7 @@ pub const fastest = 130
 pub const wash_bars = 4
 pub const spin_bars = 2
 
-const ms_per_minute = 60_000
+pub const ms_per_minute = 60_000
 
 // Beats a minute.
 pub type Tempo = Int where slowest <= it <= fastest

@@ -1,0 +1,34 @@
+// A player with exactly known habits, whom the other tests share.
+import ./plan { Plan }
+import ./report { Report }
+
+// All in milliseconds. In the silence, the player loses `slope` in each slot. `swing` holds back
+// every "&", and `wobble` is added to the silence's strokes in turn.
+pub data Player {
+  delay: Int = 0,
+  slope: Int = 0,
+  swing: Int = 0,
+  wobble: List<Int> = [0],
+  missed_slots: List<Int> = [],
+  strays: List<Int> = [],
+}
+
+pub fn Player.taps(self, plan: Plan) -> List<Int> {
+  var taps = @strays.map(time => time + @delay)
+  for i, slot in plan.strokes(:wash, :spin) {
+    if @missed_slots.has(slot) { continue }
+    silent_slots = slot - plan.first_slot(:soak)
+    drift = if silent_slots < 0 { 0 } else { @slope * silent_slots + @wobble[i % @wobble.size] }
+    lilt = if slot % 4 == 2 { @swing } else { 0 }
+    taps.push(plan.time_of(slot) + @delay + drift + lilt)
+  }
+
+  taps.sorted()
+}
+
+pub fn report_of(plan: Plan, taps: [Int]) -> Report {
+  :measured(measured) = report.analyze(plan, taps) else panic("the round couldn't be measured")
+  measured
+}
+
+pub fn Player.report(self, plan: Plan) -> Report { report_of(plan, @taps(plan)) }
