@@ -1,0 +1,28 @@
+import ./plan { Plan }
+import ./player { Player }
+import ./report
+
+const pulse = Plan { pattern: :pulse, tempo: 100, soak_bars: 2 }
+const borderline = Marks { drift: 150, drift_limit: 150, wobble: 30, slips: 2, strokes: 16 }
+
+expect borderline.is_steady()
+expect not Marks { ..borderline, drift: 151 }.is_steady()
+expect not Marks { ..borderline, wobble: 31 }.is_steady()
+expect not Marks { ..borderline, strokes: 15 }.is_steady()
+
+test "the marks come from the report" {
+  player = Player { delay: 200, slope: -5, missed_slots: [88], strays: [14_650] }
+  expect Marks(player.report(pulse))
+    == Marks { drift: 160, drift_limit: 150, wobble: 0, slips: 2, strokes: 8 }
+}
+
+test "a full triplet swing is steady, and uneven playing isn't" {
+  eighths = Plan { ..pulse, pattern: :eighths }
+  expect Marks(Player { swing: 100 }.report(eighths)).is_steady()
+  expect not Marks(Player { wobble: [45, -45, 0] }.report(eighths)).is_steady()
+}
+
+test "hammering on the keys is never steady" (plan: Plan) {
+  taps = List.filled_by(plan.start_of(:done) / 110, i => i * 110)
+  if report.analyze(plan, taps) is :measured(found) { expect not Marks(found).is_steady() }
+}
