@@ -1,0 +1,24 @@
+.room { display: block; width: 100%; }
+
+.plaster { fill: #fffaea; }
+.tile { fill: #fdf3d9; stroke: #f0dfb4; stroke-width: 3; }
+.glaze { fill: #cfe6e4; }
+.stone { fill: #f7e7c1; }
+.wave { fill: none; stroke: #58b5ad; stroke-width: 17; }
+.skirting { fill: #1f7f80; }
+.shadow { fill: var(--ink); opacity: 0.25; stroke: none; }
+
+.band, .sock { stroke: var(--ink); stroke-width: 4; stroke-linejoin: round; stroke-linecap: round; }
+
+.line { fill: none; stroke: var(--ink); stroke-width: 2.5; }
+.count { fill: #5f6f6c; font-size: 15px; text-anchor: middle; }
+.count.beat { fill: var(--ink); font-size: 21px; font-weight: 800; }
+.sock { stroke-width: 3; }
+.wool { fill: var(--coral); }
+.sounding .wool { fill: var(--yellow); }
+.cuff { fill: white; }
+.peg { fill: #e0a765; stroke-width: 2; }
+
+/* The water rises once and then lies still, so that nothing in the picture keeps time. */
+.flood { fill: #0b6ea8; opacity: 0.6; transform: translateY(440px); transition: transform 0.2s; }
+.soaking .flood { transform: none; transition: transform 0.9s ease-out; }
