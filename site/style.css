@@ -1,6 +1,6 @@
 @import "stet/look";
 
-@palette { color: #ffc93c }
+@palette { color: #1f8fae }
 
 :root {
   --ink: #10303a;
@@ -16,6 +16,7 @@
   --muted: #1a414e;
   --muted-foreground: #a9c6cb;
   --border: #28535f;
+  --ring: #ffc93c;
   --primary: #ffc93c;
   --primary-foreground: #10303a;
 

@@ -21,20 +21,18 @@ pub table Voice | musician: Musician | groove: Str {
   drip          | :player            | "0000000000000000"
 }
 
-// Loudness goes up to 9.
-pub data Note { time: Int, voice: Voice, loudness: Int = 9 }
+// Loudness goes up to 9. The band's notes say which slot they're for.
+pub data Note { time: Int, voice: Voice, loudness: Int = 9, slot: Int? = none }
 
 // What the band plays in one slot, sounded at `time`. The clave plays the player's own part.
 pub fn band_notes(part: Pattern, slot: Int, time: Int) -> List<Note> {
-  claim every note in result { note.time == time }
-
   var notes = List<Note>()
   for voice in Voice.all {
     loudness = Int(voice.groove[slot.floor_mod(slots_per_bar)] - '0')
-    if loudness > 0 { notes.push(Note { time, voice, loudness }) }
+    if loudness > 0 { notes.push(Note { time, voice, loudness, slot }) }
   }
 
-  if part.has_stroke(slot) { notes.push(Note { time, voice: :clave }) }
+  if part.has_stroke(slot) { notes.push(Note { time, voice: :clave, slot }) }
   notes
 }
 

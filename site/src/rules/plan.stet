@@ -3,8 +3,6 @@ import ./pattern { Pattern, slots_per_bar, slots_per_beat }
 
 pub const slowest = 70
 pub const fastest = 130
-pub const wash_bars = 4
-pub const spin_bars = 2
 
 pub const ms_per_minute = 60_000
 
@@ -23,16 +21,18 @@ pub table Phase | title: Str {
 
 pub data Plan { pattern: Pattern, tempo: Tempo, soak_bars: SoakBars }
 
-pub fn Plan.first_slot(self, phase: Phase) -> Int {
-  bars_before = match phase {
-    :fill => 0
-    :wash => 1
-    :soak => 1 + wash_bars
-    :spin => 1 + wash_bars + @soak_bars
-    :done => 1 + wash_bars + @soak_bars + spin_bars
+pub fn Plan.bars_in(self, phase: Phase) -> Int {
+  match phase {
+    :fill => 1
+    :wash => 4
+    :soak => @soak_bars
+    :spin => 2
+    :done => 0
   }
+}
 
-  bars_before * slots_per_bar
+pub fn Plan.first_slot(self, phase: Phase) -> Int {
+  slots_per_bar * Phase.all[..Int(phase)].sum(earlier => @bars_in(earlier))
 }
 
 // Each time is rounded by itself, so that rounding never builds up into drift.

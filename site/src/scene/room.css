@@ -20,5 +20,5 @@
 .peg { fill: #e0a765; stroke-width: 2; }
 
 /* The water rises once and then lies still, so that nothing in the picture keeps time. */
-.flood { fill: #0b6ea8; opacity: 0.6; transform: translateY(440px); transition: transform 0.2s; }
+.flood { fill: #0a9be0; opacity: 0.5; transform: translateY(440px); transition: transform 0.2s; }
 .soaking .flood { transform: none; transition: transform 0.9s ease-out; }

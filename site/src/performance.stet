@@ -1,0 +1,84 @@
+// What the band is playing now, and the taps that go with it.
+import browser
+import ./music/show { Show }
+import ./music/speaker { Speaker }
+import ./rules/delay
+import ./rules/plan { Plan }
+import ./rules/report { Outcome }
+
+pub type Setback = no_sound | page_hidden
+
+pub var current: Show? = none
+pub var time = 0
+pub var setback: Setback? = none
+
+// How the latest round went.
+pub var outcome: Outcome? = none
+
+pub live is_in_round = @current?.kind == :round
+
+// When the show's time 0 is heard, on the events' clock. It's none until the sound has started.
+var origin: F64? = none
+var taps: List<Int> = []
+var known_delay = delay.usual_delay
+
+pub action perform(next: Show) {
+  restart if running
+
+  clear_stage()
+  @current = next
+  @time = next.start - 1
+  @setback = none
+  if next.kind == :round { @outcome = none }
+
+  :playing(wait) = await Speaker.play(next.notes, next.start) else {
+    clear_stage()
+    @setback = :no_sound
+    return
+  }
+
+  heard_at = window.performance.now() + wait - F64(next.start)
+  @origin = heard_at
+  while @time < next.end { @time = elapsed(heard_at, await Window.next_frame()) }
+
+  if next.kind == :round { finish_round(next.plan) }
+  clear_stage()
+}
+
+pub fn stop() {
+  perform.stop()
+  clear_stage()
+}
+
+fn clear_stage() {
+  Speaker.hush()
+  @current = none
+  @origin = none
+  @taps = []
+}
+
+// A tap is timed by its event, since a busy page may run the handler much later.
+pub fn tap(time_stamp: F64) {
+  if @origin is some(origin) { @taps.push(elapsed(origin, time_stamp)) }
+  Speaker.strike(:drip)
+}
+
+fn elapsed(from: F64, to: F64) -> Int { (to - from).round().to_int_clamped() }
+
+fn finish_round(plan: Plan) {
+  @outcome = report.analyze(plan, @taps, @known_delay)
+  some(:measured(measured)) = @outcome else return
+
+  // The pulse is the one part that nobody turns upside down, so its delay can be trusted.
+  if plan.pattern == :pulse { @known_delay = measured.delay }
+}
+
+// A hidden page gets no frames and no taps.
+task stop_when_hidden {
+  loop {
+    await Window.wait_for(["visibilitychange"])
+    if Window.is_visible() { continue }
+    if @is_in_round { @setback = :page_hidden }
+    stop()
+  }
+}
