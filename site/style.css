@@ -38,3 +38,9 @@ main > header p { margin: 0; color: var(--muted-foreground); font-size: 1.05rem;
 
 h1 { margin: 0; font-size: clamp(1.5rem, 4vw, 2.2rem); font-weight: 800; }
 h1 em { color: var(--yellow); font-style: normal; }
+
+.laundry { display: grid; grid-template-columns: minmax(0, 1fr); gap: 1.25rem; }
+
+@media (min-width: 56rem) {
+  .laundry { grid-template-columns: minmax(0, 1fr) 22.5rem; }
+}

@@ -1,6 +1,7 @@
 import ./music/speaker { Speaker, WebAudio }
 import ./performance
-import ./rules/plan { Plan }
+import ./saved
+import ./views/controls { Controls }
 import ./views/stage { Stage }
 
 with Speaker = WebAudio {}
@@ -15,6 +16,9 @@ view Page() {
       <h1>"Keep the " <em>"Spin Cycle"</em> " Going"</h1>
       <p>"Tap along with the band. When it stops to soak, you don't."</p>
     </header>
-    <Stage plan={Plan { pattern: :pulse, tempo: 100, soak_bars: 2 }}/>
+    <div class="laundry">
+      <Stage plan={saved.next_plan}/>
+      <Controls/>
+    </div>
   </main>
 }

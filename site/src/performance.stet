@@ -5,6 +5,7 @@ import ./music/speaker { Speaker }
 import ./rules/delay
 import ./rules/plan { Plan }
 import ./rules/report { Outcome }
+import ./saved
 
 pub type Setback = no_sound | page_hidden
 
@@ -60,7 +61,7 @@ fn clear_stage() {
 // A tap is timed by its event, since a busy page may run the handler much later.
 pub fn tap(time_stamp: F64) {
   if @origin is some(origin) { @taps.push(elapsed(origin, time_stamp)) }
-  Speaker.strike(:drip)
+  if saved.settings.hears_taps { Speaker.strike(:drip) }
 }
 
 fn elapsed(from: F64, to: F64) -> Int { (to - from).round().to_int_clamped() }
@@ -68,6 +69,7 @@ fn elapsed(from: F64, to: F64) -> Int { (to - from).round().to_int_clamped() }
 fn finish_round(plan: Plan) {
   @outcome = report.analyze(plan, @taps, @known_delay)
   some(:measured(measured)) = @outcome else return
+  saved.record(measured)
 
   // The pulse is the one part that nobody turns upside down, so its delay can be trusted.
   if plan.pattern == :pulse { @known_delay = measured.delay }
@@ -75,6 +77,8 @@ fn finish_round(plan: Plan) {
 
 // A hidden page gets no frames and no taps.
 task stop_when_hidden {
+  run while @current is not none
+
   loop {
     await Window.wait_for(["visibilitychange"])
     if Window.is_visible() { continue }

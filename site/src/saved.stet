@@ -1,0 +1,33 @@
+// What the browser remembers between visits.
+import json { Json }
+import storage
+import ./rules/ladder { Ladder }
+import ./rules/pattern { Pattern }
+import ./rules/plan { Plan, Tempo }
+import ./rules/report { Report }
+import ./rules/steadiness { Marks }
+
+pub data Settings { pattern: Pattern = :pulse, tempo: Tempo = 100, hears_taps: Bool = true }
+pub Settings is Json
+
+live settings_slot = storage.slot("settings", Settings {})
+live ladder_slot = storage.slot("ladder", Ladder())
+
+pub live settings = @settings_slot.value
+
+pub live next_plan = Plan {
+  pattern: @settings.pattern,
+  tempo: @settings.tempo,
+  soak_bars: @ladder_slot.value.bars(@settings.pattern),
+}
+
+pub fn choose(chosen: Settings) { @settings_slot.set(chosen) }
+
+pub fn shorten_soak() {
+  chosen = @settings.pattern
+  @ladder_slot.change(it => it.shorten(chosen))
+}
+
+pub fn record(round: Report) {
+  @ladder_slot.change(it => it.record(round.plan, Marks(round)))
+}

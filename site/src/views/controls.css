@@ -1,0 +1,68 @@
+.controls {
+  display: flex;
+  flex-flow: column;
+  align-items: stretch;
+  justify-content: space-between;
+  gap: 1.1rem;
+  margin: 0;
+  padding: 1.1rem;
+  border: 0;
+  border-radius: 1.25rem;
+  background: var(--card);
+}
+
+h2 {
+  display: flex;
+  align-items: baseline;
+  justify-content: space-between;
+  margin: 0 0 0.5rem;
+  color: var(--muted-foreground);
+  font-size: 0.8rem;
+  letter-spacing: 0.08em;
+  text-transform: uppercase;
+}
+
+h2 span { color: var(--foreground); font-size: 1.05rem; letter-spacing: 0; text-transform: none; }
+p { margin: 0.5rem 0 0; color: var(--muted-foreground); font-size: 0.85rem; }
+p button { color: var(--yellow); font-size: inherit; }
+input[type="range"] { width: 100%; }
+
+.program {
+  display: grid;
+  grid-template-columns: auto 1fr auto;
+  align-items: center;
+  gap: 0.65rem;
+  width: auto;
+  margin-top: 0.4rem;
+  padding: 0.55rem 0.7rem;
+  border: 2px solid transparent;
+  border-radius: 0.75rem;
+  background: var(--muted);
+  cursor: pointer;
+}
+
+.program:hover { border-color: var(--border); }
+.program:has(:checked) { border-color: var(--yellow); }
+.program small { display: block; }
+
+.dots { display: flex; align-items: center; gap: 1px; }
+.dots i { width: 4px; height: 4px; border-radius: 2px; background: #4d7783; }
+.dots i:nth-child(4n) { margin-right: 3px; }
+.dots .stroke { height: 16px; background: var(--coral); }
+
+.ladder { display: flex; justify-content: space-between; margin: 0; padding: 0; list-style: none; }
+
+.ladder li {
+  display: grid;
+  place-items: center;
+  width: 2.3rem;
+  aspect-ratio: 1;
+  margin: 0;
+  border: 2px dashed var(--border);
+  border-radius: 50%;
+  color: var(--muted-foreground);
+  font-weight: 700;
+}
+
+.ladder .passed { border: 2px solid var(--blue); color: var(--blue); }
+.ladder .reached { border: 0; background: var(--blue); color: var(--ink); }

@@ -1,0 +1,78 @@
+// The machine's control panel, which sets up the next round.
+import ../performance
+import ../rules/ladder { soak_lengths }
+import ../rules/pattern { Pattern, slots_per_bar }
+import ../rules/plan { fastest, slowest }
+import ../saved { Settings }
+
+// A preview would otherwise go on playing the old part.
+fn choose(chosen: Settings) {
+  performance.stop()
+  saved.choose(chosen)
+}
+
+pub view Controls() {
+  live settings = saved.settings
+
+  <fieldset class="controls" aria-label="Settings" disabled={performance.is_in_round}>
+    <div role="radiogroup" aria-labelledby="programs">
+      <h2 id="programs">"Program"</h2>
+      for part in Pattern.all { <Program part={part}/> }
+    </div>
+    <div>
+      <h2>"Spin speed " <span id="tempo">"{@settings.tempo} BPM"</span></h2>
+      <input
+        type="range"
+        aria-label="Spin speed"
+        min={slowest}
+        max={fastest}
+        step="5"
+        value={@settings.tempo}
+        on.input={choose(Settings { ..@settings, tempo: value })}
+      />
+    </div>
+    <SoakLadder bars={saved.next_plan.soak_bars}/>
+    <label>
+      <input
+        type="checkbox"
+        role="switch"
+        checked={@settings.hears_taps}
+        on.change={saved.choose(Settings { ..@settings, hears_taps: checked })}
+      />
+      "Hear my taps"
+    </label>
+  </fieldset>
+}
+
+view Program(part: Pattern) {
+  <label class="program">
+    <input
+      type="radio"
+      name="program"
+      aria-label="{part.title}: {part.hint}"
+      checked={saved.settings.pattern == part}
+      on.change={choose(Settings { ..saved.settings, pattern: part })}
+    />
+    <span><b>{part.title}</b> <small>{part.hint}</small></span>
+    <span class="dots">
+      for slot in 0..slots_per_bar { <i class.stroke={part.has_stroke(slot)}></i> }
+    </span>
+  </label>
+}
+
+view SoakLadder(bars: Int) {
+  <div>
+    <h2>"Soak " <span id="soak">"{bars} bars"</span></h2>
+    <ol class="ladder" aria-hidden="true">
+      for length in soak_lengths {
+        <li class.passed={length < bars} class.reached={length == bars}>{length}</li>
+      }
+    </ol>
+    <p>
+      "Only a steady round lengthens it. "
+      if bars > soak_lengths[0] {
+        <button class="link" on.click={saved.shorten_soak()}>"Shorten it"</button>
+      }
+    </p>
+  </div>
+}
