@@ -2,6 +2,7 @@ import ./music/speaker { Speaker, WebAudio }
 import ./performance
 import ./saved
 import ./views/controls { Controls }
+import ./views/results { Results }
 import ./views/stage { Stage }
 
 with Speaker = WebAudio {}
@@ -20,5 +21,6 @@ view Page() {
       <Stage plan={saved.next_plan}/>
       <Controls/>
     </div>
+    if performance.outcome is some(outcome) { <Results outcome={outcome}/> }
   </main>
 }

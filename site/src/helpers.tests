@@ -1,6 +1,11 @@
 import test_tabs { BrowserTab, css, wait }
 import ./music/score { Note, Voice }
 import ./music/speaker { Speaker }
+import ./rules/plan { Plan }
+import ./rules/player { Player }
+
+// A first visit's round. Its silence has slots 80 to 111, from 12,000 to 16,800 ms.
+pub const first_plan = Plan { pattern: :pulse, tempo: 100, soak_bars: 2 }
 
 // It starts at once, so a show's clock begins at the click.
 pub data FakeSpeaker {}
@@ -13,3 +18,21 @@ pub FakeSpeaker is Speaker {
 }
 
 pub fn cue(tab: BrowserTab) -> Text { tab.texts(css(".cue")).join("") }
+
+// Starts a round, calls `tap` at each of the times, and waits for the round to end.
+pub fn play_with(tab: BrowserTab, plan: Plan, times: [Int], tap: fn()) {
+  tab.set_frame_rate(4)
+  tab.click("Start the wash")
+  var now = 0
+  for time in times {
+    wait(Duration.from_ms(time - now))
+    now = time
+    tap()
+  }
+
+  wait(Duration.from_ms(plan.start_of(:done) - now) + 1500ms)
+}
+
+pub fn play(tab: BrowserTab, player: Player, plan: Plan = first_plan) {
+  play_with(tab, plan, player.taps(plan), () => tab.press("space"))
+}

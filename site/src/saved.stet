@@ -3,7 +3,7 @@ import json { Json }
 import storage
 import ./rules/ladder { Ladder }
 import ./rules/pattern { Pattern }
-import ./rules/plan { Plan, Tempo }
+import ./rules/plan { Plan, SoakBars, Tempo }
 import ./rules/report { Report }
 import ./rules/steadiness { Marks }
 
@@ -18,8 +18,10 @@ pub live settings = @settings_slot.value
 pub live next_plan = Plan {
   pattern: @settings.pattern,
   tempo: @settings.tempo,
-  soak_bars: @ladder_slot.value.bars(@settings.pattern),
+  soak_bars: soak_bars(@settings.pattern),
 }
+
+pub fn soak_bars(part: Pattern) -> SoakBars { @ladder_slot.value.bars(part) }
 
 pub fn choose(chosen: Settings) { @settings_slot.set(chosen) }
 

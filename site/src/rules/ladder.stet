@@ -4,7 +4,8 @@ import ./pattern { Pattern }
 import ./plan { Plan, SoakBars }
 import ./steadiness { Marks }
 
-pub const soak_lengths: [SoakBars] = [2, 3, 4, 6, 8, 12, 16]
+pub const longest_soak = 16
+pub const soak_lengths: [SoakBars] = [2, 3, 4, 6, 8, 12, longest_soak]
 
 // A position in `soak_lengths`.
 type Rung = Int where 0 <= it < soak_lengths.size
@@ -27,7 +28,7 @@ pub fn Ladder.record(edit self, played: Plan, marks: Marks) {
       == (marks.is_steady()
         and pattern == played.pattern
         and old @bars(pattern) == played.soak_bars
-        and played.soak_bars < 16)
+        and played.soak_bars < longest_soak)
   }
 
   claim every pattern: Pattern { 0 <= @rung(pattern) - old @rung(pattern) <= 1 }

@@ -77,10 +77,11 @@ pub fn Report.furthest(self) -> F64 {
   max(@landing().abs(), @timing.splits.map(split => split.drift.abs()).max() else 0.0)
 }
 
-// The player's tempo through the silence, in beats a minute.
-pub fn Report.tempo(self) -> F64 {
-  beat = F64(ms_per_minute) / F64(@plan.tempo) + @timing.slope * F64(slots_per_beat)
-  F64(ms_per_minute) / beat
+// How many milliseconds the player's beat lasted in the silence.
+pub fn Report.beat(self) -> F64 {
+  F64(ms_per_minute) / F64(@plan.tempo) + @timing.slope * F64(slots_per_beat)
 }
+
+pub fn Report.tempo(self) -> F64 { F64(ms_per_minute) / @beat() }
 
 pub fn Report.strokes_due(self) -> Int { @timing.splits.size + @missed.size }

@@ -1,0 +1,132 @@
+// What the page says after a round.
+import icons { Icon }
+import ../rules/ladder
+import ../rules/report { Outcome, Report }
+import ../rules/steadiness { Marks, wobble_limit }
+import ../saved
+import ./stage
+import ./wording
+
+// A delay this long may really be the right rhythm in the wrong place, such as offbeats on the
+// beat.
+const suspicious_delay = 200
+
+// The focus comes here, and not to a button, since the player may well still be tapping Space.
+pub view Results(outcome: Outcome) {
+  <section
+    id="results"
+    aria-label="Your round"
+    tabindex="-1"
+    autofocus
+    on.keydown.space={if event.target_is_self { event.prevent_default() }}
+  >
+    match outcome {
+      :measured(round) => <Measured round={round}/>
+      :quiet_wash => <Unmeasured>
+        "Tap along while the band plays too. That's when your device's delay is measured."
+      </Unmeasured>
+      :quiet_soak => <Unmeasured>
+        "When the band stops, keep tapping the whole part until it comes back."
+      </Unmeasured>
+    }
+  </section>
+}
+
+view Unmeasured(children: view()) {
+  <header>
+    <div>
+      <h2>"Too few taps to measure"</h2>
+      <p id="consequence">children()</p>
+    </div>
+    <NextRound/>
+  </header>
+}
+
+view NextRound() {
+  <button class="primary" on.click={stage.start_round(saved.next_plan)}>
+    <Icon name={icons.rotate_cw}/>"Next round"
+  </button>
+}
+
+view Measured(round: Report) {
+  live marks = Marks(round)
+
+  <header>
+    <div>
+      <h2>
+        if @marks.is_steady() { "A steady spin!" } else { "Not steady yet" }
+      </h2>
+      <p id="consequence">{consequence(round)}</p>
+    </div>
+    <Checks marks={@marks}/>
+    <NextRound/>
+  </header>
+  <div class="findings">
+    <Finding
+      name="Drift"
+      word={wording.drift_word(round.timing.trend, @marks.stayed_close())}
+      detail={wording.drift_detail(round)}
+    />
+    <Finding name="Lilt" word={wording.lilt_word(round)} detail={wording.lilt_detail(round)}/>
+    <Finding
+      name="Wobble"
+      word={wording.wobble_word(@marks.wobble)}
+      detail={wording.wobble_detail(@marks.wobble)}
+    />
+  </div>
+  <DelayNote round={round}/>
+}
+
+// The soak can be shortened, here or in another tab, while a report is showing.
+fn consequence(round: Report) -> Text {
+  bars = saved.soak_bars(round.plan.pattern)
+  if bars > round.plan.soak_bars { return "The soak grows to {bars} bars." }
+  if bars < round.plan.soak_bars { return "The soak is now {bars} bars." }
+  if bars == ladder.longest_soak {
+    "The soak stays at {bars} bars, the longest there is."
+  } else {
+    "The soak stays at {bars} bars."
+  }
+}
+
+view Checks(marks: Marks) {
+  <ul class="checks">
+    <Check has_passed={marks.stayed_close()} limit="{marks.drift_limit} ms">
+      "Drifted up to {marks.drift} ms"
+    </Check>
+    <Check has_passed={marks.was_even()} limit="{wobble_limit} ms">
+      "Wobbled by {marks.wobble} ms"
+    </Check>
+    <Check has_passed={marks.kept_going()} limit="{marks.slip_limit()}">
+      "{marks.slips} missed or stray"
+    </Check>
+  </ul>
+}
+
+view Check(has_passed: Bool, limit: Str, children: view()) {
+  <li class.failed={not has_passed}>
+    <Icon name={if has_passed { icons.circle_check } else { icons.circle_x }}/>
+    <span>
+      children() " "
+      <small>"{if has_passed { "within" } else { "over" }} the limit of {limit}"</small>
+    </span>
+  </li>
+}
+
+view Finding(name: Str, word: Str, detail: Str) {
+  <article>
+    <h3>{name}</h3>
+    <p class="word">{word}</p>
+    <p class="detail">{detail}</p>
+  </article>
+}
+
+view DelayNote(round: Report) {
+  <p id="delay">
+    "While the band played, your taps arrived {wording.early_or_late(F64(round.delay))}. "
+    "That's taken as your device's delay, and is left out of everything above."
+    if round.delay >= suspicious_delay {
+      " It's a long one, so unless your sound is wireless, check that you're tapping on the socks."
+    }
+  </p>
+}

@@ -1,0 +1,87 @@
+import test_tabs { css, open_tab }
+import ../helpers { FakeSpeaker, first_plan, play, play_with }
+import ../music/speaker { Speaker }
+import ../rules/plan { Plan }
+import ../rules/player { Player }
+
+with test_tabs, Speaker = FakeSpeaker {}
+
+test "perfect playing on a slow device is steady, and the next silence is longer" {
+  tab = open_tab("/")
+  play(tab, Player { delay: 240 })
+  expect tab.texts(css("#results h2, #consequence"))
+    == ["A steady spin!", "The soak grows to 3 bars."]
+  expect tab.texts(css(".word")) == ["Holding tempo", "Straight", "Smooth"]
+  expect tab.has_text(css("#delay"), "arrived 240 ms late.")
+    and tab.has_text(css("#delay"), "wireless")
+
+  tab.click("Next round")
+  expect tab.count(css("#results")) == 0
+  expect Speaker.play.calls[1].args.notes.first_where(note => note.time >= 12_000)?.time == 19_200
+}
+
+test "rushing is reported as drift alone, and doesn't lengthen the silence" {
+  tab = open_tab("/")
+  play(tab, Player { delay: 70, slope: -6, missed_slots: [88] })
+  expect tab.texts(css("#results h2, #consequence"))
+    == ["Not steady yet", "The soak stays at 2 bars."]
+  expect tab.texts(css(".word")) == ["Rushing", "Straight", "Smooth"]
+  expect tab.texts(css(".detail"))[0]
+    == "You played at 104.2 BPM against the band's 100, and were 192 ms early when it came back."
+  expect tab.texts(css(".checks li")) == [
+    "Drifted up to 192 ms over the limit of 150 ms",
+    "Wobbled by 0 ms within the limit of 30 ms",
+    "1 missed or stray within the limit of 1",
+  ]
+  expect not tab.has_text(css("#delay"), "wireless")
+}
+
+test "swing is a share of the player's own beat, and is steady" {
+  tab = open_tab("/")
+  tab.click("Quick wash: Eighths, even or swung")
+  play(tab, Player { delay: 30, slope: 4, swing: 100 }, plan: Plan {
+    ..first_plan,
+    pattern: :eighths,
+  })
+
+  expect tab.is_visible("A steady spin!")
+
+  // The beat is 616 ms, and its first eighth is 408.
+  expect tab.texts(css(".word")) == ["Dragging", "66% swing", "Smooth"]
+  expect tab.texts(css(".detail"))[1]
+    == "Compared with the beat, you kept playing the “&” about 100 ms late."
+}
+
+test "a lilt in a two-beat figure is named by its beats" {
+  tab = open_tab("/")
+  tab.click("Mixed colors: Three, three, two")
+  play(tab, Player { swing: -35 }, plan: Plan { ..first_plan, pattern: :tresillo })
+  expect tab.texts(css(".word"))[1] == "Pushed"
+  expect tab.texts(css(".detail"))[1]
+    == "Compared with beats 1 and 3, you kept playing the “&” of 2 and 4 about 35 ms early."
+}
+
+test "uneven playing is reported as wobble alone" {
+  tab = open_tab("/")
+
+  // These have no tilt and no lean. Their steps are 80 five times and 0 twice, so the wobble is
+  // the root of 5 × 80² / (2 × 5).
+  play(tab, Player { wobble: [40, -40, -40, 40, -40, 40, 40, -40] })
+  expect tab.texts(css(".word")) == ["Holding tempo", "Straight", "Unbalanced load"]
+  expect tab.texts(css(".checks .failed")) == ["Wobbled by 57 ms over the limit of 30 ms"]
+  expect tab.has_text(css(".detail"), "about 57 ms either way")
+  expect tab.texts(css("#soak")) == ["2 bars"]
+}
+
+test "a round with too few taps says which part to tap in" {
+  (last_tap, advice) = each((0, "while the band plays"), (11_900, "When the band stops"))
+  tab = open_tab("/")
+  play_with(
+    tab,
+    first_plan,
+    Player {}.taps(first_plan).filter(time => time < last_tap),
+    () => tab.press("space"),
+  )
+  expect tab.is_visible("Too few taps to measure") and tab.has_text(css("#consequence"), advice)
+  expect tab.texts(css("#soak")) == ["2 bars"]
+}

@@ -1,0 +1,67 @@
+// A report's figures, put into words.
+import ../rules/pattern { Pattern, slots_per_beat, syllable }
+import ../rules/report { Report }
+import ../rules/steadiness { wobble_limit }
+import ../rules/timing { Lilt, Trend }
+
+pub fn early_or_late(error: F64) -> Text {
+  ms = error.round().to_int_clamped()
+  if ms == 0 { "dead on" } else if ms < 0 { "{-ms} ms early" } else { "{ms} ms late" }
+}
+
+pub table drift_word(trend: Trend, stayed_close: Bool) -> Str {
+  :rushing  | _     => "Rushing"
+  :dragging | _     => "Dragging"
+  :holding  | true  => "Holding tempo"
+  :holding  | false => "Wandering"
+}
+
+pub fn drift_detail(round: Report) -> Text {
+  "You played at {round.tempo().to_fixed(1)} BPM against the band's {round.plan.tempo}, "
+    + "and were {early_or_late(round.landing())} when it came back."
+}
+
+pub fn wobble_word(wobble: Int) -> Str {
+  if wobble > wobble_limit { return "Unbalanced load" }
+  if 2 * wobble > wobble_limit { "A light rattle" } else { "Smooth" }
+}
+
+pub fn wobble_detail(wobble: Int) -> Text {
+  "With drift and lilt taken out, your taps scattered by about {wobble} ms either way."
+}
+
+pub fn lilt_word(round: Report) -> Text {
+  strongest = round.timing.lilts.max_by(lilt => lilt.lean.abs()) else return "Straight"
+  if round.plan.pattern == :eighths and strongest.lean > 0.0 {
+    return "{swing_percent(round, strongest).to_fixed(0)}% swing"
+  }
+
+  if strongest.lean > 0.0 { "Laid back" } else { "Pushed" }
+}
+
+// The first eighth's share of the player's own beat. Straight is 50%, and triplets are 67%.
+fn swing_percent(round: Report, lilt: Lilt) -> F64 { 50.0 + 100.0 * lilt.lean / round.beat() }
+
+pub fn lilt_detail(round: Report) -> Text {
+  if round.timing.lilts.is_empty() {
+    return "No stroke leaned the same way clearly enough to stand out from your wobble."
+  }
+
+  part = round.plan.pattern
+  leans = round.timing.lilts.map(
+    lilt => "{place_name(part, lilt.place)} about {early_or_late(lilt.lean)}"
+  )
+  "Compared with {place_name(part, part.anchor())}, you kept playing {leans.join(", and ")}."
+}
+
+// How a place is counted in a bar, such as "the &" or "the a of 1 and 3".
+fn place_name(part: Pattern, place: Int) -> Text {
+  is_on_beat = place % slots_per_beat == 0
+  if part.cycle == slots_per_beat {
+    return if is_on_beat { "the beat" } else { "the “{syllable(place)}”" }
+  }
+
+  beat = place / slots_per_beat + 1
+  beats = "{beat} and {beat + part.cycle / slots_per_beat}"
+  if is_on_beat { "beats {beats}" } else { "the “{syllable(place)}” of {beats}" }
+}
