@@ -20,6 +20,16 @@ const faintest_drift = 30.0
 // One tap's error in milliseconds, taken apart. Late is positive.
 pub data Split { slot: Int, drift: F64, lilt: F64, wobble: F64 }
 
+pub type Habit = drift | lilt | wobble
+
+pub fn Split.share(self, habit: Habit) -> F64 {
+  match habit {
+    :drift => @drift
+    :lilt => @lilt
+    :wobble => @wobble
+  }
+}
+
 pub fn Split.error(self) -> F64 { @drift + @lilt + @wobble }
 
 // How many milliseconds late a place in the cycle falls, compared with the anchor.

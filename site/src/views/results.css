@@ -23,5 +23,9 @@ p { margin: 0; }
 
 .findings { display: grid; grid-template-columns: repeat(auto-fit, minmax(13rem, 1fr)); gap: 1rem; }
 article { display: flex; flex-direction: column; gap: 0.4rem; padding: 0.9rem 1rem; border-radius: 0.9rem; background: var(--background); }
-h3 { margin: 0; font-size: 0.85rem; letter-spacing: 0.08em; text-transform: uppercase; }
+h3 { margin: 0; color: var(--habit-color); font-size: 0.85rem; letter-spacing: 0.08em; text-transform: uppercase; }
 .word { font: 800 1.35rem var(--font-heading); }
+
+.drift { --habit-color: var(--yellow); }
+.lilt { --habit-color: var(--lilac); }
+.wobble { --habit-color: var(--blue); }

@@ -3,7 +3,9 @@ import icons { Icon }
 import ../rules/ladder
 import ../rules/report { Outcome, Report }
 import ../rules/steadiness { Marks, wobble_limit }
+import ../rules/timing { Habit }
 import ../saved
+import ./charts { HabitChart, SilenceChart }
 import ./stage
 import ./wording
 
@@ -61,18 +63,9 @@ view Measured(round: Report) {
     <Checks marks={@marks}/>
     <NextRound/>
   </header>
+  <SilenceChart round={round}/>
   <div class="findings">
-    <Finding
-      name="Drift"
-      word={wording.drift_word(round.timing.trend, @marks.stayed_close())}
-      detail={wording.drift_detail(round)}
-    />
-    <Finding name="Lilt" word={wording.lilt_word(round)} detail={wording.lilt_detail(round)}/>
-    <Finding
-      name="Wobble"
-      word={wording.wobble_word(@marks.wobble)}
-      detail={wording.wobble_detail(@marks.wobble)}
-    />
+    for habit in Habit.all { <Finding round={round} habit={habit}/> }
   </div>
   <DelayNote round={round}/>
 }
@@ -113,11 +106,12 @@ view Check(has_passed: Bool, limit: Str, children: view()) {
   </li>
 }
 
-view Finding(name: Str, word: Str, detail: Str) {
-  <article>
-    <h3>{name}</h3>
-    <p class="word">{word}</p>
-    <p class="detail">{detail}</p>
+view Finding(round: Report, habit: Habit) {
+  <article class={habit.name}>
+    <h3>{habit.name}</h3>
+    <p class="word">{wording.headline(round, habit)}</p>
+    <p class="detail">{wording.detail(round, habit)}</p>
+    <HabitChart round={round} habit={habit}/>
   </article>
 }
 

@@ -1,36 +1,52 @@
 // A report's figures, put into words.
 import ../rules/pattern { Pattern, slots_per_beat, syllable }
 import ../rules/report { Report }
-import ../rules/steadiness { wobble_limit }
-import ../rules/timing { Lilt, Trend }
+import ../rules/steadiness { Marks, wobble_limit }
+import ../rules/timing { Habit, Lilt, Trend }
 
 pub fn early_or_late(error: F64) -> Text {
   ms = error.round().to_int_clamped()
   if ms == 0 { "dead on" } else if ms < 0 { "{-ms} ms early" } else { "{ms} ms late" }
 }
 
-pub table drift_word(trend: Trend, stayed_close: Bool) -> Str {
+pub fn headline(round: Report, habit: Habit) -> Text {
+  match habit {
+    :drift => drift_word(round.timing.trend, Marks(round).stayed_close())
+    :lilt => lilt_word(round)
+    :wobble => wobble_word(Marks(round).wobble)
+  }
+}
+
+pub fn detail(round: Report, habit: Habit) -> Text {
+  match habit {
+    :drift => drift_detail(round)
+    :lilt => lilt_detail(round)
+    :wobble => wobble_detail(Marks(round).wobble)
+  }
+}
+
+table drift_word(trend: Trend, stayed_close: Bool) -> Str {
   :rushing  | _     => "Rushing"
   :dragging | _     => "Dragging"
   :holding  | true  => "Holding tempo"
   :holding  | false => "Wandering"
 }
 
-pub fn drift_detail(round: Report) -> Text {
+fn drift_detail(round: Report) -> Text {
   "You played at {round.tempo().to_fixed(1)} BPM against the band's {round.plan.tempo}, "
     + "and were {early_or_late(round.landing())} when it came back."
 }
 
-pub fn wobble_word(wobble: Int) -> Str {
+fn wobble_word(wobble: Int) -> Str {
   if wobble > wobble_limit { return "Unbalanced load" }
   if 2 * wobble > wobble_limit { "A light rattle" } else { "Smooth" }
 }
 
-pub fn wobble_detail(wobble: Int) -> Text {
+fn wobble_detail(wobble: Int) -> Text {
   "With drift and lilt taken out, your taps scattered by about {wobble} ms either way."
 }
 
-pub fn lilt_word(round: Report) -> Text {
+fn lilt_word(round: Report) -> Text {
   strongest = round.timing.lilts.max_by(lilt => lilt.lean.abs()) else return "Straight"
   if round.plan.pattern == :eighths and strongest.lean > 0.0 {
     return "{swing_percent(round, strongest).to_fixed(0)}% swing"
@@ -42,7 +58,7 @@ pub fn lilt_word(round: Report) -> Text {
 // The first eighth's share of the player's own beat. Straight is 50%, and triplets are 67%.
 fn swing_percent(round: Report, lilt: Lilt) -> F64 { 50.0 + 100.0 * lilt.lean / round.beat() }
 
-pub fn lilt_detail(round: Report) -> Text {
+fn lilt_detail(round: Report) -> Text {
   if round.timing.lilts.is_empty() {
     return "No stroke leaned the same way clearly enough to stand out from your wobble."
   }
