@@ -10,7 +10,7 @@ pub view Machine(pose: Pose) {
   <rect class="rubber" x="-54" y="-285" width="108" height="30" rx="7"/>
   <text class="display" y="-263">{pose.display}</text>
   <circle class="lamp" cx="-86" cy="-270" r="8"/>
-  <g transform="translate(86 -270) rotate({40.0 * pose.sway})">
+  <g transform="translate(86 -270) rotate({40.0 * pose.sway()})">
     <circle class="enamel" r="14"/>
     <path d="M0 0 v-13"/>
   </g>
@@ -19,7 +19,7 @@ pub view Machine(pose: Pose) {
   </g>
   <ellipse class="cheek" cx="-86" cy="-182" rx="15" ry="9"/>
   <ellipse class="cheek" cx="86" cy="-182" rx="15" ry="9"/>
-  <Porthole turn={pose.drum_turn}/>
+  <Porthole turn={pose.drum_degrees()}/>
 }
 
 // `spread` is the angle between two feathers.

@@ -5,25 +5,28 @@ import ../music/show { Show }
 import ../rules/pattern { slots_per_bar, slots_per_beat }
 
 const bounce_ms = 220
-const degrees_per_slot = 22.5
 
-// A musician's bounce is from 0 to 1. `sway` goes from -1 to 1, and `drum_turn` is in degrees.
+// A musician's bounce is from 0 to 1. `position` is how many slots the band has got through.
 pub data Pose {
   display: Text = "Ready",
   bounces: Map<Musician, F64> = Map(),
-  sway: F64 = 0.0,
-  drum_turn: F64 = 0.0,
+  position: F64 = 0.0,
   sounding_slot: Int? = none,
   is_soaking: Bool = false,
 }
 
 pub fn Pose.bounce(self, musician: Musician) -> F64 { @bounces.get(musician) else 0.0 }
 
+// The band leans from -1 to 1 and back every two beats.
+pub fn Pose.sway(self) -> F64 { (tau * @position / F64(2 * slots_per_beat)).sin() }
+
+pub fn Pose.drum_degrees(self) -> F64 { 360.0 * @position / F64(slots_per_bar) }
+
 // The band moves only to the notes that it has just played, so in a silence it gives nothing away.
 pub fn pose_at(show: Show, time: Int) -> Pose {
   recent = show.notes.filter(note => time - bounce_ms < note.time <= time)
   is_soaking = show.kind == :round and show.plan.phase_at(time) == :soak
-  var pose = Pose { display: display_at(show, time), is_soaking }
+  var pose = Pose { display: display_at(show, time), position: position_at(show, time), is_soaking }
   for note in recent {
     fade = 1.0 - F64(time - note.time) / F64(bounce_ms)
     pose.bounces[note.voice.musician] = fade * fade * F64(note.loudness) / 9.0
@@ -32,13 +35,10 @@ pub fn pose_at(show: Show, time: Int) -> Pose {
     }
   }
 
-  position = position_at(show, time)
-  pose.sway = (tau * position / F64(2 * slots_per_beat)).sin()
-  pose.drum_turn = position * degrees_per_slot
   pose
 }
 
-// How many slots the band has got through. It runs on for at most one slot after its latest note.
+// The band runs on for at most one slot after its latest note.
 fn position_at(show: Show, time: Int) -> F64 {
   latest = show.notes.last_where(note => note.time <= time and note.slot is not none)
   some(Note { time: struck, slot: some(slot), .. }) = latest else return 0.0
@@ -49,6 +49,7 @@ fn display_at(show: Show, time: Int) -> Text {
   phase = show.plan.phase_at(time)
   match show.kind {
     :preview => "Listen"
+    :replay(_) => "Replay"
     :round if phase == :fill and time >= 0 => "{show.notes.count(note => note.time <= time)}"
     :round => phase.title
   }

@@ -39,7 +39,7 @@ pub view Band(pose: Pose) {
 // plays.
 view Spot(musician: Musician, x: Int, y: Int, pose: Pose, children: view()) {
   live squash = pose.bounce(musician) * (if musician == :machine { 0.06 } else { 0.16 })
-  live tilt = pose.sway * (if musician == :machine { 2.0 } else { -6.0 })
+  live tilt = pose.sway() * (if musician == :machine { 2.0 } else { -6.0 })
 
   <g transform="translate({x} {y})">
     <ellipse class="shadow" rx={if musician == :machine { 140 } else { 56 }} ry="10"/>

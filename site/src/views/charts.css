@@ -23,3 +23,4 @@ figcaption { display: flex; flex-wrap: wrap; justify-content: end; gap: 0.1rem 1
 .stem { stroke: var(--habit-color); stroke-width: 4; stroke-linecap: round; }
 .stem.thin { stroke-width: 1.5; }
 .range { text-align: end; }
+.playhead { stroke: var(--coral); stroke-width: 3; }

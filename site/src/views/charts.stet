@@ -26,7 +26,7 @@ fn Scale.x(self, slot: F64) -> F64 {
 
 fn Scale.y(self, error: F64) -> F64 { (50.0 + half_height * error / @range).round_to(2) }
 
-pub view SilenceChart(round: Report) {
+pub view SilenceChart(round: Report, playhead: F64?) {
   live limit = F64(Marks(round).drift_limit)
   live scale =
     Scale(round.plan, round.timing.splits.map(split => split.error()) + [@limit, round.furthest()])
@@ -45,6 +45,9 @@ pub view SilenceChart(round: Report) {
         <Grid scale={@scale} limit={@limit}/>
         <DriftLine round={round} scale={@scale}/>
         <Taps round={round} scale={@scale}/>
+        if playhead is some(slot) {
+          <line class="playhead" x1="{@scale.x(slot)}%" x2="{@scale.x(slot)}%" y2="100%"/>
+        }
       </svg>
     </div>
     <figcaption>

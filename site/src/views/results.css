@@ -29,3 +29,9 @@ h3 { margin: 0; color: var(--habit-color); font-size: 0.85rem; letter-spacing: 0
 .drift { --habit-color: var(--yellow); }
 .lilt { --habit-color: var(--lilac); }
 .wobble { --habit-color: var(--blue); }
+
+.playback { display: grid; grid-template-columns: minmax(0, 1fr); gap: 1rem; }
+
+@media (min-width: 48rem) {
+  .playback { grid-template-columns: minmax(0, 1fr) 18rem; }
+}

@@ -6,6 +6,7 @@ import ../rules/steadiness { Marks, wobble_limit }
 import ../rules/timing { Habit }
 import ../saved
 import ./charts { HabitChart, SilenceChart }
+import ./replay { Replay, ReplayButton }
 import ./stage
 import ./wording
 
@@ -63,7 +64,10 @@ view Measured(round: Report) {
     <Checks marks={@marks}/>
     <NextRound/>
   </header>
-  <SilenceChart round={round}/>
+  <div class="playback">
+    <SilenceChart round={round} playhead={replay.playhead}/>
+    <Replay round={round}/>
+  </div>
   <div class="findings">
     for habit in Habit.all { <Finding round={round} habit={habit}/> }
   </div>
@@ -112,6 +116,7 @@ view Finding(round: Report, habit: Habit) {
     <p class="word">{wording.headline(round, habit)}</p>
     <p class="detail">{wording.detail(round, habit)}</p>
     <HabitChart round={round} habit={habit}/>
+    <ReplayButton round={round} only={habit}>"Hear only the {habit.name}"</ReplayButton>
   </article>
 }
 
