@@ -2,6 +2,7 @@ import ./music/speaker { Speaker, WebAudio }
 import ./performance
 import ./saved
 import ./views/controls { Controls }
+import ./views/history { History }
 import ./views/results { Results }
 import ./views/stage { Stage }
 
@@ -22,5 +23,6 @@ view Page() {
       <Controls/>
     </div>
     if performance.outcome is some(outcome) { <Results outcome={outcome}/> }
+    if not saved.log.is_empty() { <History entries={saved.log}/> }
   </main>
 }

@@ -2,6 +2,7 @@
 import json { Json }
 import storage
 import ./rules/ladder { Ladder }
+import ./rules/logbook { Entry }
 import ./rules/pattern { Pattern }
 import ./rules/plan { Plan, SoakBars, Tempo }
 import ./rules/report { Report }
@@ -12,7 +13,9 @@ pub Settings is Json
 
 live settings_slot = storage.slot("settings", Settings {})
 live ladder_slot = storage.slot("ladder", Ladder())
+live log_slot = storage.slot("log", List<Entry>())
 
+pub live log = @log_slot.value
 pub live settings = @settings_slot.value
 
 pub live next_plan = Plan {
@@ -32,4 +35,5 @@ pub fn shorten_soak() {
 
 pub fn record(round: Report) {
   @ladder_slot.change(it => it.record(round.plan, Marks(round)))
+  @log_slot.change(it => logbook.add(edit it, round))
 }

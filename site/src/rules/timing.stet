@@ -40,6 +40,8 @@ pub type Trend = rushing | holding | dragging
 // `slope` is the milliseconds lost in each slot, and `wobble` is a standard deviation.
 pub data Timing { splits: List<Split>, slope: F64, trend: Trend, lilts: List<Lilt>, wobble: F64 }
 
+pub fn Timing.strongest_lilt(self) -> Lilt? { @lilts.max_by(lilt => lilt.lean.abs()) }
+
 // Parallel lines through the errors, one for each place. Fitting them together is what keeps a
 // lilt from tilting the tempo, and a tempo from looking like a lilt.
 type Lines { slope: F64, heights: Map<Int, F64> }

@@ -47,7 +47,7 @@ fn wobble_detail(wobble: Int) -> Text {
 }
 
 fn lilt_word(round: Report) -> Text {
-  strongest = round.timing.lilts.max_by(lilt => lilt.lean.abs()) else return "Straight"
+  strongest = round.timing.strongest_lilt() else return "Straight"
   if round.plan.pattern == :eighths and strongest.lean > 0.0 {
     return "{swing_percent(round, strongest).to_fixed(0)}% swing"
   }

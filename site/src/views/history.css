@@ -1,0 +1,1 @@
+h2 { margin: 0.75rem 0; font-size: 1.2rem; font-weight: 800; }

@@ -1,0 +1,69 @@
+// The table of past rounds.
+import fields
+import extra/data_table { Query, column }
+import ../rules/logbook { Entry }
+import ./wording
+
+const rows_at_first = 10
+
+// An entry as the table sorts it, which for the program and the verdict is by their words.
+data Line {
+  number: Int,
+  program: Text,
+  tempo: Int,
+  soak: Int,
+  landing: Int,
+  lilt: Int,
+  wobble: Int,
+  verdict: Text,
+}
+
+Line is fields.Fields
+
+fn Line.new(entry: Entry) -> Line {
+  Line {
+    number: entry.number,
+    program: entry.pattern.title,
+    tempo: entry.tempo,
+    soak: entry.soak_bars,
+    landing: entry.landing,
+    lilt: entry.lilt,
+    wobble: entry.wobble,
+    verdict: if entry.was_steady { "Steady" } else { "Not steady" },
+  }
+}
+
+pub view History(entries: List<Entry>) {
+  var query = Query { page_size: rows_at_first }
+
+  live columns = [
+    column("number", "Round"),
+    column("program", "Program"),
+    column("tempo", "BPM", numeric: true),
+    column("soak", "Soak", numeric: true),
+    column("landing", "Landed", numeric: true),
+    column("lilt", "Lilt", numeric: true),
+    column("wobble", "Wobble", numeric: true),
+    column("verdict", "Verdict"),
+  ]
+  live lines = entries.map(entry => Line(entry))
+  live table =
+    data_table.table(@lines, line => "{line.number}", @columns, @query, on.query: @query = value)
+
+  <section id="history" aria-labelledby="history-title">
+    <h2 id="history-title">"Laundry log"</h2>
+    <data_table.Table table={@table} label="Past rounds">
+      view cell(line, field) {
+        match field {
+          "soak" => "{line.soak} bars"
+          "landing" => "{wording.early_or_late(F64(line.landing))}"
+          "lilt" if line.lilt == 0 => "straight"
+          "lilt" => "{wording.early_or_late(F64(line.lilt))}"
+          "wobble" => "{line.wobble} ms"
+          else => "{@table.cell_text(line, field)}"
+        }
+      }
+    </data_table.Table>
+    if entries.size > rows_at_first { <data_table.Footer table={@table}/> }
+  </section>
+}
