@@ -1,6 +1,6 @@
 @import "stet/look";
 
-@palette { color: #1f8fae }
+@palette { color: #ffc93c }
 
 :root {
   --ink: #10303a;
@@ -14,6 +14,9 @@
   --foreground: #fdf6e3;
   --card: #11323d;
   --muted: #1a414e;
+  --secondary: #22505e;
+  --accent: #2b5f6f;
+  --input: #6b929c;
   --muted-foreground: #a9c6cb;
   --border: #28535f;
   --ring: #ffc93c;

@@ -21,6 +21,7 @@ pub view Results(outcome: Outcome) {
     aria-label="Your round"
     tabindex="-1"
     autofocus
+    on.mount={Window.scroll_to("results")}
     on.keydown.space={if event.target_is_self { event.prevent_default() }}
   >
     match outcome {

@@ -1,4 +1,4 @@
-import test_tabs { css, open_tab }
+import test_tabs { css, open_tab, wait }
 import ../helpers { FakeSpeaker, first_plan, play, play_with }
 import ../music/speaker { Speaker }
 import ../rules/plan { Plan }
@@ -84,4 +84,17 @@ test "a round with too few taps says which part to tap in" {
   )
   expect tab.is_visible("Too few taps to measure") and tab.has_text(css("#consequence"), advice)
   expect tab.texts(css("#soak")) == ["2 bars"]
+}
+
+test "on a phone, the report comes into view from its top, and the next round goes back to the stage" {
+  set_time_limit(120s)
+  tab = open_tab("/")
+  tab.resize(360, 640)
+  play(tab, Player {})
+  expect 0.0 <= tab.bounding_box(css("#results")).y < 100.0
+  expect not tab.overflows_horizontally(css("html"))
+
+  tab.click("Next round")
+  wait(1s)
+  expect 0.0 <= tab.bounding_box("Tap pad").y < 300.0
 }

@@ -58,13 +58,13 @@ pub view Stage(plan: Plan) {
     </button>
     <Cycle plan={plan}/>
     <div class="console">
-      <p class="cue" role="status">{cue(@phase, performance.setback)}</p>
+      <p class="cue" role="status">{cue_for(@phase, performance.setback)}</p>
       <Buttons plan={plan}/>
     </div>
   </section>
 }
 
-table cue(now: Phase?, setback: performance.Setback?) -> Str {
+table cue_for(now: Phase?, setback: performance.Setback?) -> Str {
   some(:fill) | _                  => "Four beeps, and you're in."
   some(:wash) | _                  => "Tap on every sock. Two whistles call the soak."
   some(:soak) | _                  => "The band is soaking. Keep tapping!"

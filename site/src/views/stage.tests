@@ -1,0 +1,121 @@
+import test_tabs { css, open_tab, wait }
+import ../helpers { FakeSpeaker, cue, first_plan, play, play_with }
+import ../music/speaker { Speaker }
+import ../rules/plan { Plan }
+import ../rules/player { Player }
+
+with test_tabs, Speaker = FakeSpeaker {}
+
+test "a round can be played with a letter, Enter, the mouse or a finger" {
+  set_time_limit(120s)
+  way = each("j", "enter", "mouse", "finger")
+  tab = open_tab("/")
+  play_with(tab, first_plan, Player {}.taps(first_plan), () => match way {
+    "mouse" => tab.click("Tap pad")
+    "finger" => tab.tap("Tap pad")
+    else => tab.press(way)
+  })
+
+  expect tab.is_visible("8 of 8 strokes tapped")
+  expect tab.texts(css(".checks li"))[2] == "0 missed or stray within the limit of 1"
+}
+
+test "Space starts a round, a held key is one tap, and a shortcut is none" {
+  tab = open_tab("/")
+  tab.press("space")
+  expect tab.is_focused("Tap pad")
+  tab.key_down("space")
+  tab.key_repeat("space")
+  tab.key_up("space")
+  tab.press("ctrl+c")
+  expect Speaker.play.calls.size == 1 and Speaker.strike.calls.size == 1
+}
+
+test "keys still tap after the focus has left the pad" {
+  tab = open_tab("/")
+  tab.click("Start the wash")
+  tab.click(css("h1"))
+  tab.press("f")
+  expect Speaker.strike.calls.size == 1
+}
+
+test "a double click starts one round, and leaves it playing" {
+  tab = open_tab("/")
+  tab.double_click("Start the wash")
+  expect Speaker.play.calls.size == 1 and cue(tab) == "Four beeps, and you're in."
+}
+
+test "tapping on after the end leaves the report up" {
+  tab = open_tab("/")
+  play(tab, Player {})
+  tab.press("space")
+  tab.press("enter")
+  expect tab.is_focused(css("#results")) and Speaker.play.calls.size == 1
+}
+
+test "a stopped round is silenced, isn't judged, and leaves no taps for the next" {
+  tab = open_tab("/")
+  tab.set_frame_rate(4)
+  tab.click("Start the wash")
+  wait(13_500ms)
+  tab.press("space")
+  hushes = Speaker.hush.calls.size
+  if each(true, false) { tab.press("escape") } else { tab.click("Stop") }
+  expect Speaker.hush.calls.size == hushes + 1
+
+  wait(20s)
+  expect tab.count(css("#results")) == 0
+  play(tab, Player {})
+  expect tab.texts(css("#results .checks li"))[2] == "0 missed or stray within the limit of 1"
+}
+
+test "leaving the page stops the round, and says so" {
+  tab = open_tab("/")
+  tab.click("Start the wash")
+  wait(1s)
+  tab.hide()
+  wait(30s)
+  tab.show()
+  wait(1s)
+  expect cue(tab) == "The round stopped when you left the page. It doesn't count."
+  expect tab.count(css("#results")) == 0
+}
+
+test "if the sound won't start, the page says so and can try again" {
+  tab = open_tab("/")
+  Speaker.play.answer_next(each(:unavailable, :timed_out))
+  tab.click("Start the wash")
+  wait(6s)
+  expect cue(tab).starts_with("This browser wouldn't play any sound.")
+  tab.click("Start the wash")
+  expect cue(tab) == "Four beeps, and you're in."
+}
+
+test "taps are timed from when the sound is heard" {
+  tab = open_tab("/")
+  Speaker.play.answer_next(:playing(300.0))
+  play(tab, Player { delay: 325 })
+  expect tab.has_text(css("#delay"), "arrived 25 ms late.")
+}
+
+test "a long delay that the pulse has measured doesn't turn the eighths' swing round" {
+  tab = open_tab("/")
+  play(tab, Player { delay: 290 })
+  tab.click("Quick wash: Eighths, even or swung")
+  play(tab, Player { delay: 290, swing: 60 }, plan: Plan { ..first_plan, pattern: :eighths })
+  expect tab.texts(css(".word")) == ["Holding tempo", "60% swing", "Smooth"]
+}
+
+test "two tabs that pass the same silence at once climb one rung between them" {
+  (first, second) = (open_tab("/"), open_tab("/"))
+  second.set_frame_rate(4)
+  second.click("Start the wash")
+  play_with(first, first_plan, Player {}.taps(first_plan), () => {
+    first.press("space")
+    second.press("space")
+  })
+
+  for tab in [first, second] {
+    expect tab.is_visible("A steady spin!") and tab.texts(css("#soak")) == ["3 bars"]
+  }
+}
