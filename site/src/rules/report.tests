@@ -1,3 +1,4 @@
+import random
 import ./pattern { Pattern }
 import ./plan { Plan }
 import ./player { Player, report_of }
@@ -95,5 +96,50 @@ test "any taps at all give finite figures" (pattern: Pattern, gaps: List<u8>) {
 
   if analyze(Plan { ..pulse, pattern }, taps) is :measured(report) {
     expect report.furthest().is_finite() and 30.0 < report.tempo() < 300.0
+  }
+}
+
+test "a delay too long for the eighths to recognize still isn't drift" {
+  report =
+    Player { delay: each(210, 300, 440), swing: 40 }.report(Plan { ..pulse, pattern: :eighths })
+  expect report.furthest().round() == 0.0 and report.missed == []
+}
+
+// As with people, this player's tempo wanders in the silence, and their hand adds noise on top.
+fn wandering_taps(plan: Plan, seed: Int) -> List<Int> {
+  var rng = random.new(seed), taps = List<Int>(), offset = 70.0, slope = 0.0, last_slot = 0
+  for slot in plan.strokes(:wash, :spin) {
+    if slot >= plan.first_slot(:soak) {
+      slope += 0.7 * rng.normal()
+      offset += slope * F64(slot - last_slot) + 8.0 * rng.normal()
+    }
+
+    taps.push(plan.time_of(slot) + (offset + 15.0 * rng.normal()).to_int_clamped())
+    last_slot = slot
+  }
+
+  taps
+}
+
+// Each stroke of the silence that was matched, with the time of its tap.
+fn matched(report: Report) -> List<(Int, Int)> {
+  report.timing.splits.map(
+    it => (
+      it.slot,
+      report.plan.time_of(it.slot) + report.delay + it.error().round().to_int_clamped(),
+    )
+  )
+}
+
+// A neighbor that fell about halfway may take the stroke that was left free. Nothing else may move.
+test "leaving out any one tap of a wandering player doesn't shift the other matches" {
+  set_time_limit(120s)
+  plan = Plan { pattern: Pattern.all[each(0..5)], tempo: each(70, 130), soak_bars: 8 }
+  taps = wandering_taps(plan, each(0..12))
+  whole = Map.of(matched(report_of(plan, taps)), ((slot, time)) => (time, slot))
+  for missed in taps {
+    for (slot, time) in matched(report_of(plan, taps.filter(tap => tap != missed))) {
+      if whole.get(time) is some(before) { expect slot == before or slot == whole.get(missed) }
+    }
   }
 }
