@@ -40,7 +40,7 @@ view Porthole(turn: F64) {
   <g transform="translate(0 -108)">
     <circle class="chrome" r="80"/>
     <circle class="water" r="63"/>
-    <g transform="rotate({turn.to_fixed(1)})" stroke-width="3">
+    <g class="load" transform="rotate({turn.to_fixed(1)})" stroke-width="3">
       for i in 0..3 {
         <g transform="rotate({120 * i})">
           <path

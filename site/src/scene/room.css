@@ -1,4 +1,5 @@
-.room { display: block; width: 100%; }
+/* The socks have to stay in view on a phone that's held sideways. */
+.room { display: block; width: 100%; max-height: max(14rem, 100dvh - 9rem); }
 
 .plaster { fill: #fffaea; }
 .tile { fill: #fdf3d9; stroke: #f0dfb4; stroke-width: 3; }
@@ -22,3 +23,13 @@
 /* The water rises once and then lies still, so that nothing in the picture keeps time. */
 .flood { fill: #0a9be0; opacity: 0.5; transform: translateY(440px); transition: transform 0.2s; }
 .soaking .flood { transform: none; transition: transform 0.9s ease-out; }
+
+@media (max-width: 32rem) {
+  .count { font-size: 22px; }
+  .count.beat { font-size: 28px; }
+}
+
+@media (prefers-reduced-motion: reduce) {
+  [data-musician], .sock, .band :global(.load) { transform: none; }
+  .flood, .soaking .flood { transition: none; }
+}

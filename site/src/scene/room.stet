@@ -10,7 +10,7 @@ pub view Room(part: Pattern, pose: Pose) {
     <Walls/>
     <Band pose={pose}/>
     <g class="flood">
-      <path d="M0 136 q25 -14 50 0 t50 0 t50 0 t50 0 t50 0 t50 0 t50 0 t50 0 t50 0 t50 0 t50 0 t50 0 t50 0 t50 0 t50 0 t50 0 V560 H0 Z"/>
+      <path d="M-800 136 q25 -14 50 0 {"t50 0 ".repeat(47)} V560 H-800 Z"/>
     </g>
     <Clothesline part={part} pose={pose}/>
   </svg>
@@ -52,7 +52,7 @@ view Spot(musician: Musician, x: Int, y: Int, pose: Pose, children: view()) {
   </g>
 }
 
-// The wall has blue and white tiles, and the floor has the waves of Copacabana's pavement.
+// The wall has blue and white tiles, and the floor has the waves of Copacabana's pavement. They run on past each side, for a window that's wide and low.
 view Walls() {
   <defs>
     <pattern id="tiles" width="80" height="80" patternUnits="userSpaceOnUse">
@@ -64,16 +64,16 @@ view Walls() {
       <path class="wave" d="M-80 20 q40 18 80 0 t80 0 t80 0 t80 0"/>
     </pattern>
   </defs>
-  <rect width="800" height="460" fill="url(#tiles)"/>
-  <rect class="plaster" width="800" height="160"/>
-  <rect class="skirting" y="156" width="800" height="6"/>
-  <rect y="460" width="800" height="100" fill="url(#pavement)"/>
-  <rect class="skirting" y="448" width="800" height="14"/>
+  <rect x="-800" width="2400" height="460" fill="url(#tiles)"/>
+  <rect class="plaster" x="-800" width="2400" height="160"/>
+  <rect class="skirting" y="156" x="-800" width="2400" height="6"/>
+  <rect y="460" x="-800" width="2400" height="100" fill="url(#pavement)"/>
+  <rect class="skirting" y="448" x="-800" width="2400" height="14"/>
 }
 
 // One bar of the player's part, with a sock on each stroke.
 view Clothesline(part: Pattern, pose: Pose) {
-  <path class="line" d="M0 34 Q400 74 800 34"/>
+  <path class="line" d="M-800 34 q400 40 800 0 q400 40 800 0 q400 40 800 0"/>
   for slot in 0..slots_per_bar {
     x = 55.0 + 46.0 * F64(slot)
     sag = 20.0 * (1.0 - (x / 400.0 - 1.0).powi(2))

@@ -1,9 +1,10 @@
 figure { min-width: 0; margin: 0; }
-.plot { display: grid; grid-template-columns: auto minmax(0, 1fr); gap: 0.5rem; }
+.plot { display: grid; grid-template-columns: auto minmax(0, 1fr); gap: 0.15rem 0.5rem; }
 .plot > svg { width: 100%; height: 14rem; border-radius: 0.9rem; background: var(--background); }
 
-.axis, figcaption, .range { color: var(--muted-foreground); font-size: 0.8rem; }
+.axis, .ends, figcaption, .range { color: var(--muted-foreground); font-size: 0.8rem; }
 .axis { display: flex; flex-direction: column; justify-content: space-between; padding-block: 0.55rem; text-align: end; }
+.ends { display: flex; grid-column: 2; justify-content: space-between; }
 
 .zone { fill: var(--green); opacity: 0.13; }
 .bar { stroke: var(--border); }

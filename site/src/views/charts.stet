@@ -49,6 +49,7 @@ pub view SilenceChart(round: Report, playhead: F64?) {
           <line class="playhead" x1="{@scale.x(slot)}%" x2="{@scale.x(slot)}%" y2="100%"/>
         }
       </svg>
+      <div class="ends"><span>"The band stops"</span><span>"It comes back"</span></div>
     </div>
     <figcaption>
       <span class="key-tap">

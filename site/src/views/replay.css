@@ -1,5 +1,5 @@
 .replay { display: flex; flex-direction: column; gap: 0.6rem; }
-.replay > svg { width: 100%; height: 10.65rem; border-radius: 0.9rem; background: #fdf3d9; }
+.replay > svg { width: 100%; height: 12rem; border-radius: 0.9rem; background: #fdf3d9; }
 
 button {
   --tone: var(--habit-color, var(--foreground));

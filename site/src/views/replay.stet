@@ -21,7 +21,7 @@ fn start(round: Report, only: Habit?) {
 
 pub view Replay(round: Report) {
   <div class="replay">
-    <svg viewBox="10 105 780 435" aria-hidden="true"><Band pose={stage.pose}/></svg>
+    <svg viewBox="0 105 800 435" aria-hidden="true"><Band pose={stage.pose}/></svg>
     <ReplayButton round={round}>"Hear the band in your head"</ReplayButton>
     <label>
       <input

@@ -13,6 +13,11 @@ header { display: flex; flex-wrap: wrap; align-items: center; justify-content: s
 header button { min-height: 3rem; font-weight: 700; }
 h2 { margin: 0; font-size: 1.6rem; font-weight: 800; }
 p { margin: 0; }
+
+@media (max-width: 32rem) {
+  header button { width: 100%; }
+}
+
 #consequence, #delay, .detail { color: var(--muted-foreground); }
 
 .checks { display: flex; flex-wrap: wrap; gap: 0.5rem 1.5rem; margin: 0; padding: 0; list-style: none; }
