@@ -51,6 +51,12 @@ fn is_sample(plan: Plan, slot: Int) -> Bool {
 // Returns none if too little was tapped while the band played.
 pub fn remove_delay(plan: Plan, hits: [Hit]) -> Corrected? {
   claim (result is none) == (hits.count(hit => is_sample(plan, hit.slot)) < fewest_samples)
+  claim if result is some(corrected) {
+    corrected.hits.size == hits.size and every i in 0..hits.size {
+      corrected.hits[i].slot == hits[i].slot
+        and corrected.hits[i].error == hits[i].error - corrected.delay
+    }
+  }
 
   errors = sampled_errors(plan, hits)
   if errors.size < fewest_samples { return none }

@@ -52,7 +52,8 @@ view Spot(musician: Musician, x: Int, y: Int, pose: Pose, children: view()) {
   </g>
 }
 
-// The wall has blue and white tiles, and the floor has the waves of Copacabana's pavement. They run on past each side, for a window that's wide and low.
+// The wall has blue and white tiles, and the floor has the waves of Copacabana's pavement. They run
+// on past each side, for a window that's wide and low.
 view Walls() {
   <defs>
     <pattern id="tiles" width="80" height="80" patternUnits="userSpaceOnUse">
