@@ -124,6 +124,5 @@ proof fn median_shifts(values: [Int], shifted: [Int], extra: Int) {
 
   // Shifting and then sorting gives the same list as sorting and then shifting.
   permutation_map(values.sorted(), values, value => value + extra)
-  prove identical(shifted, values.map(value => value + extra))
   permutation_sorted(shifted.sorted(), values.sorted().map(value => value + extra), (a, b) => a < b)
 }
