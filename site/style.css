@@ -10,21 +10,24 @@
   --blue: #5cc4f5;
   --lilac: #c9a4ff;
 
+  --radius: 0.75rem;
+  --font-heading: ui-rounded, "Arial Rounded MT Bold", "Trebuchet MS", system-ui, sans-serif;
+}
+
+/* The page is always dark, and these turn the palette's grays to deep water. */
+:root:has(main.dark) {
   --background: #0a222b;
   --foreground: #fdf6e3;
   --card: #11323d;
   --muted: #1a414e;
-  --secondary: #22505e;
-  --accent: #2b5f6f;
-  --input: #6b929c;
+  --secondary: #1d4855;
+  --accent: #214e5c;
+  --input: #86aab3;
   --muted-foreground: #a9c6cb;
   --border: #28535f;
   --ring: #ffc93c;
   --primary: #ffc93c;
   --primary-foreground: #10303a;
-
-  --radius: 0.75rem;
-  --font-heading: ui-rounded, "Arial Rounded MT Bold", "Trebuchet MS", system-ui, sans-serif;
 }
 
 main {
