@@ -98,3 +98,14 @@ test "on a phone, the report comes into view from its top, and the next round go
   wait(1s)
   expect 0.0 <= tab.bounding_box("Tap pad").y < 300.0
 }
+
+test "rushing ahead and then dragging back isn't steady, however well it lands" {
+  tab = open_tab("/")
+  tab.store(:local, "ladder", `{"rungs":[["pulse",6]]}`)
+  plan = Plan { ..first_plan, soak_bars: 16 }
+  taps = plan.strokes(:wash, :spin).map(slot => slot * 150 - 3 * max(0, 128 - (slot - 208).abs()))
+  play_with(tab, plan, taps, () => tab.press("space"))
+  expect tab.texts(css(".word")) == ["Wandering", "Straight", "Smooth"]
+  expect tab.texts(css("#results h2, #consequence"))
+    == ["Not steady yet", "The soak stays at 16 bars, the longest there is."]
+}
