@@ -30,6 +30,9 @@ pub fn Pattern.place(self, slot: Int) -> Int { slot.floor_mod(@cycle) }
 // The place of the first stroke. Delay is measured there, and lilt is measured against it.
 pub fn Pattern.anchor(self) -> Int { @grid.find('x') else panic("every pattern has a stroke") }
 
+// Whether all the strokes are the same distance apart.
+pub fn Pattern.is_even(self) -> Bool { self is :pulse | :eighths | :offbeats }
+
 // The fewest slots from one stroke to the next.
 pub fn Pattern.shortest_gap(self) -> Int {
   slots = @slots(0, 2 * slots_per_bar)

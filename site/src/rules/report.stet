@@ -1,5 +1,6 @@
 // Goes from the taps of a round to all that the page says about it.
 import ./delay { Hit }
+import ./guess
 import ./matching
 import ./pattern { slots_per_beat }
 import ./plan { Plan, ms_per_minute }
@@ -14,7 +15,7 @@ pub type Outcome = measured(Report) | quiet_wash | quiet_soak
 // `taps` are times in any order. `known_delay` is what this device has shown before.
 pub fn analyze(plan: Plan, taps: [Int], known_delay: Int = delay.usual_delay) -> Outcome {
   sorted = taps.sorted()
-  rough = delay.rough_delay(plan, sorted, known_delay)
+  rough = guess.rough_delay(plan, sorted, known_delay)
   (hits, strays) = sort_out(plan, sorted, rough)
   corrected = delay.remove_delay(plan, hits) else return :quiet_wash
   alone = corrected.hits.filter(hit => plan.first_slot(:soak) <= hit.slot < plan.first_slot(:spin))

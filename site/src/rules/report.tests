@@ -50,6 +50,14 @@ test "a missed stroke leaves every other tap's error as it was" (
     == whole.filter(it => it.slot != missed).map(it => (it.slot, it.error().round()))
 }
 
+test "leaving out the last “&” before the soak doesn't turn a heavy swing round" {
+  plan = Plan { pattern: :eighths, tempo: 130, soak_bars: 2 }
+  player = Player { delay: 140, swing: 77 }
+  report = Player { ..player, missed_slots: [78] }.report(plan)
+  expect report == player.report(plan)
+  expect report.delay == 140 and report.timing.lilts.map(it => it.lean.round()) == [77.0]
+}
+
 test "wireless headphones' delay isn't drift" {
   report = Player { delay: 380 }.report(Plan {
     ..pulse,

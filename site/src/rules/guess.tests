@@ -1,0 +1,40 @@
+import ./delay { usual_delay }
+import ./pattern { Pattern }
+import ./plan { Plan }
+import ./player { Player }
+
+const eighths = Plan { pattern: :eighths, tempo: 100, soak_bars: 2 }
+
+fn late_taps(plan: Plan, delay: Int) -> List<Int> {
+  plan.strokes(:wash, :spin).map(slot => plan.time_of(slot) + delay)
+}
+
+test "the rough estimate finds a delay, even if the first strokes are missed" {
+  plan = Plan { ..eighths, pattern: Pattern.all[each(0..5)] }
+  delay = each(-60, 0, 170)
+  expect rough_delay(plan, late_taps(plan, delay)[each(0, 1, 5)..], usual_delay) == delay
+}
+
+test "a delay of a whole eighth is found by the pulse, and then known for the eighths" {
+  pulse = Plan { ..eighths, pattern: :pulse }
+  expect rough_delay(pulse, late_taps(pulse, 320), usual_delay) == 320
+  expect rough_delay(eighths, late_taps(eighths, 310), 320) == 310
+}
+
+test "no one missed stroke moves the guess, even at the ends of the range and with a swing" {
+  plan = Plan { pattern: Pattern.all[each(0..5)], tempo: each(70, 130), soak_bars: 2 }
+  slot = plan.time_of(1)
+  ends = if plan.pattern == :eighths { [52 - slot, 48 + slot] } else { [2 - slot, 3 * slot - 2] }
+  delay = ends[each(0, 1)]
+  swing = if plan.pattern == :eighths { each(0, 2 * slot / 3) } else { 0 }
+  for missed in plan.strokes(:wash, :soak) {
+    taps = Player { delay, swing, missed_slots: [missed] }.taps(plan)
+    expect rough_delay(plan, taps, usual_delay) == delay
+  }
+}
+
+test "a few stray taps in the wash don't move the guess" {
+  plan = Plan { ..eighths, pattern: Pattern.all[each(0..5)] }
+  taps = Player { delay: 40, strays: [2500, 4000, 7600, 11_500] }.taps(plan)
+  expect rough_delay(plan, taps, usual_delay) == 40
+}

@@ -1,0 +1,20 @@
+// The middle of some measurements. Unlike a mean, it isn't moved by a fumble.
+
+pub fn median(values: [Int]) -> Int {
+  require not values.is_empty()
+
+  values.sorted()[values.size / 2]
+}
+
+pub spec fn is_shifted(values: [Int], shifted: [Int], extra: Int) -> Bool {
+  shifted.size == values.size and every i in 0..values.size { shifted[i] == values[i] + extra }
+}
+
+pub proof fn median_shifts(values: [Int], shifted: [Int], extra: Int) {
+  require values.size > 0 and is_shifted(values, shifted, extra)
+  claim median(shifted) == median(values) + extra
+
+  // Shifting and then sorting gives the same list as sorting and then shifting.
+  permutation_map(values.sorted(), values, value => value + extra)
+  permutation_sorted(shifted.sorted(), values.sorted().map(value => value + extra), (a, b) => a < b)
+}
