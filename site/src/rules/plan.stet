@@ -44,6 +44,8 @@ pub fn Plan.phase_at(self, time: Int) -> Phase {
   Phase.all.last_where(phase => @start_of(phase) <= time) else :fill
 }
 
+pub fn Plan.is_silent_at(self, time: Int) -> Bool { @start_of(:soak) <= time < @start_of(:spin) }
+
 // The slots of the player's strokes, from the start of one phase to the start of another.
 pub fn Plan.strokes(self, from: Phase, to: Phase) -> List<Int> {
   @pattern.slots(@first_slot(from), @first_slot(to))

@@ -1,55 +1,41 @@
 // Goes from the taps of a round to all that the page says about it.
-import ./delay { Hit }
-import ./guess
-import ./matching
+import ./delay
 import ./pattern { slots_per_beat }
 import ./plan { Plan, ms_per_minute }
+import ./tally { Hit, Tally }
 import ./timing { Split, Timing }
 
-// `missed` has the slots of the silence's untapped strokes, and `strays` has the times of its
-// unmatched taps.
-pub data Report { plan: Plan, delay: Int, timing: Timing, missed: List<Int>, strays: List<Int> }
+// `hits` has every matched tap, with the band or alone. `missed` has the slots of the silence's
+// untapped strokes, and `strays` has the times of its unmatched taps. None of them has the delay.
+pub data Report {
+  plan: Plan,
+  delay: Int,
+  hits: List<Hit>,
+  timing: Timing,
+  missed: List<Int>,
+  strays: List<Int>,
+}
 
 pub type Outcome = measured(Report) | quiet_wash | quiet_soak
 
 // `taps` are times in any order. `known_delay` is what this device has shown before.
 pub fn analyze(plan: Plan, taps: [Int], known_delay: Int = delay.usual_delay) -> Outcome {
   sorted = taps.sorted()
-  rough = guess.rough_delay(plan, sorted, known_delay)
-  (hits, strays) = sort_out(plan, sorted, rough)
-  corrected = delay.remove_delay(plan, hits) else return :quiet_wash
-  alone = corrected.hits.filter(hit => plan.first_slot(:soak) <= hit.slot < plan.first_slot(:spin))
+  late = delay.measure(plan, sorted, known_delay) else return :quiet_wash
+
+  // Once the band is back the player falls in with it, so those taps say nothing of their pulse.
+  Tally { hits, strays } = tally.sort_out(plan, tally.counted(plan, sorted, late, :spin))
+  alone = hits.filter(hit => plan.first_slot(:soak) <= hit.slot < plan.first_slot(:spin))
   parts = timing.separate(plan, alone) else return :quiet_soak
 
   :measured(Report {
     plan,
-    delay: corrected.delay,
+    delay: late,
+    hits,
     timing: parts,
     missed: missed_strokes(plan, parts),
-    strays: strays.map(tap => tap - corrected.delay).filter(tap => plan.phase_at(tap) == :soak),
+    strays: strays.filter(time => plan.is_silent_at(time)),
   })
-}
-
-// Returns the hits, and the times of the taps that matched nothing.
-fn sort_out(plan: Plan, taps: [Int], rough: Int) -> (List<Hit>, List<Int>) {
-  // Once the band is back the player falls in with it, so those taps say nothing of their pulse.
-  from = plan.start_of(:wash) - plan.gap() / 2
-  counted = taps.filter(tap => from <= tap - rough < plan.start_of(:spin))
-
-  // Someone who rushes runs out of the silence's strokes, so the part goes on well beyond them.
-  slots = plan.pattern.slots(plan.first_slot(:wash), 2 * plan.first_slot(:spin))
-  strokes = slots.map(slot => plan.time_of(slot))
-  pairs = matching.match_taps(counted.map(tap => tap - rough), strokes, plan.gap()).pairs
-
-  var hits = List<Hit>(), strays = List<Int>()
-  for tap, time in counted {
-    match pairs.first_where(pair => pair.tap == tap) {
-      some(pair) => hits.push(Hit { slot: slots[pair.stroke], error: time - strokes[pair.stroke] })
-      none => strays.push(time)
-    }
-  }
-
-  (hits, strays)
 }
 
 // Someone who drags is cut off by the band, and hasn't missed the strokes that they didn't reach.

@@ -54,7 +54,7 @@ test "leaving out the last “&” before the soak doesn't turn a heavy swing ro
   plan = Plan { pattern: :eighths, tempo: 130, soak_bars: 2 }
   player = Player { delay: 140, swing: 77 }
   report = Player { ..player, missed_slots: [78] }.report(plan)
-  expect report == player.report(plan)
+  expect report.hits == player.report(plan).hits.filter(hit => hit.slot != 78)
   expect report.delay == 140 and report.timing.lilts.map(it => it.lean.round()) == [77.0]
 }
 
@@ -82,6 +82,13 @@ test "a fast player's taps beyond the last stroke aren't strays" {
 test "only the silence's extra taps are strays" {
   report = Player { delay: 40, strays: [-300, 900, 5100, 13_500, 17_100] }.report(pulse)
   expect report.strays == [13_500] and report.furthest() == 0.0
+}
+
+// The lilt pulls the first guess 20 ms short of the delay.
+test "a stray tap just before the band's return is counted, wherever the first guess fell" {
+  plan = Plan { ..pulse, pattern: :tresillo }
+  report = Player { delay: 80, swing: -60, strays: [16_799, 16_799, 16_800] }.report(plan)
+  expect report.strays == [16_799] and report.hits.last() == Hit { slot: 112, error: -1 }
 }
 
 test "rushing and then dragging back lands well, but has still strayed" {

@@ -2,8 +2,8 @@
 //
 // Drift is the slow curve that the player's pulse follows. Lilt is a lean that comes back at the
 // same place in each cycle. Wobble is what's left.
-import ./delay { Hit }
 import ./plan { Plan }
+import ./tally { Hit }
 
 // One hit for each place goes to its lilt, and this many more are needed for tempo and wobble.
 const spare_hits = 3

@@ -1,7 +1,7 @@
 import random
-import ./delay { Hit }
 import ./pattern { Pattern }
 import ./plan { Plan }
+import ./tally { Hit }
 
 // The timing of an eight-bar silence. `error` is given the slots since the silence began.
 fn timing_of(pattern: Pattern, error: fn(Int) -> Int) -> Timing {

@@ -1,0 +1,34 @@
+// Sorts a round's taps into those that were meant for a stroke and those that weren't.
+import ./matching
+import ./plan { Phase, Plan }
+
+// A stroke that was tapped, and how many milliseconds late the tap was.
+pub data Hit { slot: Int, error: Int }
+
+// `strays` has the times of the taps that matched nothing.
+pub data Tally { hits: List<Hit>, strays: List<Int> }
+
+// The taps from the wash up to the start of `until`, as they'd have been without the delay.
+pub fn counted(plan: Plan, taps: [Int], delay: Int, until: Phase) -> List<Int> {
+  (from, to) = (plan.start_of(:wash) - plan.gap() / 2, plan.start_of(until))
+  taps.map(tap => tap - delay).filter(time => from <= time < to)
+}
+
+// The times are in order, and have no delay in them.
+pub fn sort_out(plan: Plan, times: [Int]) -> Tally {
+  // Someone who rushes runs out of the silence's strokes, so the part goes on well beyond them.
+  slots = plan.pattern.slots(plan.first_slot(:wash), 2 * plan.first_slot(:spin))
+  strokes = slots.map(slot => plan.time_of(slot))
+  pairs = matching.match_taps(times, strokes, plan.gap()).pairs
+
+  var hits = List<Hit>(), strays = List<Int>()
+  for tap, time in times {
+    if pairs.get(hits.size) is some(pair) and pair.tap == tap {
+      hits.push(Hit { slot: slots[pair.stroke], error: time - strokes[pair.stroke] })
+    } else {
+      strays.push(time)
+    }
+  }
+
+  Tally { hits, strays }
+}
