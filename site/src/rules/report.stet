@@ -38,14 +38,17 @@ pub fn analyze(plan: Plan, taps: [Int], known_delay: Int = delay.usual_delay) ->
   })
 }
 
-// Someone who drags is cut off by the band, and hasn't missed the strokes that they didn't reach.
 fn missed_strokes(plan: Plan, parts: Timing) -> List<Int> {
-  deadline = F64(plan.start_of(:spin) - plan.gap() / 2)
-  plan.strokes(:soak, :spin).filter(slot => {
-    was_reached = slot < last_split(parts).slot
-      or F64(plan.time_of(slot)) + drift_beyond(parts, slot) < deadline
-    was_reached and parts.splits.all(split => split.slot != slot)
-  })
+  plan.strokes(:soak, :spin)
+    .filter(slot => is_due(plan, parts, slot) and parts.splits.all(split => split.slot != slot))
+}
+
+// Someone who drags is cut off by the band, and hasn't missed the strokes that they didn't reach.
+// The margin is for wobble, and is too short to excuse a stroke of someone who's in time.
+fn is_due(plan: Plan, parts: Timing, slot: Int) -> Bool {
+  deadline = plan.start_of(:spin) - min(plan.gap() / 2, plan.time_of(1))
+  slot < last_split(parts).slot
+    or F64(plan.time_of(slot)) + drift_beyond(parts, slot) < F64(deadline)
 }
 
 fn last_split(parts: Timing) -> Split { parts.splits.last() else panic("a timing has hits") }

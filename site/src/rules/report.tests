@@ -74,6 +74,13 @@ test "strokes that a slow player didn't reach aren't missed, but those after giv
   expect Player { missed_slots: [104, 108] }.report(pulse).missed == [104, 108]
 }
 
+test "whichever stroke of the silence is left out by someone who's in time, it's missed" {
+  plan = Plan { pattern: Pattern.all[each(0..5)], tempo: each(70, 100, 130), soak_bars: 2 }
+  for slot in plan.strokes(:soak, :spin) {
+    expect Player { delay: 60, missed_slots: [slot] }.report(plan).missed == [slot]
+  }
+}
+
 test "a fast player's taps beyond the last stroke aren't strays" {
   report = Player { slope: -15, strays: [16_320] }.report(pulse)
   expect report.strays == [] and report.strokes_due() == 8

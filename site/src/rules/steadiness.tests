@@ -22,6 +22,12 @@ test "a full triplet swing is steady, and uneven playing isn't" {
   expect not Marks(Player { wobble: [45, -45, 0] }.report(eighths)).is_steady()
 }
 
+test "missing two offbeats of twelve isn't steady, even if one is the last" {
+  offbeats = Plan { pattern: :offbeats, tempo: 100, soak_bars: 3 }
+  marks = Marks(Player { missed_slots: [90, 126] }.report(offbeats))
+  expect marks.slips == 2 and marks.strokes == 12 and not marks.is_steady()
+}
+
 test "hammering on the keys is never steady" (plan: Plan) {
   taps = List.filled_by(plan.start_of(:done) / 110, i => i * 110)
   if report.analyze(plan, taps) is :measured(found) { expect not Marks(found).is_steady() }
