@@ -6,6 +6,9 @@ import ./plan { Plan }
 
 const wash_beats = 16
 
+// People tap a little ahead of a band, but not by more than this.
+pub fn shortest_delay(plan: Plan) -> Int { -plan.time_of(1) }
+
 // The delays that are looked for, from `from` up to but not including `to`.
 pub data Span { from: Int, to: Int }
 
@@ -15,7 +18,12 @@ pub fn Span.has(self, delay: Int) -> Bool { @from <= delay < @to }
 // half of that, so theirs ends half a stroke beyond what's known of this device.
 pub fn Span.new(plan: Plan, known_delay: Int) -> Span {
   beat = plan.time_of(slots_per_beat)
-  to = if plan.pattern == :eighths { known_delay + beat / 4 } else { beat - beat / 4 }
+  to = if plan.pattern == :eighths {
+    known_delay + plan.time_of(1)
+  } else {
+    shortest_delay(plan) + beat
+  }
+
   Span { from: to - beat, to }
 }
 
@@ -24,7 +32,11 @@ pub fn rough_delay(plan: Plan, taps: [Int], known_delay: Int) -> Int {
   span = Span(plan, known_delay)
   if not plan.pattern.is_even() { return best_overlay(plan, taps, span) }
   votes = votes_of(beats_of_wash(plan), taps, span)
-  if votes.is_empty() { known_delay } else { median(votes) }
+  if votes.is_empty() { return known_delay }
+
+  // Only the eighths' span starts sooner than that, and there it means a long delay.
+  winner = median(votes)
+  if winner < shortest_delay(plan) { winner + plan.time_of(slots_per_beat) } else { winner }
 }
 
 // When an even part's first stroke of each beat is due.

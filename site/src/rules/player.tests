@@ -3,11 +3,13 @@ import ./plan { Plan }
 import ./report { Report }
 
 // All in milliseconds. In the silence, the player loses `slope` in each slot. `swing` holds back
-// every "&", and `wobble` is added to the silence's strokes in turn.
+// every "&", with `extra_swing` on top in the silence, and `wobble` is added to the silence's
+// strokes in turn.
 pub data Player {
   delay: Int = 0,
   slope: Int = 0,
   swing: Int = 0,
+  extra_swing: Int = 0,
   wobble: List<Int> = [0],
   missed_slots: List<Int> = [],
   strays: List<Int> = [],
@@ -19,7 +21,8 @@ pub fn Player.taps(self, plan: Plan) -> List<Int> {
     if @missed_slots.has(slot) { continue }
     silent_slots = slot - plan.first_slot(:soak)
     drift = if silent_slots < 0 { 0 } else { @slope * silent_slots + @wobble[i % @wobble.size] }
-    lilt = if slot % 4 == 2 { @swing } else { 0 }
+    swing = if silent_slots < 0 { @swing } else { @swing + @extra_swing }
+    lilt = if slot % 4 == 2 { swing } else { 0 }
     taps.push(plan.time_of(slot) + @delay + drift + lilt)
   }
 

@@ -2,6 +2,7 @@
 import ./delay
 import ./pattern { slots_per_beat }
 import ./plan { Plan, ms_per_minute }
+import ./swing
 import ./tally { Hit, Tally }
 import ./timing { Split, Timing }
 
@@ -26,7 +27,8 @@ pub fn analyze(plan: Plan, taps: [Int], known_delay: Int = delay.usual_delay) ->
   // Once the band is back the player falls in with it, so those taps say nothing of their pulse.
   Tally { hits, strays } = tally.sort_out(plan, tally.counted(plan, sorted, late, :spin))
   alone = hits.filter(hit => plan.first_slot(:soak) <= hit.slot < plan.first_slot(:spin))
-  parts = timing.separate(plan, alone) else return :quiet_soak
+  parts =
+    timing.separate(plan, alone, shared_lean: swing.beat_lean(plan, hits)) else return :quiet_soak
 
   :measured(Report {
     plan,

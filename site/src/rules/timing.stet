@@ -46,8 +46,18 @@ pub fn Timing.strongest_lilt(self) -> Lilt? { @lilts.max_by(lilt => lilt.lean.ab
 // lilt from tilting the tempo, and a tempo from looking like a lilt.
 type Lines { slope: F64, heights: Map<Int, F64> }
 
-// The hits are in order. Returns none if there are too few to tell the parts apart.
-pub fn separate(plan: Plan, hits: [Hit]) -> Timing? {
+// The hits are in order. Returns none if there are too few to tell the parts apart. Every stroke
+// after the silence's first slot has `shared_lean` in its lilt.
+pub fn separate(plan: Plan, hits: [Hit], shared_lean: Int = 0) -> Timing? {
+  leans = hits.map(hit => if hit.slot > plan.first_slot(:soak) { shared_lean } else { 0 })
+  upright = List.filled_by(hits.size, i => Hit { ..hits[i], error: hits[i].error - leans[i] })
+  var parts = try fit(plan, upright)
+  for i, lean in leans { parts.splits[i].lilt += F64(lean) }
+
+  parts
+}
+
+fn fit(plan: Plan, hits: [Hit]) -> Timing? {
   places = hits.group_by(hit => plan.pattern.place(hit.slot))
   if hits.size < places.size + spare_hits or not places.has(plan.pattern.anchor()) { return none }
 
@@ -110,12 +120,15 @@ fn consistent_lilts(
     lean = lines.height(place) - lines.height(anchor)
     chance = wobble * (1.0 / F64(hits.size) + 1.0 / F64(anchor_hits.size)).sqrt()
     has_repeated = hits.size > 1 and anchor_hits.size > 1
-    if has_repeated and lean.abs() >= max(faintest_lilt, standard_errors * chance) {
-      lilts.push(Lilt { place, lean })
-    }
+    if has_repeated and stands_out(lean, chance) { lilts.push(Lilt { place, lean }) }
   }
 
   lilts.sorted_by(lilt => lilt.place)
+}
+
+// Whether a lean is real, if wobble alone would give it a standard error of `chance`.
+pub fn stands_out(lean: F64, chance: F64) -> Bool {
+  lean.abs() >= max(faintest_lilt, standard_errors * chance)
 }
 
 fn trend_of(hits: [Hit], slope: F64, wobble: F64) -> Trend {

@@ -1,0 +1,30 @@
+// Keeps a change of swing, as the band stops, from passing for drift.
+//
+// A delay of more than half a stroke makes the eighths' "&" look like the beat, and nothing in the
+// wash can show that: the taps are those of someone who left out the first stroke. So drift mustn't
+// depend on which is which. The pulse has only moved as far as both of them have.
+import ./median { median }
+import ./plan { Plan }
+import ./tally { Hit }
+import ./timing
+
+// How many milliseconds late the beat's stroke became when the band stopped, without the pulse.
+pub fn beat_lean(plan: Plan, hits: [Hit]) -> Int {
+  if plan.pattern != :eighths { return 0 }
+  (soak, spin) = (plan.first_slot(:soak), plan.first_slot(:spin))
+  offbeats = hits.filter(hit => hit.slot < soak and plan.pattern.place(hit.slot) != 0)
+  if offbeats.is_empty() { return 0 }
+
+  // Under such a delay, the silence's first stroke is really the last of the wash.
+  parts = timing.separate(plan, hits.filter(hit => soak < hit.slot < spin)) else return 0
+  change = (parts.strongest_lilt()?.lean else 0.0) - F64(median(offbeats.map(hit => hit.error)))
+  chance = parts.wobble * (2.0 / F64(offbeats.size) + 4.0 / F64(parts.splits.size)).sqrt()
+  if not timing.stands_out(change, chance) { return 0 }
+
+  first = parts.splits[0]
+  beat_moved = first.drift - parts.slope * F64(first.slot - soak)
+  (beat_moved - in_common(beat_moved, beat_moved + change)).round().to_int_clamped()
+}
+
+// The part of two moves that they share, which is nothing if they go opposite ways.
+fn in_common(a: F64, b: F64) -> F64 { (0.0).clamp(min(a, b), max(a, b)) }

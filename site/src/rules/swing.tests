@@ -1,0 +1,45 @@
+import random
+import ./plan { Plan }
+import ./player { Player, report_of }
+import ./steadiness { Marks }
+
+const eighths = Plan { pattern: :eighths, tempo: 100, soak_bars: 4 }
+
+test "a swing that starts or stops with the soak isn't drift, at any delay under ¾ of a beat" {
+  (swing, extra_swing) = each((0, 100), (100, -100), (0, -60))
+  for delay in List.filled_by(55, i => 10 * i - 100) + [199, 449] {
+    expect Marks(Player { delay, swing, extra_swing }.report(eighths))
+      == Marks { drift: 0, drift_limit: 150, wobble: 0, slips: 0, strokes: 32 }
+  }
+}
+
+test "a jump of both strokes is still drift, whichever is taken for the beat" {
+  player = Player { delay: each(60, 250), extra_swing: 60 }
+  taps = player.taps(eighths).map(tap => if tap - player.delay >= 12_000 { tap + 40 } else { tap })
+  expect report_of(eighths, taps).landing().is_near(40.0, 2.0)
+}
+
+// The longer delay puts the band's return a stroke sooner in the player's part.
+test "rushing is measured through a change of swing" {
+  (delay, landing) = each((60, -192.0), (250, -186.0))
+  report = Player { delay, slope: -3, extra_swing: 90 }.report(eighths)
+  expect report.landing().round() == landing and report.tempo().to_fixed(1) == "102.0"
+}
+
+test "a beat that leans is lilt, so the parts still add up to each tap's error" {
+  report = Player { delay: 250, extra_swing: 100 }.report(eighths)
+  expect report.timing.splits[..4].map(it => it.lilt.round()) == [0.0, 0.0, 100.0, 0.0]
+  expect report.timing.splits.map(it => it.error().round())
+    == report.hits.filter(hit => 80 <= hit.slot < 144).map(hit => F64(hit.error))
+}
+
+test "wobble alone seldom makes the beat lean" {
+  var rng = random.new(3), leaned = 0
+  for _ in 0..100 {
+    hits = eighths.strokes(:wash, :spin)
+      .map(slot => Hit { slot, error: slot % 4 * 30 + (20.0 * rng.normal()).to_int_clamped() })
+    if beat_lean(eighths, hits) != 0 { leaned += 1 }
+  }
+
+  expect leaned <= 3
+}
