@@ -16,12 +16,25 @@ pub fn Pattern.has_stroke(self, slot: Int) -> Bool { @grid[slot.floor_mod(slots_
 
 // The slots that have a stroke, from `from` up to but not including `to`.
 pub fn Pattern.slots(self, from: Int, to: Int) -> List<Int> {
+  claim every slot in result { from <= slot < to and @has_stroke(slot) }
+  claim every slot in from..to {
+    if @has_stroke(slot) { result.has(slot) }
+  }
+
+  claim is_ascending(result)
+
   var slots = List<Int>()
   for slot in from..to {
     if @has_stroke(slot) { slots.push(slot) }
   }
 
   slots
+}
+
+pub spec fn is_ascending(slots: [Int]) -> Bool {
+  every later in 0..slots.size {
+    every earlier in 0..later { slots[earlier] < slots[later] }
+  }
 }
 
 // Where a slot falls in the cycle. Strokes in the same place share a lilt.
@@ -35,11 +48,16 @@ pub fn Pattern.is_even(self) -> Bool { self is :pulse | :eighths | :offbeats }
 
 // The fewest slots from one stroke to the next.
 pub fn Pattern.shortest_gap(self) -> Int {
-  slots = @slots(0, 2 * slots_per_bar)
-  var shortest = slots_per_bar
-  for i in 1..slots.size { shortest = min(shortest, slots[i] - slots[i - 1]) }
+  match self {
+    :pulse | :offbeats => 4
+    :eighths | :tresillo => 2
+    :telecoteco => 1
+  }
+}
 
-  shortest
+pub proof fn strokes_are_apart(part: Pattern, earlier: Int, later: Int) {
+  require earlier < later, part.has_stroke(earlier), part.has_stroke(later)
+  claim later - earlier >= part.shortest_gap()
 }
 
 // How a musician counts a slot aloud: 1 e & a, 2 e & a.

@@ -32,11 +32,29 @@ pub fn Plan.bars_in(self, phase: Phase) -> Int {
 }
 
 pub fn Plan.first_slot(self, phase: Phase) -> Int {
+  claim result == match phase {
+    :fill => 0
+    :wash => 16
+    :soak => 80
+    :spin => 80 + 16 * @soak_bars
+    :done => 112 + 16 * @soak_bars
+  }
+
   slots_per_bar * Phase.all[..Int(phase)].sum(earlier => @bars_in(earlier))
 }
 
 // Each time is rounded by itself, so that rounding never builds up into drift.
-pub fn Plan.time_of(self, slot: Int) -> Int { slot * ms_per_minute / (@tempo * slots_per_beat) }
+pub fn Plan.time_of(self, slot: Int) -> Int {
+  claim result == @due(slot)
+
+  slot * ms_per_minute / (@tempo * slots_per_beat)
+}
+
+// A quarter of a minute has as many slots as a minute has beats.
+pub spec fn Plan.due(self, slot: Int) -> Int {
+  opaque
+  15_000 * slot / @tempo
+}
 
 pub fn Plan.start_of(self, phase: Phase) -> Int { @time_of(@first_slot(phase)) }
 
@@ -44,7 +62,11 @@ pub fn Plan.phase_at(self, time: Int) -> Phase {
   Phase.all.last_where(phase => @start_of(phase) <= time) else :fill
 }
 
-pub fn Plan.is_silent_at(self, time: Int) -> Bool { @start_of(:soak) <= time < @start_of(:spin) }
+pub fn Plan.is_in_soak(self, slot: Int) -> Bool { @first_slot(:soak) <= slot < @first_slot(:spin) }
+
+pub spec fn Plan.in_silence(self, times: [Int]) -> [Int] {
+  times.filter(time => @due(80) <= time < @due(80 + 16 * @soak_bars))
+}
 
 // The slots of the player's strokes, from the start of one phase to the start of another.
 pub fn Plan.strokes(self, from: Phase, to: Phase) -> List<Int> {
@@ -53,3 +75,8 @@ pub fn Plan.strokes(self, from: Phase, to: Phase) -> List<Int> {
 
 // The shortest time from one stroke to the next.
 pub fn Plan.gap(self) -> Int { @time_of(@pattern.shortest_gap()) }
+
+pub proof fn due_grows(plan: Plan, from: Int, to: Int, apart: Int) {
+  require 0 <= from, 0 <= apart <= to - from
+  claim plan.due(to) - plan.due(from) >= plan.due(apart) >= 115 * apart
+}

@@ -6,51 +6,115 @@ import ./swing
 import ./tally { Hit, Tally }
 import ./timing { Split, Timing }
 
-// `hits` has every matched tap, with the band or alone. `missed` has the slots of the silence's
-// untapped strokes, and `strays` has the times of its unmatched taps. None of them has the delay.
-pub data Report {
-  plan: Plan,
-  delay: Int,
-  hits: List<Hit>,
-  timing: Timing,
-  missed: List<Int>,
-  strays: List<Int>,
+// `hits` has every matched tap, with the band or alone. The silence's strokes were due up to the
+// slot `cut_off`, and `missed` has the slots of those that weren't tapped. `strays` has the times
+// of its unmatched taps. The delay has been taken out of them all.
+//
+// Other files can't make or change one, so every report has come from `analyze`.
+pub type Report {
+  pub readonly plan: Plan,
+  pub readonly delay: Int,
+  pub readonly hits: List<Hit>,
+  pub readonly timing: Timing,
+  pub readonly cut_off: Int,
+  pub readonly missed: List<Int>,
+  pub readonly strays: List<Int>,
+}
+  // Each hit has a stroke of the part to itself, and those of the silence are the ones analyzed.
+  claim tally.are_in_order(@hits) and every hit in @hits { @plan.pattern.has_stroke(hit.slot) }
+  claim timing.are_splits_of(@timing.splits, @hits.filter(hit => @plan.is_in_soak(hit.slot)))
+  // Each stroke of the silence that was due is either tapped or missed.
+  claim are_untapped(@missed, @plan, @hits, @cut_off)
+
+pub spec fn are_untapped(missed: [Int], plan: Plan, hits: [Hit], cut_off: Int) -> Bool {
+  pattern.is_ascending(missed) and every slot: Int {
+    missed.has(slot)
+      == (plan.is_in_soak(slot)
+        and plan.pattern.has_stroke(slot)
+        and slot < cut_off
+        and every hit in hits { hit.slot != slot })
+  }
 }
 
 pub type Outcome = measured(Report) | quiet_wash | quiet_soak
 
 // `taps` are times in any order. `known_delay` is what this device has shown before.
 pub fn analyze(plan: Plan, taps: [Int], known_delay: Int = delay.usual_delay) -> Outcome {
+  claim if result is :measured(report) { report.plan == plan and report.accounts_for(taps) }
+  claim if result is :measured(report) { report.is_cut_off_fairly() }
+
   sorted = taps.sorted()
   late = delay.measure(plan, sorted, known_delay) else return :quiet_wash
 
   // Once the band is back the player falls in with it, so those taps say nothing of their pulse.
-  Tally { hits, strays } = tally.sort_out(plan, tally.counted(plan, sorted, late, :spin))
-  alone = hits.filter(hit => plan.first_slot(:soak) <= hit.slot < plan.first_slot(:spin))
-  parts =
-    timing.separate(plan, alone, shared_lean: swing.beat_lean(plan, hits)) else return :quiet_soak
+  times = tally.counted(plan, sorted, late, :spin)
+  proof permutation_map(sorted, taps, tap => tap - late)
+  prove is_permutation(plan.in_silence(times), plan.in_silence(taps.map(tap => tap - late)))
+  :measured(report_on(plan, times, late) else return :quiet_soak)
+}
 
-  :measured(Report {
+// Each tap of the silence is one hit or one stray, and the silence has no others.
+pub spec fn Report.accounts_for(self, taps: [Int]) -> Bool {
+  is_permutation(@silent_hits() + @strays, @plan.in_silence(taps.map(tap => tap - @delay)))
+}
+
+// When the hits that fell in the silence were tapped, whichever strokes they were for.
+pub spec fn Report.silent_hits(self) -> [Int] {
+  @plan.in_silence(@hits.map(hit => hit.time(@plan)))
+}
+
+// A stroke is only excused if the drift would have put it within a slot of the band's return.
+pub spec fn Report.is_cut_off_fairly(self) -> Bool {
+  spin = @plan.first_slot(:spin)
+  @cut_off == spin or @plan.due(@cut_off) + whole_ms(@furthest()) >= @plan.due(spin) - @plan.due(1)
+}
+
+fn report_on(plan: Plan, times: [Int], late: Int) -> Report? {
+  claim if result is some(report) {
+    report.plan == plan and report.delay == late and report.is_cut_off_fairly()
+  }
+
+  claim if result is some(report) {
+    is_permutation(report.silent_hits() + report.strays, plan.in_silence(times))
+  }
+
+  Tally { hits, strays } = tally.sort_out(plan, times)
+  alone = hits.filter(hit => plan.is_in_soak(hit.slot))
+  parts = try timing.separate(plan, alone, shared_lean: swing.beat_lean(plan, hits))
+  cut_off = first_unreached(plan, parts)
+
+  Report {
     plan,
     delay: late,
     hits,
     timing: parts,
-    missed: missed_strokes(plan, parts),
-    strays: strays.filter(time => plan.is_silent_at(time)),
-  })
+    cut_off,
+    missed: untapped(plan, hits, cut_off),
+    strays: strays.filter(time => plan.start_of(:soak) <= time < plan.start_of(:spin)),
+  }
 }
 
-fn missed_strokes(plan: Plan, parts: Timing) -> List<Int> {
-  plan.strokes(:soak, :spin)
-    .filter(slot => is_due(plan, parts, slot) and parts.splits.all(split => split.slot != slot))
+fn untapped(plan: Plan, hits: [Hit], cut_off: Int) -> List<Int> {
+  claim are_untapped(result, plan, hits, cut_off)
+
+  plan.strokes(:soak, :spin).filter(slot => slot < cut_off and hits.all(hit => hit.slot != slot))
 }
 
 // Someone who drags is cut off by the band, and hasn't missed the strokes that they didn't reach.
 // The margin is for wobble, and is too short to excuse a stroke of someone who's in time.
-fn is_due(plan: Plan, parts: Timing, slot: Int) -> Bool {
+fn first_unreached(plan: Plan, parts: Timing) -> Int {
   deadline = plan.start_of(:spin) - min(plan.gap() / 2, plan.time_of(1))
-  slot < last_split(parts).slot
-    or F64(plan.time_of(slot)) + drift_beyond(parts, slot) < F64(deadline)
+
+  // Nobody is excused by more drift than they're judged on.
+  judged = whole_ms(furthest_drift(plan, parts))
+  plan.strokes(:soak, :spin).first_where(slot => {
+    slot > last_split(parts).slot
+      and plan.time_of(slot) + min(whole_ms(drift_beyond(parts, slot)), judged) >= deadline
+  }) else plan.first_slot(:spin)
+}
+
+pub fn whole_ms(time: F64) -> Int {
+  time.round().to_int() else panic("a round's figures are finite")
 }
 
 fn last_split(parts: Timing) -> Split { parts.splits.last() else panic("a timing has hits") }
@@ -65,8 +129,11 @@ fn drift_beyond(parts: Timing, slot: Int) -> F64 {
 pub fn Report.landing(self) -> F64 { drift_beyond(@timing, @plan.first_slot(:spin)) }
 
 // The furthest that their pulse got from the band's, either way.
-pub fn Report.furthest(self) -> F64 {
-  max(@landing().abs(), @timing.splits.map(split => split.drift.abs()).max() else 0.0)
+pub fn Report.furthest(self) -> F64 { furthest_drift(@plan, @timing) }
+
+fn furthest_drift(plan: Plan, parts: Timing) -> F64 {
+  landing = drift_beyond(parts, plan.first_slot(:spin))
+  max(landing.abs(), parts.splits.map(split => split.drift.abs()).max() else 0.0)
 }
 
 // How many milliseconds the player's beat lasted in the silence.

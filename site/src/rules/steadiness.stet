@@ -1,5 +1,5 @@
 // Decides whether a round was steady. Lilt is a matter of style, so it isn't judged.
-import ./report { Report }
+import ./report { Report, whole_ms }
 
 pub const wobble_limit = 30
 const strokes_per_slip = 8
@@ -11,9 +11,9 @@ pub data Marks { drift: Int, drift_limit: Int, wobble: Int, slips: Int, strokes:
 // The limit on drift is one slot however long the silence is, which makes long silences hard.
 pub fn Marks.new(report: Report) -> Marks {
   Marks {
-    drift: report.furthest().round().to_int_clamped(),
+    drift: whole_ms(report.furthest()),
     drift_limit: report.plan.time_of(1),
-    wobble: report.timing.wobble.round().to_int_clamped(),
+    wobble: whole_ms(report.timing.wobble),
     slips: report.missed.size + report.strays.size,
     strokes: report.strokes_due(),
   }

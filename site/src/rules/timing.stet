@@ -49,6 +49,8 @@ type Lines { slope: F64, heights: Map<Int, F64> }
 // The hits are in order. Returns none if there are too few to tell the parts apart. Every stroke
 // after the silence's first slot has `shared_lean` in its lilt.
 pub fn separate(plan: Plan, hits: [Hit], shared_lean: Int = 0) -> Timing? {
+  claim if result is some(found) { are_splits_of(found.splits, hits) }
+
   leans = hits.map(hit => if hit.slot > plan.first_slot(:soak) { shared_lean } else { 0 })
   upright = List.filled_by(hits.size, i => Hit { ..hits[i], error: hits[i].error - leans[i] })
   var parts = try fit(plan, upright)
@@ -57,7 +59,13 @@ pub fn separate(plan: Plan, hits: [Hit], shared_lean: Int = 0) -> Timing? {
   parts
 }
 
+pub spec fn are_splits_of(splits: [Split], hits: [Hit]) -> Bool {
+  splits.size == hits.size and every i in 0..hits.size { splits[i].slot == hits[i].slot }
+}
+
 fn fit(plan: Plan, hits: [Hit]) -> Timing? {
+  claim if result is some(found) { are_splits_of(found.splits, hits) }
+
   places = hits.group_by(hit => plan.pattern.place(hit.slot))
   if hits.size < places.size + spare_hits or not places.has(plan.pattern.anchor()) { return none }
 
