@@ -1,5 +1,7 @@
 import ./music/speaker { Speaker, WebAudio }
 import ./performance
+import ./rules/ladder
+import ./rules/report
 import ./saved
 import ./views/controls { Controls }
 import ./views/history { History }
@@ -7,6 +9,9 @@ import ./views/results { Results }
 import ./views/stage { Stage }
 
 with Speaker = WebAudio {}
+
+// No handler can lengthen a silence with an old report, or count the same one at a later press.
+claim before ladder.Ladder.record(_, round) { report.analyze returned :measured(round) }
 
 view Page() {
   <main

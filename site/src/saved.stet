@@ -6,7 +6,6 @@ import ./rules/logbook { Entry }
 import ./rules/pattern { Pattern }
 import ./rules/plan { Plan, SoakBars, Tempo }
 import ./rules/report { Report }
-import ./rules/steadiness { Marks }
 
 pub data Settings { pattern: Pattern = :pulse, tempo: Tempo = 100, hears_taps: Bool = true }
 pub Settings is Json
@@ -34,6 +33,6 @@ pub fn shorten_soak() {
 }
 
 pub fn record(round: Report) {
-  @ladder_slot.change(it => it.record(round.plan, Marks(round)))
+  @ladder_slot.change(it => it.record(round))
   @log_slot.change(it => logbook.add(edit it, round))
 }

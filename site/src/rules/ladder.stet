@@ -2,6 +2,7 @@
 import json { Json }
 import ./pattern { Pattern }
 import ./plan { Plan, SoakBars }
+import ./report { Report }
 import ./steadiness { Marks }
 
 pub const longest_soak = 16
@@ -10,7 +11,7 @@ pub const soak_lengths: [SoakBars] = [2, 3, 4, 6, 8, 12, longest_soak]
 // A position in `soak_lengths`.
 type Rung = Int where 0 <= it < soak_lengths.size
 
-// Other files can't write `rungs`, so only the two methods below ever change a silence.
+// Other files can't write `rungs`, so only `record` and `shorten` ever change a silence.
 pub type Ladder { rungs: Map<Pattern, Rung> = Map() }
 pub Ladder is Json
 
@@ -20,9 +21,22 @@ fn Ladder.rung(self, pattern: Pattern) -> Rung { @rungs.get(pattern) else 0 }
 
 pub fn Ladder.bars(self, pattern: Pattern) -> SoakBars { soak_lengths[@rung(pattern)] }
 
+// It takes a report, and not its figures, since a report can only come from taps.
+pub fn Ladder.record(edit self, round: Report) {
+  claim every pattern: Pattern {
+    (@bars(pattern) > old @bars(pattern))
+      == (Marks(round).is_steady()
+        and pattern == round.plan.pattern
+        and old @bars(pattern) == round.plan.soak_bars
+        and round.plan.soak_bars < longest_soak)
+  }
+
+  @climb(round.plan, Marks(round))
+}
+
 // The ladder may have moved in another tab while `played` was going on. A round only counts for the
 // length that it was played at.
-pub fn Ladder.record(edit self, played: Plan, marks: Marks) {
+fn Ladder.climb(edit self, played: Plan, marks: Marks) {
   claim every pattern: Pattern {
     (@bars(pattern) > old @bars(pattern))
       == (marks.is_steady()

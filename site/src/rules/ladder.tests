@@ -6,10 +6,7 @@ const steady = Marks { drift: 0, drift_limit: 150, wobble: 0, slips: 0, strokes:
 test "steady rounds climb every rung, and then stay at the top" {
   var ladder = Ladder(), lengths = List<Int>()
   for _ in 0..8 {
-    ladder.record(
-      Plan { pattern: :tresillo, tempo: 100, soak_bars: ladder.bars(:tresillo) },
-      steady,
-    )
+    ladder.climb(Plan { pattern: :tresillo, tempo: 100, soak_bars: ladder.bars(:tresillo) }, steady)
     lengths.push(ladder.bars(:tresillo))
   }
 

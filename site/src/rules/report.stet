@@ -66,7 +66,9 @@ pub spec fn Report.silent_hits(self) -> [Int] {
 // A stroke is only excused if the drift would have put it within a slot of the band's return.
 pub spec fn Report.is_cut_off_fairly(self) -> Bool {
   spin = @plan.first_slot(:spin)
-  @cut_off == spin or @plan.due(@cut_off) + whole_ms(@furthest()) >= @plan.due(spin) - @plan.due(1)
+  @cut_off == spin
+    or @cut_off >= 0
+      and @plan.due(@cut_off) + whole_ms(@furthest()) >= @plan.due(spin) - @plan.due(1)
 }
 
 fn report_on(plan: Plan, times: [Int], late: Int) -> Report? {

@@ -1,5 +1,7 @@
 // Decides whether a round was steady. Lilt is a matter of style, so it isn't judged.
-import ./report { Report, whole_ms }
+import ./plan { Plan, due_grows }
+import ./report { Report, analyze, whole_ms }
+import ./tally
 
 pub const wobble_limit = 30
 const strokes_per_slip = 8
@@ -10,6 +12,13 @@ pub data Marks { drift: Int, drift_limit: Int, wobble: Int, slips: Int, strokes:
 
 // The limit on drift is one slot however long the silence is, which makes long silences hard.
 pub fn Marks.new(report: Report) -> Marks {
+  // No tap's drift goes unjudged.
+  claim if result.stayed_close() {
+    every split in report.timing.splits { split.drift.abs() <= F64(report.plan.time_of(1)) + 1.0 }
+  }
+
+  claim if result.was_even() { report.timing.wobble <= 31.0 }
+
   Marks {
     drift: whole_ms(report.furthest()),
     drift_limit: report.plan.time_of(1),
@@ -26,3 +35,79 @@ pub fn Marks.was_even(self) -> Bool { @wobble <= wobble_limit }
 pub fn Marks.kept_going(self) -> Bool { @slips <= @slip_limit() }
 
 pub fn Marks.is_steady(self) -> Bool { @stayed_close() and @was_even() and @kept_going() }
+
+// In terms of the taps themselves: a steady round has at most one untapped stroke or unmatched tap
+// for every eight strokes of its silence. Only a stroke in the last eighth note can be excused.
+pub proof fn steady_round_was_played(plan: Plan, taps: [Int], known_delay: Int) {
+  claim if analyze(plan, taps, known_delay) returns :measured(round)
+      and Marks(round) returns marks
+      and marks.is_steady() {
+    8 * (untapped_strokes(round).size + unmatched_taps(round, taps)) <= silent_strokes(plan).size
+  }
+
+  if analyze(plan, taps, known_delay) returns :measured(round)
+      and Marks(round) returns marks
+      and marks.is_steady() {
+    prove unmatched_taps(round, taps) == round.strays.size
+    untapped_are_missed(round)
+    due_are_strokes(round)
+  }
+}
+
+spec fn silent_strokes(plan: Plan) -> [Int] {
+  range_list(80, 80 + 16 * plan.soak_bars)
+    .filter(slot => plan.pattern.grid[slot.floor_mod(16)] == 'x')
+}
+
+spec fn untapped_strokes(report: Report) -> [Int] {
+  silent_strokes(report.plan).filter(
+    slot => slot < report.plan.first_slot(:spin) - 2
+      and every hit in report.hits { hit.slot != slot }
+  )
+}
+
+spec fn unmatched_taps(report: Report, taps: [Int]) -> Int {
+  report.plan.in_silence(taps.map(tap => tap - report.delay)).size - report.silent_hits().size
+}
+
+proof fn due_are_strokes(report: Report) {
+  claim report.timing.splits.size + report.missed.size <= silent_strokes(report.plan).size
+
+  alone = report.hits.filter(hit => report.plan.is_in_soak(hit.slot))
+  prove tally.are_in_order(alone)
+  due = alone.map(hit => hit.slot) + report.missed
+  prove every slot in report.missed { report.missed.has(slot) }
+  prove every slot in due {
+    report.plan.is_in_soak(slot) and report.plan.pattern.has_stroke(slot)
+  }
+
+  prove every slot in due { silent_strokes(report.plan).has(slot) } by {
+    is_silent_stroke(report.plan, slot)
+  }
+
+  prove every hit in alone { not report.missed.has(hit.slot) }
+  prove due.all_distinct(slot => slot)
+  pigeonhole(due, slot => slot, silent_strokes(report.plan))
+}
+
+proof fn untapped_are_missed(report: Report) {
+  require report.is_cut_off_fairly(), whole_ms(report.furthest()) <= report.plan.due(1)
+  claim untapped_strokes(report).size <= report.missed.size
+
+  (plan, cut_off, spin) = (report.plan, report.cut_off, report.plan.first_slot(:spin))
+  if cut_off < spin - 2 {
+    due_grows(plan, cut_off, cut_off + 1, 1)
+    due_grows(plan, cut_off + 1, cut_off + 2, 1)
+    due_grows(plan, cut_off + 2, spin, 1)
+  }
+
+  prove cut_off >= spin - 2
+  pigeonhole(untapped_strokes(report), slot => slot, report.missed)
+}
+
+proof fn is_silent_stroke(plan: Plan, slot: Int) {
+  require plan.is_in_soak(slot), plan.pattern.has_stroke(slot)
+  claim silent_strokes(plan).has(slot)
+
+  prove range_list(80, 80 + 16 * plan.soak_bars)[slot - 80] == slot
+}
