@@ -35,6 +35,27 @@ fn sampled_errors(plan: Plan, hits: [Hit]) -> List<Int> {
   hits.filter(hit => is_sample(plan, hit.slot)).map(hit => hit.error)
 }
 
+// If an extra delay all goes to the first guess, it all goes to the measurement.
+pub proof fn measure_shifts(plan: Plan, taps: [Int], delayed: [Int], extra: Int, known_delay: Int) {
+  require is_shifted(taps, delayed, extra)
+  require measure(plan, taps, known_delay) returns _, measure(plan, delayed, known_delay) returns _
+  require guess.rough_delay(plan, delayed, known_delay)
+    == guess.rough_delay(plan, taps, known_delay) + extra
+  claim match (measure(plan, taps, known_delay), measure(plan, delayed, known_delay)) {
+    (some(short), some(long)) => long == short + extra
+    (short, long) => short == long
+  }
+
+  tally.counted_alike(
+    plan,
+    taps,
+    guess.rough_delay(plan, taps, known_delay),
+    delayed,
+    guess.rough_delay(plan, delayed, known_delay),
+    :soak,
+  )
+}
+
 // Delay every hit by the same amount, and all of it goes to the estimate.
 pub proof fn estimate_shifts(plan: Plan, hits: [Hit], delayed: [Hit], extra: Int) {
   require delayed.size == hits.size

@@ -1,8 +1,10 @@
 // A first guess at the device's delay, which lets matching begin. A guess that's a stroke out
 // shifts every match, so it mustn't hang on whether one stroke was tapped.
-import ./median { median }
+import ./median { is_shifted, median, median_shifts }
 import ./pattern { slots_per_beat }
 import ./plan { Plan }
+
+part proofs/guess
 
 const wash_beats = 16
 
@@ -30,13 +32,46 @@ pub fn Span.new(plan: Plan, known_delay: Int) -> Span {
 // The taps are in order. `known_delay` is what this device has shown before.
 pub fn rough_delay(plan: Plan, taps: [Int], known_delay: Int) -> Int {
   span = Span(plan, known_delay)
-  if not plan.pattern.is_even() { return best_overlay(plan, taps, span) }
+  if not plan.pattern.is_even() {
+    return best_overlay(strokes_of_wash(plan), taps, plan.gap() / 2, span)
+  }
+
   votes = votes_of(beats_of_wash(plan), taps, span)
   if votes.is_empty() { return known_delay }
 
   // Only the eighths' span starts sooner than that, and there it means a long delay.
   winner = median(votes)
   if winner < shortest_delay(plan) { winner + plan.time_of(slots_per_beat) } else { winner }
+}
+
+// The ends of the span are where one stroke's delay can't be told from the next one's. This says
+// that `extra` more delay, which turns `taps` into `delayed`, takes nothing across them.
+pub spec fn stays_in_span(
+  plan: Plan,
+  taps: [Int],
+  delayed: [Int],
+  extra: Int,
+  known_delay: Int,
+) -> Bool {
+  span = Span(plan, known_delay)
+  extra >= 0
+    and rough_delay(plan, taps, known_delay) + extra < span.to
+    and if plan.pattern.is_even() {
+      beats = beats_of_wash(plan)
+      any due in beats {
+        any tap in taps { span.from <= tap - due < span.to }
+      } and nothing_crosses(beats, taps, extra, span)
+    } else {
+      rough_delay(plan, delayed, known_delay) - extra >= span.from
+    }
+}
+
+spec fn nothing_crosses(beats: [Int], taps: [Int], extra: Int, span: Span) -> Bool {
+  every due in beats {
+    every tap in taps {
+      (span.from <= tap - due < span.to) == (span.from <= tap + extra - due < span.to)
+    }
+  }
 }
 
 // When an even part's first stroke of each beat is due.
@@ -48,29 +83,65 @@ fn beats_of_wash(plan: Plan) -> List<Int> {
 // Each beat votes for the delay of the last tap in its span. Among eighths that's the beat's own,
 // however late the "&" before it was, and whether or not that was played.
 fn votes_of(beats: [Int], taps: [Int], span: Span) -> List<Int> {
+  claim result == exact_votes(beats, taps, span)
+
   var votes = List<Int>()
-  for due in beats {
+  for at, due in beats {
+    invariant votes == exact_votes(beats[..at], taps, span)
+
     if taps.last_where(tap => span.has(tap - due)) is some(last) { votes.push(last - due) }
   }
 
   votes
 }
 
+fn strokes_of_wash(plan: Plan) -> List<Int> {
+  plan.strokes(:wash, :soak).map(slot => plan.time_of(slot))
+}
+
 // An uneven part fits its taps in only one way, so this is the shift that best lays the wash's
 // strokes on them.
-fn best_overlay(plan: Plan, taps: [Int], span: Span) -> Int {
-  strokes = plan.strokes(:wash, :soak).map(slot => plan.time_of(slot))
-  reach = plan.gap() / 2
-  List
-      .filled_by(span.to - span.from, i => span.from + i)
-      .min_by(delay => strokes.sum(due => distance_to_tap(taps, due + delay, reach).pow(2)))
-    else panic("a span isn't empty")
+fn best_overlay(strokes: [Int], taps: [Int], reach: Int, span: Span) -> Int {
+  claim if is_in_order(taps) { is_best_overlay(result, strokes, taps, reach, span) }
+  require span.from < span.to
+
+  var best = span.from, least = misfit(strokes, taps, reach, best)
+  for delay in span.from + 1..span.to {
+    invariant span.from <= best < delay
+    invariant if is_in_order(taps) {
+      least == exact_misfit(strokes, taps, reach, best) and every other in span.from..delay {
+        exact_misfit(strokes, taps, reach, other) >= least + Int(other < best)
+      }
+    }
+
+    cost = misfit(strokes, taps, reach, delay)
+    if cost < least { (best, least) = (delay, cost) }
+  }
+
+  best
+}
+
+fn misfit(strokes: [Int], taps: [Int], reach: Int, delay: Int) -> Int {
+  claim if is_in_order(taps) { result == exact_misfit(strokes, taps, reach, delay) }
+
+  strokes.sum(due => {
+    distance = distance_to_tap(taps, due + delay, reach)
+    distance * distance
+  })
 }
 
 fn distance_to_tap(taps: [Int], time: Int, reach: Int) -> Int {
+  claim if is_in_order(taps) { result == exact_distance(taps, time, reach) }
+
   next = taps.partition_point(tap => tap < time)
   var distance = reach
   if next > 0 { distance = min(distance, time - taps[next - 1]) }
   if next < taps.size { distance = min(distance, taps[next] - time) }
   distance
+}
+
+pub spec fn is_in_order(taps: [Int]) -> Bool {
+  every later in 0..taps.size {
+    every earlier in 0..later { taps[earlier] <= taps[later] }
+  }
 }

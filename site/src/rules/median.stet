@@ -2,6 +2,7 @@
 
 pub fn median(values: [Int]) -> Int {
   require not values.is_empty()
+  claim values.has(result)
 
   values.sorted()[values.size / 2]
 }
@@ -14,7 +15,14 @@ pub proof fn median_shifts(values: [Int], shifted: [Int], extra: Int) {
   require values.size > 0 and is_shifted(values, shifted, extra)
   claim median(shifted) == median(values) + extra
 
-  // Shifting and then sorting gives the same list as sorting and then shifting.
+  sorting_shifts(values, shifted, extra)
+}
+
+// Shifting and then sorting gives the same list as sorting and then shifting.
+pub proof fn sorting_shifts(values: [Int], shifted: [Int], extra: Int) {
+  require is_shifted(values, shifted, extra)
+  claim is_shifted(values.sorted(), shifted.sorted(), extra)
+
   permutation_map(values.sorted(), values, value => value + extra)
   permutation_sorted(shifted.sorted(), values.sorted().map(value => value + extra), (a, b) => a < b)
 }

@@ -1,5 +1,7 @@
 // Goes from the taps of a round to all that the page says about it.
 import ./delay
+import ./guess
+import ./median { is_shifted, sorting_shifts }
 import ./pattern { slots_per_beat }
 import ./plan { Plan, ms_per_minute }
 import ./swing
@@ -146,3 +148,31 @@ pub fn Report.beat(self) -> F64 {
 pub fn Report.tempo(self) -> F64 { F64(ms_per_minute) / @beat() }
 
 pub fn Report.strokes_due(self) -> Int { @timing.splits.size + @missed.size }
+
+// Delay every tap by the same amount, and all of it goes to the report's delay. The matches, the
+// drift and every other figure stay just as they were, however rough the playing is.
+pub proof fn delay_is_never_drift(
+  plan: Plan,
+  taps: [Int],
+  delayed: [Int],
+  extra: Int,
+  known_delay: Int,
+) {
+  require is_shifted(taps, delayed, extra)
+  require analyze(plan, taps, known_delay) returns _, analyze(plan, delayed, known_delay) returns _
+  require guess.stays_in_span(plan, taps.sorted(), delayed.sorted(), extra, known_delay)
+
+  claim match (analyze(plan, taps, known_delay), analyze(plan, delayed, known_delay)) {
+    (:measured(plain), :measured(late)) =>
+      late.delay == plain.delay + extra and identical(late, Report { ..plain, delay: late.delay })
+    (plain, late) => identical(plain, late)
+  }
+
+  sorting_shifts(taps, delayed, extra)
+  guess.guess_shifts(plan, taps.sorted(), delayed.sorted(), extra, known_delay)
+  delay.measure_shifts(plan, taps.sorted(), delayed.sorted(), extra, known_delay)
+  if delay.measure(plan, taps.sorted(), known_delay) is some(short)
+      and delay.measure(plan, delayed.sorted(), known_delay) is some(long) {
+    tally.counted_alike(plan, taps.sorted(), short, delayed.sorted(), long, :spin)
+  }
+}

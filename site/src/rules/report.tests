@@ -35,6 +35,51 @@ test "a device's delay changes nothing in the report but the delay" (
     == Report { ..plain, delay: plain.delay + late }
 }
 
+// The least and the greatest delay that a part is read right under, as README.md gives them.
+fn delay_range(plan: Plan, known_delay: Int) -> (Int, Int) {
+  sixteenth = 15_000 / plan.tempo
+  if plan.pattern == :eighths {
+    return (known_delay - sixteenth, known_delay + sixteenth - 1)
+  }
+
+  (-sixteenth, 3 * sixteenth - 1)
+}
+
+test "nor does any other delay in the range, on a first visit or a later one" (
+  plan: Plan,
+  known_delay: u8,
+  slope: Slope,
+  share: u8,
+) {
+  // A swing would hold back every one of the offbeats, which is just more delay.
+  swing = if plan.pattern == :offbeats { 0 } else { plan.gap() / 3 }
+  player = Player {
+    slope,
+    swing,
+    extra_swing: -20,
+    wobble: [9, -14, 0],
+    missed_slots: [16, 78, 86],
+    strays: [13_000],
+  }
+
+  (least, greatest) = delay_range(plan, known_delay)
+  :measured(plain) = analyze(plan, Player { ..player, delay: known_delay }.taps(plan), known_delay)
+    else panic("it was played")
+  expect plain.delay == known_delay
+
+  // Each stroke's time is rounded, which blurs the range's start by a millisecond or two.
+  for delay in [least + 2, greatest, least + 2 + (greatest - least - 2) * share / 255] {
+    expect analyze(plan, Player { ..player, delay }.taps(plan), known_delay)
+      == :measured(Report { ..plain, delay })
+  }
+}
+
+test "nothing that's tapped in the silence moves the delay" (plan: Plan, times: List<u16>) {
+  with_band = wandering_taps(plan, times.size)[..plan.strokes(:wash, :soak).size]
+  alone = times.map(time => plan.start_of(:soak) + 70 + Int(time) % 3000).sorted()
+  expect delay.measure(plan, with_band.list() + alone, 50) == delay.measure(plan, with_band, 50)
+}
+
 test "a missed stroke leaves every other tap's error as it was" (
   plan: Plan,
   slope: Slope,

@@ -13,6 +13,15 @@ test "a swing that starts or stops with the soak isn't drift, at any delay under
   }
 }
 
+test "nor is it at any other speed" (plan: Plan, share: u8, starts: Bool) {
+  played = Plan { ..plan, pattern: :eighths }
+  triplet = played.gap() / 3
+  (swing, extra_swing) = if starts { (0, triplet) } else { (triplet, -triplet) }
+  delay = played.time_of(3) * share / 256
+  marks = Marks(Player { delay, swing, extra_swing }.report(played))
+  expect marks.drift <= 1 and marks.wobble <= 1 and marks.slips == 0
+}
+
 test "a jump of both strokes is still drift, whichever is taken for the beat" {
   player = Player { delay: each(60, 250), extra_swing: 60 }
   taps = player.taps(eighths).map(tap => if tap - player.delay >= 12_000 { tap + 40 } else { tap })

@@ -56,3 +56,19 @@ pub fn sort_out(plan: Plan, times: [Int]) -> Tally {
 
   Tally { hits, strays }
 }
+
+pub proof fn counted_alike(
+  plan: Plan,
+  taps: [Int],
+  short: Int,
+  delayed: [Int],
+  long: Int,
+  until: Phase,
+) {
+  require delayed.size == taps.size,
+    every i in 0..taps.size { delayed[i] - long == taps[i] - short }
+  require counted(plan, taps, short, until) returns _, counted(plan, delayed, long, until) returns _
+  claim identical(counted(plan, taps, short, until), counted(plan, delayed, long, until))
+
+  prove taps.map(tap => tap - short) == delayed.map(tap => tap - long)
+}

@@ -52,6 +52,19 @@ test "swing is a share of the player's own beat, and is steady" {
     == "Compared with the beat, you kept playing the “&” about 100 ms late."
 }
 
+test "on a first visit, a long delay doesn't turn a swing in the soak into drift" {
+  tab = open_tab("/")
+  tab.store(:local, "ladder", `{"rungs":[["eighths",2]]}`)
+  tab.click("Quick wash: Eighths, even or swung")
+  plan = Plan { pattern: :eighths, tempo: 100, soak_bars: 4 }
+  play(tab, Player { delay: each(60, 250), extra_swing: 100 }, plan: plan)
+  expect tab.texts(css(".checks li")) == [
+    "Drifted up to 0 ms within the limit of 150 ms",
+    "Wobbled by 0 ms within the limit of 30 ms",
+    "0 missed or stray within the limit of 4",
+  ]
+}
+
 test "a lilt in a two-beat figure is named by its beats" {
   tab = open_tab("/")
   tab.click("Mixed colors: Three, three, two")
