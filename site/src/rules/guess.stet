@@ -1,6 +1,6 @@
 // A first guess at the device's delay, which lets matching begin. A guess that's a stroke out
 // shifts every match, so it mustn't hang on whether one stroke was tapped.
-import ./median { is_shifted, median, median_shifts }
+import ./median { is_shifted, majority_wins, median, median_shifts }
 import ./pattern { slots_per_beat }
 import ./plan { Plan }
 
@@ -42,6 +42,43 @@ pub fn rough_delay(plan: Plan, taps: [Int], known_delay: Int) -> Int {
   // Only the eighths' span starts sooner than that, and there it means a long delay.
   winner = median(votes)
   if winner < shortest_delay(plan) { winner + plan.time_of(slots_per_beat) } else { winner }
+}
+
+// If nine of an even part's sixteen beats are clearly tapped, the guess is among their delays. It
+// doesn't matter what's missed or added anywhere else, or how heavy the swing is.
+pub proof fn guess_follows_the_beats(
+  plan: Plan,
+  taps: [Int],
+  known_delay: Int,
+  least: Int,
+  most: Int,
+) {
+  require plan.pattern.is_even(), is_in_order(taps), rough_delay(plan, taps, known_delay) returns _
+  require is_in_range(plan, known_delay, least, most)
+  require beats_of_wash(plan)
+      .count(due => is_clear(due, taps, least, most, Span(plan, known_delay).to))
+    >= 9
+  claim least <= rough_delay(plan, taps, known_delay) <= most
+
+  clear_beats_vote(beats_of_wash(plan), taps, least, most, Span(plan, known_delay))
+  majority_wins(votes_of(beats_of_wash(plan), taps, Span(plan, known_delay)), least, most)
+}
+
+// The range is from a sixteenth early to three late, and for eighths a sixteenth either side of the
+// known delay.
+pub spec fn is_in_range(plan: Plan, known_delay: Int, least: Int, most: Int) -> Bool {
+  -plan.due(1) <= least
+    and if plan.pattern == :eighths {
+      known_delay + plan.due(1) - plan.due(2) <= least and most < known_delay + plan.due(1)
+    } else {
+      most < plan.due(4) - plan.due(1)
+    }
+}
+
+// The beat has a tap that's from `least` to `most` late, and no other follows before `limit`.
+pub spec fn is_clear(due: Int, taps: [Int], least: Int, most: Int, limit: Int) -> Bool {
+  any tap in taps { least <= tap - due <= most }
+    and every tap in taps { not (most < tap - due < limit) }
 }
 
 // The ends of the span are where one stroke's delay can't be told from the next one's. This says

@@ -26,3 +26,16 @@ pub proof fn sorting_shifts(values: [Int], shifted: [Int], extra: Int) {
   permutation_map(values.sorted(), values, value => value + extra)
   permutation_sorted(shifted.sorted(), values.sorted().map(value => value + extra), (a, b) => a < b)
 }
+
+pub proof fn majority_wins(values: [Int], least: Int, most: Int) {
+  require 2 * values.count(value => least <= value <= most) > values.size
+  claim least <= median(values) <= most
+
+  (sorted, middle) = (values.sorted(), values.size / 2)
+  prove 2 * sorted.count(value => least <= value <= most) > values.size
+  cut = if sorted[middle] < least { middle + 1 } else { middle }
+  prove sorted == sorted[..cut] + sorted[cut..]
+  count_join(sorted[..cut], sorted[cut..], value => least <= value <= most)
+  count_range(sorted[..cut], value => least <= value <= most)
+  count_range(sorted[cut..], value => least <= value <= most)
+}

@@ -39,6 +39,17 @@ spec fn exact_votes(beats: [Int], taps: [Int], span: Span) -> [Int] {
   earlier + [last - due]
 }
 
+proof fn clear_beats_vote(beats: [Int], taps: [Int], least: Int, most: Int, span: Span) {
+  require is_in_order(taps), span.from <= least, most < span.to
+  claim exact_votes(beats, taps, span).size <= beats.size
+  claim exact_votes(beats, taps, span).count(vote => least <= vote <= most)
+    >= beats.count(due => is_clear(due, taps, least, most, span.to))
+
+  if beats.size > 0 {
+    clear_beats_vote(beats[..beats.size - 1], taps, least, most, span)
+  }
+}
+
 proof fn votes_shift(beats: [Int], taps: [Int], delayed: [Int], extra: Int, span: Span) {
   require is_shifted(taps, delayed, extra), nothing_crosses(beats, taps, extra, span)
   claim is_shifted(exact_votes(beats, taps, span), exact_votes(beats, delayed, span), extra)
