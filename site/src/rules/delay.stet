@@ -25,6 +25,9 @@ fn is_sample(plan: Plan, slot: Int) -> Bool {
 // The delay that's left in the hits.
 fn estimate(plan: Plan, hits: [Hit]) -> Int? {
   claim (result is none) == (hits.count(hit => is_sample(plan, hit.slot)) < fewest_samples)
+  claim if result is some(late) {
+    any hit in hits { hit.slot < plan.first_slot(:soak) and hit.error == late }
+  }
 
   errors = sampled_errors(plan, hits)
   if errors.size < fewest_samples { return none }

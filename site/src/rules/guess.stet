@@ -112,7 +112,7 @@ spec fn nothing_crosses(beats: [Int], taps: [Int], extra: Int, span: Span) -> Bo
 }
 
 // When an even part's first stroke of each beat is due.
-fn beats_of_wash(plan: Plan) -> List<Int> {
+pub fn beats_of_wash(plan: Plan) -> List<Int> {
   first = plan.first_slot(:wash) + plan.pattern.anchor()
   List.filled_by(wash_beats, beat => plan.time_of(first + beat * slots_per_beat))
 }

@@ -1,3 +1,4 @@
+import random
 import ./delay { usual_delay }
 import ./pattern { Pattern }
 import ./plan { Plan }
@@ -37,4 +38,20 @@ test "a few stray taps in the wash don't move the guess" {
   plan = Plan { ..eighths, pattern: Pattern.all[each(0..5)] }
   taps = Player { delay: 40, strays: [2500, 4000, 7600, 11_500] }.taps(plan)
   expect rough_delay(plan, taps, usual_delay) == 40
+}
+
+// The missed-stroke proof takes this as given for the uneven parts.
+test "the guess lies among a tidy player's errors, with up to a quarter of the wash missed" (
+  plan: Plan,
+  seed: u32,
+) {
+  var rng = random.new(seed), slots = plan.strokes(:wash, :soak)
+  for _ in 0..rng.below(slots.size / 4 + 1) { slots.remove(rng.below(slots.size)) }
+
+  spread = plan.gap() / 3
+  least = rng.below(plan.time_of(4) - spread) - plan.time_of(1)
+  taps = (slots + plan.strokes(:soak, :spin)).map(
+    slot => plan.time_of(slot) + least + rng.below(spread + 1)
+  )
+  expect least <= rough_delay(plan, taps, least) <= least + spread
 }

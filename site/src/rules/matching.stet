@@ -18,7 +18,7 @@ pub fn match_taps(taps: [Int], strokes: [Int], gap: Int) -> Matches {
 
 // `meant` has the stroke that each tap was aimed at, and may skip any. The playing is tidy if a
 // tap's error is never more than a third of a gap from the error of the tap before.
-spec fn is_tidy(taps: [Int], strokes: [Int], gap: Int, meant: [Size]) -> Bool {
+pub spec fn is_tidy(taps: [Int], strokes: [Int], gap: Int, meant: [Size]) -> Bool {
   gap > 0
     and meant.size == taps.size
     and every later in 0..strokes.size {

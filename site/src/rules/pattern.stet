@@ -21,7 +21,7 @@ pub fn Pattern.slots(self, from: Int, to: Int) -> List<Int> {
     if @has_stroke(slot) { result.has(slot) }
   }
 
-  claim is_ascending(result)
+  claim is_ascending(result) and result.size <= max(0, to - from)
 
   var slots = List<Int>()
   for slot in from..to {

@@ -1,5 +1,6 @@
 // Sorts a round's taps into those that were meant for a stroke and those that weren't.
 import ./matching
+import ./pattern
 import ./plan { Phase, Plan, due_grows }
 
 // A stroke that was tapped, and how many milliseconds late the tap was.
@@ -19,6 +20,11 @@ pub data Tally { hits: List<Hit>, strays: List<Int> }
 
 // The taps from the wash up to the start of `until`, as they'd have been without the delay.
 pub fn counted(plan: Plan, taps: [Int], delay: Int, until: Phase) -> List<Int> {
+  claim result == between(
+    taps.map(tap => tap - delay),
+    plan.start_of(:wash) - plan.gap() / 2,
+    plan.start_of(until),
+  )
   claim if until == :spin {
     plan.in_silence(result) == plan.in_silence(taps.map(tap => tap - delay))
   }
@@ -28,21 +34,64 @@ pub fn counted(plan: Plan, taps: [Int], delay: Int, until: Phase) -> List<Int> {
   taps.map(tap => tap - delay).filter(time => from <= time < to)
 }
 
+pub spec fn between(times: [Int], from: Int, to: Int) -> [Int] {
+  times.filter(time => from <= time < to)
+}
+
+// The taps were aimed at the slots in `meant`, which may skip any strokes, and each one's error is
+// within a third of a gap of the one before.
+pub spec fn keeps_to(plan: Plan, taps: [Int], meant: [Int]) -> Bool {
+  meant.size <= taps.size
+    and every slot in meant {
+      16 <= slot < 2 * plan.first_slot(:spin) and plan.pattern.has_stroke(slot)
+    }
+    and every i in 1..meant.size {
+      meant[i - 1] < meant[i]
+        and 3 * ((taps[i] - plan.due(meant[i])) - (taps[i - 1] - plan.due(meant[i - 1]))).abs()
+          <= plan.gap()
+    }
+}
+
+pub spec fn is_tidy(plan: Plan, times: [Int], meant: [Int]) -> Bool {
+  meant.size == times.size
+    and keeps_to(plan, times, meant)
+    and (times.is_empty() or 3 * (times[0] - plan.due(meant[0])).abs() <= plan.gap())
+}
+
 // The times are in order, and have no delay in them.
 pub fn sort_out(plan: Plan, times: [Int]) -> Tally {
   // Each tap becomes one hit or one stray, and nothing else does.
   claim is_permutation(result.hits.map(hit => hit.time(plan)) + result.strays, times)
   claim are_in_order(result.hits)
   claim every hit in result.hits { plan.pattern.has_stroke(hit.slot) }
+  claim every meant: List<Int> {
+    if is_tidy(plan, times, meant) {
+      result.hits.size == times.size
+        and every i, hit in result.hits { hit.slot == meant[i] and hit.time(plan) == times[i] }
+    }
+  }
 
   // Someone who rushes runs out of the silence's strokes, so the part goes on well beyond them.
   slots = plan.pattern.slots(plan.first_slot(:wash), 2 * plan.first_slot(:spin))
   strokes = slots.map(slot => plan.time_of(slot))
   pairs = matching.match_taps(times, strokes, plan.gap()).pairs
+  prove every meant: List<Int> {
+    if is_tidy(plan, times, meant) {
+      pairs.size == times.size and every i, pair in pairs {
+        pair.tap == i and pair.stroke < slots.size and slots[pair.stroke] == meant[i]
+      }
+    }
+  } by {
+    is_tidy_to_matcher(plan, times, meant, slots, strokes)
+  }
 
   var hits = List<Hit>(), strays = List<Int>()
   for tap, time in times {
     invariant hits.size <= pairs.size
+    invariant if pairs.size == times.size and every i, pair in pairs { pair.tap == i } {
+      hits.size == tap and every i, hit in hits { hit.time(plan) == times[i] }
+    }
+
     invariant every i in 0..hits.size {
       pairs[i].stroke < slots.size and hits[i].slot == slots[pairs[i].stroke]
     }
@@ -71,4 +120,28 @@ pub proof fn counted_alike(
   claim identical(counted(plan, taps, short, until), counted(plan, delayed, long, until))
 
   prove taps.map(tap => tap - short) == delayed.map(tap => tap - long)
+}
+
+proof fn is_tidy_to_matcher(plan: Plan, times: [Int], meant: [Int], slots: [Int], strokes: [Int]) {
+  require is_tidy(plan, times, meant), pattern.is_ascending(slots), slots.size <= 1000
+  require every slot in slots { slot >= 16 and plan.pattern.has_stroke(slot) }
+  require every slot in meant { slots.has(slot) }
+  require strokes.size == slots.size, every i in 0..slots.size { strokes[i] == plan.due(slots[i]) }
+  claim matching.is_tidy(times, strokes, plan.gap(), positions(meant, slots))
+  claim positions(meant, slots).size == meant.size
+  claim every i, at in positions(meant, slots) { at < slots.size and slots[at] == meant[i] }
+
+  apart = plan.pattern.shortest_gap()
+  due_grows(plan, 0, apart, apart)
+  prove every i, at in positions(meant, slots) { at < slots.size and slots[at] == meant[i] }
+  prove every later in 0..slots.size {
+    every earlier in 0..later { strokes[later] - strokes[earlier] >= plan.gap() }
+  } by {
+    pattern.strokes_are_apart(plan.pattern, slots[earlier], slots[later])
+    due_grows(plan, slots[earlier], slots[later], apart)
+  }
+}
+
+spec fn positions(meant: [Int], slots: [Int]) -> [Size] {
+  meant.map(slot => Size.of(slots.find(slot) else 0) else 0)
 }
