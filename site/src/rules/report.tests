@@ -210,3 +210,28 @@ test "leaving out any one tap of a wandering player doesn't shift the other matc
     }
   }
 }
+
+// This swing is too heavy to be tidy, so no proof covers its matches.
+test "a swinging player keeps every stroke, whichever one is left out and whatever the delay" {
+  set_time_limit(120s)
+  plan = Plan {
+    pattern: each(:eighths, :tresillo, :telecoteco),
+    tempo: each(70, 130),
+    soak_bars: 2,
+  }
+
+  (least, greatest) = delay_range(plan, 50)
+  delay = each(least + 15, 50, greatest - 15)
+  var rng = random.new(7), played = List<(Int, Int)>()
+  for slot in plan.strokes(:wash, :spin) {
+    lilt = if slot % 4 == 2 { plan.gap() / 3 + 1 } else { 0 }
+    played.push((slot, plan.time_of(slot) + delay + lilt + rng.below(21) - 10))
+  }
+
+  for left_out in played {
+    rest = played.filter(it => it != left_out)
+    report = report_of(plan, rest.map(((_, time)) => time))
+    expect report.hits.map(hit => (hit.slot, plan.time_of(hit.slot) + report.delay + hit.error))
+      == rest
+  }
+}

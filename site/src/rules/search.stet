@@ -44,16 +44,26 @@ pub fn likeliest(taps: [Int], strokes: [Int], gap: Int) -> Matches {
     readings = cheapest(next)
   }
 
+  // No later match will charge a reading for the strokes that it has just let pass.
+  end = taps.last() else return Matches()
+  readings.sort_by(reading => reading.cost + cost_of_misses(reading.strokes_passed(end, strokes)))
   readings[0].matches
 }
+
+fn cost_of_misses(count: Int) -> F64 { miss_cost * F64(min(count, most_misses_charged)) }
 
 fn Reading.expected(self, stroke_time: Int) -> F64 {
   F64(stroke_time) + @offset + @slope * F64(stroke_time - @stroke_time)
 }
 
+// How many free strokes this reading expects before `time`.
+fn Reading.strokes_passed(self, time: Int, strokes: [Int]) -> Int {
+  strokes[@next_stroke..].partition_point(due => @expected(due) < F64(time))
+}
+
 // The free strokes that this reading expects just before and just after `time`.
 fn Reading.strokes_around(self, time: Int, strokes: [Int]) -> List<Size> {
-  passed = strokes[@next_stroke..].partition_point(due => @expected(due) < F64(time))
+  passed = @strokes_passed(time, strokes)
   [passed - 1, passed]
     .filter(step => 0 <= step < strokes.size - @next_stroke)
     .map(step => Size(@next_stroke + step))
@@ -64,7 +74,6 @@ fn Reading.after(self, pair: Match, time: Int, stroke_time: Int, gap: Int) -> Re
   if not matches.add(pair) { panic("only free strokes are tried") }
   surprise = F64(time) - @expected(stroke_time)
   span = max(F64(stroke_time - @stroke_time), shortest_span_ms)
-  misses = min(pair.stroke - @next_stroke, most_misses_charged)
 
   Reading {
     matches,
@@ -72,7 +81,7 @@ fn Reading.after(self, pair: Match, time: Int, stroke_time: Int, gap: Int) -> Re
     stroke_time,
     offset: @expected(stroke_time) - F64(stroke_time) + offset_gain * surprise,
     slope: (@slope + slope_gain * surprise / span).clamp(-steepest_slope, steepest_slope),
-    cost: @cost + (surprise / F64(gap)).powi(2) + miss_cost * F64(misses),
+    cost: @cost + (surprise / F64(gap)).powi(2) + cost_of_misses(pair.stroke - @next_stroke),
   }
 }
 

@@ -6,24 +6,34 @@
 import ./median { median }
 import ./plan { Plan }
 import ./tally { Hit }
-import ./timing
+import ./timing { SharedLean }
 
-// How many milliseconds late the beat's stroke became when the band stopped, without the pulse.
-pub fn beat_lean(plan: Plan, hits: [Hit]) -> Int {
-  if plan.pattern != :eighths { return 0 }
+// How late the beat's stroke became when the band stopped, without the pulse.
+pub fn beat_lean(plan: Plan, hits: [Hit]) -> SharedLean {
+  if plan.pattern != :eighths { return SharedLean {} }
   (soak, spin) = (plan.first_slot(:soak), plan.first_slot(:spin))
   offbeats = hits.filter(hit => hit.slot < soak and plan.pattern.place(hit.slot) != 0)
-  if offbeats.is_empty() { return 0 }
+  if offbeats.is_empty() { return SharedLean {} }
 
-  // Under such a delay, the silence's first stroke is really the last of the wash.
-  parts = timing.separate(plan, hits.filter(hit => soak < hit.slot < spin)) else return 0
+  // Under such a delay, the silence's first stroke may really be the last of the wash.
+  parts = timing.separate(plan, hits.filter(hit => soak < hit.slot < spin))
+    else return SharedLean {}
   change = (parts.strongest_lilt()?.lean else 0.0) - F64(median(offbeats.map(hit => hit.error)))
   chance = parts.wobble * (2.0 / F64(offbeats.size) + 4.0 / F64(parts.splits.size)).sqrt()
-  if not timing.stands_out(change, chance) { return 0 }
+  if not timing.stands_out(change, chance) { return SharedLean {} }
 
   first = parts.splits[0]
   beat_moved = first.drift - parts.slope * F64(first.slot - soak)
-  (beat_moved - in_common(beat_moved, beat_moved + change)).round().to_int_clamped()
+  pulse_moved = in_common(beat_moved, beat_moved + change)
+  first_leans = hits.any(
+    hit => hit.slot == soak
+      and (F64(hit.error) - beat_moved).abs() < (F64(hit.error) - pulse_moved).abs()
+  )
+
+  SharedLean {
+    size: (beat_moved - pulse_moved).round().to_int_clamped(),
+    from_slot: if first_leans { soak } else { soak + 1 },
+  }
 }
 
 // The part of two moves that they share, which is nothing if they go opposite ways.

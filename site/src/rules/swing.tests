@@ -1,6 +1,7 @@
 import random
 import ./plan { Plan }
 import ./player { Player, report_of }
+import ./report
 import ./steadiness { Marks }
 
 const eighths = Plan { pattern: :eighths, tempo: 100, soak_bars: 4 }
@@ -22,6 +23,12 @@ test "nor is it at any other speed" (plan: Plan, share: u8, starts: Bool) {
   expect marks.drift <= 1 and marks.wobble <= 1 and marks.slips == 0
 }
 
+test "nor is it when the pulse measured a delay that the device no longer has" {
+  taps = Player { delay: 40, extra_swing: 100 }.taps(eighths)
+  :measured(found) = report.analyze(eighths, taps, 330) else panic("it was played")
+  expect found.delay == 340 and Marks(found).drift == 0
+}
+
 test "a jump of both strokes is still drift, whichever is taken for the beat" {
   player = Player { delay: each(60, 250), extra_swing: 60 }
   taps = player.taps(eighths).map(tap => if tap - player.delay >= 12_000 { tap + 40 } else { tap })
@@ -31,15 +38,15 @@ test "a jump of both strokes is still drift, whichever is taken for the beat" {
 // The longer delay puts the band's return a stroke sooner in the player's part.
 test "rushing is measured through a change of swing" {
   (delay, landing) = each((60, -192.0), (250, -186.0))
-  report = Player { delay, slope: -3, extra_swing: 90 }.report(eighths)
-  expect report.landing().round() == landing and report.tempo().to_fixed(1) == "102.0"
+  round = Player { delay, slope: -3, extra_swing: 90 }.report(eighths)
+  expect round.landing().round() == landing and round.tempo().to_fixed(1) == "102.0"
 }
 
 test "a beat that leans is lilt, so the parts still add up to each tap's error" {
-  report = Player { delay: 250, extra_swing: 100 }.report(eighths)
-  expect report.timing.splits[..4].map(it => it.lilt.round()) == [0.0, 0.0, 100.0, 0.0]
-  expect report.timing.splits.map(it => it.error().round())
-    == report.hits.filter(hit => 80 <= hit.slot < 144).map(hit => F64(hit.error))
+  round = Player { delay: 250, extra_swing: 100 }.report(eighths)
+  expect round.timing.splits[..4].map(it => it.lilt.round()) == [0.0, 0.0, 100.0, 0.0]
+  expect round.timing.splits.map(it => it.error().round())
+    == round.hits.filter(hit => 80 <= hit.slot < 144).map(hit => F64(hit.error))
 }
 
 test "wobble alone seldom makes the beat lean" {
@@ -47,7 +54,7 @@ test "wobble alone seldom makes the beat lean" {
   for _ in 0..100 {
     hits = eighths.strokes(:wash, :spin)
       .map(slot => Hit { slot, error: slot % 4 * 30 + (20.0 * rng.normal()).to_int_clamped() })
-    if beat_lean(eighths, hits) != 0 { leaned += 1 }
+    if beat_lean(eighths, hits).size != 0 { leaned += 1 }
   }
 
   expect leaned <= 3

@@ -46,12 +46,14 @@ pub fn Timing.strongest_lilt(self) -> Lilt? { @lilts.max_by(lilt => lilt.lean.ab
 // lilt from tilting the tempo, and a tempo from looking like a lilt.
 type Lines { slope: F64, heights: Map<Int, F64> }
 
-// The hits are in order. Returns none if there are too few to tell the parts apart. Every stroke
-// after the silence's first slot has `shared_lean` in its lilt.
-pub fn separate(plan: Plan, hits: [Hit], shared_lean: Int = 0) -> Timing? {
+// A lilt, in milliseconds, that every stroke has from one slot on.
+pub data SharedLean { size: Int = 0, from_slot: Int = 0 }
+
+// The hits are in order. Returns none if there are too few to tell the parts apart.
+pub fn separate(plan: Plan, hits: [Hit], shared_lean: SharedLean = SharedLean {}) -> Timing? {
   claim if result is some(found) { are_splits_of(found.splits, hits) }
 
-  leans = hits.map(hit => if hit.slot > plan.first_slot(:soak) { shared_lean } else { 0 })
+  leans = hits.map(hit => if hit.slot >= shared_lean.from_slot { shared_lean.size } else { 0 })
   upright = List.filled_by(hits.size, i => Hit { ..hits[i], error: hits[i].error - leans[i] })
   var parts = try fit(plan, upright)
   for i, lean in leans { parts.splits[i].lilt += F64(lean) }
