@@ -27,6 +27,10 @@ pub type Report {
   claim timing.are_splits_of(@timing.splits, @hits.filter(hit => @plan.is_in_soak(hit.slot)))
   // Each stroke of the silence that was due is either tapped or missed.
   claim are_untapped(@missed, @plan, @hits, @cut_off)
+  // A stroke is always due if a later one was tapped.
+  claim every hit in @hits {
+    if @plan.is_in_soak(hit.slot) { hit.slot < @cut_off }
+  }
 
 pub spec fn are_untapped(missed: [Int], plan: Plan, hits: [Hit], cut_off: Int) -> Bool {
   pattern.is_ascending(missed) and every slot: Int {
@@ -86,6 +90,8 @@ fn report_on(plan: Plan, times: [Int], late: Int) -> Report? {
   alone = hits.filter(hit => plan.is_in_soak(hit.slot))
   parts = try timing.separate(plan, alone, shared_lean: swing.beat_lean(plan, hits))
   cut_off = first_unreached(plan, parts)
+  prove tally.are_in_order(alone)
+  prove every hit in alone { hit.slot <= last_split(parts).slot < cut_off }
 
   Report {
     plan,

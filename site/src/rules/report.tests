@@ -119,6 +119,12 @@ test "strokes that a slow player didn't reach aren't missed, but those after giv
   expect Player { missed_slots: [104, 108] }.report(pulse).missed == [104, 108]
 }
 
+// Their slots last 170 ms, so they'd have reached slot 304 with 320 ms to spare.
+test "a slow player who gives up misses just the strokes that they'd have reached" {
+  player = Player { slope: 20, missed_slots: [296, 300, 304] }
+  expect player.report(Plan { ..pulse, soak_bars: 16 }).missed == [296, 300, 304]
+}
+
 test "whichever stroke of the silence is left out by someone who's in time, it's missed" {
   plan = Plan { pattern: Pattern.all[each(0..5)], tempo: each(70, 100, 130), soak_bars: 2 }
   for slot in plan.strokes(:soak, :spin) {
@@ -153,6 +159,7 @@ test "rushing and then dragging back lands well, but has still strayed" {
 expect analyze(pulse, []) == :quiet_wash
 expect analyze(pulse, Player {}.taps(pulse).filter(tap => tap >= 12_000)) == :quiet_wash
 expect analyze(pulse, Player {}.taps(pulse).filter(tap => tap < 14_000)) == :quiet_soak
+expect analyze(pulse, Player {}.taps(pulse).filter(tap => tap < 14_600)) is :measured(_)
 
 test "any taps at all give finite figures" (pattern: Pattern, gaps: List<u8>) {
   var taps = List<Int>(), time = 0

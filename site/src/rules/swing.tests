@@ -49,6 +49,13 @@ test "a beat that leans is lilt, so the parts still add up to each tap's error" 
     == round.hits.filter(hit => 80 <= hit.slot < 144).map(hit => F64(hit.error))
 }
 
+test "in the other parts, the pulse follows the first stroke" {
+  pulse = Plan { ..eighths, pattern: :pulse }
+  taps =
+    Player {}.taps(pulse).map(tap => if tap >= 12_000 and tap % 1200 == 0 { tap + 60 } else { tap })
+  expect Marks(report_of(pulse, taps)).drift == 60
+}
+
 test "wobble alone seldom makes the beat lean" {
   var rng = random.new(3), leaned = 0
   for _ in 0..100 {

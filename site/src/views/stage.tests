@@ -81,6 +81,29 @@ test "leaving the page stops the round, and says so" {
   expect tab.count(css("#results")) == 0
 }
 
+test "a steady round doesn't count if it's stopped or hidden, even after the band is back" {
+  tab = open_tab("/")
+  tab.set_frame_rate(4)
+  tab.click("Start the wash")
+  wait(2400ms)
+  for _ in first_plan.strokes(:wash, :spin) {
+    tab.press("space")
+    wait(600ms)
+  }
+
+  wait(1s)
+  way = each("escape", "stop", "hide", "finish")
+  if way == "escape" { tab.press("escape") }
+  if way == "stop" { tab.click("Stop") }
+  if way == "hide" { tab.hide() }
+  wait(10s)
+  if way == "hide" { tab.show() }
+  wait(1s)
+
+  expect tab.texts(css("#soak")) == [if way == "finish" { "3 bars" } else { "2 bars" }]
+  expect tab.is_visible("Laundry log") == (way == "finish")
+}
+
 test "if the sound won't start, the page says so and can try again" {
   tab = open_tab("/")
   Speaker.play.answer_next(each(:unavailable, :timed_out))
@@ -104,6 +127,15 @@ test "a long delay that the pulse has measured doesn't turn the eighths' swing r
   tab.click("Quick wash: Eighths, even or swung")
   play(tab, Player { delay: 290, swing: 60 }, plan: Plan { ..first_plan, pattern: :eighths })
   expect tab.texts(css(".word")) == ["Holding tempo", "60% swing", "Smooth"]
+}
+
+test "offbeats that were played on the beat don't mislead the eighths about the delay" {
+  tab = open_tab("/")
+  tab.click("Delicates: Only the offbeats")
+  play(tab, Player { delay: 330 }, plan: Plan { ..first_plan, pattern: :offbeats })
+  tab.click("Quick wash: Eighths, even or swung")
+  play(tab, Player { delay: 30, swing: 60 }, plan: Plan { ..first_plan, pattern: :eighths })
+  expect tab.has_text(css("#delay"), "arrived 30 ms late.")
 }
 
 test "two tabs that pass the same silence at once climb one rung between them" {
