@@ -3,6 +3,8 @@ import ./plan { Plan, due_grows }
 import ./report { Report, analyze, whole_ms }
 import ./tally
 
+part proofs/steadiness
+
 pub const wobble_limit = 30
 const strokes_per_slip = 8
 
@@ -68,46 +70,4 @@ spec fn untapped_strokes(report: Report) -> [Int] {
 
 spec fn unmatched_taps(report: Report, taps: [Int]) -> Int {
   report.plan.in_silence(taps.map(tap => tap - report.delay)).size - report.silent_hits().size
-}
-
-proof fn due_are_strokes(report: Report) {
-  claim report.timing.splits.size + report.missed.size <= silent_strokes(report.plan).size
-
-  alone = report.hits.filter(hit => report.plan.is_in_soak(hit.slot))
-  prove tally.are_in_order(alone)
-  due = alone.map(hit => hit.slot) + report.missed
-  prove every slot in report.missed { report.missed.has(slot) }
-  prove every slot in due {
-    report.plan.is_in_soak(slot) and report.plan.pattern.has_stroke(slot)
-  }
-
-  prove every slot in due { silent_strokes(report.plan).has(slot) } by {
-    is_silent_stroke(report.plan, slot)
-  }
-
-  prove every hit in alone { not report.missed.has(hit.slot) }
-  prove due.all_distinct(slot => slot)
-  pigeonhole(due, slot => slot, silent_strokes(report.plan))
-}
-
-proof fn untapped_are_missed(report: Report) {
-  require report.is_cut_off_fairly(), whole_ms(report.furthest()) <= report.plan.due(1)
-  claim untapped_strokes(report).size <= report.missed.size
-
-  (plan, cut_off, spin) = (report.plan, report.cut_off, report.plan.first_slot(:spin))
-  if cut_off < spin - 2 {
-    due_grows(plan, cut_off, cut_off + 1, 1)
-    due_grows(plan, cut_off + 1, cut_off + 2, 1)
-    due_grows(plan, cut_off + 2, spin, 1)
-  }
-
-  prove cut_off >= spin - 2
-  pigeonhole(untapped_strokes(report), slot => slot, report.missed)
-}
-
-proof fn is_silent_stroke(plan: Plan, slot: Int) {
-  require plan.is_in_soak(slot), plan.pattern.has_stroke(slot)
-  claim silent_strokes(plan).has(slot)
-
-  prove range_list(80, 80 + 16 * plan.soak_bars)[slot - 80] == slot
 }

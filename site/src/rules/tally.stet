@@ -3,6 +3,8 @@ import ./matching
 import ./pattern
 import ./plan { Phase, Plan, due_grows }
 
+part proofs/tally
+
 // A stroke that was tapped, and how many milliseconds late the tap was.
 pub data Hit { slot: Int, error: Int }
 
@@ -104,44 +106,4 @@ pub fn sort_out(plan: Plan, times: [Int]) -> Tally {
   }
 
   Tally { hits, strays }
-}
-
-pub proof fn counted_alike(
-  plan: Plan,
-  taps: [Int],
-  short: Int,
-  delayed: [Int],
-  long: Int,
-  until: Phase,
-) {
-  require delayed.size == taps.size,
-    every i in 0..taps.size { delayed[i] - long == taps[i] - short }
-  require counted(plan, taps, short, until) returns _, counted(plan, delayed, long, until) returns _
-  claim identical(counted(plan, taps, short, until), counted(plan, delayed, long, until))
-
-  prove taps.map(tap => tap - short) == delayed.map(tap => tap - long)
-}
-
-proof fn is_tidy_to_matcher(plan: Plan, times: [Int], meant: [Int], slots: [Int], strokes: [Int]) {
-  require is_tidy(plan, times, meant), pattern.is_ascending(slots), slots.size <= 1000
-  require every slot in slots { slot >= 16 and plan.pattern.has_stroke(slot) }
-  require every slot in meant { slots.has(slot) }
-  require strokes.size == slots.size, every i in 0..slots.size { strokes[i] == plan.due(slots[i]) }
-  claim matching.is_tidy(times, strokes, plan.gap(), positions(meant, slots))
-  claim positions(meant, slots).size == meant.size
-  claim every i, at in positions(meant, slots) { at < slots.size and slots[at] == meant[i] }
-
-  apart = plan.pattern.shortest_gap()
-  due_grows(plan, 0, apart, apart)
-  prove every i, at in positions(meant, slots) { at < slots.size and slots[at] == meant[i] }
-  prove every later in 0..slots.size {
-    every earlier in 0..later { strokes[later] - strokes[earlier] >= plan.gap() }
-  } by {
-    pattern.strokes_are_apart(plan.pattern, slots[earlier], slots[later])
-    due_grows(plan, slots[earlier], slots[later], apart)
-  }
-}
-
-spec fn positions(meant: [Int], slots: [Int]) -> [Size] {
-  meant.map(slot => Size.of(slots.find(slot) else 0) else 0)
 }
