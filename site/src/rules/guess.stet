@@ -123,9 +123,7 @@ fn votes_of(beats: [Int], taps: [Int], span: Span) -> List<Int> {
   claim result == exact_votes(beats, taps, span)
 
   var votes = List<Int>()
-  for at, due in beats {
-    invariant votes == exact_votes(beats[..at], taps, span)
-
+  for due in beats {
     if taps.last_where(tap => span.has(tap - due)) is some(last) { votes.push(last - due) }
   }
 

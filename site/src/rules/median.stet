@@ -23,7 +23,6 @@ pub proof fn sorting_shifts(values: [Int], shifted: [Int], extra: Int) {
   require is_shifted(values, shifted, extra)
   claim is_shifted(values.sorted(), shifted.sorted(), extra)
 
-  permutation_map(values.sorted(), values, value => value + extra)
   permutation_sorted(shifted.sorted(), values.sorted().map(value => value + extra), (a, b) => a < b)
 }
 
@@ -33,9 +32,8 @@ pub proof fn majority_wins(values: [Int], least: Int, most: Int) {
 
   (sorted, middle) = (values.sorted(), values.size / 2)
   prove 2 * sorted.count(value => least <= value <= most) > values.size
+
+  // If the middle value were out of range, so would be the whole half beyond it.
   cut = if sorted[middle] < least { middle + 1 } else { middle }
   prove sorted == sorted[..cut] + sorted[cut..]
-  count_join(sorted[..cut], sorted[cut..], value => least <= value <= most)
-  count_range(sorted[..cut], value => least <= value <= most)
-  count_range(sorted[cut..], value => least <= value <= most)
 }

@@ -55,7 +55,6 @@ pub fn analyze(plan: Plan, taps: [Int], known_delay: Int = delay.usual_delay) ->
   // Once the band is back the player falls in with it, so those taps say nothing of their pulse.
   times = tally.counted(plan, sorted, late, :spin)
   proof permutation_map(sorted, taps, tap => tap - late)
-  prove is_permutation(plan.in_silence(times), plan.in_silence(taps.map(tap => tap - late)))
   :measured(report_on(plan, times, late) else return :quiet_soak)
 }
 

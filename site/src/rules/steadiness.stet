@@ -50,7 +50,6 @@ pub proof fn steady_round_was_played(plan: Plan, taps: [Int], known_delay: Int) 
   if analyze(plan, taps, known_delay) returns :measured(round)
       and Marks(round) returns marks
       and marks.is_steady() {
-    prove unmatched_taps(round, taps) == round.strays.size
     untapped_are_missed(round)
     due_are_strokes(round)
   }

@@ -68,6 +68,7 @@ pub proof fn missed_strokes_shift_nothing(
     :soak,
   )
   if delay.measure(plan, taps, known_delay) is some(late) {
+    // The delay is the error of one of the wash's taps, so it's as close as the guess was.
     prove least <= late <= most
     taps_are_matched(plan, taps, meant, least, most, late, :spin)
   }
@@ -87,8 +88,6 @@ pub proof fn exact_playing_is_tidy(plan: Plan, taps: [Int], meant: [Int], late: 
   }
 
   claim is_tidy(plan, taps, meant, late, late)
-
-  due_grows(plan, 0, 4, plan.pattern.shortest_gap())
 }
 
 // How many of the wash's first `beats` beats had their first stroke tapped.

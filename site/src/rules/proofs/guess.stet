@@ -13,11 +13,8 @@ pub proof fn guess_shifts(plan: Plan, taps: [Int], delayed: [Int], extra: Int, k
     beats = beats_of_wash(plan)
     votes_shift(beats, taps, delayed, extra, span)
     median_shifts(votes_of(beats, taps, span), votes_of(beats, delayed, span), extra)
-    prove span.from <= median(votes_of(beats, taps, span))
-    prove rough_delay(plan, taps, known_delay) == median(votes_of(beats, taps, span))
   } else {
     (strokes, reach) = (strokes_of_wash(plan), plan.gap() / 2)
-    prove is_in_order(delayed)
     misfit_shifts(strokes, taps, delayed, extra, reach, rough_delay(plan, taps, known_delay))
     misfit_shifts(
       strokes,

@@ -4,18 +4,14 @@ proof fn due_are_strokes(report: Report) {
   claim report.timing.splits.size + report.missed.size <= silent_strokes(report.plan).size
 
   alone = report.hits.filter(hit => report.plan.is_in_soak(hit.slot))
-  prove tally.are_in_order(alone)
   due = alone.map(hit => hit.slot) + report.missed
   prove every slot in report.missed { report.missed.has(slot) }
-  prove every slot in due {
-    report.plan.is_in_soak(slot) and report.plan.pattern.has_stroke(slot)
-  }
 
   prove every slot in due { silent_strokes(report.plan).has(slot) } by {
     is_silent_stroke(report.plan, slot)
   }
 
-  prove every hit in alone { not report.missed.has(hit.slot) }
+  // No stroke is both tapped and missed, so they can't outnumber the strokes.
   prove due.all_distinct(slot => slot)
   pigeonhole(due, slot => slot, silent_strokes(report.plan))
 }

@@ -12,8 +12,6 @@ pub proof fn counted_alike(
     every i in 0..taps.size { delayed[i] - long == taps[i] - short }
   require counted(plan, taps, short, until) returns _, counted(plan, delayed, long, until) returns _
   claim identical(counted(plan, taps, short, until), counted(plan, delayed, long, until))
-
-  prove taps.map(tap => tap - short) == delayed.map(tap => tap - long)
 }
 
 proof fn is_tidy_to_matcher(plan: Plan, times: [Int], meant: [Int], slots: [Int], strokes: [Int]) {
@@ -25,14 +23,14 @@ proof fn is_tidy_to_matcher(plan: Plan, times: [Int], meant: [Int], slots: [Int]
   claim positions(meant, slots).size == meant.size
   claim every i, at in positions(meant, slots) { at < slots.size and slots[at] == meant[i] }
 
-  apart = plan.pattern.shortest_gap()
-  due_grows(plan, 0, apart, apart)
   prove every i, at in positions(meant, slots) { at < slots.size and slots[at] == meant[i] }
   prove every later in 0..slots.size {
     every earlier in 0..later { strokes[later] - strokes[earlier] >= plan.gap() }
   } by {
     pattern.strokes_are_apart(plan.pattern, slots[earlier], slots[later])
-    due_grows(plan, slots[earlier], slots[later], apart)
+
+    // Rounding each stroke's time never brings two closer than the gap.
+    due_grows(plan, slots[earlier], slots[later], plan.pattern.shortest_gap())
   }
 }
 

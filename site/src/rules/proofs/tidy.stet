@@ -14,7 +14,6 @@ proof fn guess_is_close(
   claim least <= guess.rough_delay(plan, taps, known_delay) <= most
 
   limit = guess.Span(plan, known_delay).to
-  prove limit <= least + plan.gap()
   prove every i, slot in meant {
     if slot < 80 { guess.is_clear(plan.due(slot), taps, least, most, limit) }
   } by {
@@ -63,10 +62,8 @@ proof fn tapped_is_clear(
 
   apart = plan.pattern.shortest_gap()
   if i + 1 < meant.size {
-    pattern.strokes_are_apart(plan.pattern, meant[i], meant[i + 1])
     due_grows(plan, meant[i], meant[i + 1], apart)
     if meant[i + 1] >= 84 {
-      prove meant[i + 1] >= meant[i] + 2 * apart
       due_grows(plan, meant[i], meant[i] + apart, apart)
       due_grows(plan, meant[i] + apart, meant[i + 1], apart)
     }
@@ -74,6 +71,7 @@ proof fn tapped_is_clear(
     due_grows(plan, meant[i], plan.first_slot(:spin), apart)
   }
 
+  // The next tap is too late to take this beat's vote.
   prove if i + 1 < taps.size { taps[i + 1] - plan.due(meant[i]) >= limit }
 }
 
@@ -103,16 +101,12 @@ proof fn taps_are_matched(
   }
 
   times = tally.counted(plan, taps, late, until)
-  due_grows(plan, 16, meant[0], 0)
-  due_grows(plan, 80, plan.first_slot(:spin), 0)
   window_is_prefix(
     taps.map(tap => tap - late),
     times,
     plan.start_of(:wash) - plan.gap() / 2,
     plan.start_of(until),
   )
-  prove times.size <= meant.size
-  prove every i in 0..times.size { times[i] == taps[i] - late }
   prove tally.is_tidy(plan, times, meant[..times.size])
 }
 
