@@ -27,7 +27,7 @@ pub proof fn sorting_shifts(values: [Int], shifted: [Int], extra: Int) {
 }
 
 pub proof fn majority_wins(values: [Int], least: Int, most: Int) {
-  require 2 * values.count(value => least <= value <= most) > values.size
+  require 2 * values.count(value => least <= value <= most) > values.size, values.size <= 1 << 48
   claim least <= median(values) <= most
 
   (sorted, middle) = (values.sorted(), values.size / 2)
