@@ -1,5 +1,5 @@
 import ./plan { Plan }
-import ./player { Player }
+import ./player { Player, report_of }
 import ./report
 
 const pulse = Plan { pattern: :pulse, tempo: 100, soak_bars: 2 }
@@ -31,4 +31,11 @@ test "missing two offbeats of twelve isn't steady, even if one is the last" {
 test "hammering on the keys is never steady" (plan: Plan) {
   taps = List.filled_by(plan.start_of(:done) / 110, i => i * 110)
   if report.analyze(plan, taps) is :measured(found) { expect not Marks(found).is_steady() }
+}
+
+test "rushing 240 ms ahead in one bar and falling back in the next isn't steady" {
+  plan = Plan { ..pulse, soak_bars: 8 }
+  taps = plan.strokes(:wash, :spin).map(slot => slot * 150 - 15 * max(0, 16 - (slot - 144).abs()))
+  marks = Marks(report_of(plan, taps))
+  expect not marks.stayed_close() and marks.was_even()
 }
