@@ -65,3 +65,42 @@ test "whichever strokes are tapped, the parts add up to the errors" (errors: Lis
     expect timing.splits[i].error().is_near(F64(hit.error), 0.001)
   }
 }
+
+// Milliseconds a slot, slots to the turn, and slots into the silence.
+type Steepness = Int where -15 <= it <= 15
+type Reach = Int where 16 <= it <= 48
+type Turn = Int where 48 <= it <= 80
+
+test "a swerve away from the band and back is drift, however short or steep" (
+  pattern: Pattern,
+  steepness: Steepness,
+  reach: Reach,
+  turn: Turn,
+) {
+  timing = timing_of(pattern, slot => steepness * max(0, reach - (slot - turn).abs()))
+
+  // The curve may round off the turn by what the player gains in a beat and a half.
+  for part in timing.splits {
+    expect part.drift.is_near(part.error(), 6.0 * F64(steepness.abs()) + 0.001)
+  }
+
+  expect timing.wobble <= F64(steepness.abs()) + 0.001
+}
+
+// Each error is a step from the one before, so they make swerves of every length.
+test "whatever isn't drift or lilt counts in full toward the wobble" (
+  pattern: Pattern,
+  steps: List<i8>,
+) {
+  timing = timing_of(pattern, slot => steps.first_items(slot / 4).sum(step => Int(step)))
+  squares = timing.splits.sum(part => part.wobble.powi(2))
+  expect (squares / F64(timing.splits.size)).sqrt() <= timing.wobble + 0.001
+}
+
+test "one fumble is wobble, and doesn't carry the pulse with it" {
+  plan = Plan { pattern: Pattern.all[each(0..5)], tempo: 100, soak_bars: 8 }
+  for fumbled in plan.strokes(:soak, :spin) {
+    timing = timing_of(plan.pattern, slot => if slot + 80 == fumbled { 100 } else { 0 })
+    expect timing.splits.all(part => part.drift.abs() < 60.0)
+  }
+}
