@@ -2,14 +2,12 @@
 //
 // Drift is the slow curve that the player's pulse follows. Lilt is a lean that comes back at the
 // same place in each cycle. Wobble is what's left.
+import ./curve
 import ./plan { Plan }
 import ./tally { Hit }
 
 // One hit for each place goes to its lilt, and this many more are needed for tempo and wobble.
 const spare_hits = 3
-
-// The drift curve looks about this many slots each way.
-const smoothing_slots = 12.0
 
 // Wobble alone makes a little lilt and tempo by chance. So one is only reported if it's this many
 // standard errors from nothing, and large enough to hear.
@@ -73,15 +71,23 @@ fn fit(plan: Plan, hits: [Hit]) -> Timing? {
 
   lines = fit_lines(places)
   leftovers = hits.map(hit => level(hit, lines.slope) - lines.height(plan.pattern.place(hit.slot)))
-  wobble = unevenness(leftovers, places.size)
-  lilts = consistent_lilts(places, lines, plan.pattern.anchor(), wobble)
+  noise = unevenness(leftovers, places.size)
+  lilts = consistent_lilts(places, lines, plan.pattern.anchor(), noise)
+  leans = hits.map(hit => lean_at(lilts, plan.pattern.place(hit.slot)))
+  levels = List.filled_by(hits.size, i => (hits[i].slot, level(hits[i], lines.slope) - leans[i]))
+  bends = curve.through(levels)
 
   Timing {
-    splits: split(plan, hits, lines.slope, lilts),
+    splits: List.filled_by(hits.size, i => Split {
+      slot: hits[i].slot,
+      drift: lines.slope * F64(hits[i].slot) + bends.heights[i],
+      lilt: leans[i],
+      wobble: bends.leftovers[i],
+    }),
     slope: lines.slope,
-    trend: trend_of(hits, lines.slope, wobble),
+    trend: trend_of(hits, lines.slope, noise),
     lilts,
-    wobble,
+    wobble: bends.scatter(also_fitted: lilts.size),
   }
 }
 
@@ -109,7 +115,8 @@ fn Lines.height(self, place: Int) -> F64 {
   @heights.get(place) else panic("every place that was tapped has a line")
 }
 
-// This goes by the steps between neighbors, so that a tempo that bends slowly adds next to nothing.
+// A first estimate of the wobble, before the drift is known. It goes by the steps between
+// neighbors, so that a tempo that bends slowly adds next to nothing.
 fn unevenness(leftovers: [F64], places: Int) -> F64 {
   var squares = 0.0
   for i in 1..leftovers.size { squares += (leftovers[i] - leftovers[i - 1]).powi(2) }
@@ -150,31 +157,6 @@ fn trend_of(hits: [Hit], slope: F64, wobble: F64) -> Trend {
   if lost < 0.0 { :rushing } else { :dragging }
 }
 
-fn split(plan: Plan, hits: [Hit], slope: F64, lilts: [Lilt]) -> List<Split> {
-  leans = hits.map(hit => lean_at(lilts, plan.pattern.place(hit.slot)))
-  levels = List.filled_by(hits.size, i => (hits[i].slot, level(hits[i], slope) - leans[i]))
-  List.filled_by(hits.size, i => {
-    Hit { slot, error } = hits[i]
-    drift = slope * F64(slot) + smoothed(levels, slot)
-    Split { slot, drift, lilt: leans[i], wobble: F64(error) - drift - leans[i] }
-  })
-}
-
 fn lean_at(lilts: [Lilt], place: Int) -> F64 {
   lilts.first_where(lilt => lilt.place == place)?.lean else 0.0
 }
-
-// The height at `slot` of a line through the (slot, value) points that are near it.
-fn smoothed(points: [(Int, F64)], slot: Int) -> F64 {
-  near = points.map(((other, value)) => (F64(other - slot) / smoothing_slots, value))
-  total = near.sum(((x, _)) => bell(x))
-  mean_x = near.sum(((x, _)) => bell(x) * x) / total
-  mean_y = near.sum(((x, y)) => bell(x) * y) / total
-  rise = near.sum(((x, y)) => bell(x) * (x - mean_x) * (y - mean_y))
-  run = near.sum(((x, _)) => bell(x) * (x - mean_x).powi(2))
-
-  // A point with no neighbors has no slope.
-  if run < 0.001 { mean_y } else { mean_y - mean_x * rise / run }
-}
-
-fn bell(x: F64) -> F64 { (-x * x / 2.0).exp() }

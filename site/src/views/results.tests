@@ -77,12 +77,12 @@ test "a lilt in a two-beat figure is named by its beats" {
 test "uneven playing is reported as wobble alone" {
   tab = open_tab("/")
 
-  // These have no tilt and no lean. Their steps are 80 five times and 0 twice, so the wobble is
-  // the root of 5 × 80² / (2 × 5).
+  // These have no tilt and no lean. The drift curve leaves squares that add up to 12,064, and 5.3
+  // of the eight taps' worth of freedom, so the wobble is the root of 12,064 / 5.3.
   play(tab, Player { wobble: [40, -40, -40, 40, -40, 40, 40, -40] })
   expect tab.texts(css(".word")) == ["Holding tempo", "Straight", "Unbalanced load"]
-  expect tab.texts(css(".checks .failed")) == ["Wobbled by 57 ms over the limit of 30 ms"]
-  expect tab.has_text(css(".detail"), "about 57 ms either way")
+  expect tab.texts(css(".checks .failed")) == ["Wobbled by 48 ms over the limit of 30 ms"]
+  expect tab.has_text(css(".detail"), "about 48 ms either way")
   expect tab.texts(css("#soak")) == ["2 bars"]
 }
 
