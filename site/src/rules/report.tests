@@ -242,3 +242,14 @@ test "a swinging player keeps every stroke, whichever one is left out and whatev
       == rest
   }
 }
+
+test "one missed stroke doesn't shift the matches of someone who bolts as the band stops" {
+  report = Player { slope: -30, missed_slots: [92] }.report(pulse)
+  expect report.missed == [92] and report.tempo().round() == 125.0
+}
+
+test "nor of someone who drags in a dotted swing" {
+  plan = Plan { pattern: :eighths, tempo: 130, soak_bars: 2 }
+  report = Player { slope: 16, swing: 115, missed_slots: [86] }.report(plan)
+  expect report.missed == [86] and report.strays == []
+}
