@@ -253,3 +253,32 @@ test "nor of someone who drags in a dotted swing" {
   report = Player { slope: 16, swing: 115, missed_slots: [86] }.report(plan)
   expect report.missed == [86] and report.strays == []
 }
+
+// How much longer the player's beat is in the silence, and how far their "&" goes toward the next
+// stroke.
+type PercentSlower = Int where -20 <= it <= 20
+type PercentLate = Int where 0 <= it <= 50
+
+test "whatever tempo and swing a player takes into the silence, a missed stroke shifts nothing" (
+  plan: Plan,
+  slower: PercentSlower,
+  late: PercentLate,
+  pick: u8,
+) {
+  set_time_limit(120s)
+  played = Plan { ..plan, soak_bars: min(plan.soak_bars, 4) }
+  swing = played.time_of(if played.pattern == :eighths { 2 } else { 1 }) * late / 100
+  strokes = played.strokes(:wash, :spin)
+  missed = strokes[strokes.size - 1 - pick % strokes.size]
+  player = Player {
+    delay: 40,
+    slope: played.time_of(1) * slower / 100,
+    swing,
+    missed_slots: [missed],
+  }
+
+  report = player.report(played)
+
+  before_return = player.taps(played).count(tap => tap - report.delay < played.start_of(:spin))
+  expect report.hits.map(hit => hit.slot) == strokes.filter(slot => slot != missed)[..before_return]
+}
