@@ -4,16 +4,16 @@
 // the nearest stroke, since someone who rushes through a long silence ends up whole beats ahead. So
 // a tap is placed by where the player's own pulse had got to.
 import ./matches { Match, Matches }
-import ./search
+import ./search { Layout }
 
 // `taps` and `strokes` are times, in order, and no two strokes are closer than `gap`.
-pub fn match_taps(taps: [Int], strokes: [Int], gap: Int) -> Matches {
+pub fn match_taps(taps: [Int], strokes: [Int], gap: Int, layout: Layout) -> Matches {
   // Whichever strokes are missed, and however far the drift goes, tidy taps get their own strokes.
   claim every meant: List<Size> {
     if is_tidy(taps, strokes, gap, meant) { are_as_meant(result, meant, taps.size) }
   }
 
-  follow(taps, strokes, gap) else search.likeliest(taps, strokes, gap)
+  follow(taps, strokes, gap) else search.likeliest(taps, strokes, gap, layout)
 }
 
 // `meant` has the stroke that each tap was aimed at, and may skip any. The playing is tidy if a

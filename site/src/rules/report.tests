@@ -280,5 +280,19 @@ test "whatever tempo and swing a player takes into the silence, a missed stroke 
   report = player.report(played)
 
   before_return = player.taps(played).count(tap => tap - report.delay < played.start_of(:spin))
-  expect report.hits.map(hit => hit.slot) == strokes.filter(slot => slot != missed)[..before_return]
+  meant = strokes.filter(slot => slot != missed).first_items(before_return).list()
+  found = report.hits.map(hit => hit.slot)
+
+  // The one exception is the next test's, where no later tap can tell two strokes apart.
+  last = meant.size - 1
+  expect found == meant
+    or (meant[last - 1] < missed < meant[last] and found == meant[..last] + [meant[last] + 1])
+}
+
+// After the miss, the last tap is 100 ms later than the one before. That's 50 ms early for the next
+// stroke, so these are also the taps of a tidy player who meant that one, and the proof gives it.
+test "a last tap just after a miss goes to the stroke that makes the playing tidy" {
+  plan = Plan { pattern: :telecoteco, tempo: 100, soak_bars: 4 }
+  hits = Player { delay: 40, slope: 25, missed_slots: [132] }.report(plan).hits
+  expect hits[hits.size - 2..] == [Hit { slot: 130, error: 1250 }, Hit { slot: 135, error: 1200 }]
 }

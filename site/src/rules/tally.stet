@@ -2,6 +2,7 @@
 import ./matching
 import ./pattern
 import ./plan { Phase, Plan, due_grows }
+import ./search { Layout }
 
 part proofs/tally
 
@@ -76,7 +77,7 @@ pub fn sort_out(plan: Plan, times: [Int]) -> Tally {
   // Someone who rushes runs out of the silence's strokes, so the part goes on well beyond them.
   slots = plan.pattern.slots(plan.first_slot(:wash), 2 * plan.first_slot(:spin))
   strokes = slots.map(slot => plan.time_of(slot))
-  pairs = matching.match_taps(times, strokes, plan.gap()).pairs
+  pairs = matching.match_taps(times, strokes, plan.gap(), Layout(plan, slots)).pairs
   prove every meant: List<Int> {
     if is_tidy(plan, times, meant) {
       pairs.size == times.size and every i, pair in pairs {
