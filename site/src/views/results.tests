@@ -122,3 +122,27 @@ test "rushing ahead and then dragging back isn't steady, however well it lands" 
   expect tab.texts(css("#results h2, #consequence"))
     == ["Not steady yet", "The soak stays at 16 bars, the longest there is."]
 }
+
+// The report's Next round button comes up just where the middle of the pad was.
+test "on a phone, tapping on after the end doesn't throw the report away" {
+  set_time_limit(120s)
+  tab = open_tab("/")
+  tab.resize(390, 800)
+  tab.set_frame_rate(4)
+  tab.click("Start the wash")
+  tab.hover("Tap pad")
+  pad = tab.bounding_box("Tap pad")
+  wait(1800ms)
+  for _ in 0..first_plan.strokes(:wash, :done).size + 6 {
+    wait(600ms)
+    tab.pointer_down()
+    tab.pointer_up()
+  }
+
+  wait(2s)
+  expect Speaker.play.calls.size == 1 and tab.is_visible("A steady spin!")
+
+  // Otherwise this test would show nothing.
+  button = tab.bounding_box("Next round")
+  expect button.y < pad.y + pad.height / 2.0 < button.y + button.height
+}
