@@ -151,3 +151,24 @@ test "two tabs that pass the same silence at once climb one rung between them" {
     expect tab.is_visible("A steady spin!") and tab.texts(css("#soak")) == ["3 bars"]
   }
 }
+
+test "whatever the part and the speed, the report waits for the player to stop tapping" {
+  set_time_limit(120s)
+  plan = Plan { ..first_plan, pattern: each(:pulse, :offbeats, :tresillo), tempo: each(70, 130) }
+  tab = open_tab("/")
+  tab.set_frame_rate(4)
+  tab.click("{plan.pattern.title}: {plan.pattern.hint}")
+  tab.type("Spin speed", "{plan.tempo}")
+  tab.click("Start the wash")
+  var now = 0
+  for slot in plan.pattern.slots(plan.first_slot(:wash), plan.first_slot(:done) + 32) {
+    wait(Duration.from_ms(plan.time_of(slot) - now))
+    now = plan.time_of(slot)
+    expect tab.count(css("#results")) == 0
+    tab.press("space")
+  }
+
+  expect cue(tab) == "All done. Stop tapping to see how it went."
+  wait(2s)
+  expect tab.is_visible("A steady spin!")
+}
