@@ -7,6 +7,9 @@ import ./rules/plan { Plan }
 import ./rules/report { Outcome }
 import ./saved
 
+// No part rests for more than a beat, so after a beat and a half the player has stopped.
+const lull_slots = 6
+
 pub type Setback = no_sound | page_hidden
 
 pub var current: Show? = none
@@ -40,7 +43,9 @@ pub action perform(next: Show) {
 
   heard_at = window.performance.now() + wait - F64(next.start)
   @origin = heard_at
-  while @time < next.end { @time = elapsed(heard_at, await Window.next_frame()) }
+  while @time < next.end or (next.kind == :round and is_still_tapping(next.plan)) {
+    @time = elapsed(heard_at, await Window.next_frame())
+  }
 
   if next.kind == :round { finish_round(next.plan) }
   clear_stage()
@@ -65,6 +70,11 @@ pub fn tap(time_stamp: F64) {
 }
 
 fn elapsed(from: F64, to: F64) -> Int { (to - from).round().to_int_clamped() }
+
+// The report waits for a lull, or its buttons would come up under a finger that's still drumming.
+fn is_still_tapping(plan: Plan) -> Bool {
+  @taps.last() is some(latest) and @time - latest < plan.time_of(lull_slots)
+}
 
 fn finish_round(plan: Plan) {
   @outcome = report.analyze(plan, @taps, @known_delay)

@@ -68,7 +68,8 @@ table cue_for(now: Phase?, setback: performance.Setback?) -> Str {
   some(:fill) | _                  => "Four beeps, and you're in."
   some(:wash) | _                  => "Tap on every sock. Two whistles call the soak."
   some(:soak) | _                  => "The band is soaking. Keep tapping!"
-  some(_)     | _                  => "They're back! Are you still with them?"
+  some(:spin) | _                  => "They're back! Are you still with them?"
+  some(:done) | _                  => "All done. Stop tapping to see how it went."
   none        | some(:no_sound)    => "This browser wouldn't play any sound. Check its settings, and try again."
   none        | some(:page_hidden) => "The round stopped when you left the page. It doesn't count."
   none        | none               => "The socks are your part. Play it with Space or any letter, or tap the picture."
