@@ -172,3 +172,14 @@ test "whatever the part and the speed, the report waits for the player to stop t
   wait(2s)
   expect tab.is_visible("A steady spin!")
 }
+
+test "eighths that were tapped by mistake in Cottons don't mislead Quick wash about the delay" {
+  set_time_limit(120s)
+  eighths = Plan { ..first_plan, pattern: :eighths }
+  tab = open_tab("/")
+  play(tab, Player { delay: 30 }, plan: eighths)
+  tab.click("Quick wash: Eighths, even or swung")
+  play(tab, Player { delay: 30, swing: 60 }, plan: eighths)
+  expect tab.texts(css(".word")) == ["Holding tempo", "60% swing", "Smooth"]
+  expect tab.has_text(css("#delay"), "arrived 30 ms late.")
+}
