@@ -80,9 +80,7 @@ fn finish_round(plan: Plan) {
   @outcome = report.analyze(plan, @taps, @known_delay)
   some(:measured(measured)) = @outcome else return
   saved.record(measured)
-
-  // The pulse is the one part that nobody turns upside down, so its delay can be trusted.
-  if plan.pattern == :pulse { @known_delay = measured.delay }
+  if delay.is_trusted(plan, @taps, measured.delay) { @known_delay = measured.delay }
 }
 
 // A hidden page gets no frames and no taps.

@@ -17,6 +17,10 @@ pub fn measure(plan: Plan, taps: [Int], known_delay: Int) -> Int? {
   rough + try estimate(plan, hits)
 }
 
+// Whether later rounds may be read by the delay that this one measured. The pulse is the one part
+// that nobody turns upside down.
+pub fn is_trusted(plan: Plan, _taps: [Int], _late: Int) -> Bool { plan.pattern == :pulse }
+
 // Only the anchor's strokes are sampled, so that a lilt doesn't pass for a delay.
 fn is_sample(plan: Plan, slot: Int) -> Bool {
   slot < plan.first_slot(:soak) and plan.pattern.place(slot) == plan.pattern.anchor()
