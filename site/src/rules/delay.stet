@@ -18,8 +18,15 @@ pub fn measure(plan: Plan, taps: [Int], known_delay: Int) -> Int? {
 }
 
 // Whether later rounds may be read by the delay that this one measured. The pulse is the one part
-// that nobody turns upside down.
-pub fn is_trusted(plan: Plan, _taps: [Int], _late: Int) -> Bool { plan.pattern == :pulse }
+// that nobody turns upside down, but they have to have played it: most of the wash's beats, with
+// two thirds of their taps.
+pub fn is_trusted(plan: Plan, taps: [Int], late: Int) -> Bool {
+  if plan.pattern != :pulse { return false }
+  times = tally.counted(plan, taps, late, :soak)
+  beats = guess.beats_of_wash(plan)
+  played = beats.count(due => times.any(time => 2 * (time - due).abs() <= plan.time_of(1)))
+  2 * played > beats.size and 3 * played >= 2 * times.size
+}
 
 // Only the anchor's strokes are sampled, so that a lilt doesn't pass for a delay.
 fn is_sample(plan: Plan, slot: Int) -> Bool {
