@@ -24,7 +24,9 @@ pub live is_in_round = @current?.kind == :round
 // When the show's time 0 is heard, on the events' clock. It's none until the sound has started.
 var origin: F64? = none
 var taps: List<Int> = []
-var known_delay = delay.usual_delay
+
+// What Cottons has shown of this device, in this visit.
+pub var known_delay: Int? = none
 
 pub action perform(next: Show) {
   restart if running
@@ -77,7 +79,7 @@ fn is_still_tapping(plan: Plan) -> Bool {
 }
 
 fn finish_round(plan: Plan) {
-  @outcome = report.analyze(plan, @taps, @known_delay)
+  @outcome = report.analyze(plan, @taps, @known_delay else delay.usual_delay)
   some(:measured(measured)) = @outcome else return
   saved.record(measured)
   if delay.is_trusted(plan, @taps, measured.delay) { @known_delay = measured.delay }

@@ -1,5 +1,6 @@
 // What the page says after a round.
 import icons { Icon }
+import ../performance
 import ../rules/ladder
 import ../rules/report { Outcome, Report }
 import ../rules/steadiness { Marks, wobble_limit }
@@ -127,6 +128,10 @@ view DelayNote(round: Report) {
     "That's taken as your device's delay, and is left out of everything above."
     if round.delay >= suspicious_delay {
       " It's a long one, so unless your sound is wireless, check that you're tapping on the socks."
+    }
+    if round.plan.pattern == :eighths and performance.known_delay is none {
+      " Eighths can hide a long delay, and then your swing reads backward. "
+      "If your sound is wireless, play a round of Cottons first."
     }
   </p>
 }
