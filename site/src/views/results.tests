@@ -161,3 +161,11 @@ test "eighths come with a warning until Cottons has measured the delay in this v
   expect tab.texts(css(".word"))[1] == (if has_reloaded { "Pushed" } else { "67% swing" })
   expect tab.has_text(css("#delay"), warning) == has_reloaded
 }
+
+test "an unsteady round doesn't take the credit for another tab's steady one" {
+  (first, second) = (open_tab("/"), open_tab("/"))
+  play(first, Player { slope: -8 })
+  play(second, Player {})
+  expect first.texts(css("#results h2, #consequence"))
+    == ["Not steady yet", "The soak is now 3 bars."]
+}

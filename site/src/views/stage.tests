@@ -183,3 +183,12 @@ test "eighths that were tapped by mistake in Cottons don't mislead Quick wash ab
   expect tab.texts(css(".word")) == ["Holding tempo", "60% swing", "Smooth"]
   expect tab.has_text(css("#delay"), "arrived 30 ms late.")
 }
+
+test "a round keeps showing its own soak when another tab picks a different program" {
+  (first, second) = (open_tab("/"), open_tab("/"))
+  first.store(:local, "ladder", `{"rungs":[["pulse",4]]}`)
+  first.click("Start the wash")
+  second.click("Delicates: Only the offbeats")
+  wait(1s)
+  expect first.texts(css(".cycle li"))[2] == "Soak 8 bars"
+}
