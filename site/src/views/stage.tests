@@ -192,3 +192,23 @@ test "a round keeps showing its own soak when another tab picks a different prog
   wait(1s)
   expect first.texts(css(".cycle li"))[2] == "Soak 8 bars"
 }
+
+test "nothing that another tab saves changes the stage in a round, or makes an unsteady one grow" {
+  set_time_limit(120s)
+  (key, saved) = each(
+    ("ladder", `{"rungs":[]}`),
+    ("ladder", `{"rungs":[["pulse",6]]}`),
+    ("settings", `{"pattern":"telecoteco","tempo":70}`),
+  )
+  plan = Plan { ..first_plan, soak_bars: 3 }
+  tab = open_tab("/")
+  tab.store(:local, "ladder", `{"rungs":[["pulse",1]]}`)
+  play_with(tab, plan, Player { slope: -8 }.taps(plan), () => {
+    tab.press("space")
+    before = tab.texts(css("#stage"))
+    tab.store(:local, key, saved)
+    expect tab.texts(css("#stage")) == before and tab.count(css(".sock")) == 4
+  })
+
+  expect tab.is_visible("Not steady yet") and not tab.has_text(css("#consequence"), "grows")
+}
