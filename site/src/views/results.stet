@@ -76,11 +76,14 @@ view Measured(round: Report) {
   <DelayNote round={round}/>
 }
 
-// The soak can be shortened, here or in another tab, while a report is showing.
+// While a report is showing, the soak can be shortened, or another tab can lengthen it.
 fn consequence(round: Report) -> Text {
   bars = saved.soak_bars(round.plan.pattern)
-  if bars > round.plan.soak_bars { return "The soak grows to {bars} bars." }
-  if bars < round.plan.soak_bars { return "The soak is now {bars} bars." }
+  if bars > round.plan.soak_bars and Marks(round).is_steady() {
+    return "The soak grows to {bars} bars."
+  }
+
+  if bars != round.plan.soak_bars { return "The soak is now {bars} bars." }
   if bars == ladder.longest_soak {
     "The soak stays at {bars} bars, the longest there is."
   } else {

@@ -13,10 +13,8 @@ var tap_count = 0
 
 pub live pose = performance.current.map(playing => pose_at(playing, performance.time)) else Pose {}
 
-live phase: Phase? = match performance.current {
-  some(playing) if playing.kind == :round => playing.plan.phase_at(performance.time)
-  else => none
-}
+live round_plan: Plan? = if performance.is_in_round { performance.current?.plan } else { none }
+live phase: Phase? = @round_plan?.phase_at(performance.time)
 
 pub fn start_round(plan: Plan) {
   performance.perform(show.round(plan))
@@ -41,6 +39,7 @@ fn tap_key(event: KeyEvent) {
   if not event.repeat { tap(event.time_stamp) }
 }
 
+// `plan` is the next round's, which another tab can change while this one is playing.
 pub view Stage(plan: Plan) {
   <section id="stage" aria-label="Stage">
     <button
@@ -56,7 +55,7 @@ pub view Stage(plan: Plan) {
         <span class="bubble" style.left="{8 + bubble * 37 % 80}%"></span>
       }
     </button>
-    <Cycle plan={plan}/>
+    <Cycle plan={@round_plan else plan}/>
     <div class="console">
       <p class="cue" role="status">{cue_for(@phase, performance.setback)}</p>
       <Buttons plan={plan}/>
