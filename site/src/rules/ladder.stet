@@ -31,6 +31,9 @@ pub fn Ladder.record(edit self, round: Report) {
         and round.plan.soak_bars < longest_soak)
   }
 
+  // A round never shortens a silence, or lengthens one by more than a step.
+  claim every pattern: Pattern { 0 <= @rung(pattern) - old @rung(pattern) <= 1 }
+
   @climb(round.plan, Marks(round))
 }
 
