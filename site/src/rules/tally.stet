@@ -91,6 +91,7 @@ pub fn sort_out(plan: Plan, times: [Int]) -> Tally {
   var hits = List<Hit>(), strays = List<Int>()
   for tap, time in times {
     invariant hits.size <= pairs.size
+    invariant is_permutation(hits.map(hit => hit.time(plan)) + strays, times[..tap])
     invariant if pairs.size == times.size and every i, pair in pairs { pair.tap == i } {
       hits.size == tap and every i, hit in hits { hit.time(plan) == times[i] }
     }
