@@ -53,7 +53,11 @@ type Reading {
 }
 
 pub fn likeliest(taps: [Int], stroke_times: [Int], gap: Int, layout: Layout) -> Matches {
-  strokes = List.filled_by(stroke_times.size, i => Stroke { time: stroke_times[i], place: layout.places[i] })
+  strokes = List.filled_by(stroke_times.size, i => Stroke {
+    time: stroke_times[i],
+    place: layout.places[i],
+  })
+
   first_alone = taps.partition_point(time => time < layout.silence)
   var readings: List<Reading> = [Reading {}]
   for tap, time in taps {
