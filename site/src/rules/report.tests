@@ -296,3 +296,16 @@ test "a last tap just after a miss goes to the stroke that makes the playing tid
   hits = Player { delay: 40, slope: 25, missed_slots: [132] }.report(plan).hits
   expect hits[hits.size - 2..] == [Hit { slot: 130, error: 1250 }, Hit { slot: 135, error: 1200 }]
 }
+
+test "one missed stroke doesn't shift the matches of someone who slows to 80 BPM in mid-silence" {
+  plan = Plan { ..pulse, soak_bars: 4 }
+  with_band = plan.strokes(:wash, :soak).map(slot => plan.time_of(slot))
+  alone = List.filled_by(9, beat => 600 * beat) + [5550, 7050, 7800, 8550, 9300]
+  report = report_of(plan, (with_band + alone.map(time => 12_000 + time)).map(time => time + 50))
+
+  expect report.hits[25..].map(hit => hit.error) == [150, 450, 600, 750, 900]
+  expect report.missed == [120] and report.strays == [] and report.timing.trend == :dragging
+
+  // With no stroke left out, they land 1,020 ms late.
+  expect report.landing().is_near(1020.0, 30.0) and report.timing.wobble < 30.0
+}
