@@ -309,3 +309,54 @@ test "one missed stroke doesn't shift the matches of someone who slows to 80 BPM
   // With no stroke left out, they land 1,020 ms late.
   expect report.landing().is_near(1020.0, 30.0) and report.timing.wobble < 30.0
 }
+
+// The player changes tempo `change` ms into the silence. This gives each of their taps up to the
+// band's return, with the slot that it was meant for.
+fn changing_taps(plan: Plan, change: Int, percent_faster: Int, swing: Int) -> List<(Int, Int)> {
+  taps = plan.strokes(:wash, :done).map(slot => {
+    since = max(0, plan.time_of(slot) - plan.start_of(:soak) - change)
+    lilt = if slot % 4 == 2 and plan.pattern != :offbeats { swing } else { 0 }
+    (slot, plan.time_of(slot) - since + since * 100 / (100 + percent_faster) + lilt)
+  })
+
+  taps.filter(((_, time)) => time < plan.start_of(:spin))
+}
+
+// Whether each tap keeps its stroke if the one at `missed` is left out. If no more than `unsettled`
+// taps follow that one, they may be too few to show the new tempo, and only the earlier ones count.
+fn survives_miss(plan: Plan, played: [(Int, Int)], missed: Int, unsettled: Int) -> Bool {
+  rest = played[..missed].list() + played[missed + 1..]
+  report = report_of(plan, rest.map(((_, time)) => time + 50))
+  found = report.hits.map(hit => (hit.slot, plan.time_of(hit.slot) + hit.error))
+  if rest.size - missed > unsettled { return found == rest }
+  found.first_items(missed) == rest[..missed]
+}
+
+type PercentFaster = Int where -20 <= it <= 20
+type StrokesLater = Int where -2 <= it <= 6
+
+test "wherever the tempo changes by up to a fifth, a missed stroke near there shifts nothing" (
+  plan: Plan,
+  moment: u16,
+  faster: PercentFaster,
+  late: PercentLate,
+  later: StrokesLater,
+) {
+  set_time_limit(120s)
+  short = Plan { ..plan, soak_bars: min(plan.soak_bars, 4) }
+  change = Int(moment) % (short.start_of(:spin) - short.start_of(:soak))
+  swing = short.time_of(if short.pattern == :eighths { 2 } else { 1 }) * late / 100
+  played = changing_taps(short, change, faster, swing)
+  before = played.count(((_, time)) => time < short.start_of(:soak) + change)
+  unsettled = if swing == 0 { 1 } else { 3 }
+  expect survives_miss(short, played, min(before + later, played.size - 1), unsettled)
+}
+
+test "nor does any stroke of the silence, after a change of a whole fifth on any of its beats" {
+  set_time_limit(120s)
+  plan = Plan { pattern: Pattern.all[each(0..5)], tempo: 100, soak_bars: 2 }
+  played = changing_taps(plan, 600 * each(0..8), each(-20, 20), 0)
+  for missed in plan.strokes(:wash, :soak).size..played.size {
+    expect survives_miss(plan, played, missed, 1)
+  }
+}
