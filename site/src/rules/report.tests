@@ -322,13 +322,20 @@ fn changing_taps(plan: Plan, change: Int, percent_faster: Int, swing: Int) -> Li
   taps.filter(((_, time)) => time < plan.start_of(:spin))
 }
 
-// Whether each tap keeps its stroke if the one at `missed` is left out. If no more than `unsettled`
-// taps follow that one, they may be too few to show the new tempo, and only the earlier ones count.
-fn survives_miss(plan: Plan, played: [(Int, Int)], missed: Int, unsettled: Int) -> Bool {
+// Whether each tap keeps its stroke if the one at `missed` is left out. If that's near the end, too
+// few taps may follow to show the new tempo, and only the earlier ones count.
+fn survives_miss(plan: Plan, played: [(Int, Int)], missed: Int, swings: Bool = false) -> Bool {
   rest = played[..missed].list() + played[missed + 1..]
   report = report_of(plan, rest.map(((_, time)) => time + 50))
-  found = report.hits.map(hit => (hit.slot, plan.time_of(hit.slot) + hit.error))
-  if rest.size - missed > unsettled { return found == rest }
+  var found = report.hits.map(hit => (hit.slot, plan.time_of(hit.slot) + hit.error))
+
+  // An “&” that's swung toward the very next sixteenth may take that stroke once it's free.
+  (slot, time) = rest[missed - 1]
+  if swings and slot % 4 == 2 and found.get(missed - 1) == (slot + 1, time) {
+    found[missed - 1] = (slot, time)
+  }
+
+  if rest.size - missed > (if swings { 3 } else { 1 }) { return found == rest }
   found.first_items(missed) == rest[..missed]
 }
 
@@ -348,8 +355,7 @@ test "wherever the tempo changes by up to a fifth, a missed stroke near there sh
   swing = short.time_of(if short.pattern == :eighths { 2 } else { 1 }) * late / 100
   played = changing_taps(short, change, faster, swing)
   before = played.count(((_, time)) => time < short.start_of(:soak) + change)
-  unsettled = if swing == 0 { 1 } else { 3 }
-  expect survives_miss(short, played, min(before + later, played.size - 1), unsettled)
+  expect survives_miss(short, played, min(before + later, played.size - 1), swings: swing > 0)
 }
 
 test "nor does any stroke of the silence, after a change of a whole fifth on any of its beats" {
@@ -357,6 +363,13 @@ test "nor does any stroke of the silence, after a change of a whole fifth on any
   plan = Plan { pattern: Pattern.all[each(0..5)], tempo: 100, soak_bars: 2 }
   played = changing_taps(plan, 600 * each(0..8), each(-20, 20), 0)
   for missed in plan.strokes(:wash, :soak).size..played.size {
-    expect survives_miss(plan, played, missed, 1)
+    expect survives_miss(plan, played, missed)
   }
+}
+
+test "a swung tap that takes a missed neighbor's stroke leaves the later matches alone" {
+  plan = Plan { pattern: :telecoteco, tempo: 128, soak_bars: 2 }
+  played = changing_taps(plan, 2456, 14, 56).filter(((slot, _)) => slot != 103)
+  hits = report_of(plan, played.map(((_, time)) => time + 50)).hits
+  expect hits[hits.size - 7..].map(hit => hit.slot) == [100, 103, 105, 107, 109, 110, 112]
 }

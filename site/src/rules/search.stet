@@ -1,7 +1,7 @@
 // Matches untidy playing, which has stray taps, stumbles or a heavy swing. One odd tap can be read
 // in several ways, so this keeps several readings going, and lets the later taps decide.
 import ./matches { Match, Matches }
-import ./pattern { slots_per_bar }
+import ./pattern { Pattern, slots_per_bar }
 import ./plan { Plan }
 
 const readings_kept = 16
@@ -18,30 +18,40 @@ const most_misses_charged = 3
 const offset_gain = 0.45
 const slope_gain = 0.07
 const lean_gain = 0.03
-const steepest_slope = 0.25
+const steepest_slope = 0.35
 
 // Strokes that are close together say little about tempo, so no span counts as shorter than this.
 const shortest_span_ms = 500.0
 
-// A player may set off at a new tempo as the band stops, sooner than those gains could follow. So
-// each of these is tried, and costs as many gaps as it would gain or lose in `setting_off_ms`.
-const new_slopes = [0.0, -0.1, 0.1, -0.2, 0.2]
-const setting_off_ms = 600.0
+// Once they're alone, a player may change tempo sooner than those gains could follow. So before
+// each tap, the best few readings also try these changes of slope, which reach a fifth of the
+// tempo.
+const slope_changes = [-0.1, 0.1, -0.18, 0.23]
+const readings_changed = 4
+
+// Even the largest change costs less than a miss, if the player has been precise. The rougher
+// they've been, the more it costs, or a reading would chase their wobble.
+const change_cost_per_slope = 0.6
+const change_cost_per_roughness = 14.0
+const roughness_gain = 0.06
 
 // Slopes that are closer than this count as the same tempo.
 const same_slope = 0.05
 
-// Each stroke's place in the part's cycle, and the time when the band stops.
-pub type Layout { places: List<Int>, silence: Int }
+// The part, each stroke's slot, and the time when the band stops.
+pub type Layout { part: Pattern, slots: List<Int>, silence: Int }
 
 pub fn Layout.new(plan: Plan, slots: [Int]) -> Layout {
-  Layout { places: slots.map(slot => plan.pattern.place(slot)), silence: plan.start_of(:soak) }
+  Layout { part: plan.pattern, slots: slots.list(), silence: plan.start_of(:soak) }
 }
 
-type Stroke { time: Int, place: Int }
+type Stroke { time: Int, place: Int, slot_in_bar: Int }
 
 // One account of the taps so far. The player's pulse was `offset` late at `as_of`, and gets `slope`
 // later with each millisecond. They play each place late by its lean as well.
+//
+// `surprises` has the latest at each slot of the bar. `roughness` is their recent variance, in
+// gaps, from one bar to the next, so that no lean adds to it.
 type Reading {
   matches: Matches = Matches(),
   next_stroke: Size = 0,
@@ -49,20 +59,23 @@ type Reading {
   offset: F64 = 0.0,
   slope: F64 = 0.0,
   leans: [F64; slots_per_bar] = [0.0; slots_per_bar],
+  surprises: [F64; slots_per_bar] = [0.0; slots_per_bar],
+  roughness: F64 = 0.0,
   cost: F64 = 0.0,
 }
 
 pub fn likeliest(taps: [Int], stroke_times: [Int], gap: Int, layout: Layout) -> Matches {
   strokes = List.filled_by(stroke_times.size, i => Stroke {
     time: stroke_times[i],
-    place: layout.places[i],
+    place: layout.part.place(layout.slots[i]),
+    slot_in_bar: layout.slots[i] % slots_per_bar,
   })
 
-  first_alone = taps.partition_point(time => time < layout.silence)
   var readings: List<Reading> = [Reading {}]
   for tap, time in taps {
-    if tap == first_alone {
-      readings = readings.flat_map(reading => reading.at_each_tempo(layout.silence, gap))
+    if time >= layout.silence {
+      best = readings.first_items(readings_changed)
+      readings += best.flat_map(reading => reading.at_other_tempos(layout.silence))
     }
 
     var next = List<Reading>()
@@ -90,12 +103,13 @@ fn Reading.expected(self, stroke: Stroke) -> F64 {
   F64(stroke.time) + @offset_at(stroke.time) + @leans[stroke.place]
 }
 
-fn Reading.at_each_tempo(self, from: Int, gap: Int) -> List<Reading> {
-  new_slopes.map(change => Reading {
+// The tempo changes at the latest match, or as the band stops if that's later.
+fn Reading.at_other_tempos(self, silence: Int) -> List<Reading> {
+  slope_changes.map(change => Reading {
     ..self,
-    as_of: from,
+    as_of: max(@as_of, silence),
     slope: @slope + change,
-    cost: @cost + change.abs() * setting_off_ms / F64(gap),
+    cost: @cost + change_cost_per_slope * change.abs() + change_cost_per_roughness * @roughness,
   })
 }
 
@@ -113,7 +127,7 @@ fn Reading.strokes_around(self, time: Int, strokes: [Stroke]) -> List<Size> {
 }
 
 fn Reading.after(self, pair: Match, time: Int, stroke: Stroke, gap: Int) -> Reading {
-  var matches = @matches, leans = @leans
+  var matches = @matches, leans = @leans, surprises = @surprises
   if not matches.add(pair) { panic("only free strokes are tried") }
   surprise = F64(time) - @expected(stroke)
   span = max(F64(stroke.time - @as_of), shortest_span_ms)
@@ -122,6 +136,9 @@ fn Reading.after(self, pair: Match, time: Int, stroke: Stroke, gap: Int) -> Read
   furthest = F64(gap) / 3.0
   leans[stroke.place] = (leans[stroke.place] + lean_gain * surprise).clamp(-furthest, furthest)
 
+  variance = ((surprise - surprises[stroke.slot_in_bar]) / F64(gap)).powi(2) / 2.0
+  surprises[stroke.slot_in_bar] = surprise
+
   Reading {
     matches,
     next_stroke: pair.stroke + 1,
@@ -129,6 +146,8 @@ fn Reading.after(self, pair: Match, time: Int, stroke: Stroke, gap: Int) -> Read
     offset: @offset_at(stroke.time) + offset_gain * surprise,
     slope: (@slope + slope_gain * surprise / span).clamp(-steepest_slope, steepest_slope),
     leans,
+    surprises,
+    roughness: @roughness + roughness_gain * (variance - @roughness),
     cost: @cost + (surprise / F64(gap)).powi(2) + cost_of_misses(pair.stroke - @next_stroke),
   }
 }
