@@ -1,0 +1,73 @@
+import test_tabs { BrowserTab, css, open_tab }
+import ./helpers { FakeSpeaker, first_plan, play }
+import ./music/speaker { Speaker }
+import ./rules/pattern { Pattern }
+import ./rules/plan { Plan }
+import ./rules/player { Player }
+
+with test_tabs, Speaker = FakeSpeaker {}
+
+// Plays a program's shortest soak.
+fn play_part(tab: BrowserTab, pattern: Pattern, player: Player) {
+  tab.click("{pattern.title}: {pattern.hint}")
+  play(tab, player, plan: Plan { ..first_plan, pattern })
+}
+
+// The report's heading, and the chosen program's soak.
+fn verdict(tab: BrowserTab) -> List<Text> {
+  tab.texts(css("#results h2")) + tab.texts(css("#soak"))
+}
+
+fn rounds_logged(tab: BrowserTab) -> Int { tab.count(css("#history tbody tr")) }
+
+test "offbeats that are played on the beat don't count" {
+  tab = open_tab("/")
+  play_part(tab, :offbeats, Player { delay: 330 })
+  expect verdict(tab) == ["Off the socks?", "2 bars"] and rounds_logged(tab) == 0
+  expect tab.texts(css("#consequence")) == ["This round doesn't count. The soak stays at 2 bars."]
+  expect tab.texts(css("#mismatch")) == [
+    "Its delay was 330 ms, too far from the 50 ms that stands in until Cottons measures yours. "
+      + "Check that you're tapping the part on the socks, or play Cottons to measure your delay.",
+  ]
+  expect tab.texts(css(".word")) == ["Holding tempo", "Straight", "Smooth"]
+}
+
+test "a delay may be a sixteenth from the saved one, and no more" {
+  tab = open_tab("/")
+  play_part(tab, :offbeats, Player { delay: 201 })
+  expect verdict(tab) == ["Off the socks?", "2 bars"] and rounds_logged(tab) == 0
+  play_part(tab, :offbeats, Player { delay: 200 })
+  expect verdict(tab) == ["A steady spin!", "3 bars"] and rounds_logged(tab) == 1
+  expect tab.count(css("#mismatch")) == 0
+}
+
+test "a wireless player's delay outlasts a reload, and serves the other programs" {
+  set_time_limit(120s)
+  tab = open_tab("/")
+  play_part(tab, :pulse, Player { delay: 250 })
+  tab.reload()
+  play_part(tab, :eighths, Player { delay: 250, swing: 100 })
+  expect tab.texts(css(".word")) == ["Holding tempo", "67% swing", "Smooth"]
+  expect tab.has_text(css("#delay"), "arrived 250 ms late.")
+  expect tab.texts(css(".checks li"))[0] == "Drifted up to 0 ms within the limit of 150 ms"
+
+  play_part(tab, :offbeats, Player { delay: 250 })
+  expect verdict(tab) == ["A steady spin!", "3 bars"]
+}
+
+test "after a change of headphones, only Cottons counts until it has measured them" {
+  set_time_limit(120s)
+  tab = open_tab("/")
+  play_part(tab, :pulse, Player { delay: 250, slope: -8 })
+  play_part(tab, :offbeats, Player { delay: 40 })
+  expect verdict(tab) == ["Off the socks?", "2 bars"] and rounds_logged(tab) == 1
+  expect tab.has_text(
+    css("#mismatch"),
+    "Its delay was 40 ms, too far from the 250 ms that was saved.",
+  )
+
+  play_part(tab, :pulse, Player { delay: 40 })
+  expect verdict(tab) == ["A steady spin!", "3 bars"] and rounds_logged(tab) == 2
+  play_part(tab, :offbeats, Player { delay: 40 })
+  expect verdict(tab) == ["A steady spin!", "3 bars"] and rounds_logged(tab) == 3
+}
