@@ -26,6 +26,7 @@ pub fn Ladder.record(edit self, round: Report) {
   claim every pattern: Pattern {
     (@bars(pattern) > old @bars(pattern))
       == (Marks(round).is_steady()
+        and not round.is_off_the_socks()
         and pattern == round.plan.pattern
         and old @bars(pattern) == round.plan.soak_bars
         and round.plan.soak_bars < longest_soak)

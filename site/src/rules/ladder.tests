@@ -1,4 +1,8 @@
-import ./plan { Plan }
+import ./logbook { Entry }
+import ./pattern { Pattern }
+import ./plan { Plan, Tempo }
+import ./player { Player }
+import ./report
 import ./steadiness { Marks }
 
 const steady = Marks { drift: 0, drift_limit: 150, wobble: 0, slips: 0, strokes: 8 }
@@ -13,4 +17,36 @@ test "steady rounds climb every rung, and then stay at the top" {
   expect lengths == [3, 4, 6, 8, 12, 16, 16, 16]
   ladder.shorten(:tresillo)
   expect json.encode(ladder) == `{"rungs":[["tresillo",5]]}`
+}
+
+// Whether a first round lengthens its silence, and whether it's logged.
+fn rewards(plan: Plan, player: Player, saved_delay: Int) -> (Bool, Bool) {
+  var ladder = Ladder(), log = List<Entry>()
+  if report.analyze(plan, player.taps(plan), saved_delay) is :measured(round) {
+    ladder.record(round)
+    logbook.add(edit log, round)
+  }
+
+  (ladder.bars(plan.pattern) > 2, not log.is_empty())
+}
+
+type DeviceDelay = Int where 0 <= it <= 280
+type Nudge = Int where -50 <= it <= 50
+
+test "on any device, a part earns its soak on the socks, and not an eighth away from them" (
+  tempo: Tempo,
+  device: DeviceDelay,
+  nudge: Nudge,
+) {
+  for pattern in [Pattern.offbeats, :tresillo, :telecoteco] {
+    plan = Plan { pattern, tempo, soak_bars: 2 }
+    expect rewards(plan, Player { delay: device + nudge }, device) == (true, true)
+    for shift in [-plan.time_of(2), plan.time_of(2)] {
+      (has_grown, is_logged) = rewards(plan, Player { delay: device + nudge + shift }, device)
+      expect not has_grown
+
+      // An uneven part that's out of the delay's range may be read as one with many slips.
+      if pattern == :offbeats { expect not is_logged }
+    }
+  }
 }

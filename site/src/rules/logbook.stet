@@ -23,6 +23,8 @@ pub Entry is Json
 
 // The newest entry comes first.
 pub fn add(edit entries: List<Entry>, round: Report) {
+  claim if round.is_off_the_socks() { identical(entries, old entries) }
+
   marks = Marks(round)
   entry = Entry {
     number: (entries.first()?.number else 0) + 1,

@@ -10,12 +10,14 @@ import ./timing { Split, Timing }
 
 // `hits` has every matched tap, with the band or alone. The silence's strokes were due up to the
 // slot `cut_off`, and `missed` has the slots of those that weren't tapped. `strays` has the times
-// of its unmatched taps. The delay has been taken out of them all.
+// of its unmatched taps. The delay has been taken out of them all. `known_delay` is what the device was
+// known to have as the round began.
 //
 // Other files can't make or change one, so every report has come from `analyze`.
 pub type Report {
   pub readonly plan: Plan,
   pub readonly delay: Int,
+  pub readonly known_delay: Int,
   pub readonly hits: List<Hit>,
   pub readonly timing: Timing,
   pub readonly cut_off: Int,
@@ -48,6 +50,7 @@ pub type Outcome = measured(Report) | quiet_wash | quiet_soak
 pub fn analyze(plan: Plan, taps: [Int], known_delay: Int = delay.usual_delay) -> Outcome {
   claim if result is :measured(report) { report.plan == plan and report.accounts_for(taps) }
   claim if result is :measured(report) { report.is_cut_off_fairly() }
+  claim if result is :measured(report) { report.known_delay == known_delay }
 
   sorted = taps.sorted()
   late = delay.measure(plan, sorted, known_delay) else return :quiet_wash
@@ -55,12 +58,17 @@ pub fn analyze(plan: Plan, taps: [Int], known_delay: Int = delay.usual_delay) ->
   // Once the band is back the player falls in with it, so those taps say nothing of their pulse.
   times = tally.counted(plan, sorted, late, :spin)
   proof permutation_map(sorted, taps, tap => tap - late)
-  :measured(report_on(plan, times, late) else return :quiet_soak)
+  :measured(report_on(plan, times, late, known_delay) else return :quiet_soak)
 }
 
 // Each tap of the silence is one hit or one stray, and the silence has no others.
 pub spec fn Report.accounts_for(self, taps: [Int]) -> Bool {
   is_permutation(@silent_hits() + @strays, @plan.in_silence(taps.map(tap => tap - @delay)))
+}
+
+// Outside Cottons, the round's own delay is more than a sixteenth from the device's.
+pub spec fn Report.is_off_the_socks(self) -> Bool {
+  @plan.pattern != :pulse and (@delay - @known_delay).abs() > @plan.due(1)
 }
 
 // When the hits that fell in the silence were tapped, whichever strokes they were for.
@@ -76,10 +84,12 @@ pub spec fn Report.is_cut_off_fairly(self) -> Bool {
       and @plan.due(@cut_off) + whole_ms(@furthest()) >= @plan.due(spin) - @plan.due(1)
 }
 
-fn report_on(plan: Plan, times: [Int], late: Int) -> Report? {
+fn report_on(plan: Plan, times: [Int], late: Int, known_delay: Int) -> Report? {
   claim if result is some(report) {
     report.plan == plan and report.delay == late and report.is_cut_off_fairly()
   }
+
+  claim if result is some(report) { report.known_delay == known_delay }
 
   claim if result is some(report) {
     is_permutation(report.silent_hits() + report.strays, plan.in_silence(times))
@@ -95,6 +105,7 @@ fn report_on(plan: Plan, times: [Int], late: Int) -> Report? {
   Report {
     plan,
     delay: late,
+    known_delay,
     hits,
     timing: parts,
     cut_off,
