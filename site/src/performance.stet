@@ -25,7 +25,7 @@ pub live is_in_round = @current?.kind == :round
 var origin: F64? = none
 var taps: List<Int> = []
 
-// What Cottons has shown of this device, in this visit.
+// The saved delay as the latest round began. Another tab may have saved a new one since.
 pub var known_delay: Int? = none
 
 pub action perform(next: Show) {
@@ -35,7 +35,7 @@ pub action perform(next: Show) {
   @current = next
   @time = next.start - 1
   @setback = none
-  if next.kind == :round { @outcome = none }
+  if next.kind == :round { (@outcome, @known_delay) = (none, saved.delay) }
 
   :playing(wait) = await Speaker.play(next.notes, next.start) else {
     clear_stage()
@@ -82,7 +82,7 @@ fn finish_round(plan: Plan) {
   @outcome = report.analyze(plan, @taps, @known_delay else delay.usual_delay)
   some(:measured(measured)) = @outcome else return
   saved.record(measured)
-  if delay.is_trusted(plan, @taps, measured.delay) { @known_delay = measured.delay }
+  if delay.is_trusted(plan, @taps, measured.delay) { saved.keep_delay(measured.delay) }
 }
 
 // A hidden page gets no frames and no taps.

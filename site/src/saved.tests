@@ -46,6 +46,9 @@ test "a wireless player's delay outlasts a reload, and serves the other programs
   tab = open_tab("/")
   play_part(tab, :pulse, Player { delay: 250 })
   tab.reload()
+  expect tab.texts(css("#saved-delay, #delay-advice"))
+    == ["250 ms", "Saved from Cottons. Play Cottons again after changing speakers or headphones."]
+
   play_part(tab, :eighths, Player { delay: 250, swing: 100 })
   expect tab.texts(css(".word")) == ["Holding tempo", "67% swing", "Smooth"]
   expect tab.has_text(css("#delay"), "arrived 250 ms late.")
@@ -68,6 +71,23 @@ test "after a change of headphones, only Cottons counts until it has measured th
 
   play_part(tab, :pulse, Player { delay: 40 })
   expect verdict(tab) == ["A steady spin!", "3 bars"] and rounds_logged(tab) == 2
+  expect tab.texts(css("#saved-delay")) == ["40 ms"]
   play_part(tab, :offbeats, Player { delay: 40 })
   expect verdict(tab) == ["A steady spin!", "3 bars"] and rounds_logged(tab) == 3
+}
+
+test "50 ms stands in until Cottons has been played on the pulse" {
+  set_time_limit(120s)
+  tab = open_tab("/")
+  play(tab, Player { delay: 30 }, plan: Plan { ..first_plan, pattern: :eighths })
+  play_part(tab, :offbeats, Player { delay: 120 })
+  expect tab.texts(css("#saved-delay")) == ["50 ms"]
+  expect tab.has_text(css("#delay-advice"), "That stands in until you play Cottons.")
+}
+
+test "Cottons' delay serves for the visit even if the browser can't save it" {
+  tab = open_tab("/")
+  tab.set_storage_full(true)
+  play_part(tab, :pulse, Player { delay: 250 })
+  expect tab.texts(css("#saved-delay")) == ["250 ms"]
 }

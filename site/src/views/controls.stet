@@ -1,5 +1,6 @@
 // The machine's control panel, which sets up the next round.
 import ../performance
+import ../rules/delay { usual_delay }
 import ../rules/ladder { soak_lengths }
 import ../rules/pattern { Pattern, slots_per_bar }
 import ../rules/plan { fastest, slowest }
@@ -32,6 +33,7 @@ pub view Controls() {
       />
     </div>
     <SoakLadder bars={saved.next_plan.soak_bars}/>
+    <SavedDelay/>
     <label>
       <input
         type="checkbox"
@@ -73,6 +75,20 @@ view SoakLadder(bars: Int) {
       if bars > soak_lengths[0] {
         <button class="link" on.click={saved.shorten_soak()}>"Shorten it"</button>
       }
+    </p>
+  </div>
+}
+
+view SavedDelay() {
+  <div>
+    <h2>"Delay " <span id="saved-delay">"{saved.delay else usual_delay} ms"</span></h2>
+    <p id="delay-advice">
+      if saved.delay is none {
+        "That stands in until you play Cottons. "
+      } else {
+        "Saved from Cottons. "
+      }
+      "Play Cottons again after changing speakers or headphones."
     </p>
   </div>
 }

@@ -147,19 +147,21 @@ test "on a phone, tapping on after the end doesn't throw the report away" {
   expect button.y < pad.y + pad.height / 2.0 < button.y + button.height
 }
 
-test "eighths come with a warning until Cottons has measured the delay in this visit" {
+test "eighths come with a warning until Cottons has measured the delay" {
   set_time_limit(120s)
   (eighths, warning) = (Plan { ..first_plan, pattern: :eighths }, "your swing reads backward")
   tab = open_tab("/")
-  play(tab, Player { delay: 250 })
-  expect not tab.has_text(css("#delay"), warning)
+  (is_measured, has_reloaded) = each((false, false), (true, false), (true, true))
+  if is_measured {
+    play(tab, Player { delay: 250 })
+    expect not tab.has_text(css("#delay"), warning)
+  }
 
   tab.click("Quick wash: Eighths, even or swung")
-  has_reloaded = each(false, true)
   if has_reloaded { tab.reload() }
   play(tab, Player { delay: 250, swing: 100 }, plan: eighths)
-  expect tab.texts(css(".word"))[1] == (if has_reloaded { "Pushed" } else { "67% swing" })
-  expect tab.has_text(css("#delay"), warning) == has_reloaded
+  expect tab.texts(css(".word"))[1] == (if is_measured { "67% swing" } else { "Pushed" })
+  expect tab.has_text(css("#delay"), warning) != is_measured
 }
 
 test "an unsteady round doesn't take the credit for another tab's steady one" {
