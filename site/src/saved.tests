@@ -1,5 +1,5 @@
 import test_tabs { BrowserTab, css, open_tab }
-import ./helpers { FakeSpeaker, first_plan, play }
+import ./helpers { FakeSpeaker, first_plan, play, play_with }
 import ./music/speaker { Speaker }
 import ./rules/pattern { Pattern }
 import ./rules/plan { Plan }
@@ -90,4 +90,27 @@ test "Cottons' delay serves for the visit even if the browser can't save it" {
   tab.set_storage_full(true)
   play_part(tab, :pulse, Player { delay: 250 })
   expect tab.texts(css("#saved-delay")) == ["250 ms"]
+}
+
+test "a round is judged by the delay that was saved as it began, whatever another tab saves" {
+  (late, heading, soak) = each((250, "A steady spin!", "3 bars"), (40, "Off the socks?", "2 bars"))
+  plan = Plan { ..first_plan, pattern: :offbeats }
+  tab = open_tab("/")
+  tab.store(:local, "device", `{"delay":250}`)
+  tab.click("Delicates: Only the offbeats")
+  play_with(tab, plan, Player { delay: late }.taps(plan), () => {
+    tab.press("space")
+    tab.store(:local, "device", `{"delay":40}`)
+  })
+
+  tab.click("Hear the band in your head")
+  expect verdict(tab) == [heading, soak] and tab.texts(css("#saved-delay")) == ["40 ms"]
+  expect tab.has_text(css("#results"), "the 250 ms that was saved") == (late == 40)
+}
+
+test "a round that doesn't count takes no credit for another tab's" {
+  tab = open_tab("/")
+  play_part(tab, :offbeats, Player { delay: 330 })
+  tab.store(:local, "ladder", `{"rungs":[["offbeats",1]]}`)
+  expect tab.texts(css("#consequence")) == ["This round doesn't count. The soak is now 3 bars."]
 }

@@ -35,7 +35,7 @@ pub fn Ladder.record(edit self, round: Report) {
   // A round never shortens a silence, or lengthens one by more than a step.
   claim every pattern: Pattern { 0 <= @rung(pattern) - old @rung(pattern) <= 1 }
 
-  @climb(round.plan, Marks(round))
+  if round.counts() { @climb(round.plan, Marks(round)) }
 }
 
 // The ladder may have moved in another tab while `played` was going on. A round only counts for the

@@ -42,11 +42,20 @@ test "on any device, a part earns its soak on the socks, and not an eighth away 
     plan = Plan { pattern, tempo, soak_bars: 2 }
     expect rewards(plan, Player { delay: device + nudge }, device) == (true, true)
     for shift in [-plan.time_of(2), plan.time_of(2)] {
-      (has_grown, is_logged) = rewards(plan, Player { delay: device + nudge + shift }, device)
-      expect not has_grown
+      delay = device + nudge + shift
 
-      // An uneven part that's out of the delay's range may be read as one with many slips.
-      if pattern == :offbeats { expect not is_logged }
+      // Beyond the delay's range, an uneven part is taken for another rhythm, as in the next test.
+      if pattern == :offbeats or -plan.time_of(1) < delay < plan.time_of(3) {
+        expect rewards(plan, Player { delay }, device) == (false, false)
+      }
     }
   }
+}
+
+test "a tresillo that's an eighth early is also one that's a sixteenth late, with a stroke pushed" {
+  plan = Plan { pattern: :tresillo, tempo: 70, soak_bars: 2 }
+  :measured(round) =
+    report.analyze(plan, Player { delay: -429 }.taps(plan), 0) else panic("it was played")
+  expect round.delay == 214 and round.counts()
+  expect round.timing.lilts.map(lilt => lilt.lean.round()) == [-214.0]
 }

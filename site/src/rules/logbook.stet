@@ -24,7 +24,9 @@ pub Entry is Json
 // The newest entry comes first.
 pub fn add(edit entries: List<Entry>, round: Report) {
   claim if round.is_off_the_socks() { identical(entries, old entries) }
+  claim if not round.is_off_the_socks() { entries.size == min(old entries.size + 1, most_entries) }
 
+  if not round.counts() { return }
   marks = Marks(round)
   entry = Entry {
     number: (entries.first()?.number else 0) + 1,

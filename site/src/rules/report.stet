@@ -10,8 +10,8 @@ import ./timing { Split, Timing }
 
 // `hits` has every matched tap, with the band or alone. The silence's strokes were due up to the
 // slot `cut_off`, and `missed` has the slots of those that weren't tapped. `strays` has the times
-// of its unmatched taps. The delay has been taken out of them all. `known_delay` is what the device was
-// known to have as the round began.
+// of its unmatched taps. The delay has been taken out of them all. `known_delay` is what the device
+// was known to have as the round began.
 //
 // Other files can't make or change one, so every report has come from `analyze`.
 pub type Report {
@@ -143,6 +143,14 @@ fn last_split(parts: Timing) -> Split { parts.splits.last() else panic("a timing
 fn drift_beyond(parts: Timing, slot: Int) -> F64 {
   last = last_split(parts)
   last.drift + parts.slope * F64(slot - last.slot)
+}
+
+// The right rhythm in the wrong place, such as offbeats on the beat, looks just like another delay.
+// Only the pulse has no wrong place, so the other parts have to agree with what it measured.
+pub fn Report.counts(self) -> Bool {
+  claim result == not @is_off_the_socks()
+
+  @plan.pattern == :pulse or (@delay - @known_delay).abs() <= @plan.time_of(1)
 }
 
 // How many milliseconds late the player's pulse was for the band's return.

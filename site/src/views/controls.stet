@@ -71,7 +71,7 @@ view SoakLadder(bars: Int) {
       }
     </ol>
     <p>
-      "Only a steady round lengthens it. "
+      "Only a steady round that counts lengthens it. "
       if bars > soak_lengths[0] {
         <button class="link" on.click={saved.shorten_soak()}>"Shorten it"</button>
       }

@@ -19,6 +19,7 @@ p { margin: 0; }
 }
 
 #consequence, #delay, .detail { color: var(--muted-foreground); }
+#mismatch { padding: 0.7rem 1rem; border-inline-start: 4px solid var(--coral); border-radius: 0.5rem; background: var(--background); }
 
 .checks { display: flex; flex-wrap: wrap; gap: 0.5rem 1.5rem; margin: 0; padding: 0; list-style: none; }
 .checks li { display: flex; align-items: center; gap: 0.5rem; margin: 0; color: var(--green); font-weight: 600; }

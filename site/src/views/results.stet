@@ -58,14 +58,16 @@ view Measured(round: Report) {
 
   <header>
     <div>
-      <h2>
-        if @marks.is_steady() { "A steady spin!" } else { "Not steady yet" }
-      </h2>
-      <p id="consequence">{consequence(round)}</p>
+      <h2>{verdict(round.counts(), @marks.is_steady())}</h2>
+      <p id="consequence">
+        if not round.counts() { "This round doesn't count. " }
+        {consequence(round)}
+      </p>
     </div>
     <Checks marks={@marks}/>
     <NextRound/>
   </header>
+  if not round.counts() { <Mismatch round={round}/> }
   <div class="playback">
     <SilenceChart round={round} playhead={replay.playhead}/>
     <Replay round={round}/>
@@ -76,10 +78,16 @@ view Measured(round: Report) {
   <DelayNote round={round}/>
 }
 
+table verdict(counts: Bool, is_steady: Bool) -> Str {
+  false | _     => "Off the socks?"
+  true  | true  => "A steady spin!"
+  true  | false => "Not steady yet"
+}
+
 // While a report is showing, the soak can be shortened, or another tab can lengthen it.
 fn consequence(round: Report) -> Text {
   bars = saved.soak_bars(round.plan.pattern)
-  if bars > round.plan.soak_bars and Marks(round).is_steady() {
+  if bars > round.plan.soak_bars and round.counts() and Marks(round).is_steady() {
     return "The soak grows to {bars} bars."
   }
 
@@ -89,6 +97,18 @@ fn consequence(round: Report) -> Text {
   } else {
     "The soak stays at {bars} bars."
   }
+}
+
+view Mismatch(round: Report) {
+  <p id="mismatch">
+    "Its delay was {round.delay} ms, too far from the {round.known_delay} ms that "
+    if performance.known_delay is none {
+      "stands in until Cottons measures yours. "
+    } else {
+      "was saved. "
+    }
+    "Check that you're tapping the part on the socks, or play Cottons to measure your delay."
+  </p>
 }
 
 view Checks(marks: Marks) {
