@@ -1,7 +1,8 @@
-import test_tabs { css, open_tab, wait }
+import test_tabs { BrowserTab, css, open_tab, wait }
 import ../helpers { FakeSpeaker, first_plan, play, play_with }
 import ../music/speaker { Speaker }
-import ../rules/plan { Plan }
+import ../rules/ladder { soak_lengths }
+import ../rules/plan { Plan, SoakBars }
 import ../rules/player { Player }
 
 with test_tabs, Speaker = FakeSpeaker {}
@@ -170,4 +171,36 @@ test "an unsteady round doesn't take the credit for another tab's steady one" {
   play(second, Player {})
   expect first.texts(css("#results h2, #consequence"))
     == ["Not steady yet", "The soak is now 3 bars."]
+}
+
+// Cottons with 50 ms of delay, and one beat of every bar 100 ms late.
+fn play_leaning(tab: BrowserTab, soak_bars: SoakBars, beat: Int) {
+  plan = Plan { ..first_plan, soak_bars }
+  tab.store(:local, "ladder", `{"rungs":[["pulse",` + "{soak_lengths.find(soak_bars) else 0}]]\}")
+  taps = plan.strokes(:wash, :spin)
+    .map(slot => plan.time_of(slot) + 50 + (if slot % 16 == 4 * (beat - 1) { 100 } else { 0 }))
+  play_with(tab, plan, taps, () => tab.press("space"))
+}
+
+test "a beat that's late in every bar is lilt, and is the only one named" {
+  set_time_limit(120s)
+  (soak_bars, beat) = each((SoakBars(4), 4), (SoakBars(16), 4), (SoakBars(4), 1))
+  tab = open_tab("/")
+  play_leaning(tab, soak_bars, beat)
+  expect tab.texts(css("#results h2, .word"))
+    == ["A steady spin!", "Holding tempo", "Laid back", "Smooth"]
+  expect tab.texts(css(".detail"))[1]
+    == "Compared with the rest of the bar, you kept playing beat {beat} about 100 ms late."
+  expect tab.texts(css(".checks li"))[..2] == [
+    "Drifted up to 0 ms within the limit of 150 ms",
+    "Wobbled by 0 ms within the limit of 30 ms",
+  ]
+  expect tab.texts(css("#saved-delay")) == ["50 ms"]
+}
+
+test "in a soak of two bars, that lean is still wobble" {
+  tab = open_tab("/")
+  play_leaning(tab, 2, 4)
+  expect tab.texts(css(".word"))[1] == "Straight"
+  expect tab.texts(css(".checks .failed")) == ["Wobbled by 48 ms over the limit of 30 ms"]
 }
