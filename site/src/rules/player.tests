@@ -4,12 +4,14 @@ import ./report { Report }
 
 // All in milliseconds. In the silence, the player loses `slope` in each slot. `swing` holds back
 // every "&", with `extra_swing` on top in the silence, and `wobble` is added to the silence's
-// strokes in turn.
+// strokes in turn. The stroke at `leaning_slot` of every bar is `lean` late.
 pub data Player {
   delay: Int = 0,
   slope: Int = 0,
   swing: Int = 0,
   extra_swing: Int = 0,
+  leaning_slot: Int = 0,
+  lean: Int = 0,
   wobble: List<Int> = [0],
   missed_slots: List<Int> = [],
   strays: List<Int> = [],
@@ -23,7 +25,8 @@ pub fn Player.taps(self, plan: Plan) -> List<Int> {
     drift = if silent_slots < 0 { 0 } else { @slope * silent_slots + @wobble[i % @wobble.size] }
     swing = if silent_slots < 0 { @swing } else { @swing + @extra_swing }
     lilt = if slot % 4 == 2 { swing } else { 0 }
-    taps.push(plan.time_of(slot) + @delay + drift + lilt)
+    lean = if slot % 16 == @leaning_slot { @lean } else { 0 }
+    taps.push(plan.time_of(slot) + @delay + drift + lilt + lean)
   }
 
   taps.sorted()
