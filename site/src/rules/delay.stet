@@ -1,8 +1,10 @@
 // Finds the constant delay that speakers, screens and keys add to every tap.
 import ./guess
 import ./median { is_shifted, median, median_shifts }
+import ./pattern { slots_per_bar }
 import ./plan { Plan }
 import ./tally { Hit }
+import ./timing
 
 // A typical delay, for a device that hasn't been measured yet.
 pub const usual_delay = 50
@@ -14,7 +16,20 @@ const fewest_samples = 3
 pub fn measure(plan: Plan, taps: [Int], known_delay: Int) -> Int? {
   rough = guess.rough_delay(plan, taps, known_delay)
   hits = tally.sort_out(plan, tally.counted(plan, taps, rough, :soak)).hits
-  rough + try estimate(plan, hits)
+  rough + try estimate(plan, upright(plan, hits))
+}
+
+// The anchor's strokes that leaned once a bar in the wash. Neither the delay nor the pulse follows
+// them.
+pub fn leaning_anchors(plan: Plan, hits: [Hit]) -> List<Int> {
+  with_band =
+    timing.separate(plan, hits.filter(hit => hit.slot < plan.first_slot(:soak))) else return []
+  with_band.lone.filter(slot => plan.pattern.place(slot) == plan.pattern.anchor())
+}
+
+fn upright(plan: Plan, hits: [Hit]) -> List<Hit> {
+  left_out = leaning_anchors(plan, hits)
+  hits.filter(hit => not left_out.has(hit.slot % slots_per_bar))
 }
 
 // Whether later rounds may be read by the delay that this one measured. The pulse is the one part

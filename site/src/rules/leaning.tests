@@ -1,5 +1,8 @@
+import random
+import ./pattern { Pattern }
 import ./plan { Plan, SoakBars }
-import ./player { Player }
+import ./player { Player, report_of }
+import ./report { Report }
 
 type LongSoak = SoakBars where it >= 4
 type Lean = Int where 10 <= it <= 100
@@ -17,12 +20,111 @@ test "any stroke that leans once a bar is lilt, and adds nothing to any other fi
   played = Plan { ..plan, soak_bars }
   strokes = played.pattern.slots(0, 16)
   (leaning_slot, lean) = (strokes[pick % strokes.size], if is_early { -size } else { size })
-  round = Player { delay: 50, slope, leaning_slot, lean }.report(played)
+  player = Player { delay: 50, slope, leaning_slot, lean }
+  round = player.report(played)
+  expect round.delay == 50 and round.timing.lilts.map(lilt => lilt.strokes) == [[leaning_slot]]
 
-  expect round.delay == 50 and round.missed == [] and round.strays == []
-  expect round.timing.lilts.size == 1 and round.timing.wobble < 2.0
+  // If the band cuts a slow player off right at the lean, that can cost a stroke, as in the next
+  // test.
+  slots = played.strokes(:wash, :spin)
+  reached = player.taps(played).count(tap => tap - 50 < played.start_of(:spin))
+  if reached < slots.size
+      and slots[reached - 2..reached + 1].any(slot => slot % 16 == leaning_slot) {
+    expect round.missed.size <= 1 and round.strays == []
+    return
+  }
+
+  expect round.missed == [] and round.strays == [] and round.timing.wobble < 2.0
   for split in round.timing.splits {
     expect split.lilt.is_near(if split.slot % 16 == leaning_slot { F64(lean) } else { 0.0 }, 1.0)
     expect split.drift.is_near(F64(slope * (split.slot - 80)), 2.0)
   }
+}
+
+// Only more taps could show that the last one, which is meant for slot 141, isn't a new tempo's.
+test "a last tap just after a far lean may go to the next stroke" {
+  plan = Plan { pattern: :telecoteco, tempo: 124, soak_bars: 4 }
+  round = Player { delay: 50, slope: 4, leaning_slot: 11, lean: -74 }.report(plan)
+  expect round.missed == [141] and round.timing.lilts.map(lilt => lilt.strokes) == [[11]]
+}
+
+fn four_bars(pattern: Pattern) -> Plan { Plan { pattern, tempo: 100, soak_bars: 4 } }
+
+// The report on a round in which each stroke is `error(slot)` late, on top of 50 ms of delay.
+fn played(plan: Plan, error: fn(Int) -> Int) -> Report {
+  report_of(plan, plan.strokes(:wash, :spin).map(slot => plan.time_of(slot) + 50 + error(slot)))
+}
+
+fn leans(round: Report) -> List<(List<Int>, F64)> {
+  round.timing.lilts.map(lilt => (lilt.strokes, lilt.lean.round()))
+}
+
+test "every stroke of every part can lean by 100 ms, whether or not it did with the band" {
+  plan = four_bars(Pattern.all[each(0..5)])
+  (lean, from) = (each(-100, 100), each(16, 80))
+  for stroke in plan.pattern.slots(0, 16) {
+    round = played(plan, slot => if slot >= from and slot % 16 == stroke { lean } else { 0 })
+    expect leans(round) == [([stroke], F64(lean))] and round.delay == 50
+    expect round.furthest() < 2.0 and round.timing.wobble < 2.0 and round.missed == []
+  }
+}
+
+test "a silence of three bars has no lone strokes, and its delay is measured as before" {
+  plan = Plan { pattern: :pulse, tempo: 100, soak_bars: 3 }
+  round = Player { delay: 50, leaning_slot: 8, lean: 100 }.report(plan)
+  expect round.timing.lone == [] and round.delay == 150
+}
+
+test "a lone stroke is told apart from a swing, and from another lone stroke" {
+  plan = four_bars(:eighths)
+  round = Player { swing: 60, leaning_slot: 14, lean: 40 }.report(plan)
+  expect leans(round) == [([2, 6, 10], 60.0), ([14], 100.0)]
+    and round.timing.swing().round() == 60.0
+
+  two = played(plan, slot => match slot % 16 {
+    0 => 60
+    4 => 60
+    else => 0
+  })
+
+  expect leans(two) == [([0], 60.0), ([4], 60.0)] and two.furthest() < 2.0
+}
+
+test "a lean that comes every two beats makes no lone strokes" {
+  plan = four_bars(each(:pulse, :eighths))
+  expect played(plan, slot => if slot % 8 == 4 { 60 } else { 0 }).timing.lone == []
+}
+
+// Beat 1 is as far from beats 2 and 4 as beat 3 is, so either could be the one that leans.
+test "the pulse follows the strokes that the delay was measured on" {
+  var rng = random.new(each(0..20))
+  round = played(four_bars(:pulse), slot => [0, 50, 100, 50][slot / 4 % 4] + rng.below(7) - 3)
+  expect round.furthest() < 10.0
+}
+
+test "a stroke that's fumbled in two bars of four doesn't lean" {
+  plan = four_bars(Pattern.all[each(0..5)])
+  for stroke in plan.pattern.slots(0, 16) {
+    round = played(plan, slot => if slot - stroke is 80 | 112 { 60 } else { 0 })
+    expect round.timing.lone == []
+  }
+}
+
+test "a lone stroke stands out from real wobble, and wobble alone seldom makes one" {
+  set_time_limit(120s)
+  plan = four_bars(Pattern.all[each(0..5)])
+  strokes = plan.pattern.slots(0, 16)
+  var rng = random.new(1), found = 0, imagined = 0
+  for i in 0..300 {
+    stroke = strokes[i % strokes.size]
+    leaning = played(
+      plan,
+      slot => (if slot % 16 == stroke { 100 } else { 0 }) + (20.0 * rng.normal()).to_int_clamped(),
+    )
+    if leaning.timing.lilts.map(lilt => lilt.strokes) == [[stroke]] { found += 1 }
+    uneven = played(plan, _ => (20.0 * rng.normal()).to_int_clamped())
+    if uneven.timing.lilts.any(lilt => lilt.strokes.size == 1) { imagined += 1 }
+  }
+
+  expect found >= 270 and imagined <= 6
 }

@@ -97,7 +97,12 @@ fn report_on(plan: Plan, times: [Int], late: Int, known_delay: Int) -> Report? {
 
   Tally { hits, strays } = tally.sort_out(plan, times)
   alone = hits.filter(hit => plan.is_in_soak(hit.slot))
-  parts = try timing.separate(plan, alone, shared_lean: swing.beat_lean(plan, hits))
+  parts = try timing.separate(
+    plan,
+    alone,
+    shared_lean: swing.beat_lean(plan, hits),
+    known_lone: delay.leaning_anchors(plan, hits),
+  )
   cut_off = first_unreached(plan, parts)
   prove tally.are_in_order(alone)
   prove every hit in alone { hit.slot <= last_split(parts).slot < cut_off }

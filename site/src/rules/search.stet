@@ -1,7 +1,8 @@
 // Matches untidy playing, which has stray taps, stumbles or a heavy swing. One odd tap can be read
 // in several ways, so this keeps several readings going, and lets the later taps decide.
+import ./leaning
 import ./matches { Match, Matches }
-import ./pattern { Pattern, slots_per_bar }
+import ./pattern { slots_per_bar }
 import ./plan { Plan }
 
 const readings_kept = 16
@@ -38,12 +39,10 @@ const roughness_gain = 0.06
 // Slopes that are closer than this count as the same tempo.
 const same_slope = 0.05
 
-// The part, each stroke's slot, and the time when the band stops.
-pub type Layout { part: Pattern, slots: List<Int>, silence: Int }
+// The round's plan, and each stroke's slot.
+pub type Layout { plan: Plan, slots: List<Int> }
 
-pub fn Layout.new(plan: Plan, slots: [Int]) -> Layout {
-  Layout { part: plan.pattern, slots: slots.list(), silence: plan.start_of(:soak) }
-}
+pub fn Layout.new(plan: Plan, slots: [Int]) -> Layout { Layout { plan, slots: slots.list() } }
 
 type Stroke { time: Int, place: Int, slot_in_bar: Int }
 
@@ -67,15 +66,16 @@ type Reading {
 pub fn likeliest(taps: [Int], stroke_times: [Int], gap: Int, layout: Layout) -> Matches {
   strokes = List.filled_by(stroke_times.size, i => Stroke {
     time: stroke_times[i],
-    place: layout.part.place(layout.slots[i]),
+    place: layout.plan.pattern.place(layout.slots[i]),
     slot_in_bar: layout.slots[i] % slots_per_bar,
   })
 
+  silence = layout.plan.start_of(:soak)
   var readings: List<Reading> = [Reading {}]
   for tap, time in taps {
-    if time >= layout.silence {
+    if time >= silence {
       best = readings.first_items(readings_changed)
-      readings += best.flat_map(reading => reading.at_other_tempos(layout.silence))
+      readings += best.flat_map(reading => reading.at_other_tempos(silence))
     }
 
     var next = List<Reading>()
@@ -92,7 +92,44 @@ pub fn likeliest(taps: [Int], stroke_times: [Int], gap: Int, layout: Layout) -> 
   // No later match will charge a reading for the strokes that it has just let pass.
   end = taps.last() else return Matches()
   readings.sort_by(reading => reading.cost + cost_of_misses(reading.strokes_passed(end, strokes)))
-  readings[0].matches
+  if layout.plan.soak_bars < leaning.fewest_bars { return readings[0].matches }
+  with_far_leans(readings[0].matches, taps, strokes, layout.plan.time_of(1))
+}
+
+// A stroke that leans by most of a gap looks like a miss with a stray beside it. If they're less
+// than `reach` apart, and that stroke leans much the same in another bar, they're matched after
+// all.
+fn with_far_leans(matches: Matches, taps: [Int], strokes: [Stroke], reach: Int) -> Matches {
+  var pairs = List<Match>()
+  for i, pair in matches.pairs {
+    pairs.push(pair)
+    next = matches.pairs.get(i + 1) else Match { tap: taps.size, stroke: strokes.size }
+    if next.tap == pair.tap + 1 or next.stroke == pair.stroke + 1 { continue }
+
+    lean = lean_after(pair, taps, strokes) else continue
+    is_habit = matches.pairs.any(
+      other => other != pair
+        and strokes[other.stroke].slot_in_bar == strokes[pair.stroke].slot_in_bar
+        and lean_after(other, taps, strokes) is some(again)
+        and 2 * (again - lean).abs() < lean.abs()
+    )
+    if is_habit and lean.abs() < reach {
+      pairs.push(Match { tap: pair.tap + 1, stroke: pair.stroke + 1 })
+    }
+  }
+
+  var all = Matches()
+  for pair in pairs {
+    if not all.add(pair) { panic("only free taps and strokes are added") }
+  }
+
+  all
+}
+
+// How much later the next tap is for the next stroke than this pair's tap is for its own.
+fn lean_after(pair: Match, taps: [Int], strokes: [Stroke]) -> Int? {
+  (tap, stroke) = (try taps.get(pair.tap + 1), try strokes.get(pair.stroke + 1))
+  (tap - stroke.time) - (taps[pair.tap] - strokes[pair.stroke].time)
 }
 
 fn cost_of_misses(count: Int) -> F64 { miss_cost * F64(min(count, most_misses_charged)) }

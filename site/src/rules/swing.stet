@@ -18,7 +18,7 @@ pub fn beat_lean(plan: Plan, hits: [Hit]) -> SharedLean {
   // Under such a delay, the silence's first stroke may really be the last of the wash.
   parts = timing.separate(plan, hits.filter(hit => soak < hit.slot < spin))
     else return SharedLean {}
-  change = (parts.strongest_lilt()?.lean else 0.0) - F64(median(offbeats.map(hit => hit.error)))
+  change = parts.swing() - F64(median(offbeats.map(hit => hit.error)))
   chance = parts.wobble * (2.0 / F64(offbeats.size) + 4.0 / F64(parts.splits.size)).sqrt()
   if not timing.stands_out(change, chance) { return SharedLean {} }
 

@@ -1,12 +1,15 @@
 // Splits the errors of a silence into three parts that add up to them again.
 //
 // Drift is the slow curve that the player's pulse follows. Lilt is a lean that comes back at the
-// same place in each cycle. Wobble is what's left.
+// same place in each cycle, or at one stroke of each bar. Wobble is what's left.
 import ./curve
+import ./leaning
+import ./pattern { slots_per_bar, slots_per_beat }
 import ./plan { Plan }
 import ./tally { Hit }
 
-// One hit for each place goes to its lilt, and this many more are needed for tempo and wobble.
+// One hit for each group of strokes goes to its lilt, and this many more are needed for tempo and
+// wobble.
 const spare_hits = 3
 
 // Wobble alone makes a little lilt and tempo by chance. So one is only reported if it's this many
@@ -30,30 +33,55 @@ pub fn Split.share(self, habit: Habit) -> F64 {
 
 pub fn Split.error(self) -> F64 { @drift + @lilt + @wobble }
 
-// How many milliseconds late a place in the cycle falls, compared with the anchor.
-pub data Lilt { key place: Int, lean: F64 }
+// Some strokes of the bar, by their slots, that share a lilt.
+pub type Group = List<Int>
+
+// How many milliseconds late some strokes fall, compared with the anchor's.
+pub data Lilt { strokes: Group, lean: F64 }
 
 pub type Trend = rushing | holding | dragging
 
-// `slope` is the milliseconds lost in each slot, and `wobble` is a standard deviation.
-pub data Timing { splits: List<Split>, slope: F64, trend: Trend, lilts: List<Lilt>, wobble: F64 }
+// `slope` is the milliseconds lost in each slot, and `wobble` is a standard deviation. The `lone`
+// strokes were each fitted apart from the others at their place.
+pub data Timing {
+  splits: List<Split>,
+  slope: F64,
+  trend: Trend,
+  lilts: List<Lilt>,
+  lone: List<Int>,
+  wobble: F64,
+}
 
 pub fn Timing.strongest_lilt(self) -> Lilt? { @lilts.max_by(lilt => lilt.lean.abs()) }
 
-// Parallel lines through the errors, one for each place. Fitting them together is what keeps a
+// The lean that the eighths' "&"s share.
+pub fn Timing.swing(self) -> F64 {
+  @lilts.first_where(lilt => lilt.strokes.size > 1 and lilt.strokes[0] % slots_per_beat == 2)?.lean
+    else 0.0
+}
+
+// Parallel lines through the errors, one for each group. Fitting them together is what keeps a
 // lilt from tilting the tempo, and a tempo from looking like a lilt.
-type Lines { slope: F64, heights: Map<Int, F64> }
+type Lines { slope: F64, heights: Map<Group, F64> }
 
 // A lilt, in milliseconds, that every stroke has from one slot on.
 pub data SharedLean { size: Int = 0, from_slot: Int = 0 }
 
 // The hits are in order. Returns none if there are too few to tell the parts apart.
-pub fn separate(plan: Plan, hits: [Hit], shared_lean: SharedLean = SharedLean {}) -> Timing? {
+// `known_lone` has any strokes that are to be fitted by themselves, whatever they do here.
+pub fn separate(
+  plan: Plan,
+  hits: [Hit],
+  shared_lean: SharedLean = SharedLean {},
+  known_lone: [Int] = [],
+) -> Timing? {
   claim if result is some(found) { are_splits_of(found.splits, hits) }
 
   leans = hits.map(hit => if hit.slot >= shared_lean.from_slot { shared_lean.size } else { 0 })
   upright = List.filled_by(hits.size, i => Hit { ..hits[i], error: hits[i].error - leans[i] })
-  var parts = try fit(plan, upright)
+  var parts = try fit(plan, upright, [])
+  lone = leaning.lone_strokes(plan, parts.splits, known_lone)
+  if not lone.is_empty() { parts = try fit(plan, upright, lone) }
   for i, lean in leans { parts.splits[i].lilt += F64(lean) }
 
   parts
@@ -63,17 +91,21 @@ pub spec fn are_splits_of(splits: [Split], hits: [Hit]) -> Bool {
   splits.size == hits.size and every i in 0..hits.size { splits[i].slot == hits[i].slot }
 }
 
-fn fit(plan: Plan, hits: [Hit]) -> Timing? {
+fn fit(plan: Plan, hits: [Hit], lone: [Int]) -> Timing? {
   claim if result is some(found) { are_splits_of(found.splits, hits) }
 
-  places = hits.group_by(hit => plan.pattern.place(hit.slot))
-  if hits.size < places.size + spare_hits or not places.has(plan.pattern.anchor()) { return none }
+  anchor = leaning.anchor_of(plan.pattern, lone)
+  groups = hits.group_by(hit => leaning.group_of(plan.pattern, lone, hit.slot))
+  if hits.size < groups.size + spare_hits or not groups.has(anchor) { return none }
 
-  lines = fit_lines(places)
-  leftovers = hits.map(hit => level(hit, lines.slope) - lines.height(plan.pattern.place(hit.slot)))
-  noise = unevenness(leftovers, places.size)
-  lilts = consistent_lilts(places, lines, plan.pattern.anchor(), noise)
-  leans = hits.map(hit => lean_at(lilts, plan.pattern.place(hit.slot)))
+  lines = fit_lines(groups)
+  leftovers = hits.map(
+    hit => level(hit, lines.slope) - lines.height(leaning.group_of(plan.pattern, lone, hit.slot))
+  )
+  noise = unevenness(leftovers, groups.size)
+  lilts = consistent_lilts(groups, lines, anchor, noise)
+    .sorted_by(lilt => (plan.pattern.place(lilt.strokes[0]), lilt.strokes[0]))
+  leans = hits.map(hit => lean_at(lilts, hit.slot))
   levels = List.filled_by(hits.size, i => (hits[i].slot, level(hits[i], lines.slope) - leans[i]))
   bends = curve.through(levels)
 
@@ -87,6 +119,7 @@ fn fit(plan: Plan, hits: [Hit]) -> Timing? {
     slope: lines.slope,
     trend: trend_of(hits, lines.slope, noise),
     lilts,
+    lone: lone.list(),
     wobble: bends.scatter(also_fitted: lilts.size),
   }
 }
@@ -96,51 +129,51 @@ fn level(hit: Hit, slope: F64) -> F64 { F64(hit.error) - slope * F64(hit.slot) }
 
 fn mean(hits: [Hit], value: fn(Hit) -> F64) -> F64 { hits.sum(value) / F64(hits.size) }
 
-fn fit_lines(places: Map<Int, List<Hit>>) -> Lines {
+fn fit_lines(groups: Map<Group, List<Hit>>) -> Lines {
   var rise = 0.0, run = 0.0
-  for _, hits in places {
+  for _, hits in groups {
     middle = mean(hits, hit => F64(hit.slot))
     rise += hits.sum(hit => (F64(hit.slot) - middle) * F64(hit.error))
     run += hits.sum(hit => (F64(hit.slot) - middle).powi(2))
   }
 
   slope = rise / run
-  var heights = Map<Int, F64>()
-  for place, hits in places { heights[place] = mean(hits, hit => level(hit, slope)) }
+  var heights = Map<Group, F64>()
+  for group, hits in groups { heights[group] = mean(hits, hit => level(hit, slope)) }
 
   Lines { slope, heights }
 }
 
-fn Lines.height(self, place: Int) -> F64 {
-  @heights.get(place) else panic("every place that was tapped has a line")
+fn Lines.height(self, group: Group) -> F64 {
+  @heights.get(group) else panic("every group that was tapped has a line")
 }
 
 // A first estimate of the wobble, before the drift is known. It goes by the steps between
 // neighbors, so that a tempo that bends slowly adds next to nothing.
-fn unevenness(leftovers: [F64], places: Int) -> F64 {
+fn unevenness(leftovers: [F64], groups: Int) -> F64 {
   var squares = 0.0
   for i in 1..leftovers.size { squares += (leftovers[i] - leftovers[i - 1]).powi(2) }
 
-  // A step has the variance of two taps, and fitting each place has used up about one step.
-  (squares / F64(2 * (leftovers.size - 1 - places))).sqrt()
+  // A step has the variance of two taps, and fitting each group has used up about one step.
+  (squares / F64(2 * (leftovers.size - 1 - groups))).sqrt()
 }
 
 fn consistent_lilts(
-  places: Map<Int, List<Hit>>,
+  groups: Map<Group, List<Hit>>,
   lines: Lines,
-  anchor: Int,
+  anchor: Group,
   wobble: F64,
 ) -> List<Lilt> {
-  anchor_hits = places.get(anchor) else panic("the anchor was tapped")
+  anchor_hits = groups.get(anchor) else panic("the anchor was tapped")
   var lilts = List<Lilt>()
-  for place, hits in places {
-    lean = lines.height(place) - lines.height(anchor)
+  for group, hits in groups {
+    lean = lines.height(group) - lines.height(anchor)
     chance = wobble * (1.0 / F64(hits.size) + 1.0 / F64(anchor_hits.size)).sqrt()
     has_repeated = hits.size > 1 and anchor_hits.size > 1
-    if has_repeated and stands_out(lean, chance) { lilts.push(Lilt { place, lean }) }
+    if has_repeated and stands_out(lean, chance) { lilts.push(Lilt { strokes: group, lean }) }
   }
 
-  lilts.sorted_by(lilt => lilt.place)
+  lilts
 }
 
 // Whether a lean is real, if wobble alone would give it a standard error of `chance`.
@@ -157,6 +190,6 @@ fn trend_of(hits: [Hit], slope: F64, wobble: F64) -> Trend {
   if lost < 0.0 { :rushing } else { :dragging }
 }
 
-fn lean_at(lilts: [Lilt], place: Int) -> F64 {
-  lilts.first_where(lilt => lilt.place == place)?.lean else 0.0
+fn lean_at(lilts: [Lilt], slot: Int) -> F64 {
+  lilts.first_where(lilt => lilt.strokes.has(slot % slots_per_bar))?.lean else 0.0
 }

@@ -11,7 +11,7 @@ fn timing_of(pattern: Pattern, error: fn(Int) -> Int) -> Timing {
 }
 
 fn leans(timing: Timing) -> List<(Int, F64)> {
-  timing.lilts.map(lilt => (lilt.place, lilt.lean.round()))
+  timing.lilts.map(lilt => (lilt.strokes[0], lilt.lean.round()))
 }
 
 test "rushing is neither wobble nor lilt" {

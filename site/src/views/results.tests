@@ -204,3 +204,22 @@ test "in a soak of two bars, that lean is still wobble" {
   expect tab.texts(css(".word"))[1] == "Straight"
   expect tab.texts(css(".checks .failed")) == ["Wobbled by 48 ms over the limit of 30 ms"]
 }
+
+test "a lone stroke in the eighths isn't a swing, and doesn't hide one" {
+  set_time_limit(120s)
+  tab = open_tab("/")
+  tab.store(:local, "ladder", `{"rungs":[["eighths",2]]}`)
+  tab.click("Quick wash: Eighths, even or swung")
+  (swing, word, detail) = each(
+    (0, "Laid back", "the rest of the bar, you kept playing the “&” of 4 about 40 ms late"),
+    (
+      60,
+      "60% swing",
+      "the beat, you kept playing the “&” of 1, 2 and 3 about 60 ms late, and the “&” of 4 about 100 ms late",
+    ),
+  )
+  plan = Plan { pattern: :eighths, tempo: 100, soak_bars: 4 }
+  play(tab, Player { swing, leaning_slot: 14, lean: 40 }, plan: plan)
+  expect tab.texts(css(".word"))[1] == word
+    and tab.texts(css(".detail"))[1] == "Compared with {detail}."
+}

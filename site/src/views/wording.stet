@@ -1,8 +1,9 @@
 // A report's figures, put into words.
+import ../rules/leaning
 import ../rules/pattern { Pattern, slots_per_beat, syllable }
 import ../rules/report { Report }
 import ../rules/steadiness { Marks, wobble_limit }
-import ../rules/timing { Habit, Lilt, Trend }
+import ../rules/timing { Habit, Trend }
 
 pub fn early_or_late(error: F64) -> Text {
   ms = error.round().to_int_clamped()
@@ -48,15 +49,15 @@ fn wobble_detail(wobble: Int) -> Text {
 
 fn lilt_word(round: Report) -> Text {
   strongest = round.timing.strongest_lilt() else return "Straight"
-  if round.plan.pattern == :eighths and strongest.lean > 0.0 {
-    return "{swing_percent(round, strongest).to_fixed(0)}% swing"
+  if round.plan.pattern == :eighths and round.timing.swing() > 0.0 {
+    return "{swing_percent(round).to_fixed(0)}% swing"
   }
 
   if strongest.lean > 0.0 { "Laid back" } else { "Pushed" }
 }
 
 // The first eighth's share of the player's own beat. Straight is 50%, and triplets are 67%.
-fn swing_percent(round: Report, lilt: Lilt) -> F64 { 50.0 + 100.0 * lilt.lean / round.beat() }
+fn swing_percent(round: Report) -> F64 { 50.0 + 100.0 * round.timing.swing() / round.beat() }
 
 fn lilt_detail(round: Report) -> Text {
   if round.timing.lilts.is_empty() {
@@ -65,19 +66,28 @@ fn lilt_detail(round: Report) -> Text {
 
   part = round.plan.pattern
   leans = round.timing.lilts.map(
-    lilt => "{place_name(part, lilt.place)} about {early_or_late(lilt.lean)}"
+    lilt => "{group_name(part, lilt.strokes)} about {early_or_late(lilt.lean)}"
   )
-  "Compared with {place_name(part, part.anchor())}, you kept playing {leans.join(", and ")}."
-}
-
-// How a place is counted in a bar, such as "the &" or "the a of 1 and 3".
-fn place_name(part: Pattern, place: Int) -> Text {
-  is_on_beat = place % slots_per_beat == 0
-  if part.cycle == slots_per_beat {
-    return if is_on_beat { "the beat" } else { "the “{syllable(place)}”" }
+  others = if round.timing.lilts.all(lilt => lilt.strokes.size == 1) {
+    "the rest of the bar"
+  } else {
+    group_name(part, leaning.anchor_of(part, round.timing.lone))
   }
 
-  beat = place / slots_per_beat + 1
-  beats = "{beat} and {beat + part.cycle / slots_per_beat}"
-  if is_on_beat { "beats {beats}" } else { "the “{syllable(place)}” of {beats}" }
+  "Compared with {others}, you kept playing {leans.join(", and ")}."
+}
+
+// How some strokes at one place are counted in a bar, such as "the &" or "the a of 1 and 3".
+fn group_name(part: Pattern, strokes: [Int]) -> Text {
+  first = strokes[0]
+  is_on_beat = first % slots_per_beat == 0
+  if part.cycle == slots_per_beat and strokes == leaning.group_of(part, [], first) {
+    return if is_on_beat { "the beat" } else { "the “{syllable(first)}”" }
+  }
+
+  numbers = strokes.map(slot => "{slot / slots_per_beat + 1}")
+  last = numbers.size - 1
+  beats = if last == 0 { numbers[0] } else { "{numbers[..last].join(", ")} and {numbers[last]}" }
+  if not is_on_beat { return "the “{syllable(first)}” of {beats}" }
+  if last == 0 { "beat {beats}" } else { "beats {beats}" }
 }
