@@ -223,3 +223,24 @@ test "a lone stroke in the eighths isn't a swing, and doesn't hide one" {
   expect tab.texts(css(".word"))[1] == word
     and tab.texts(css(".detail"))[1] == "Compared with {detail}."
 }
+
+test "someone who gives up is told so, and not where they'd have landed" {
+  set_time_limit(120s)
+  tab = open_tab("/")
+  tab.store(:local, "ladder", `{"rungs":[["pulse",6]]}`)
+  plan = Plan { ..first_plan, soak_bars: 16 }
+  taps = Player { delay: 50, slope: -6 }.taps(plan)[..24]
+  play_with(tab, plan, taps, () => tab.press("space"))
+
+  expect tab.texts(css("#results h2, .word")) == ["Not steady yet", "Rushing", "Straight", "Smooth"]
+  expect tab.texts(css(".detail"))[0]
+    == "You played at 104.2 BPM against the band's 100, and stopped early, 168 ms ahead."
+  expect tab.texts(css(".checks li"))[0] == "Drifted up to 168 ms over the limit of 150 ms"
+  expect tab.count(css(".landing")) == 0 and tab.texts(css(".axis span"))[0] == "200 ms early"
+  expect tab.attribute(css("#silence svg[role=img]"), "aria-label")
+    == "Your taps through the silence, until you stopped early, 168 ms ahead"
+
+  tab.reload()
+  expect tab.texts(css("#history tbody tr"))
+    == ["1 Cottons 100 16 bars stopped early straight 0 ms Not steady"]
+}
