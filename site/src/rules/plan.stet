@@ -68,6 +68,11 @@ pub spec fn Plan.in_silence(self, times: [Int]) -> [Int] {
   times.filter(time => @due(80) <= time < @due(80 + 16 * @soak_bars))
 }
 
+// Whether a time is in the silence's last bar.
+pub spec fn Plan.is_in_last_bar(self, time: Int) -> Bool {
+  @due(64 + 16 * @soak_bars) <= time < @due(80 + 16 * @soak_bars)
+}
+
 // The slots of the player's strokes, from the start of one phase to the start of another.
 pub fn Plan.strokes(self, from: Phase, to: Phase) -> List<Int> {
   @pattern.slots(@first_slot(from), @first_slot(to))

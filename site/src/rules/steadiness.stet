@@ -55,6 +55,15 @@ pub proof fn steady_round_was_played(plan: Plan, taps: [Int], known_delay: Int) 
   }
 }
 
+// Nobody who had stopped playing is steady: some tap fell in the silence's last bar.
+pub proof fn steady_round_was_finished(plan: Plan, taps: [Int], known_delay: Int) {
+  claim if analyze(plan, taps, known_delay) returns :measured(round)
+      and Marks(round) returns marks
+      and marks.is_steady() {
+    any tap in taps { plan.is_in_last_bar(tap - round.delay) }
+  }
+}
+
 spec fn silent_strokes(plan: Plan) -> [Int] {
   range_list(80, 80 + 16 * plan.soak_bars)
     .filter(slot => plan.pattern.grid[slot.floor_mod(16)] == 'x')

@@ -39,3 +39,19 @@ test "rushing 240 ms ahead in one bar and falling back in the next isn't steady"
   marks = Marks(report_of(plan, taps))
   expect not marks.stayed_close() and marks.was_even()
 }
+
+type Slope = Int where -6 <= it <= 6
+
+test "whoever stops before the last bar isn't steady, and has drifted only as far as they played" (
+  plan: Plan,
+  slope: Slope,
+  left_out: u8,
+) {
+  last_bar = plan.time_of(plan.first_slot(:spin) - 16)
+  taps = Player { delay: 50, slope }.taps(plan).filter(tap => tap - 50 < last_bar)
+  kept = max(plan.strokes(:wash, :soak).size, taps.size - left_out % 20)
+  :measured(round) = report.analyze(plan, taps[..kept]) else return
+  last = round.timing.splits[round.timing.splits.size - 1]
+  expect Marks(round).drift == (slope * (last.slot - 80)).abs()
+  expect not Marks(round).is_steady()
+}
