@@ -1,5 +1,5 @@
 import ../rules/plan { Plan }
-import ../rules/player { Player }
+import ../rules/player { Player, report_of }
 import ./score { Voice }
 
 const eighths = Plan { pattern: :eighths, tempo: 100, soak_bars: 2 }
@@ -37,4 +37,10 @@ test "the beeps keep the real band's time" {
   player = Player { slope: -5 }
   expect first_times(player, Mix { has_beeps: true }, :high_beep) == [0, 600, 1200, 1800, 2400]
   expect first_times(player, Mix {}, :high_beep) == []
+}
+
+test "the band stops with a player who gave up, and lands nowhere" {
+  plan = Plan { pattern: :pulse, tempo: 100, soak_bars: 16 }
+  round = report_of(plan, Player { slope: -6 }.taps(plan)[..24])
+  expect notes(round, Mix { only: each(none, some(:drift)) }).last()?.time == 12_000 + 7 * 576
 }

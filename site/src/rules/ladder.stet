@@ -54,6 +54,7 @@ fn Ladder.climb(edit self, played: Plan, marks: Marks) {
   // Nobody who was struggling is given a longer silence.
   claim if marks.drift > marks.drift_limit
       or marks.wobble > 30
+      or marks.has_stopped_early
       or 8 * marks.slips > marks.strokes >= 0 {
     identical(self, old self)
   }

@@ -7,13 +7,14 @@ import ./steadiness { Marks }
 
 pub const most_entries = 100
 
-// `landing`, `lilt` and `wobble` are in milliseconds, and `lilt` is the round's strongest.
+// `landing`, `lilt` and `wobble` are in milliseconds, and `lilt` is the round's strongest. Someone
+// who stopped early has no landing.
 pub data Entry {
   number: Size,
   pattern: Pattern,
   tempo: Tempo,
   soak_bars: SoakBars,
-  landing: Int,
+  landing: Int?,
   lilt: Int,
   wobble: Int,
   was_steady: Bool,
@@ -33,7 +34,7 @@ pub fn add(edit entries: List<Entry>, round: Report) {
     pattern: round.plan.pattern,
     tempo: round.plan.tempo,
     soak_bars: round.plan.soak_bars,
-    landing: round.landing().round().to_int_clamped(),
+    landing: round.landing()?.round().to_int_clamped(),
     lilt: (round.timing.strongest_lilt()?.lean else 0.0).round().to_int_clamped(),
     wobble: marks.wobble,
     was_steady: marks.is_steady(),

@@ -2,7 +2,7 @@
 import ./delay
 import ./guess
 import ./median { is_shifted, sorting_shifts }
-import ./pattern { slots_per_beat }
+import ./pattern { slots_per_bar, slots_per_beat }
 import ./plan { Plan, ms_per_minute }
 import ./swing
 import ./tally { Hit, Tally }
@@ -23,6 +23,7 @@ pub type Report {
   pub readonly cut_off: Int,
   pub readonly missed: List<Int>,
   pub readonly strays: List<Int>,
+  pub readonly has_stopped_early: Bool,
 }
   // Each hit has a stroke of the part to itself, and those of the silence are the ones analyzed.
   claim tally.are_in_order(@hits) and every hit in @hits { @plan.pattern.has_stroke(hit.slot) }
@@ -51,6 +52,9 @@ pub fn analyze(plan: Plan, taps: [Int], known_delay: Int = delay.usual_delay) ->
   claim if result is :measured(report) { report.plan == plan and report.accounts_for(taps) }
   claim if result is :measured(report) { report.is_cut_off_fairly() }
   claim if result is :measured(report) { report.known_delay == known_delay }
+  claim if result is :measured(report) {
+    report.has_stopped_early == every tap in taps { not plan.is_in_last_bar(tap - report.delay) }
+  }
 
   sorted = taps.sorted()
   late = delay.measure(plan, sorted, known_delay) else return :quiet_wash
@@ -90,6 +94,9 @@ fn report_on(plan: Plan, times: [Int], late: Int, known_delay: Int) -> Report? {
   }
 
   claim if result is some(report) { report.known_delay == known_delay }
+  claim if result is some(report) {
+    report.has_stopped_early == every time in times { not plan.is_in_last_bar(time) }
+  }
 
   claim if result is some(report) {
     is_permutation(report.silent_hits() + report.strays, plan.in_silence(times))
@@ -103,7 +110,9 @@ fn report_on(plan: Plan, times: [Int], late: Int, known_delay: Int) -> Report? {
     shared_lean: swing.beat_lean(plan, hits),
     known_lone: delay.leaning_anchors(plan, hits),
   )
-  cut_off = first_unreached(plan, parts)
+  last_bar = plan.time_of(plan.first_slot(:spin) - slots_per_bar)
+  has_stopped_early = not times.any(time => last_bar <= time < plan.start_of(:spin))
+  cut_off = first_unreached(plan, parts, has_stopped_early)
   prove tally.are_in_order(alone)
   prove every hit in alone { hit.slot <= last_split(parts).slot < cut_off }
 
@@ -116,6 +125,7 @@ fn report_on(plan: Plan, times: [Int], late: Int, known_delay: Int) -> Report? {
     cut_off,
     missed: untapped(plan, hits, cut_off),
     strays: strays.filter(time => plan.start_of(:soak) <= time < plan.start_of(:spin)),
+    has_stopped_early,
   }
 }
 
@@ -127,11 +137,11 @@ fn untapped(plan: Plan, hits: [Hit], cut_off: Int) -> List<Int> {
 
 // Someone who drags is cut off by the band, and hasn't missed the strokes that they didn't reach.
 // The margin is for wobble, and is too short to excuse a stroke of someone who's in time.
-fn first_unreached(plan: Plan, parts: Timing) -> Int {
+fn first_unreached(plan: Plan, parts: Timing, has_stopped_early: Bool) -> Int {
   deadline = plan.start_of(:spin) - min(plan.gap() / 2, plan.time_of(1))
 
   // Nobody is excused by more drift than they're judged on.
-  judged = whole_ms(furthest_drift(plan, parts))
+  judged = whole_ms(furthest_drift(plan, parts, has_stopped_early))
   plan.strokes(:soak, :spin).first_where(slot => {
     slot > last_split(parts).slot
       and plan.time_of(slot) + min(whole_ms(drift_beyond(parts, slot)), judged) >= deadline
@@ -158,15 +168,22 @@ pub fn Report.counts(self) -> Bool {
   @plan.pattern == :pulse or (@delay - @known_delay).abs() <= @plan.time_of(1)
 }
 
-// How many milliseconds late the player's pulse was for the band's return.
-pub fn Report.landing(self) -> F64 { drift_beyond(@timing, @plan.first_slot(:spin)) }
+// How many milliseconds late the player's pulse was for the band's return, if they played up to it.
+pub fn Report.landing(self) -> F64? {
+  if @has_stopped_early { return none }
+  drift_beyond(@timing, @plan.first_slot(:spin))
+}
+
+// The silence's last tap that was matched.
+pub fn Report.last_tap(self) -> Split { last_split(@timing) }
 
 // The furthest that their pulse got from the band's, either way.
-pub fn Report.furthest(self) -> F64 { furthest_drift(@plan, @timing) }
+pub fn Report.furthest(self) -> F64 { furthest_drift(@plan, @timing, @has_stopped_early) }
 
-fn furthest_drift(plan: Plan, parts: Timing) -> F64 {
-  landing = drift_beyond(parts, plan.first_slot(:spin))
-  max(landing.abs(), parts.splits.map(split => split.drift.abs()).max() else 0.0)
+fn furthest_drift(plan: Plan, parts: Timing, has_stopped_early: Bool) -> F64 {
+  at_taps = parts.splits.map(split => split.drift.abs()).max() else 0.0
+  if has_stopped_early { return at_taps }
+  max(drift_beyond(parts, plan.first_slot(:spin)).abs(), at_taps)
 }
 
 // How many milliseconds the player's beat lasted in the silence.

@@ -10,7 +10,7 @@ test "someone who gains 6 ms a slot plays 576 ms beats, and lands 192 ms early" 
   report = Player { delay: 80, slope: -6 }.report(pulse)
   expect report.delay == 80
   expect report.tempo().to_fixed(1) == "104.2"
-  expect report.landing().round() == -192.0 and report.furthest().round() == 192.0
+  expect report.landing()?.round() == -192.0 and report.furthest().round() == 192.0
 }
 
 type Delay = Int where -30 <= it <= 130
@@ -153,13 +153,21 @@ test "rushing and then dragging back lands well, but has still strayed" {
   plan = Plan { ..pulse, soak_bars: 16 }
   taps = plan.strokes(:wash, :spin).map(slot => slot * 150 - 3 * max(0, 128 - (slot - 208).abs()))
   report = report_of(plan, taps.reversed())
-  expect report.landing().abs() < 20.0 and report.furthest() > 340.0
+  expect report.landing()?.is_near(0.0, 20.0) == true and report.furthest() > 340.0
 }
 
 expect analyze(pulse, []) == :quiet_wash
 expect analyze(pulse, Player {}.taps(pulse).filter(tap => tap >= 12_000)) == :quiet_wash
 expect analyze(pulse, Player {}.taps(pulse).filter(tap => tap < 14_000)) == :quiet_soak
 expect analyze(pulse, Player {}.taps(pulse).filter(tap => tap < 14_600)) is :measured(_)
+
+test "any tap from the last bar's first millisecond to its last means that the player hadn't stopped" {
+  plan = Plan { ..pulse, soak_bars: 4 }
+  (time, has_stopped) = each((19_199, true), (19_200, false), (21_599, false), (21_600, true))
+  taps = Player { delay: 200 }.taps(plan)[..24].list() + [time + 200]
+  report = report_of(plan, taps)
+  expect report.has_stopped_early == has_stopped and (report.landing() is none) == has_stopped
+}
 
 test "any taps at all give finite figures" (pattern: Pattern, gaps: List<u8>) {
   var taps = List<Int>(), time = 0
@@ -307,7 +315,7 @@ test "one missed stroke doesn't shift the matches of someone who slows to 80 BPM
   expect report.missed == [120] and report.strays == [] and report.timing.trend == :dragging
 
   // With no stroke left out, they land 1,020 ms late.
-  expect report.landing().is_near(1020.0, 30.0) and report.timing.wobble < 30.0
+  expect report.landing()?.is_near(1020.0, 30.0) == true and report.timing.wobble < 30.0
 }
 
 // The player changes tempo `change` ms into the silence. This gives each of their taps up to the

@@ -10,7 +10,14 @@ const strokes_per_slip = 8
 
 // A round's figures, rounded as the page shows them, so that the verdict agrees with what's read.
 // A slip is a missed stroke or a stray tap.
-pub data Marks { drift: Int, drift_limit: Int, wobble: Int, slips: Int, strokes: Int }
+pub data Marks {
+  drift: Int,
+  drift_limit: Int,
+  wobble: Int,
+  slips: Int,
+  strokes: Int,
+  has_stopped_early: Bool = false,
+}
 
 // The limit on drift is one slot however long the silence is, which makes long silences hard.
 pub fn Marks.new(report: Report) -> Marks {
@@ -27,6 +34,7 @@ pub fn Marks.new(report: Report) -> Marks {
     wobble: whole_ms(report.timing.wobble),
     slips: report.missed.size + report.strays.size,
     strokes: report.strokes_due(),
+    has_stopped_early: report.has_stopped_early,
   }
 }
 
@@ -36,7 +44,9 @@ pub fn Marks.stayed_close(self) -> Bool { @drift <= @drift_limit }
 pub fn Marks.was_even(self) -> Bool { @wobble <= wobble_limit }
 pub fn Marks.kept_going(self) -> Bool { @slips <= @slip_limit() }
 
-pub fn Marks.is_steady(self) -> Bool { @stayed_close() and @was_even() and @kept_going() }
+pub fn Marks.is_steady(self) -> Bool {
+  @stayed_close() and @was_even() and @kept_going() and not @has_stopped_early
+}
 
 // In terms of the taps themselves: a steady round has at most one untapped stroke or unmatched tap
 // for every eight strokes of its silence. Only a stroke in the last eighth note can be excused.

@@ -32,14 +32,14 @@ test "nor is it when the pulse measured a delay that the device no longer has" {
 test "a jump of both strokes is still drift, whichever is taken for the beat" {
   player = Player { delay: each(60, 250), extra_swing: 60 }
   taps = player.taps(eighths).map(tap => if tap - player.delay >= 12_000 { tap + 40 } else { tap })
-  expect report_of(eighths, taps).landing().is_near(40.0, 2.0)
+  expect report_of(eighths, taps).landing()?.is_near(40.0, 2.0) == true
 }
 
 // The longer delay puts the band's return a stroke sooner in the player's part.
 test "rushing is measured through a change of swing" {
   (delay, landing) = each((60, -192.0), (250, -186.0))
   round = Player { delay, slope: -3, extra_swing: 90 }.report(eighths)
-  expect round.landing().round() == landing and round.tempo().to_fixed(1) == "102.0"
+  expect round.landing()?.round() == landing and round.tempo().to_fixed(1) == "102.0"
 }
 
 test "a beat that leans is lilt, so the parts still add up to each tap's error" {

@@ -38,10 +38,7 @@ pub view SilenceChart(round: Report, playhead: F64?) {
         <span>"the band"</span>
         <span>{wording.early_or_late(@scale.range)}</span>
       </div>
-      <svg
-        role="img"
-        aria-label="Your taps through the silence, ending {wording.early_or_late(round.landing())}"
-      >
+      <svg role="img" aria-label="Your taps through the silence, {ending(round)}">
         <Grid scale={@scale} limit={@limit}/>
         <DriftLine round={round} scale={@scale}/>
         <Taps round={round} scale={@scale}/>
@@ -63,6 +60,11 @@ pub view SilenceChart(round: Report, playhead: F64?) {
   </figure>
 }
 
+fn ending(round: Report) -> Text {
+  landing = round.landing() else return "until you {wording.stopped_early(round)}"
+  "ending {wording.early_or_late(landing)}"
+}
+
 view Grid(scale: Scale, limit: F64) {
   <rect
     class="zone"
@@ -77,14 +79,15 @@ view Grid(scale: Scale, limit: F64) {
 }
 
 view DriftLine(round: Report, scale: Scale) {
-  live end = (scale.x(F64(round.plan.first_slot(:spin))), scale.y(round.landing()))
-  live points =
-    round.timing.splits.map(split => (scale.x(F64(split.slot)), scale.y(split.drift))) + [@end]
+  live end =
+    round.landing().map(landing => (scale.x(F64(round.plan.first_slot(:spin))), scale.y(landing)))
+  live tapped = round.timing.splits.map(split => (scale.x(F64(split.slot)), scale.y(split.drift)))
+  live points = if @end is some(end) { @tapped + [end] } else { @tapped }
 
   <svg viewBox="0 0 100 100" preserveAspectRatio="none">
     <polyline class="pulse" points={@points.map(((x, y)) => "{x},{y}").join(" ")}/>
   </svg>
-  <circle class="landing" cx="{@end.0}%" cy="{@end.1}%" r="7"/>
+  if @end is some((x, y)) { <circle class="landing" cx="{x}%" cy="{y}%" r="7"/> }
 }
 
 view Taps(round: Report, scale: Scale) {

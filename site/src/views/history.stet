@@ -12,7 +12,7 @@ data Line {
   program: Text,
   tempo: Int,
   soak: Int,
-  landing: Int,
+  landing: Int?,
   lilt: Int,
   wobble: Int,
   verdict: Text,
@@ -56,7 +56,7 @@ pub view History(entries: List<Entry>) {
       view cell(line, field) {
         match field {
           "soak" => "{line.soak} bars"
-          "landing" => "{wording.early_or_late(F64(line.landing))}"
+          "landing" => "{line.landing.map(ms => wording.early_or_late(F64(ms))) else "stopped early"}"
           "lilt" if line.lilt == 0 => "straight"
           "lilt" => "{wording.early_or_late(F64(line.lilt))}"
           "wobble" => "{line.wobble} ms"

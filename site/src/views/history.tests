@@ -26,3 +26,19 @@ test "the log lists each round, newest first, and outlasts a reload" {
     "1 Cottons 100 2 bars 192 ms early straight 12 ms Not steady",
   ]
 }
+
+test "a log from before rounds could stop early still opens, and sorts with one that did" {
+  tab = open_tab("/")
+  entry = `"pattern":"pulse","tempo":100,"soak_bars":4,"lilt":0,"wobble":9,"was_steady":false`
+  tab.store(:local, "log", "[\{\"number\":1,\"landing\":-300,{entry}\}]")
+  tab.store(:local, "ladder", `{"rungs":[["pulse",2]]}`)
+  play(tab, Player { missed_slots: [128, 132, 136, 140] }, plan: Plan {
+    ..first_plan,
+    soak_bars: 4,
+  })
+
+  landings = css("#history tbody td:nth-child(5)")
+  expect tab.texts(landings) == ["stopped early", "300 ms early"]
+  tab.click("Landed")
+  expect tab.texts(landings) == ["300 ms early", "stopped early"]
+}

@@ -122,6 +122,12 @@ view Checks(marks: Marks) {
     <Check has_passed={marks.kept_going()} limit="{marks.slip_limit()}">
       "{marks.slips} missed or stray"
     </Check>
+    if marks.has_stopped_early {
+      <li class="failed">
+        <Icon name={icons.circle_x}/>
+        <span>"Stopped early " <small>"with no tap in the last bar"</small></span>
+      </li>
+    }
   </ul>
 }
 

@@ -244,3 +244,16 @@ test "someone who gives up is told so, and not where they'd have landed" {
   expect tab.texts(css("#history tbody tr"))
     == ["1 Cottons 100 16 bars stopped early straight 0 ms Not steady"]
 }
+
+test "leaving out just the last bar isn't steady, though it's within every limit" {
+  set_time_limit(120s)
+  tab = open_tab("/")
+  tab.store(:local, "ladder", `{"rungs":[["pulse",4]]}`)
+  (slope, ending) = each((0, "still in time."), (1, "108 ms behind."))
+  plan = Plan { ..first_plan, soak_bars: 8 }
+  play(tab, Player { slope, missed_slots: [192, 196, 200, 204] }, plan: plan)
+  expect tab.texts(css("#results h2, #consequence"))
+    == ["Not steady yet", "The soak stays at 8 bars."]
+  expect tab.texts(css(".checks .failed")) == ["Stopped early with no tap in the last bar"]
+  expect tab.texts(css(".detail"))[0].ends_with("and stopped early, {ending}")
+}

@@ -34,8 +34,18 @@ table drift_word(trend: Trend, stayed_close: Bool) -> Str {
 }
 
 fn drift_detail(round: Report) -> Text {
-  "You played at {round.tempo().to_fixed(1)} BPM against the band's {round.plan.tempo}, "
-    + "and were {early_or_late(round.landing())} when it came back."
+  ending = match round.landing() {
+    some(landing) => "were {early_or_late(landing)} when it came back"
+    none => stopped_early(round)
+  }
+
+  "You played at {round.tempo().to_fixed(1)} BPM against the band's {round.plan.tempo}, and {ending}."
+}
+
+pub fn stopped_early(round: Report) -> Text {
+  ms = round.last_tap().drift.round().to_int_clamped()
+  gap = if ms == 0 { "still in time" } else if ms < 0 { "{-ms} ms ahead" } else { "{ms} ms behind" }
+  "stopped early, {gap}"
 }
 
 fn wobble_word(wobble: Int) -> Str {
