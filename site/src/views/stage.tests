@@ -212,3 +212,13 @@ test "nothing that another tab saves changes the stage in a round, or makes an u
 
   expect tab.is_visible("Not steady yet") and not tab.has_text(css("#consequence"), "grows")
 }
+
+test "a letter drums on a fresh page, and along with a preview" {
+  tab = open_tab("/")
+  tab.press("j")
+  expect Speaker.strike.calls.size == 1 and tab.count(css(".bubble")) == 1
+  tab.click("Hear the part")
+  tab.press("j")
+  expect Speaker.strike.calls.size == 2 and tab.count(css(".bubble")) == 2
+  expect tab.is_visible("Stop") and Speaker.play.calls.size == 1
+}
