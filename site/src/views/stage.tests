@@ -222,3 +222,34 @@ test "a letter drums on a fresh page, and along with a preview" {
   expect Speaker.strike.calls.size == 2 and tab.count(css(".bubble")) == 2
   expect tab.is_visible("Stop") and Speaker.play.calls.size == 1
 }
+
+// With more than a page of rounds in the log, its footer has a list that takes typing.
+test "outside a round, a letter drums wherever the focus is, unless that takes typing" {
+  set_time_limit(120s)
+  tab = open_tab("/")
+  entry =
+    `"pattern":"pulse","tempo":100,"soak_bars":2,"landing":0,"lilt":0,"wobble":0,"was_steady":true`
+  entries = List.filled_by(12, i => "\{\"number\":{12 - i},{entry}\}")
+  tab.store(:local, "log", "[{entries.join(",")}]")
+  play(tab, Player {})
+
+  var drummed = 0, typed = 0
+  for _ in 0..40 {
+    taps = Speaker.strike.calls.size
+    tab.press("j")
+    if tab.count(css("select:focus")) == 1 { typed += 1 } else { drummed += 1 }
+    expect Speaker.strike.calls.size == taps + 1 - tab.count(css("select:focus"))
+    tab.press("tab")
+  }
+
+  expect typed > 0 and drummed > 20
+}
+
+test "outside a round, Space presses the button that has the focus, and isn't a tap" {
+  tab = open_tab("/")
+  tab.focus("Hear the part")
+  tab.press("space")
+  expect tab.is_visible("Stop") and Speaker.strike.calls.size == 0
+  tab.press("space")
+  expect tab.is_visible("Hear the part") and Speaker.strike.calls.size == 0
+}
