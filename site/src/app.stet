@@ -14,11 +14,7 @@ with Speaker = WebAudio {}
 claim before ladder.Ladder.record(_, round) { report.analyze returned :measured(round) }
 
 view Page() {
-  <main
-    class="dark"
-    on.keydown={if performance.is_in_round { stage.drum_on_key(event) }}
-    on.keydown.escape={performance.stop()}
-  >
+  <main class="dark" on.keydown={stage.drum_on_key(event)} on.keydown.escape={performance.stop()}>
     <header>
       <h1>"Keep the " <em>"Spin Cycle"</em> " Going"</h1>
       <p>"Tap along with the band. When it stops to soak, you don't."</p>

@@ -27,8 +27,10 @@ fn tap(time_stamp: F64) {
   @tap_count += 1
 }
 
-// Space and every key that types a character are drums, so that two hands can share a fast part.
+// Every key that types a character is a drum, so that two hands can share a fast part. Outside a
+// round, Space is left to press buttons.
 pub fn drum_on_key(event: KeyEvent) {
+  if event.in_text_field or (event.key == " " and not performance.is_in_round) { return }
   if event.key.char_count() == 1 { tap_key(event) }
 }
 
@@ -48,7 +50,7 @@ pub view Stage(plan: Plan) {
       class.in-round={performance.is_in_round}
       aria-label="Tap pad"
       on.pointerdown={if event.button == 0 { tap(event.time_stamp) }}
-      on.keydown={if event.key == "Enter" { tap_key(event) } else { drum_on_key(event) }}
+      on.keydown={if event.key is "Enter" | " " { tap_key(event) }}
     >
       <Room part={performance.current?.plan.pattern else plan.pattern} pose={@pose}/>
       for bubble in max(0, @tap_count - most_bubbles)..@tap_count {
@@ -71,7 +73,7 @@ table cue_for(now: Phase?, setback: performance.Setback?) -> Str {
   some(:done) | _                  => "All done. Stop tapping to see how it went."
   none        | some(:no_sound)    => "This browser wouldn't play any sound. Check its settings, and try again."
   none        | some(:page_hidden) => "The round stopped when you left the page. It doesn't count."
-  none        | none               => "The socks are your part. Play it with Space or any letter, or tap the picture."
+  none        | none               => "The socks are your part. Play it with any letter, or tap the picture. In a round, Space works too."
 }
 
 // It shows only which phase this is. A bar that filled up would tell the player when to come in.

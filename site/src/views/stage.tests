@@ -252,4 +252,10 @@ test "outside a round, Space presses the button that has the focus, and isn't a 
   expect tab.is_visible("Stop") and Speaker.strike.calls.size == 0
   tab.press("space")
   expect tab.is_visible("Hear the part") and Speaker.strike.calls.size == 0
+  expect cue(tab).ends_with("with any letter, or tap the picture. In a round, Space works too.")
+
+  tab.focus("Tap pad")
+  tab.press("space")
+  tab.press("j")
+  expect Speaker.strike.calls.size == 2
 }
