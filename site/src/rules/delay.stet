@@ -110,6 +110,25 @@ pub proof fn drift_is_never_delay(plan: Plan, with_band: [Hit], alone: [Hit], al
   claim estimate(plan, all) == estimate(plan, with_band)
 }
 
+// Nor does it change which of the wash's hits the estimate is made from.
+pub proof fn drift_never_picks_the_samples(plan: Plan, with_band: [Hit], alone: [Hit], all: [Hit]) {
+  require all == with_band + alone
+  require every hit in alone { hit.slot >= plan.first_slot(:soak) }
+  claim if upright(plan, all) returns whole and upright(plan, with_band) returns start {
+    estimate(plan, whole) == estimate(plan, start)
+  }
+
+  soak = plan.first_slot(:soak)
+  prove identical(all.filter(hit => hit.slot < soak), with_band.filter(hit => hit.slot < soak))
+  if upright(plan, all) returns whole and upright(plan, with_band) returns start {
+    prove identical(leaning_anchors(plan, all), leaning_anchors(plan, with_band))
+    left_out = leaning_anchors(plan, all)
+    rest = alone.filter(hit => not left_out.has(hit.slot % slots_per_bar))
+    prove whole == start + rest
+    drift_is_never_delay(plan, start, rest, whole)
+  }
+}
+
 proof fn samples_shift(plan: Plan, hits: [Hit], delayed: [Hit], extra: Int) {
   require delayed.size == hits.size
   require every i in 0..hits.size {

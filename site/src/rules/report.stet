@@ -62,6 +62,7 @@ pub fn analyze(plan: Plan, taps: [Int], known_delay: Int = delay.usual_delay) ->
   // Once the band is back the player falls in with it, so those taps say nothing of their pulse.
   times = tally.counted(plan, sorted, late, :spin)
   proof permutation_map(sorted, taps, tap => tap - late)
+  proof tally.last_bar_is_counted(plan, taps, late, times)
   :measured(report_on(plan, times, late, known_delay) else return :quiet_soak)
 }
 
