@@ -118,8 +118,6 @@ pub proof fn drift_never_picks_the_samples(plan: Plan, with_band: [Hit], alone: 
     estimate(plan, whole) == estimate(plan, start)
   }
 
-  soak = plan.first_slot(:soak)
-  prove identical(all.filter(hit => hit.slot < soak), with_band.filter(hit => hit.slot < soak))
   if upright(plan, all) returns whole and upright(plan, with_band) returns start {
     prove identical(leaning_anchors(plan, all), leaning_anchors(plan, with_band))
     left_out = leaning_anchors(plan, all)

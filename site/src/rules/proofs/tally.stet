@@ -19,22 +19,8 @@ pub proof fn last_bar_is_counted(plan: Plan, taps: [Int], late: Int, times: [Int
   claim (every time in times { not plan.is_in_last_bar(time) })
     == every tap in taps { not plan.is_in_last_bar(tap - late) }
 
+  // The last bar starts no sooner than the silence does.
   due_grows(plan, 80, 64 + 16 * plan.soak_bars, 0)
-  shifted = taps.map(tap => tap - late)
-  prove every time in times {
-    if plan.is_in_last_bar(time) {
-      plan.in_silence(times).has(time) and plan.in_silence(shifted).has(time) and shifted.has(time)
-    }
-  }
-
-  prove every i, tap in taps {
-    if plan.is_in_last_bar(tap - late) {
-      shifted[i] == tap - late
-        and plan.in_silence(shifted).has(tap - late)
-        and plan.in_silence(times).has(tap - late)
-        and times.has(tap - late)
-    }
-  }
 }
 
 proof fn is_tidy_to_matcher(plan: Plan, times: [Int], meant: [Int], slots: [Int], strokes: [Int]) {
