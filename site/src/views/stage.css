@@ -1,4 +1,4 @@
-#stage { overflow: hidden; border-radius: 1.25rem; background: var(--card); scroll-margin: 1rem; }
+#stage { display: flex; flex-direction: column; overflow: hidden; border-radius: 1.25rem; background: var(--card); scroll-margin: 1rem; }
 
 #pad {
   position: relative;
@@ -41,7 +41,7 @@
 .cycle b { letter-spacing: 0.08em; text-transform: uppercase; }
 .cycle [aria-current="step"] { background: var(--yellow); color: var(--ink); }
 
-.console { display: flex; flex-wrap: wrap; align-items: center; gap: 0.75rem 1rem; padding: 0.9rem 1.1rem; }
+.console { display: flex; flex: 1; flex-wrap: wrap; align-content: center; align-items: center; gap: 0.75rem 1rem; padding: 0.9rem 1.1rem; }
 .cue { display: flex; flex: 999 1 16rem; align-items: center; min-height: 2lh; margin: 0; font-size: 1.05rem; }
 .buttons { display: grid; flex: 1 1 20rem; grid-template-columns: 1fr 1fr; gap: 0.6rem; }
 .buttons button { min-height: 3rem; font-weight: 700; }
