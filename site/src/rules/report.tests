@@ -381,3 +381,67 @@ test "a swung tap that takes a missed neighbor's stroke leaves the later matches
   hits = report_of(plan, played.map(((_, time)) => time + 50)).hits
   expect hits[hits.size - 7..].map(hit => hit.slot) == [100, 103, 105, 107, 109, 110, 112]
 }
+
+// From the start of the soak, each slot is `permille` longer. The player leaves out the two bars
+// from the slot `rest`. This gives each of their other taps, with the slot that it was meant for.
+fn resting_taps(plan: Plan, permille: Int, rest: Int) -> List<(Int, Int)> {
+  slots = plan.strokes(:wash, :done).filter(slot => not (rest <= slot < rest + 32))
+  taps = slots.map(slot => {
+    alone = max(0, plan.time_of(slot) - plan.start_of(:soak))
+    (slot, plan.time_of(slot) + alone * permille / 1000)
+  })
+
+  taps.filter(((_, time)) => time < plan.start_of(:spin))
+}
+
+fn is_matched_rightly(plan: Plan, played: [(Int, Int)]) -> Bool {
+  :measured(report) = analyze(plan, played.map(((_, time)) => time + 50)) else return false
+  report.hits.map(hit => (hit.slot, plan.time_of(hit.slot) + hit.error)) == played
+}
+
+test "someone who drags by 4% and rests for two bars is still dragging" {
+  (pattern, missed) = each((Pattern.telecoteco, 18), (Pattern.tresillo, 12))
+  plan = Plan { pattern, tempo: 100, soak_bars: 6 }
+  report = report_of(plan, resting_taps(plan, 40, 96).map(((_, time)) => time + 50))
+  expect report.timing.trend == :dragging and report.tempo().to_fixed(1) == "96.2"
+  expect report.landing()?.round() == 576.0 and report.timing.lilts == []
+  expect report.missed.size == missed and report.strays == []
+}
+
+type Permille = Int where -40 <= it <= 40
+
+test "an even drift of up to 4% is followed through a rest of two bars, wherever that falls" (
+  plan: Plan,
+  permille: Permille,
+  pick: u8,
+) {
+  set_time_limit(120s)
+  for pattern in [Pattern.tresillo, :telecoteco] {
+    long = Plan { ..plan, pattern, soak_bars: max(plan.soak_bars, 3) }
+    rest = 80 + pick % (16 * long.soak_bars - 32)
+    played = resting_taps(long, permille, rest)
+
+    // One tap can't show how many strokes went by, as in the next test, and five may get no report.
+    if played.count(((slot, _)) => slot >= rest) != 1 and played.count(it => it.0 >= 80) > 5 {
+      expect is_matched_rightly(long, played)
+    }
+  }
+}
+
+// The last tap is meant for slot 173, and is 418 ms late. It's also 268 ms late for the next
+// stroke, much as the tap before the rest was, so the playing is tidy if it's given that.
+test "a single tap after a rest goes to the stroke that makes the playing tidy" {
+  plan = Plan { pattern: :telecoteco, tempo: 100, soak_bars: 6 }
+  hits = report_of(plan, resting_taps(plan, 30, 140).map(((_, time)) => time + 50)).hits
+  expect hits[hits.size - 2..] == [Hit { slot: 139, error: 265 }, Hit { slot: 174, error: 268 }]
+}
+
+test "a rest on any of the silence's first beats is followed too, with little drift to go by" {
+  set_time_limit(120s)
+  plan = Plan { pattern: each(:tresillo, :telecoteco), tempo: each(70, 100, 130), soak_bars: 4 }
+  for permille in [-40, -30, -20, 20, 30, 40] {
+    for rest in 80..=100 by 4 {
+      expect is_matched_rightly(plan, resting_taps(plan, permille, rest))
+    }
+  }
+}

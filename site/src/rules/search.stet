@@ -36,6 +36,11 @@ const change_cost_per_slope = 0.6
 const change_cost_per_roughness = 14.0
 const roughness_gain = 0.06
 
+// Over a rest of more than a bar, a slope that's too slight for the gains to have caught adds up to
+// whole strokes. So the best reading also tries each slope, this near to its average so far, that
+// would bring a stroke to the tap.
+const slope_doubt = 0.05
+
 // Slopes that are closer than this count as the same tempo.
 const same_slope = 0.05
 
@@ -70,12 +75,13 @@ pub fn likeliest(taps: [Int], stroke_times: [Int], gap: Int, layout: Layout) -> 
     slot_in_bar: layout.slots[i] % slots_per_bar,
   })
 
-  silence = layout.plan.start_of(:soak)
+  (silence, bar) = (layout.plan.start_of(:soak), layout.plan.time_of(slots_per_bar))
   var readings: List<Reading> = [Reading {}]
   for tap, time in taps {
     if time >= silence {
       best = readings.first_items(readings_changed)
       readings += best.flat_map(reading => reading.at_other_tempos(silence))
+      readings += readings[0].through_rest(time, strokes, silence, bar)
     }
 
     var next = List<Reading>()
@@ -147,6 +153,27 @@ fn Reading.at_other_tempos(self, silence: Int) -> List<Reading> {
     as_of: max(@as_of, silence),
     slope: @slope + change,
     cost: @cost + change_cost_per_slope * change.abs() + change_cost_per_roughness * @roughness,
+  })
+}
+
+// The player kept their own pulse from the latest match, and came back in at `time`.
+fn Reading.through_rest(
+  self,
+  time: Int,
+  strokes: [Stroke],
+  silence: Int,
+  bar: Int,
+) -> List<Reading> {
+  from = max(@as_of, silence)
+  if time - from <= bar { return [] }
+
+  // Over less than a bar, wobble would pass for a steep slope.
+  average = @offset / F64(max(from - silence, bar))
+  strokes[@next_stroke..].filter(stroke => stroke.time > from).filter_map(stroke => {
+    slope = (F64(time - stroke.time) - @leans[stroke.place] - @offset) / F64(stroke.time - from)
+    change = (slope - average).abs()
+    if change > slope_doubt { return none }
+    Reading { ..self, as_of: from, slope, cost: @cost + change_cost_per_slope * change }
   })
 }
 
