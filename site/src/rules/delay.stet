@@ -1,7 +1,7 @@
 // Finds the constant delay that speakers, screens and keys add to every tap.
 import ./guess
+import ./leaning { Apart }
 import ./median { is_shifted, median, median_shifts }
-import ./pattern { slots_per_bar }
 import ./plan { Plan }
 import ./tally { Hit }
 import ./timing
@@ -19,17 +19,21 @@ pub fn measure(plan: Plan, taps: [Int], known_delay: Int) -> Int? {
   rough + try estimate(plan, upright(plan, hits))
 }
 
-// The anchor's strokes that leaned once a bar in the wash. Neither the delay nor the pulse follows
-// them.
-pub fn leaning_anchors(plan: Plan, hits: [Hit]) -> List<Int> {
-  with_band =
-    timing.separate(plan, hits.filter(hit => hit.slot < plan.first_slot(:soak))) else return []
-  with_band.lone.filter(slot => plan.pattern.place(slot) == plan.pattern.anchor())
+// The anchor's strokes that leaned apart from the others in the wash. Neither the delay nor the
+// pulse follows them.
+pub fn leaning_anchors(plan: Plan, hits: [Hit]) -> Apart {
+  with_band = timing.separate(plan, hits.filter(hit => hit.slot < plan.first_slot(:soak)))
+    else return Apart {}
+  (part, apart) = (plan.pattern, with_band.apart)
+  Apart {
+    lone: apart.lone.filter(slot => part.place(slot) == part.anchor()),
+    paired: apart.paired.filter(slot => part.place(slot) == part.anchor()),
+  }
 }
 
 fn upright(plan: Plan, hits: [Hit]) -> List<Hit> {
   left_out = leaning_anchors(plan, hits)
-  hits.filter(hit => not left_out.has(hit.slot % slots_per_bar))
+  hits.filter(hit => not left_out.has(hit.slot))
 }
 
 // Whether later rounds may be read by the delay that this one measured. The pulse is the one part
@@ -121,7 +125,7 @@ pub proof fn drift_never_picks_the_samples(plan: Plan, with_band: [Hit], alone: 
   if upright(plan, all) returns whole and upright(plan, with_band) returns start {
     prove identical(leaning_anchors(plan, all), leaning_anchors(plan, with_band))
     left_out = leaning_anchors(plan, all)
-    rest = alone.filter(hit => not left_out.has(hit.slot % slots_per_bar))
+    rest = alone.filter(hit => not left_out.has(hit.slot))
     prove whole == start + rest
     drift_is_never_delay(plan, start, rest, whole)
   }

@@ -72,7 +72,7 @@ test "every stroke of every part can lean by 100 ms, whether or not it did with 
 test "a silence of three bars has no lone strokes, and its delay is measured as before" {
   plan = Plan { pattern: :pulse, tempo: 100, soak_bars: 3 }
   round = Player { delay: 50, leaning_slot: 8, lean: 100 }.report(plan)
-  expect round.timing.lone == [] and round.delay == 150
+  expect round.timing.apart.lone == [] and round.delay == 150
 }
 
 test "a lone stroke is told apart from a swing, and from another lone stroke" {
@@ -92,7 +92,7 @@ test "a lone stroke is told apart from a swing, and from another lone stroke" {
 
 test "a lean that comes every two beats makes no lone strokes" {
   plan = four_bars(each(:pulse, :eighths))
-  expect played(plan, slot => if slot % 8 == 4 { 60 } else { 0 }).timing.lone == []
+  expect played(plan, slot => if slot % 8 == 4 { 60 } else { 0 }).timing.apart.lone == []
 }
 
 // Beat 1 is as far from beats 2 and 4 as beat 3 is, so either could be the one that leans.
@@ -106,7 +106,7 @@ test "a stroke that's fumbled in two bars of four doesn't lean" {
   plan = four_bars(Pattern.all[each(0..5)])
   for stroke in plan.pattern.slots(0, 16) {
     round = played(plan, slot => if slot - stroke is 80 | 112 { 60 } else { 0 })
-    expect round.timing.lone == []
+    expect round.timing.apart.lone == []
   }
 }
 
@@ -124,6 +124,84 @@ test "a lone stroke stands out from real wobble, and wobble alone seldom makes o
     if leaning.timing.lilts.map(lilt => lilt.strokes) == [[stroke]] { found += 1 }
     uneven = played(plan, _ => (20.0 * rng.normal()).to_int_clamped())
     if uneven.timing.lilts.any(lilt => lilt.strokes.size == 1) { imagined += 1 }
+  }
+
+  expect found >= 270 and imagined <= 6
+}
+
+test "in the eighths, any two strokes that lean every two beats are lilt, and nothing else" (
+  plan: Plan,
+  soak_bars: LongSoak,
+  pick: u8,
+  size: Lean,
+  is_early: Bool,
+  with_band: Bool,
+) {
+  set_time_limit(120s)
+  (first, lean) = (2 * Int(pick % 4), if is_early { -size } else { size })
+  from = if with_band { 16 } else { 80 }
+  round = played(
+    Plan { ..plan, pattern: :eighths, soak_bars },
+    slot => if slot >= from and slot % 8 == first { lean } else { 0 },
+  )
+  expect leans(round) == [([first, first + 8], F64(lean))] and round.timing.swing() == 0.0
+  expect round.delay == 50 and round.furthest() < 2.0 and round.timing.wobble < 2.0
+  expect round.missed == [] and round.strays == []
+}
+
+test "so are they in every other part that has two such strokes" {
+  plan = four_bars(Pattern.all[each(0..5)])
+  lean = each(-60, 60)
+  for first in plan.pattern.slots(plan.pattern.anchor() + 1, 8) {
+    if not plan.pattern.has_stroke(first + 8) { continue }
+    round = played(plan, slot => if slot % 8 == first { lean } else { 0 })
+    expect leans(round) == [([first, first + 8], F64(lean))] and round.delay == 50
+    expect round.furthest() < 2.0 and round.timing.wobble < 2.0
+  }
+}
+
+test "a late 2 and 4 is told apart from a swing, whether it's lighter or heavier" {
+  (lean, swing) = each((40, 100), (80, 100), (80, 40))
+  round = played(four_bars(:eighths), slot => [0, swing, lean, swing][slot / 2 % 4])
+  expect leans(round) == [([4, 12], F64(lean)), ([2, 6, 10, 14], F64(swing))]
+  expect round.delay == 50 and round.furthest() < 2.0 and round.timing.wobble < 2.0
+}
+
+test "one of two leaning twins can lean further by itself" {
+  round = played(four_bars(:eighths), slot => match slot % 16 {
+    4 => 60
+    12 => 90
+    else => 0
+  })
+
+  expect leans(round) == [([4], 60.0), ([12], 90.0)] and round.timing.wobble < 2.0
+}
+
+test "two leaning “&”s don't hide a jump of the pulse" {
+  round = played(
+    four_bars(:eighths),
+    slot => (if slot % 8 == 6 { 80 } else { 0 }) + (if slot >= 80 { 40 } else { 0 }),
+  )
+  expect leans(round) == [([6, 14], 80.0)] and round.furthest().round() == 40.0
+}
+
+test "in a silence of three bars, the eighths' late 2 and 4 is read as before" {
+  plan = Plan { pattern: :eighths, tempo: 100, soak_bars: 3 }
+  round = played(plan, slot => if slot % 8 == 4 { 80 } else { 0 })
+  expect round.timing.apart == Apart {} and round.delay == 130 and round.timing.wobble > 20.0
+}
+
+test "a late 2 and 4 stands out from real wobble, and wobble alone seldom makes such a pair" {
+  set_time_limit(120s)
+  var rng = random.new(1), found = 0, imagined = 0
+  for _ in 0..300 {
+    leaning = played(
+      four_bars(:eighths),
+      slot => (if slot % 8 == 4 { 80 } else { 0 }) + (20.0 * rng.normal()).to_int_clamped(),
+    )
+    if leaning.timing.lilts.map(lilt => lilt.strokes) == [[4, 12]] { found += 1 }
+    uneven = played(four_bars(:eighths), _ => (20.0 * rng.normal()).to_int_clamped())
+    if uneven.timing.lilts.any(lilt => lilt.strokes.size == 2) { imagined += 1 }
   }
 
   expect found >= 270 and imagined <= 6

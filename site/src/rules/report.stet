@@ -105,11 +105,12 @@ fn report_on(plan: Plan, times: [Int], late: Int, known_delay: Int) -> Report? {
 
   Tally { hits, strays } = tally.sort_out(plan, times)
   alone = hits.filter(hit => plan.is_in_soak(hit.slot))
+  known_apart = delay.leaning_anchors(plan, hits)
   parts = try timing.separate(
     plan,
     alone,
-    shared_lean: swing.beat_lean(plan, hits),
-    known_lone: delay.leaning_anchors(plan, hits),
+    shared_lean: swing.beat_lean(plan, hits, known_apart),
+    known_apart: known_apart,
   )
   last_bar = plan.time_of(plan.first_slot(:spin) - slots_per_bar)
   has_stopped_early = not times.any(time => last_bar <= time < plan.start_of(:spin))

@@ -1,9 +1,9 @@
 // Splits the errors of a silence into three parts that add up to them again.
 //
 // Drift is the slow curve that the player's pulse follows. Lilt is a lean that comes back at the
-// same place in each cycle, or at one stroke of each bar. Wobble is what's left.
+// same place in each cycle, every two beats, or at one stroke of each bar. Wobble is what's left.
 import ./curve
-import ./leaning
+import ./leaning { Apart }
 import ./pattern { slots_per_bar, slots_per_beat }
 import ./plan { Plan }
 import ./tally { Hit }
@@ -41,14 +41,14 @@ pub data Lilt { strokes: Group, lean: F64 }
 
 pub type Trend = rushing | holding | dragging
 
-// `slope` is the milliseconds lost in each slot, and `wobble` is a standard deviation. The `lone`
-// strokes were each fitted apart from the others at their place.
+// `slope` is the milliseconds lost in each slot, and `wobble` is a standard deviation. The strokes
+// in `apart` weren't fitted with the others at their place.
 pub data Timing {
   splits: List<Split>,
   slope: F64,
   trend: Trend,
   lilts: List<Lilt>,
-  lone: List<Int>,
+  apart: Apart,
   wobble: F64,
 }
 
@@ -56,8 +56,8 @@ pub fn Timing.strongest_lilt(self) -> Lilt? { @lilts.max_by(lilt => lilt.lean.ab
 
 // The lean that the eighths' "&"s share.
 pub fn Timing.swing(self) -> F64 {
-  @lilts.first_where(lilt => lilt.strokes.size > 1 and lilt.strokes[0] % slots_per_beat == 2)?.lean
-    else 0.0
+  shared = @lilts.filter(lilt => lilt.strokes.size > 1 and not @apart.has(lilt.strokes[0]))
+  shared.first_where(lilt => lilt.strokes[0] % slots_per_beat == 2)?.lean else 0.0
 }
 
 // Parallel lines through the errors, one for each group. Fitting them together is what keeps a
@@ -68,20 +68,20 @@ type Lines { slope: F64, heights: Map<Group, F64> }
 pub data SharedLean { size: Int = 0, from_slot: Int = 0 }
 
 // The hits are in order. Returns none if there are too few to tell the parts apart.
-// `known_lone` has any strokes that are to be fitted by themselves, whatever they do here.
+// `known_apart` has any strokes that are to be fitted apart, whatever they do here.
 pub fn separate(
   plan: Plan,
   hits: [Hit],
   shared_lean: SharedLean = SharedLean {},
-  known_lone: [Int] = [],
+  known_apart: Apart = Apart {},
 ) -> Timing? {
   claim if result is some(found) { are_splits_of(found.splits, hits) }
 
   leans = hits.map(hit => if hit.slot >= shared_lean.from_slot { shared_lean.size } else { 0 })
   upright = List.filled_by(hits.size, i => Hit { ..hits[i], error: hits[i].error - leans[i] })
-  var parts = try fit(plan, upright, [])
-  lone = leaning.lone_strokes(plan, parts.splits, known_lone)
-  if not lone.is_empty() { parts = try fit(plan, upright, lone) }
+  var parts = try fit(plan, upright, Apart {})
+  apart = leaning.set_apart(plan, parts.splits, known_apart)
+  if apart != Apart {} { parts = try fit(plan, upright, apart) }
   for i, lean in leans { parts.splits[i].lilt += F64(lean) }
 
   parts
@@ -91,16 +91,16 @@ pub spec fn are_splits_of(splits: [Split], hits: [Hit]) -> Bool {
   splits.size == hits.size and every i in 0..hits.size { splits[i].slot == hits[i].slot }
 }
 
-fn fit(plan: Plan, hits: [Hit], lone: [Int]) -> Timing? {
+fn fit(plan: Plan, hits: [Hit], apart: Apart) -> Timing? {
   claim if result is some(found) { are_splits_of(found.splits, hits) }
 
-  anchor = leaning.anchor_of(plan.pattern, lone)
-  groups = hits.group_by(hit => leaning.group_of(plan.pattern, lone, hit.slot))
+  anchor = leaning.anchor_of(plan.pattern, apart)
+  groups = hits.group_by(hit => leaning.group_of(plan.pattern, apart, hit.slot))
   if hits.size < groups.size + spare_hits or not groups.has(anchor) { return none }
 
   lines = fit_lines(groups)
   leftovers = hits.map(
-    hit => level(hit, lines.slope) - lines.height(leaning.group_of(plan.pattern, lone, hit.slot))
+    hit => level(hit, lines.slope) - lines.height(leaning.group_of(plan.pattern, apart, hit.slot))
   )
   noise = unevenness(leftovers, groups.size)
   lilts = consistent_lilts(groups, lines, anchor, noise)
@@ -119,7 +119,7 @@ fn fit(plan: Plan, hits: [Hit], lone: [Int]) -> Timing? {
     slope: lines.slope,
     trend: trend_of(hits, lines.slope, noise),
     lilts,
-    lone: lone.list(),
+    apart,
     wobble: bends.scatter(also_fitted: lilts.size),
   }
 }

@@ -257,3 +257,23 @@ test "leaving out just the last bar isn't steady, though it's within every limit
   expect tab.texts(css(".checks .failed")) == ["Stopped early with no tap in the last bar"]
   expect tab.texts(css(".detail"))[0].ends_with("and stopped early, {ending}")
 }
+
+test "a late 2 and 4 in Quick wash is lilt, and isn't swing" {
+  set_time_limit(120s)
+  tab = open_tab("/")
+  tab.store(:local, "ladder", `{"rungs":[["eighths",2]]}`)
+  tab.click("Quick wash: Eighths, even or swung")
+  plan = Plan { pattern: :eighths, tempo: 100, soak_bars: 4 }
+  taps = plan.strokes(:wash, :spin).map(slot => 150 * slot + (if slot % 8 == 4 { 130 } else { 50 }))
+  play_with(tab, plan, taps, () => tab.press("space"))
+
+  expect tab.texts(css("#results h2, .word"))
+    == ["A steady spin!", "Holding tempo", "Laid back", "Smooth"]
+  expect tab.texts(css(".detail"))[1]
+    == "Compared with beats 1 and 3, you kept playing beats 2 and 4 about 80 ms late."
+  expect tab.texts(css(".checks li"))[..2] == [
+    "Drifted up to 0 ms within the limit of 150 ms",
+    "Wobbled by 0 ms within the limit of 30 ms",
+  ]
+  expect tab.has_text(css("#delay"), "arrived 50 ms late.")
+}

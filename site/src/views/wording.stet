@@ -1,5 +1,5 @@
 // A report's figures, put into words.
-import ../rules/leaning
+import ../rules/leaning { Apart }
 import ../rules/pattern { Pattern, slots_per_beat, syllable }
 import ../rules/report { Report }
 import ../rules/steadiness { Marks, wobble_limit }
@@ -81,7 +81,7 @@ fn lilt_detail(round: Report) -> Text {
   others = if round.timing.lilts.all(lilt => lilt.strokes.size == 1) {
     "the rest of the bar"
   } else {
-    group_name(part, leaning.anchor_of(part, round.timing.lone))
+    group_name(part, leaning.anchor_of(part, round.timing.apart))
   }
 
   "Compared with {others}, you kept playing {leans.join(", and ")}."
@@ -91,7 +91,7 @@ fn lilt_detail(round: Report) -> Text {
 fn group_name(part: Pattern, strokes: [Int]) -> Text {
   first = strokes[0]
   is_on_beat = first % slots_per_beat == 0
-  if part.cycle == slots_per_beat and strokes == leaning.group_of(part, [], first) {
+  if part.cycle == slots_per_beat and strokes == leaning.group_of(part, Apart {}, first) {
     return if is_on_beat { "the beat" } else { "the “{syllable(first)}”" }
   }
 
