@@ -9,7 +9,7 @@ with test_tabs, Speaker = FakeSpeaker {}
 
 // Plays a program's shortest soak.
 fn play_part(tab: BrowserTab, pattern: Pattern, player: Player) {
-  tab.click("{pattern.title}: {pattern.hint}")
+  tab.click("{pattern.title()}: {pattern.hint()}")
   play(tab, player, plan: Plan { ..first_plan, pattern })
 }
 

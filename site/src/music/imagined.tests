@@ -1,5 +1,5 @@
 import ../rules/plan { Plan }
-import ../rules/player { Player, report_of }
+import ../rules/player { Player, PresetPlan, report_of }
 import ./score { Voice }
 
 const eighths = Plan { pattern: :eighths, tempo: 100, soak_bars: 2 }
@@ -13,7 +13,9 @@ fn first_times(player: Player, mix: Mix, voice: Voice) -> List<Int> {
     .list()
 }
 
-test "the imagined clave plays exactly the player's taps, less their device's delay" (plan: Plan) {
+test "the imagined clave plays exactly the player's taps, less their device's delay" (
+  plan: PresetPlan,
+) {
   player = Player { slope: -3, swing: 25, wobble: [0, 14, -9] }
   imagined = notes(Player { ..player, delay: 90 }.report(plan), Mix {}).filter(
     note => note.voice == :clave and note.slot is some(slot) and 80 <= slot < plan.first_slot(:spin)

@@ -1,8 +1,8 @@
 import random
 import ./delay { usual_delay }
-import ./pattern { Pattern }
+import ./pattern { Pattern, presets }
 import ./plan { Plan }
-import ./player { Player }
+import ./player { Player, PresetPlan }
 
 const eighths = Plan { pattern: :eighths, tempo: 100, soak_bars: 2 }
 
@@ -11,7 +11,7 @@ fn late_taps(plan: Plan, delay: Int) -> List<Int> {
 }
 
 test "the rough estimate finds a delay, even if the first strokes are missed" {
-  plan = Plan { ..eighths, pattern: Pattern.all[each(0..5)] }
+  plan = Plan { ..eighths, pattern: presets[each(0..5)] }
   delay = each(-60, 0, 170)
   expect rough_delay(plan, late_taps(plan, delay)[each(0, 1, 5)..], usual_delay) == delay
 }
@@ -23,7 +23,7 @@ test "a delay of a whole eighth is found by the pulse, and then known for the ei
 }
 
 test "no one missed stroke moves the guess, even at the ends of the range and with a swing" {
-  plan = Plan { pattern: Pattern.all[each(0..5)], tempo: each(70, 130), soak_bars: 2 }
+  plan = Plan { pattern: presets[each(0..5)], tempo: each(70, 130), soak_bars: 2 }
   slot = plan.time_of(1)
   ends = if plan.pattern == :eighths { [52 - slot, 48 + slot] } else { [2 - slot, 3 * slot - 2] }
   delay = ends[each(0, 1)]
@@ -35,14 +35,14 @@ test "no one missed stroke moves the guess, even at the ends of the range and wi
 }
 
 test "a few stray taps in the wash don't move the guess" {
-  plan = Plan { ..eighths, pattern: Pattern.all[each(0..5)] }
+  plan = Plan { ..eighths, pattern: presets[each(0..5)] }
   taps = Player { delay: 40, strays: [2500, 4000, 7600, 11_500] }.taps(plan)
   expect rough_delay(plan, taps, usual_delay) == 40
 }
 
 // The missed-stroke proof takes this as given for the uneven parts.
 test "the guess lies among a tidy player's errors, with up to a quarter of the wash missed" (
-  plan: Plan,
+  plan: PresetPlan,
   seed: u32,
 ) {
   var rng = random.new(seed), slots = plan.strokes(:wash, :soak)

@@ -1,7 +1,7 @@
 import random
-import ./pattern { Pattern }
+import ./pattern { Pattern, presets }
 import ./plan { Plan, SoakBars }
-import ./player { Player, report_of }
+import ./player { Player, PresetPlan, report_of }
 import ./report { Report }
 
 type LongSoak = SoakBars where it >= 4
@@ -9,7 +9,7 @@ type Lean = Int where 10 <= it <= 100
 type Slope = Int where -5 <= it <= 5
 
 test "any stroke that leans once a bar is lilt, and adds nothing to any other figure" (
-  plan: Plan,
+  plan: PresetPlan,
   soak_bars: LongSoak,
   pick: u8,
   size: Lean,
@@ -60,7 +60,7 @@ fn leans(round: Report) -> List<(List<Int>, F64)> {
 }
 
 test "every stroke of every part can lean by 100 ms, whether or not it did with the band" {
-  plan = four_bars(Pattern.all[each(0..5)])
+  plan = four_bars(presets[each(0..5)])
   (lean, from) = (each(-100, 100), each(16, 80))
   for stroke in plan.pattern.slots(0, 16) {
     round = played(plan, slot => if slot >= from and slot % 16 == stroke { lean } else { 0 })
@@ -103,7 +103,7 @@ test "the pulse follows the strokes that the delay was measured on" {
 }
 
 test "a stroke that's fumbled in two bars of four doesn't lean" {
-  plan = four_bars(Pattern.all[each(0..5)])
+  plan = four_bars(presets[each(0..5)])
   for stroke in plan.pattern.slots(0, 16) {
     round = played(plan, slot => if slot - stroke is 80 | 112 { 60 } else { 0 })
     expect round.timing.apart.lone == []
@@ -112,7 +112,7 @@ test "a stroke that's fumbled in two bars of four doesn't lean" {
 
 test "a lone stroke stands out from real wobble, and wobble alone seldom makes one" {
   set_time_limit(120s)
-  plan = four_bars(Pattern.all[each(0..5)])
+  plan = four_bars(presets[each(0..5)])
   strokes = plan.pattern.slots(0, 16)
   var rng = random.new(1), found = 0, imagined = 0
   for i in 0..300 {
@@ -130,7 +130,7 @@ test "a lone stroke stands out from real wobble, and wobble alone seldom makes o
 }
 
 test "in the eighths, any two strokes that lean every two beats are lilt, and nothing else" (
-  plan: Plan,
+  plan: PresetPlan,
   soak_bars: LongSoak,
   pick: u8,
   size: Lean,
@@ -150,7 +150,7 @@ test "in the eighths, any two strokes that lean every two beats are lilt, and no
 }
 
 test "so are they in every other part that has two such strokes" {
-  plan = four_bars(Pattern.all[each(0..5)])
+  plan = four_bars(presets[each(0..5)])
   lean = each(-60, 60)
   for first in plan.pattern.slots(plan.pattern.anchor() + 1, 8) {
     if not plan.pattern.has_stroke(first + 8) { continue }

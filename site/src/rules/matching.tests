@@ -1,5 +1,5 @@
 import random
-import ./pattern { Pattern }
+import ./pattern { Pattern, presets }
 import ./plan { Plan }
 
 const pulse = Plan { pattern: :pulse, tempo: 100, soak_bars: 8 }
@@ -63,7 +63,7 @@ fn loses_player(plan: Plan, seed: Int) -> Bool {
 
 test "an untidy player is followed through a long silence" {
   var lost = List<(Pattern, Int, Int)>()
-  for pattern in Pattern.all {
+  for pattern in presets {
     for tempo in [70, 100, 130] {
       for seed in 0..200 {
         if loses_player(Plan { pattern, tempo, soak_bars: 8 }, seed) {

@@ -3,16 +3,55 @@
 pub const slots_per_beat = 4
 pub const slots_per_bar = 16
 
-// In a grid, an x is a stroke. Lilt is a lean that comes round again every `cycle` slots.
-pub table Pattern | title: Str     | hint: Str                | grid: Str          | cycle: Int {
-  pulse           | "Cottons"      | "Straight pulse"         | "x...x...x...x..." | 8
-  eighths         | "Quick wash"   | "Eighths, even or swung" | "x.x.x.x.x.x.x.x." | 4
-  offbeats        | "Delicates"    | "Only the offbeats"      | "..x...x...x...x." | 8
-  tresillo        | "Mixed colors" | "Three, three, two"      | "x..x..x.x..x..x." | 8
-  telecoteco      | "Heavy duty"   | "Samba's telecoteco"     | "x.x.x.xx.x.x.xx." | 4
+// One bar, with an x for each stroke and a dot for each rest.
+pub type Grid = Text where it.size == slots_per_bar and it.bytes.all(mark => mark is 'x' | '.')
+
+// One of the player's own programs, as it stood at some moment. It keeps its `id` for good, and its
+// `edition` goes up whenever it's given other socks.
+pub data Own { id: Int, edition: Int, name: Text, grid: Grid }
+
+pub type Pattern = pulse | eighths | offbeats | tresillo | telecoteco | own(Own)
+
+// The five that come with the machine.
+pub const presets: [Pattern] = [:pulse, :eighths, :offbeats, :tresillo, :telecoteco]
+
+pub fn Pattern.title(self) -> Str {
+  match self {
+    :pulse => "Cottons"
+    :eighths => "Quick wash"
+    :offbeats => "Delicates"
+    :tresillo => "Mixed colors"
+    :telecoteco => "Heavy duty"
+    :own(own) => own.name
+  }
 }
 
-pub fn Pattern.has_stroke(self, slot: Int) -> Bool { @grid[slot.floor_mod(slots_per_bar)] == 'x' }
+pub table Pattern.hint(self) -> Str {
+  :pulse      => "Straight pulse"
+  :eighths    => "Eighths, even or swung"
+  :offbeats   => "Only the offbeats"
+  :tresillo   => "Three, three, two"
+  :telecoteco => "Samba's telecoteco"
+  :own(_)     => "Your own"
+}
+
+pub fn Pattern.grid(self) -> Str {
+  match self {
+    :pulse => "x...x...x...x..."
+    :eighths => "x.x.x.x.x.x.x.x."
+    :offbeats => "..x...x...x...x."
+    :tresillo => "x..x..x.x..x..x."
+    :telecoteco => "x.x.x.xx.x.x.xx."
+    :own(own) => own.grid
+  }
+}
+
+// Lilt is a lean that comes round again every so many slots.
+pub fn Pattern.cycle(self) -> Int {
+  if self is :pulse | :offbeats | :tresillo { 8 } else { 4 }
+}
+
+pub fn Pattern.has_stroke(self, slot: Int) -> Bool { @grid()[slot.floor_mod(slots_per_bar)] == 'x' }
 
 // The slots that have a stroke, from `from` up to but not including `to`.
 pub fn Pattern.slots(self, from: Int, to: Int) -> List<Int> {
@@ -38,21 +77,34 @@ pub spec fn is_ascending(slots: [Int]) -> Bool {
 }
 
 // Where a slot falls in the cycle. Strokes in the same place share a lilt.
-pub fn Pattern.place(self, slot: Int) -> Int { slot.floor_mod(@cycle) }
+pub fn Pattern.place(self, slot: Int) -> Int { slot.floor_mod(@cycle()) }
 
-// The place of the first stroke. Delay is measured there, and lilt is measured against it.
-pub fn Pattern.anchor(self) -> Int { @grid.find('x') else panic("every pattern has a stroke") }
+// The place of the first stroke that's on a beat, or else of the first of all. Delay is measured
+// there, and lilt is measured against it.
+pub fn Pattern.anchor(self) -> Int {
+  if [0, 4, 8, 12].any(beat => @has_stroke(beat)) { return 0 }
+  (@grid().find('x') else panic("every part that's played has a stroke")) % slots_per_beat
+}
 
 // Whether all the strokes are the same distance apart.
 pub fn Pattern.is_even(self) -> Bool { self is :pulse | :eighths | :offbeats }
 
-// The fewest slots from one stroke to the next.
+// The fewest slots from one stroke to the next. With four strokes to a bar, that's a beat at most.
 pub fn Pattern.shortest_gap(self) -> Int {
   match self {
     :pulse | :offbeats => 4
     :eighths | :tresillo => 2
     :telecoteco => 1
+    :own(_) => if @has_gap(1) { 1 } else if @has_gap(2) { 2 } else if @has_gap(3) { 3 } else { 4 }
   }
+}
+
+fn Pattern.has_gap(self, gap: Int) -> Bool {
+  for slot in 0..slots_per_bar {
+    if @has_stroke(slot) and @has_stroke(slot + gap) { return true }
+  }
+
+  false
 }
 
 pub proof fn strokes_are_apart(part: Pattern, earlier: Int, later: Int) {

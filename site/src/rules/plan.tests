@@ -1,4 +1,4 @@
-import ./pattern { Pattern }
+import ./pattern { Pattern, presets }
 
 const plan = Plan { pattern: :offbeats, tempo: 100, soak_bars: 3 }
 
@@ -7,7 +7,7 @@ expect plan.phase_at(-200) == :fill
 expect plan.phase_at(11_999) == :wash
 expect plan.phase_at(12_000) == :soak
 expect plan.strokes(:spin, :done) == [130, 134, 138, 142, 146, 150, 154, 158]
-expect Pattern.all.map(pattern => Plan { ..plan, pattern }.gap()) == [600, 300, 600, 300, 150]
+expect presets.map(pattern => Plan { ..plan, pattern }.gap()) == [600, 300, 600, 300, 150]
 
 test "a tempo whose slots aren't whole milliseconds still has its beats in a minute" {
   expect Plan { ..plan, tempo: 70 }.time_of(70 * 4) == 60_000

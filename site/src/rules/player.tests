@@ -1,5 +1,6 @@
 // A player with exactly known habits, whom the other tests share.
-import ./plan { Plan }
+import ./pattern { Grid, Own, Pattern }
+import ./plan { Plan, SoakBars, Tempo }
 import ./report { Report }
 
 // All in milliseconds. In the silence, the player loses `slope` in each slot. `swing` holds back
@@ -38,3 +39,33 @@ pub fn report_of(plan: Plan, taps: [Int]) -> Report {
 }
 
 pub fn Player.report(self, plan: Plan) -> Report { report_of(plan, @taps(plan)) }
+
+// For drawing one of the five programs.
+pub type Preset = Pattern where it is not :own(_)
+pub type PresetPlan = Plan where it.pattern is not :own(_)
+
+pub const son_clave = "x..x..x...x.x..."
+
+pub fn own(grid: Str) -> Pattern {
+  :own(Own { id: 1, edition: 1, name: "Mine", grid: Grid(grid) })
+}
+
+// For drawing any rhythm that can be saved. A drawn Plan would seldom have one.
+pub data OwnPlan { socks: [Bool; 16], tempo: Tempo, soak_bars: SoakBars }
+
+// Socks are added until there are four, with none more than eight slots from the next.
+pub fn OwnPlan.plan(self) -> Plan {
+  var socks = @socks
+  for slot in [3, 10, 5, 15] {
+    if socks.count(it => it) < 4 { socks[slot] = true }
+  }
+
+  for slot in 0..16 {
+    if List.filled_by(8, i => socks[(slot + i) % 16]).all(it => not it) {
+      socks[(slot + 7) % 16] = true
+    }
+  }
+
+  grid = socks.map(it => if it { "x" } else { "." }).join("")
+  Plan { pattern: own(grid), tempo: @tempo, soak_bars: @soak_bars }
+}

@@ -140,7 +140,9 @@ fn untapped(plan: Plan, hits: [Hit], cut_off: Int) -> List<Int> {
 // Someone who drags is cut off by the band, and hasn't missed the strokes that they didn't reach.
 // The margin is for wobble, and is too short to excuse a stroke of someone who's in time.
 fn first_unreached(plan: Plan, parts: Timing, has_stopped_early: Bool) -> Int {
-  deadline = plan.start_of(:spin) - min(plan.gap() / 2, plan.time_of(1))
+  ends_late = plan.pattern.has_stroke(slots_per_bar - 1)
+  margin = if ends_late { plan.time_of(1) / 2 } else { min(plan.gap() / 2, plan.time_of(1)) }
+  deadline = plan.start_of(:spin) - margin
 
   // Nobody is excused by more drift than they're judged on.
   judged = whole_ms(furthest_drift(plan, parts, has_stopped_early))

@@ -1,7 +1,7 @@
 import random
-import ./pattern { Pattern }
+import ./pattern { Pattern, presets }
 import ./plan { Plan }
-import ./player { Player, report_of }
+import ./player { Player, Preset, PresetPlan, report_of }
 
 // The silence has slots 80 to 111, from 12,000 to 16,800 ms.
 const pulse = Plan { pattern: :pulse, tempo: 100, soak_bars: 2 }
@@ -18,7 +18,7 @@ type Slope = Int where -9 <= it <= 9
 type Nudge = Int where -15 <= it <= 15
 
 test "a device's delay changes nothing in the report but the delay" (
-  plan: Plan,
+  plan: PresetPlan,
   late: Delay,
   slope: Slope,
   nudges: List<Nudge>,
@@ -46,7 +46,7 @@ fn delay_range(plan: Plan, known_delay: Int) -> (Int, Int) {
 }
 
 test "nor does any other delay in the range, on a first visit or a later one" (
-  plan: Plan,
+  plan: PresetPlan,
   known_delay: u8,
   slope: Slope,
   share: u8,
@@ -74,14 +74,14 @@ test "nor does any other delay in the range, on a first visit or a later one" (
   }
 }
 
-test "nothing that's tapped in the silence moves the delay" (plan: Plan, times: List<u16>) {
+test "nothing that's tapped in the silence moves the delay" (plan: PresetPlan, times: List<u16>) {
   with_band = wandering_taps(plan, times.size)[..plan.strokes(:wash, :soak).size]
   alone = times.map(time => plan.start_of(:soak) + 70 + Int(time) % 3000).sorted()
   expect delay.measure(plan, with_band.list() + alone, 50) == delay.measure(plan, with_band, 50)
 }
 
 test "a missed stroke leaves every other tap's error as it was" (
-  plan: Plan,
+  plan: PresetPlan,
   slope: Slope,
   pick: u8,
 ) {
@@ -126,7 +126,7 @@ test "a slow player who gives up misses just the strokes that they'd have reache
 }
 
 test "whichever stroke of the silence is left out by someone who's in time, it's missed" {
-  plan = Plan { pattern: Pattern.all[each(0..5)], tempo: each(70, 100, 130), soak_bars: 2 }
+  plan = Plan { pattern: presets[each(0..5)], tempo: each(70, 100, 130), soak_bars: 2 }
   for slot in plan.strokes(:soak, :spin) {
     expect Player { delay: 60, missed_slots: [slot] }.report(plan).missed == [slot]
   }
@@ -169,7 +169,7 @@ test "any tap from the last bar's first millisecond to its last means that the p
   expect report.has_stopped_early == has_stopped and (report.landing() is none) == has_stopped
 }
 
-test "any taps at all give finite figures" (pattern: Pattern, gaps: List<u8>) {
+test "any taps at all give finite figures" (pattern: Preset, gaps: List<u8>) {
   var taps = List<Int>(), time = 0
   for gap in gaps.repeat(20).first_items(150) {
     time += Int(gap) * 3
@@ -216,7 +216,7 @@ fn matched(report: Report) -> List<(Int, Int)> {
 // A neighbor that fell about halfway may take the stroke that was left free. Nothing else may move.
 test "leaving out any one tap of a wandering player doesn't shift the other matches" {
   set_time_limit(120s)
-  plan = Plan { pattern: Pattern.all[each(0..5)], tempo: each(70, 130), soak_bars: 8 }
+  plan = Plan { pattern: presets[each(0..5)], tempo: each(70, 130), soak_bars: 8 }
   taps = wandering_taps(plan, each(0..12))
   whole = Map.of(matched(report_of(plan, taps)), ((slot, time)) => (time, slot))
   for missed in taps {
@@ -268,7 +268,7 @@ type PercentSlower = Int where -20 <= it <= 20
 type PercentLate = Int where 0 <= it <= 50
 
 test "whatever tempo and swing a player takes into the silence, a missed stroke shifts nothing" (
-  plan: Plan,
+  plan: PresetPlan,
   slower: PercentSlower,
   late: PercentLate,
   pick: u8,
@@ -351,7 +351,7 @@ type PercentFaster = Int where -20 <= it <= 20
 type StrokesLater = Int where -2 <= it <= 6
 
 test "wherever the tempo changes by up to a fifth, a missed stroke near there shifts nothing" (
-  plan: Plan,
+  plan: PresetPlan,
   moment: u16,
   faster: PercentFaster,
   late: PercentLate,
@@ -368,7 +368,7 @@ test "wherever the tempo changes by up to a fifth, a missed stroke near there sh
 
 test "nor does any stroke of the silence, after a change of a whole fifth on any of its beats" {
   set_time_limit(120s)
-  plan = Plan { pattern: Pattern.all[each(0..5)], tempo: 100, soak_bars: 2 }
+  plan = Plan { pattern: presets[each(0..5)], tempo: 100, soak_bars: 2 }
   played = changing_taps(plan, 600 * each(0..8), each(-20, 20), 0)
   for missed in plan.strokes(:wash, :soak).size..played.size {
     expect survives_miss(plan, played, missed)
@@ -411,7 +411,7 @@ test "someone who drags by 4% and rests for two bars is still dragging" {
 type Permille = Int where -40 <= it <= 40
 
 test "an even drift of up to 4% is followed through a rest of two bars, wherever that falls" (
-  plan: Plan,
+  plan: PresetPlan,
   permille: Permille,
   pick: u8,
 ) {

@@ -76,7 +76,7 @@ pub proof fn steady_round_was_finished(plan: Plan, taps: [Int], known_delay: Int
 
 spec fn silent_strokes(plan: Plan) -> [Int] {
   range_list(80, 80 + 16 * plan.soak_bars)
-    .filter(slot => plan.pattern.grid[slot.floor_mod(16)] == 'x')
+    .filter(slot => plan.pattern.grid()[slot.floor_mod(16)] == 'x')
 }
 
 spec fn untapped_strokes(report: Report) -> [Int] {

@@ -1,5 +1,5 @@
 import ./plan { Plan }
-import ./player { Player, report_of }
+import ./player { Player, PresetPlan, report_of }
 import ./report
 
 const pulse = Plan { pattern: :pulse, tempo: 100, soak_bars: 2 }
@@ -28,7 +28,7 @@ test "missing two offbeats of twelve isn't steady, even if one is the last" {
   expect marks.slips == 2 and marks.strokes == 12 and not marks.is_steady()
 }
 
-test "hammering on the keys is never steady" (plan: Plan) {
+test "hammering on the keys is never steady" (plan: PresetPlan) {
   taps = List.filled_by(plan.start_of(:done) / 110, i => i * 110)
   if report.analyze(plan, taps) is :measured(found) { expect not Marks(found).is_steady() }
 }
@@ -43,7 +43,7 @@ test "rushing 240 ms ahead in one bar and falling back in the next isn't steady"
 type Slope = Int where -6 <= it <= 6
 
 test "whoever stops before the last bar isn't steady, and has drifted only as far as they played" (
-  plan: Plan,
+  plan: PresetPlan,
   slope: Slope,
   left_out: u8,
 ) {

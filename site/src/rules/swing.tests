@@ -1,6 +1,6 @@
 import random
 import ./plan { Plan }
-import ./player { Player, report_of }
+import ./player { Player, PresetPlan, report_of }
 import ./report
 import ./steadiness { Marks }
 
@@ -14,7 +14,7 @@ test "a swing that starts or stops with the soak isn't drift, at any delay under
   }
 }
 
-test "nor is it at any other speed" (plan: Plan, share: u8, starts: Bool) {
+test "nor is it at any other speed" (plan: PresetPlan, share: u8, starts: Bool) {
   played = Plan { ..plan, pattern: :eighths }
   triplet = played.gap() / 3
   (swing, extra_swing) = if starts { (0, triplet) } else { (triplet, -triplet) }

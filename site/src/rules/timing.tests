@@ -1,6 +1,7 @@
 import random
-import ./pattern { Pattern }
+import ./pattern { Pattern, presets }
 import ./plan { Plan }
+import ./player { Preset }
 import ./tally { Hit }
 
 // The timing of an eight-bar silence. `error` is given the slots since the silence began.
@@ -15,7 +16,7 @@ fn leans(timing: Timing) -> List<(Int, F64)> {
 }
 
 test "rushing is neither wobble nor lilt" {
-  timing = timing_of(Pattern.all[each(0..5)], slot => -3 * slot)
+  timing = timing_of(presets[each(0..5)], slot => -3 * slot)
   expect timing.trend == :rushing and timing.slope.is_near(-3.0, 0.001)
   expect timing.wobble < 0.001 and timing.lilts.is_empty()
 }
@@ -34,7 +35,7 @@ test "a tempo that sags more and more is drift, and not wobble" {
 }
 
 test "wobble is measured at its true size, and seldom passes for a lilt or a trend" {
-  pattern = Pattern.all[each(0..5)]
+  pattern = presets[each(0..5)]
   var rng = random.new(1), timings = List<Timing>()
   for _ in 0..100 {
     timings.push(timing_of(pattern, _ => (20.0 * rng.normal()).round().to_int_clamped()))
@@ -72,7 +73,7 @@ type Reach = Int where 16 <= it <= 48
 type Turn = Int where 48 <= it <= 80
 
 test "a swerve away from the band and back is drift, however short or steep" (
-  pattern: Pattern,
+  pattern: Preset,
   steepness: Steepness,
   reach: Reach,
   turn: Turn,
@@ -89,7 +90,7 @@ test "a swerve away from the band and back is drift, however short or steep" (
 
 // Each error is a step from the one before, so they make swerves of every length.
 test "whatever isn't drift or lilt counts in full toward the wobble" (
-  pattern: Pattern,
+  pattern: Preset,
   steps: List<i8>,
 ) {
   timing = timing_of(pattern, slot => steps.first_items(slot / 4).sum(step => Int(step)))
@@ -98,7 +99,7 @@ test "whatever isn't drift or lilt counts in full toward the wobble" (
 }
 
 test "one fumble is wobble, and doesn't carry the pulse with it" {
-  plan = Plan { pattern: Pattern.all[each(0..5)], tempo: 100, soak_bars: 8 }
+  plan = Plan { pattern: presets[each(0..5)], tempo: 100, soak_bars: 8 }
   for fumbled in plan.strokes(:soak, :spin) {
     timing = timing_of(plan.pattern, slot => if slot + 80 == fumbled { 100 } else { 0 })
     expect timing.splits.all(part => part.drift.abs() < 60.0)

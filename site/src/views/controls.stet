@@ -2,7 +2,7 @@
 import ../performance
 import ../rules/delay { usual_delay }
 import ../rules/ladder { soak_lengths }
-import ../rules/pattern { Pattern, slots_per_bar }
+import ../rules/pattern { Pattern, presets, slots_per_bar }
 import ../rules/plan { fastest, slowest }
 import ../saved { Settings }
 
@@ -18,7 +18,7 @@ pub view Controls() {
   <fieldset class="controls" aria-label="Settings" disabled={performance.is_in_round}>
     <div role="radiogroup" aria-labelledby="programs">
       <h2 id="programs">"Program"</h2>
-      for part in Pattern.all { <Program part={part}/> }
+      for i, part in presets key i { <Program part={part}/> }
     </div>
     <div>
       <h2>"Spin speed " <span id="tempo">"{@settings.tempo} BPM"</span></h2>
@@ -51,11 +51,11 @@ view Program(part: Pattern) {
     <input
       type="radio"
       name="program"
-      aria-label="{part.title}: {part.hint}"
+      aria-label="{part.title()}: {part.hint()}"
       checked={saved.settings.pattern == part}
       on.change={choose(Settings { ..saved.settings, pattern: part })}
     />
-    <span><b>{part.title}</b> <small>{part.hint}</small></span>
+    <span><b>{part.title()}</b> <small>{part.hint()}</small></span>
     <span class="dots">
       for slot in 0..slots_per_bar { <i class.stroke={part.has_stroke(slot)}></i> }
     </span>

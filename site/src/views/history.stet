@@ -23,7 +23,7 @@ Line is fields.Fields
 fn Line.new(entry: Entry) -> Line {
   Line {
     number: entry.number,
-    program: entry.pattern.title,
+    program: entry.pattern.title(),
     tempo: entry.tempo,
     soak: entry.soak_bars,
     landing: entry.landing,

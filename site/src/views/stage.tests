@@ -157,7 +157,7 @@ test "whatever the part and the speed, the report waits for the player to stop t
   plan = Plan { ..first_plan, pattern: each(:pulse, :offbeats, :tresillo), tempo: each(70, 130) }
   tab = open_tab("/")
   tab.set_frame_rate(4)
-  tab.click("{plan.pattern.title}: {plan.pattern.hint}")
+  tab.click("{plan.pattern.title()}: {plan.pattern.hint()}")
   tab.type("Spin speed", "{plan.tempo}")
   tab.click("Start the wash")
   var now = 0

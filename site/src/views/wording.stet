@@ -78,7 +78,10 @@ fn lilt_detail(round: Report) -> Text {
   leans = round.timing.lilts.map(
     lilt => "{group_name(part, lilt.strokes)} about {early_or_late(lilt.lean)}"
   )
-  others = if round.timing.lilts.all(lilt => lilt.strokes.size == 1) {
+  are_lone = round.timing.lilts.all(
+    lilt => lilt.strokes.size == 1 and not is_whole_place(part, lilt.strokes)
+  )
+  others = if are_lone {
     "the rest of the bar"
   } else {
     group_name(part, leaning.anchor_of(part, round.timing.apart))
@@ -87,11 +90,15 @@ fn lilt_detail(round: Report) -> Text {
   "Compared with {others}, you kept playing {leans.join(", and ")}."
 }
 
+fn is_whole_place(part: Pattern, strokes: [Int]) -> Bool {
+  strokes == leaning.group_of(part, Apart {}, strokes[0])
+}
+
 // How some strokes at one place are counted in a bar, such as "the &" or "the a of 1 and 3".
 fn group_name(part: Pattern, strokes: [Int]) -> Text {
   first = strokes[0]
   is_on_beat = first % slots_per_beat == 0
-  if part.cycle == slots_per_beat and strokes == leaning.group_of(part, Apart {}, first) {
+  if part.cycle() == slots_per_beat and is_whole_place(part, strokes) {
     return if is_on_beat { "the beat" } else { "the “{syllable(first)}”" }
   }
 
