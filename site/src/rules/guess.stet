@@ -16,12 +16,12 @@ pub data Span { from: Int, to: Int }
 
 pub fn Span.has(self, delay: Int) -> Bool { @from <= delay < @to }
 
-// It's one beat long, since an even part sounds the same a beat later. Eighths sound the same after
-// half of that, so theirs ends half a stroke beyond what's known of this device.
+// It's one beat long, since an even part sounds the same a beat later. Some sound the same sooner,
+// so theirs ends half a stroke beyond what's known of this device.
 pub fn Span.new(plan: Plan, known_delay: Int) -> Span {
   beat = plan.time_of(slots_per_beat)
-  to = if plan.pattern == :eighths {
-    known_delay + plan.time_of(1)
+  to = if plan.pattern.repeats_within_beat() {
+    known_delay + plan.time_of(1) * plan.pattern.shortest_gap() / 2
   } else {
     shortest_delay(plan) + beat
   }
@@ -39,8 +39,13 @@ pub fn rough_delay(plan: Plan, taps: [Int], known_delay: Int) -> Int {
   votes = votes_of(beats_of_wash(plan), taps, span)
   if votes.is_empty() { return known_delay }
 
-  // Only the eighths' span starts sooner than that, and there it means a long delay.
+  // A winner that's a whole stroke short of the span's end came from the stroke before the beat's.
   winner = median(votes)
+  if plan.pattern is :own(_) {
+    return if winner < span.to - plan.gap() { winner + plan.gap() } else { winner }
+  }
+
+  // Only the eighths' span starts sooner than that, and there it means a long delay.
   if winner < shortest_delay(plan) { winner + plan.time_of(slots_per_beat) } else { winner }
 }
 
@@ -64,15 +69,16 @@ pub proof fn guess_follows_the_beats(
   majority_wins(votes_of(beats_of_wash(plan), taps, Span(plan, known_delay)), least, most)
 }
 
-// The range is from a sixteenth early to three late, and for eighths a sixteenth either side of the
-// known delay.
+// The range is from a sixteenth early to three late. For a part that repeats within a beat, it's
+// half a stroke either side of the known delay.
 pub spec fn is_in_range(plan: Plan, known_delay: Int, least: Int, most: Int) -> Bool {
-  -plan.due(1) <= least
-    and if plan.pattern == :eighths {
-      known_delay + plan.due(1) - plan.due(2) <= least and most < known_delay + plan.due(1)
-    } else {
-      most < plan.due(4) - plan.due(1)
-    }
+  (sixteenth, stroke) = (plan.due(1), plan.pattern.shortest_gap())
+  if not plan.pattern.repeats_within_beat() {
+    return -sixteenth <= least and most < plan.due(4) - sixteenth
+  }
+
+  to = known_delay + if stroke == 2 { sixteenth } else { sixteenth / 2 }
+  to - plan.due(stroke) <= least and most < to and (plan.pattern is :own(_) or -sixteenth <= least)
 }
 
 // The beat has a tap that's from `least` to `most` late, and no other follows before `limit`.

@@ -72,3 +72,59 @@ test "no two strokes of any rhythm are closer than its gap, and some two are tha
   gaps = List.filled_by(slots.size - 1, i => slots[i + 1] - slots[i])
   expect gaps.min() == drawn.plan().pattern.shortest_gap()
 }
+
+const sixteenths = "xxxxxxxxxxxxxxxx"
+const es_and_as = ".x.x.x.x.x.x.x.x"
+
+fn judged(plan: Plan, taps: [Int], saved_delay: Int) -> Report {
+  :measured(round) = analyze(plan, taps, saved_delay) else panic("the round was played")
+  round
+}
+
+test "sixteen socks are read by the saved delay, and a son clave can be off them" {
+  plan = plan_of(sixteenths, 2)
+  round = judged(plan, Player { delay: 260, missed_slots: [16, 88] }.taps(plan), 250)
+  expect round.delay == 260 and round.missed == [88] and round.counts()
+  expect Marks(round) == Marks { drift: 0, drift_limit: 150, wobble: 0, slips: 1, strokes: 32 }
+
+  clave = plan_of(son_clave, 2)
+  expect not judged(clave, Player { delay: 50 }.taps(clave), 250).counts()
+}
+
+type SavedDelay = Int where -100 <= it <= 440
+type Delay = Int where -100 <= it <= 440
+
+test "a part that repeats within a beat is read by the nearest delay, whichever stroke is missed" (
+  saved: SavedDelay,
+  late: Delay,
+  pick: u8,
+) {
+  for (grid, period) in [(sixteenths, 150), (es_and_as, 300)] {
+    plan = plan_of(grid, 2)
+    wash = plan.strokes(:wash, :soak)
+    taps = plan.strokes(:wash, :done).map(slot => 150 * slot + late)
+    for missed in [0, pick % wash.size] {
+      round = judged(plan, taps[..missed].list() + taps[missed + 1..], saved)
+      expect (round.delay - late) % period == 0 and 2 * (round.delay - saved).abs() <= period
+      expect round.furthest() == 0.0 and round.strays == []
+
+      // A reading that's a stroke out can move the wash's last stroke into the silence.
+      left_out = wash[missed] + (late - round.delay) / 150
+      expect round.missed == [left_out].filter(slot => slot >= 80)
+    }
+  }
+}
+
+test "in such a part, a swing that starts or stops with the soak isn't drift at any delay" {
+  (grid, swung, most) = each((es_and_as, 3, 1.0), (sixteenths, 1, 15.0), (sixteenths, 2, 15.0))
+  (plan, starts) = (plan_of(grid, 4), each(true, false))
+  for late in 0..450 by 10 {
+    taps = plan.strokes(:wash, :done).map(slot => {
+      is_swung = slot % 4 == swung and (slot >= 80) == starts
+      150 * slot + late + (if is_swung { 40 } else { 0 })
+    })
+
+    // The taps can't show whether the first three strokes of sixteen were the wash's or the soak's.
+    expect judged(plan, taps, 50).furthest() < most
+  }
+}

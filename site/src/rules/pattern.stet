@@ -87,7 +87,18 @@ pub fn Pattern.anchor(self) -> Int {
 }
 
 // Whether all the strokes are the same distance apart.
-pub fn Pattern.is_even(self) -> Bool { self is :pulse | :eighths | :offbeats }
+pub fn Pattern.is_even(self) -> Bool {
+  if self is not :own(_) { return self is :pulse | :eighths | :offbeats }
+  gap = @shortest_gap()
+  for slot in 0..slots_per_bar {
+    if @has_stroke(slot) != @has_stroke(slot + gap) { return false }
+  }
+
+  true
+}
+
+// Whether it sounds the same a sixteenth or an eighth later.
+pub fn Pattern.repeats_within_beat(self) -> Bool { @is_even() and @shortest_gap() <= 2 }
 
 // The fewest slots from one stroke to the next. With four strokes to a bar, that's a beat at most.
 pub fn Pattern.shortest_gap(self) -> Int {

@@ -55,9 +55,12 @@ pub data Timing {
 pub fn Timing.strongest_lilt(self) -> Lilt? { @lilts.max_by(lilt => lilt.lean.abs()) }
 
 // The lean that the eighths' "&"s share.
-pub fn Timing.swing(self) -> F64 {
+pub fn Timing.swing(self) -> F64 { @lean_of_place(2) }
+
+// The lean that the strokes at one place in the beat share.
+pub fn Timing.lean_of_place(self, place: Int) -> F64 {
   shared = @lilts.filter(lilt => lilt.strokes.size > 1 and not @apart.has(lilt.strokes[0]))
-  shared.first_where(lilt => lilt.strokes[0] % slots_per_beat == 2)?.lean else 0.0
+  shared.first_where(lilt => lilt.strokes[0] % slots_per_beat == place)?.lean else 0.0
 }
 
 // Parallel lines through the errors, one for each group. Fitting them together is what keeps a
