@@ -128,3 +128,153 @@ test "in such a part, a swing that starts or stops with the soak isn't drift at 
     expect judged(plan, taps, 50).furthest() < most
   }
 }
+
+// Each stroke from the wash on, with the time of its tap before any delay.
+fn taps_of(plan: Plan, error: fn(Int) -> Int) -> List<(Int, Int)> {
+  plan.strokes(:wash, :done).map(slot => (slot, plan.time_of(slot) + error(slot)))
+}
+
+// How many taps before the band's return don't get the stroke that they were meant for.
+fn mismatches(plan: Plan, played: [(Int, Int)], late: Int) -> Int {
+  round = judged(plan, played.map(((_, time)) => time + late), late)
+  found = round.hits.map(hit => (hit.slot, plan.time_of(hit.slot) + hit.error + round.delay - late))
+  played.count(it => it.1 + late - round.delay < plan.start_of(:spin) and not found.has(it))
+}
+
+type Slope = Int where -4 <= it <= 4
+type Nudge = Int where -12 <= it <= 12
+
+test "in any rhythm, any delay in the range changes nothing in the report but the delay" (
+  drawn: OwnPlan,
+  slope: Slope,
+  nudges: List<Nudge>,
+  share: u8,
+) {
+  set_time_limit(120s)
+  plan = drawn.plan()
+  sixteenth = 15_000 / plan.tempo
+  reach = sixteenth * plan.pattern.shortest_gap() / 2
+  (least, greatest) = if plan.pattern.repeats_within_beat() {
+    (52 - reach, 49 + reach)
+  } else {
+    (2 - sixteenth, 3 * sixteenth - 1)
+  }
+
+  player = Player { delay: 50, slope, wobble: nudges.map(it => Int(it)) + [0] }
+  plain = player.report(plan)
+  for late in [least, greatest, least + (greatest - least) * share / 255] {
+    round = Player { ..player, delay: late }.report(plan)
+    expect round.delay == late and round.hits == plain.hits and round.timing == plain.timing
+    expect round.missed == plain.missed and round.strays == plain.strays
+  }
+}
+
+// The missed-stroke proof takes this as given for the uneven rhythms.
+test "in any rhythm, the guess lies among a tidy player's errors, whichever stroke is missed" (
+  drawn: OwnPlan,
+  seed: u32,
+) {
+  plan = drawn.plan()
+  var rng = random.new(seed), slots = plan.strokes(:wash, :spin)
+  slots.remove(if rng.chance(0.3) { 0 } else { rng.below(plan.strokes(:wash, :soak).size) })
+
+  spread = min(plan.gap() / 3, plan.time_of(1))
+  least = rng.below(plan.time_of(4) - spread) - plan.time_of(1)
+  taps = slots.map(slot => plan.time_of(slot) + least + rng.below(spread + 1))
+  expect least <= guess.rough_delay(plan, taps, least) <= least + spread
+}
+
+type Permille = Int where -80 <= it <= 80
+type PercentOfSlot = Int where -33 <= it <= 33
+
+test "in any rhythm, a missed stroke shifts no match of someone who drifts and leans" (
+  drawn: OwnPlan,
+  permille: Permille,
+  percent: PercentOfSlot,
+  place: u8,
+  pick: u8,
+) {
+  set_time_limit(120s)
+  plan = Plan { ..drawn.plan(), soak_bars: drawn.soak_bars.clamp(3, 4) }
+  var played = taps_of(plan, slot => {
+    lean = if slot % 4 == place % 4 { plan.time_of(1) * percent / 100 } else { 0 }
+    lean + max(0, plan.time_of(slot) - plan.start_of(:soak)) * permille / 1000
+  })
+
+  missed = pick % plan.strokes(:wash, :spin).size
+  played.remove(missed)
+
+  // The one exception is the next test's, where just one tap follows the miss.
+  later = played[missed..].count(((_, time)) => time < plan.start_of(:spin))
+  expect mismatches(plan, played, 50) <= (if later == 1 { 1 } else { 0 })
+}
+
+// Slot 137 is left out. No later tap shows that the last one isn't that stroke, at a slower tempo.
+test "a last tap that leans toward a missed neighbor may take its stroke" {
+  plan = Plan { pattern: own("..xx.x...xx....."), tempo: 70, soak_bars: 4 }
+  played = taps_of(plan, slot => {
+    max(0, plan.time_of(slot) - plan.start_of(:soak)) * 8 / 1000
+      - (if slot % 4 == 2 { 70 } else { 0 })
+  })
+
+  round = judged(plan, played.filter(((slot, _)) => slot != 137).map(((_, time)) => time + 50), 50)
+  expect round.missed == [138] and round.strays == []
+}
+
+test "a slight change of tempo is followed across a rest that a miss has lengthened" {
+  plan = Plan { pattern: own("....xx....x..x.."), tempo: 89, soak_bars: 2 }
+  played = taps_of(plan, slot => max(0, plan.time_of(slot) - plan.time_of(92)) * -51 / 1000)
+  expect mismatches(plan, played.filter(((slot, _)) => slot != 100), 50) == 0
+}
+
+type Lean = Int where 10 <= it <= 35
+
+test "in any rhythm, a lean that comes every beat, two beats or bar is lilt and nothing else" (
+  drawn: OwnPlan,
+  pick: u8,
+  size: Lean,
+  is_early: Bool,
+) {
+  set_time_limit(120s)
+  plan = Plan { ..drawn.plan(), soak_bars: drawn.soak_bars.clamp(4, 6) }
+  strokes = plan.pattern.slots(0, 16)
+  (chosen, lean) = (strokes[pick % strokes.size], if is_early { -size } else { size })
+  for period in [4, 8, 16] {
+    leaning = strokes.filter(slot => slot % period == chosen % period)
+    played = taps_of(plan, slot => if leaning.has(slot % 16) { lean } else { 0 })
+    round = judged(plan, played.map(((_, time)) => time + 50), 50)
+    expect round.furthest() < 2.0 and round.timing.wobble < 2.0 and Marks(round).slips == 0
+
+    // Where the delay is measured, the lean may be read as the others leaning the opposite way.
+    if chosen % 4 == plan.pattern.anchor() and round.delay == 50 + lean {
+      expect round.timing.lilts.all(lilt => lilt.lean.round() == F64(-lean))
+    } else {
+      expect round.delay == 50 and leans(round) == [(leaning, F64(lean))]
+    }
+  }
+}
+
+test "in a sparse or a dense rhythm, wobble has its true size, and seldom passes for a lilt" {
+  set_time_limit(120s)
+  for grid in [son_clave, "xx.x....x.......", sixteenths] {
+    plan = plan_of(grid, 4)
+    var rng = random.new(1), rounds = List<Report>()
+    for _ in 0..100 {
+      played = taps_of(plan, _ => (15.0 * rng.normal()).round().to_int_clamped())
+      rounds.push(judged(plan, played.map(((_, time)) => time + 50), 50))
+    }
+
+    expect (rounds.sum(round => round.timing.wobble) / 100.0).is_near(15.0, 1.0)
+    expect rounds.count(round => round.timing.lilts != []) <= 5
+  }
+}
+
+// At the very start of the range, these are also the taps of someone whose delay is a beat longer,
+// and who tapped early in the count-in.
+test "a rhythm that repeats every beat can lose its first stroke, but for the range's first 15 ms" {
+  plan = plan_of(each("xx..", "x..x", ".xx.", ".xxx", "x.xx").repeat(4), 2)
+  played = taps_of(plan, _ => 0)[1..].list()
+  for late in [-135, -100, 50, 300, 449] { expect mismatches(plan, played, late) == 0 }
+
+  expect judged(plan, played.map(((_, time)) => time - 148), 0).delay == 452
+}

@@ -118,6 +118,15 @@ fn Pattern.has_gap(self, gap: Int) -> Bool {
   false
 }
 
+// The most slots from one stroke to the next, counting across the bar line.
+pub fn Pattern.longest_gap(self) -> Int {
+  strokes = @slots(0, 2 * slots_per_bar)
+  var longest = 0
+  for i in 1..strokes.size { longest = max(longest, strokes[i] - strokes[i - 1]) }
+
+  longest
+}
+
 pub proof fn strokes_are_apart(part: Pattern, earlier: Int, later: Int) {
   require earlier < later, part.has_stroke(earlier), part.has_stroke(later)
   claim later - earlier >= part.shortest_gap()

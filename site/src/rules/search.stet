@@ -2,7 +2,7 @@
 // in several ways, so this keeps several readings going, and lets the later taps decide.
 import ./leaning
 import ./matches { Match, Matches }
-import ./pattern { slots_per_bar }
+import ./pattern { slots_per_bar, slots_per_beat }
 import ./plan { Plan }
 
 const readings_kept = 16
@@ -39,7 +39,10 @@ const roughness_gain = 0.06
 // Over a rest of more than a bar, a slope that's too slight for the gains to have caught adds up to
 // whole strokes. So the best reading also tries each slope, this near to its average so far, that
 // would bring a stroke to the tap.
-const slope_doubt = 0.05
+const slope_doubt = 0.1
+
+// A part that has rests of over a beat needs that across those too, if they last this many gaps.
+const gaps_in_rest = 6
 
 // Slopes that are closer than this count as the same tempo.
 const same_slope = 0.05
@@ -76,12 +79,16 @@ pub fn likeliest(taps: [Int], stroke_times: [Int], gap: Int, layout: Layout) -> 
   })
 
   (silence, bar) = (layout.plan.start_of(:soak), layout.plan.time_of(slots_per_bar))
+  has_long_rests = layout.plan.pattern.longest_gap() > slots_per_beat
+  rest = if has_long_rests { min(bar, gaps_in_rest * gap) } else { bar }
   var readings: List<Reading> = [Reading {}]
   for tap, time in taps {
     if time >= silence {
       best = readings.first_items(readings_changed)
       readings += best.flat_map(reading => reading.at_other_tempos(silence))
-      readings += readings[0].through_rest(time, strokes, silence, bar)
+      if time - max(readings[0].as_of, silence) > rest {
+        readings += readings[0].through_rest(time, strokes, silence, bar)
+      }
     }
 
     var next = List<Reading>()
@@ -165,7 +172,6 @@ fn Reading.through_rest(
   bar: Int,
 ) -> List<Reading> {
   from = max(@as_of, silence)
-  if time - from <= bar { return [] }
 
   // Over less than a bar, wobble would pass for a steep slope.
   average = @offset / F64(max(from - silence, bar))
