@@ -9,7 +9,7 @@ pub const longest_soak = 16
 pub const soak_lengths: [SoakBars] = [2, 3, 4, 6, 8, 12, longest_soak]
 
 // A position in `soak_lengths`.
-type Rung = Int where 0 <= it < soak_lengths.size
+pub type Rung = Int where 0 <= it < soak_lengths.size
 
 // Other files can't write `rungs`, so only `record` and `shorten` ever change a silence.
 pub type Ladder { rungs: Map<Pattern, Rung> = Map() }
