@@ -1,6 +1,7 @@
 import ./music/speaker { Speaker, WebAudio }
 import ./performance
 import ./rules/ladder
+import ./rules/rack
 import ./rules/report
 import ./saved
 import ./views/controls { Controls }
@@ -12,6 +13,7 @@ with Speaker = WebAudio {}
 
 // No handler can lengthen a silence with an old report, or count the same one at a later press.
 claim before ladder.Ladder.record(_, round) { report.analyze returned :measured(round) }
+claim before rack.Rack.record(_, round) { report.analyze returned :measured(round) }
 
 view Page() {
   <main class="dark" on.keydown={stage.drum_on_key(event)} on.keydown.escape={performance.stop()}>

@@ -3,12 +3,10 @@ import browser
 import ./music/show { Show }
 import ./music/speaker { Speaker }
 import ./rules/delay
+import ./rules/pattern { slots_per_beat }
 import ./rules/plan { Plan }
 import ./rules/report { Outcome }
 import ./saved
-
-// No part rests for more than a beat, so after a beat and a half the player has stopped.
-const lull_slots = 6
 
 pub type Setback = no_sound | page_hidden
 
@@ -74,8 +72,10 @@ pub fn tap(time_stamp: F64) {
 fn elapsed(from: F64, to: F64) -> Int { (to - from).round().to_int_clamped() }
 
 // The report waits for a lull, or its buttons would come up under a finger that's still drumming.
+// A lull is half as long again as the part's longest rest, or as a beat.
 fn is_still_tapping(plan: Plan) -> Bool {
-  @taps.last() is some(latest) and @time - latest < plan.time_of(lull_slots)
+  lull = max(plan.pattern.longest_gap(), slots_per_beat) * 3 / 2
+  @taps.last() is some(latest) and @time - latest < plan.time_of(lull)
 }
 
 fn finish_round(plan: Plan) {

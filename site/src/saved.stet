@@ -1,10 +1,11 @@
 // What the browser remembers between visits.
 import json { Json }
 import storage
-import ./rules/ladder { Ladder }
+import ./rules/ladder { Ladder, soak_lengths }
 import ./rules/logbook { Entry }
 import ./rules/pattern { Pattern }
 import ./rules/plan { Plan, SoakBars, Tempo }
+import ./rules/rack { Rack }
 import ./rules/report { Report }
 
 pub data Settings { pattern: Pattern = :pulse, tempo: Tempo = 100, hears_taps: Bool = true }
@@ -16,11 +17,18 @@ Device is Json
 
 live settings_slot = storage.slot("settings", Settings {})
 live ladder_slot = storage.slot("ladder", Ladder())
+live rack_slot = storage.slot("programs", Rack())
 live log_slot = storage.slot("log", List<Entry>())
 live device_slot = storage.slot("device", Device {})
 
 pub live log = @log_slot.value
-pub live settings = @settings_slot.value
+pub live programs = @rack_slot.value
+
+pub live settings = Settings {
+  ..@settings_slot.value,
+  pattern: latest(@settings_slot.value.pattern),
+}
+
 pub live delay = @device_slot.value.delay.map(ms => Int(ms))
 
 pub live next_plan = Plan {
@@ -29,7 +37,18 @@ pub live next_plan = Plan {
   soak_bars: soak_bars(@settings.pattern),
 }
 
-pub fn soak_bars(part: Pattern) -> SoakBars { @ladder_slot.value.bars(part) }
+// The program that was chosen may have been changed or deleted since.
+fn latest(chosen: Pattern) -> Pattern {
+  :own(own) = chosen else return chosen
+  :own(@programs.find(own.id) else return :pulse)
+}
+
+pub fn soak_bars(part: Pattern) -> SoakBars {
+  match part {
+    :own(own) => @programs.bars(own.id) else soak_lengths[0]
+    else => @ladder_slot.value.bars(part)
+  }
+}
 
 pub fn choose(chosen: Settings) { @settings_slot.set(chosen) }
 
@@ -37,10 +56,17 @@ pub fn keep_delay(measured: Int) { @device_slot.set(Device { delay: i32(measured
 
 pub fn shorten_soak() {
   chosen = @settings.pattern
-  @ladder_slot.change(it => it.shorten(chosen))
+  match chosen {
+    :own(own) => @rack_slot.change(it => it.shorten(own.id))
+    else => @ladder_slot.change(it => it.shorten(chosen))
+  }
 }
 
 pub fn record(round: Report) {
-  @ladder_slot.change(it => it.record(round))
+  match round.plan.pattern {
+    :own(_) => @rack_slot.change(it => it.record(round))
+    else => @ladder_slot.change(it => it.record(round))
+  }
+
   @log_slot.change(it => logbook.add(edit it, round))
 }

@@ -19,6 +19,7 @@ pub view Controls() {
     <div role="radiogroup" aria-labelledby="programs">
       <h2 id="programs">"Program"</h2>
       for i, part in presets key i { <Program part={part}/> }
+      for own in saved.programs.all() key own.id { <Program part={:own(own)}/> }
     </div>
     <div>
       <h2>"Spin speed " <span id="tempo">"{@settings.tempo} BPM"</span></h2>

@@ -6,10 +6,12 @@ import ./wording
 
 const rows_at_first = 10
 
-// An entry as the table sorts it, which for the program and the verdict is by their words.
+// An entry as the table sorts it, which for the program and the verdict is by their words. Only
+// the player's own programs show their rhythm.
 data Line {
   number: Int,
   program: Text,
+  rhythm: Text?,
   tempo: Int,
   soak: Int,
   landing: Int?,
@@ -24,6 +26,7 @@ fn Line.new(entry: Entry) -> Line {
   Line {
     number: entry.number,
     program: entry.pattern.title(),
+    rhythm: if entry.pattern is :own(own) { own.grid } else { none },
     tempo: entry.tempo,
     soak: entry.soak_bars,
     landing: entry.landing,
@@ -55,6 +58,10 @@ pub view History(entries: List<Entry>) {
     <data_table.Table table={@table} label="Past rounds">
       view cell(line, field) {
         match field {
+          "program" => {
+            "{line.program}"
+            if line.rhythm is some(rhythm) { " " <small class="rhythm">{rhythm}</small> }
+          }
           "soak" => "{line.soak} bars"
           "landing" => "{line.landing.map(ms => wording.early_or_late(F64(ms))) else "stopped early"}"
           "lilt" if line.lilt == 0 => "straight"

@@ -84,9 +84,16 @@ table verdict(counts: Bool, is_steady: Bool) -> Str {
   true  | false => "Not steady yet"
 }
 
-// While a report is showing, the soak can be shortened, or another tab can lengthen it.
+// While a report is showing, the soak can be shortened, or another tab can lengthen it. The program
+// can be given other socks or deleted, too.
 fn consequence(round: Report) -> Text {
   bars = saved.soak_bars(round.plan.pattern)
+  if round.plan.pattern is :own(played) and not saved.programs.still_has(played) {
+    if saved.programs.find(played.id) is none { return "This program has been deleted." }
+    soak = if bars == round.plan.soak_bars { "stays at" } else { "is now" }
+    return "This program's socks have changed since the round began. The soak {soak} {bars} bars."
+  }
+
   if bars > round.plan.soak_bars and round.counts() and Marks(round).is_steady() {
     return "The soak grows to {bars} bars."
   }
