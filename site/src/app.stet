@@ -6,6 +6,7 @@ import ./rules/report
 import ./saved
 import ./views/controls { Controls }
 import ./views/history { History }
+import ./views/pegging { Pegging }
 import ./views/results { Results }
 import ./views/stage { Stage }
 
@@ -27,5 +28,6 @@ view Page() {
     </div>
     if performance.outcome is some(outcome) { <Results outcome={outcome}/> }
     if not saved.log.is_empty() { <History entries={saved.log}/> }
+    <Pegging/>
   </main>
 }

@@ -5,7 +5,7 @@ import ./rules/ladder { Ladder, soak_lengths }
 import ./rules/logbook { Entry }
 import ./rules/pattern { Pattern }
 import ./rules/plan { Plan, SoakBars, Tempo }
-import ./rules/rack { Rack }
+import ./rules/rack { Draft, Rack }
 import ./rules/report { Report }
 
 pub data Settings { pattern: Pattern = :pulse, tempo: Tempo = 100, hears_taps: Bool = true }
@@ -51,6 +51,13 @@ pub fn soak_bars(part: Pattern) -> SoakBars {
 }
 
 pub fn choose(chosen: Settings) { @settings_slot.set(chosen) }
+
+// Saves the program and chooses it. Returns false if it's refused.
+pub fn keep_program(draft: Draft) -> Bool {
+  own = @rack_slot.change(it => it.save(draft)) catch _ { return false }
+  choose(Settings { ..@settings, pattern: :own(own) })
+  true
+}
 
 pub fn keep_delay(measured: Int) { @device_slot.set(Device { delay: i32(measured) }) }
 

@@ -29,7 +29,7 @@ pub type Reason =
   | long_gap(Int)
   | taken_rhythm(Text)
 
-pub data Refusal { reasons: List<Reason> }
+pub data Refused {}
 
 // A soak is saved with the rhythm that earned it, so neither can be saved without the other.
 type Program { edition: Int, name: Text, grid: Grid, rung: Rung }
@@ -77,7 +77,6 @@ pub fn Rack.would_reset(self, draft: Draft) -> Bool {
   draft.id is some(id) and @programs.get(id) is some(program) and program.grid != draft.grid
 }
 
-// A program that another tab has deleted meanwhile is saved as a new one.
 pub fn Rack.save(edit self, draft: Draft) -> Own {
   claim if fails { identical(self, old self) }
   claim if succeeds { @find(result.id) == result and result.grid == draft.grid }
@@ -106,11 +105,8 @@ pub fn Rack.save(edit self, draft: Draft) -> Own {
         and before.bars() == after.bars()
   }
 
-  id = if draft.id is some(known) and @programs.has(known) { known } else { @next_id }
-  var reasons = objections(draft, rivals: presets.list() + @others(id))
-  if id == @next_id and @is_full() { reasons.insert(0, :no_room) }
-  if not reasons.is_empty() { fail Refusal { reasons } }
-
+  if not @objections(draft).is_empty() { fail Refused {} }
+  id = @id_for(draft)
   name = Text(unicode.trim(draft.name))
   program = match @programs.get(id) {
     some(before) if before.grid == draft.grid => Program { ..before, name }
@@ -123,14 +119,22 @@ pub fn Rack.save(edit self, draft: Draft) -> Own {
   program.as_own(id)
 }
 
-fn Rack.others(self, id: Int) -> List<Pattern> {
-  @all().filter(own => own.id != id).map(own => :own(own))
+// A program that another tab has deleted meanwhile is saved as a new one.
+fn Rack.id_for(self, draft: Draft) -> Int {
+  if draft.id is some(id) and @programs.has(id) { id } else { @next_id }
 }
 
-fn objections(draft: Draft, rivals: [Pattern]) -> List<Reason> {
-  claim if result.is_empty() { is_playable(draft.grid) }
+// Every reason why the draft can't be saved.
+pub fn Rack.objections(self, draft: Draft) -> List<Reason> {
+  claim if result.is_empty() {
+    is_playable(draft.grid) and (@programs.has(@id_for(draft)) or not @is_full())
+  }
 
+  id = @id_for(draft)
+  rivals = presets.list() + @all().filter(own => own.id != id).map(own => Pattern.own(own))
   var reasons = List<Reason>()
+  if id == @next_id and @is_full() { reasons.push(:no_room) }
+
   name = unicode.trim(draft.name)
   if name.is_empty() { reasons.push(:no_name) }
   if unicode.grapheme_count(name) > longest_name { reasons.push(:long_name) }

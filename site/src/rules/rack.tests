@@ -12,7 +12,7 @@ fn with_clave() -> Rack {
 }
 
 fn refusals(take rack: Rack, tried: Draft) -> List<Reason> {
-  _ = rack.save(tried) catch refusal { return refusal.reasons }
+  _ = rack.save(tried) catch _ { return rack.objections(tried) }
   []
 }
 

@@ -88,11 +88,16 @@ view Clothesline(part: Pattern, pose: Pose) {
           data-slot={slot}
           transform="rotate({-18.0 * kick}) scale({1.0 + 0.2 * kick})"
         >
-          <path class="wool" d="M-10 2 h20 v30 l11 8 a9 9 0 0 1 -10 15 l-16 -11 q-5 -4 -5 -10 Z"/>
-          <path class="cuff" d="M-10 2 h20 v11 h-20 Z"/>
-          <rect class="peg" x="-3" y="-7" width="6" height="15" rx="2"/>
+          <Sock/>
         </g>
       }
     </g>
   }
+}
+
+// It hangs from the origin.
+pub view Sock() {
+  <path class="wool" d="M-10 2 h20 v30 l11 8 a9 9 0 0 1 -10 15 l-16 -11 q-5 -4 -5 -10 Z"/>
+  <path class="cuff" d="M-10 2 h20 v11 h-20 Z"/>
+  <rect class="peg" x="-3" y="-7" width="6" height="15" rx="2"/>
 }

@@ -44,6 +44,10 @@ input[type="range"] { width: 100%; }
 .program:hover { border-color: var(--border); }
 .program:has(:checked) { border-color: var(--yellow); }
 .program small { display: block; }
+.program b { overflow-wrap: anywhere; }
+
+.own { display: flex; flex-wrap: wrap; gap: 0.4rem; margin-top: 0.6rem; }
+.own button { flex: 1 1 auto; }
 
 .dots { display: flex; align-items: center; gap: 1px; }
 .dots i { width: 4px; height: 4px; border-radius: 2px; background: #4d7783; }

@@ -1,10 +1,13 @@
 // The machine's control panel, which sets up the next round.
+import icons { Icon }
 import ../performance
 import ../rules/delay { usual_delay }
 import ../rules/ladder { soak_lengths }
 import ../rules/pattern { Pattern, presets, slots_per_bar }
 import ../rules/plan { fastest, slowest }
+import ../rules/rack { Draft }
 import ../saved { Settings }
+import ./pegging
 
 // A preview would otherwise go on playing the old part.
 fn choose(chosen: Settings) {
@@ -16,10 +19,13 @@ pub view Controls() {
   live settings = saved.settings
 
   <fieldset class="controls" aria-label="Settings" disabled={performance.is_in_round}>
-    <div role="radiogroup" aria-labelledby="programs">
-      <h2 id="programs">"Program"</h2>
-      for i, part in presets key i { <Program part={part}/> }
-      for own in saved.programs.all() key own.id { <Program part={:own(own)}/> }
+    <div>
+      <div role="radiogroup" aria-labelledby="programs">
+        <h2 id="programs">"Program"</h2>
+        for i, part in presets key i { <Program part={part}/> }
+        for own in saved.programs.all() key own.id { <Program part={:own(own)}/> }
+      </div>
+      <OwnPrograms/>
     </div>
     <div>
       <h2>"Spin speed " <span id="tempo">"{@settings.tempo} BPM"</span></h2>
@@ -61,6 +67,16 @@ view Program(part: Pattern) {
       for slot in 0..slots_per_bar { <i class.stroke={part.has_stroke(slot)}></i> }
     </span>
   </label>
+}
+
+view OwnPrograms() {
+  <div class="own">
+    <button disabled={saved.programs.is_full()} on.click={pegging.open(Draft {})}>
+      <Icon name={icons.plus}/>
+      "Peg out a rhythm"
+    </button>
+  </div>
+  if saved.programs.is_full() { <p id="no-room">{pegging.explain(:no_room)}</p> }
 }
 
 view SoakLadder(bars: Int) {
