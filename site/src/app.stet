@@ -1,3 +1,4 @@
+import widgets/dialog
 import ./music/speaker { Speaker, WebAudio }
 import ./performance
 import ./rules/ladder
@@ -16,6 +17,9 @@ with Speaker = WebAudio {}
 claim before ladder.Ladder.record(_, round) { report.analyze returned :measured(round) }
 claim before rack.Rack.record(_, round) { report.analyze returned :measured(round) }
 
+// No program is deleted without a yes.
+claim before rack.Rack.delete(_, _) { dialog.confirm returned true }
+
 view Page() {
   <main class="dark" on.keydown={stage.drum_on_key(event)} on.keydown.escape={performance.stop()}>
     <header>
@@ -29,5 +33,6 @@ view Page() {
     if performance.outcome is some(outcome) { <Results outcome={outcome}/> }
     if not saved.log.is_empty() { <History entries={saved.log}/> }
     <Pegging/>
+    <dialog.ConfirmDialog/>
   </main>
 }

@@ -59,6 +59,8 @@ pub fn keep_program(draft: Draft) -> Bool {
   true
 }
 
+pub fn delete_program(id: Int) { @rack_slot.change(it => it.delete(id)) }
+
 pub fn keep_delay(measured: Int) { @device_slot.set(Device { delay: i32(measured) }) }
 
 pub fn shorten_soak() {

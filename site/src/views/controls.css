@@ -46,8 +46,14 @@ input[type="range"] { width: 100%; }
 .program small { display: block; }
 .program b { overflow-wrap: anywhere; }
 
-.own { display: flex; flex-wrap: wrap; gap: 0.4rem; margin-top: 0.6rem; }
-.own button { flex: 1 1 auto; }
+/* An own program's dots take its hint's place, to leave room for its buttons. */
+.own { display: grid; grid-template-columns: minmax(0, 1fr) auto auto; align-items: center; gap: 0.15rem; }
+.own button { margin-top: 0.4rem; }
+.own .program { grid-template-columns: auto minmax(0, 1fr); row-gap: 0.15rem; }
+.own .program input { grid-row: span 2; }
+.own .program small { display: none; }
+
+#new-program { width: 100%; margin-top: 0.6rem; }
 
 .dots { display: flex; align-items: center; gap: 1px; }
 .dots i { width: 4px; height: 4px; border-radius: 2px; background: #4d7783; }

@@ -1,9 +1,10 @@
 // The machine's control panel, which sets up the next round.
 import icons { Icon }
+import widgets/dialog
 import ../performance
 import ../rules/delay { usual_delay }
 import ../rules/ladder { soak_lengths }
-import ../rules/pattern { Pattern, presets, slots_per_bar }
+import ../rules/pattern { Own, Pattern, presets, slots_per_bar }
 import ../rules/plan { fastest, slowest }
 import ../rules/rack { Draft }
 import ../saved { Settings }
@@ -23,9 +24,9 @@ pub view Controls() {
       <div role="radiogroup" aria-labelledby="programs">
         <h2 id="programs">"Program"</h2>
         for i, part in presets key i { <Program part={part}/> }
-        for own in saved.programs.all() key own.id { <Program part={:own(own)}/> }
+        for own in saved.programs.all() key own.id { <OwnProgram own={own}/> }
       </div>
-      <OwnPrograms/>
+      <NewProgram/>
     </div>
     <div>
       <h2>"Spin speed " <span id="tempo">"{@settings.tempo} BPM"</span></h2>
@@ -69,13 +70,43 @@ view Program(part: Pattern) {
   </label>
 }
 
-view OwnPrograms() {
+view OwnProgram(own: Own) {
   <div class="own">
-    <button disabled={saved.programs.is_full()} on.click={pegging.open(Draft {})}>
-      <Icon name={icons.plus}/>
-      "Peg out a rhythm"
+    <Program part={:own(own)}/>
+    <button
+      class="ghost icon"
+      aria-label="Change {own.name}"
+      on.click={pegging.open(Draft { id: own.id, name: own.name, grid: own.grid })}
+    >
+      <Icon name={icons.pencil}/>
+    </button>
+    <button class="ghost icon" aria-label="Delete {own.name}" on.click={ask_to_delete(own)}>
+      <Icon name={icons.trash_2}/>
     </button>
   </div>
+}
+
+action ask_to_delete(own: Own) {
+  skip if running
+
+  performance.stop()
+  detail = "Its soak goes with it, and its rounds stay in the log."
+  if await dialog.confirm(
+    "Delete {own.name}?",
+    detail: detail,
+    accept: "Delete",
+    is_destructive: true,
+  ) {
+    saved.delete_program(own.id)
+    Window.focus("new-program")
+  }
+}
+
+view NewProgram() {
+  <button id="new-program" disabled={saved.programs.is_full()} on.click={pegging.open(Draft {})}>
+    <Icon name={icons.plus}/>
+    "Peg out a rhythm"
+  </button>
   if saved.programs.is_full() { <p id="no-room">{pegging.explain(:no_room)}</p> }
 }
 

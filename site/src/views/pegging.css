@@ -2,7 +2,7 @@
 
 h2, p { margin: 0; }
 [role="alert"] { display: grid; gap: 0.5rem; }
-[role="alert"]:empty { position: absolute; }
+[role="alert"]:empty, [role="status"]:empty { position: absolute; }
 #hear-draft { margin-inline-end: auto; }
 
 .washing {

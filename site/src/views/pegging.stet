@@ -54,7 +54,9 @@ view Editor(first: Draft) {
       on.submit={if saved.keep_program(@draft) { close() } else { @was_refused = true }}
       on.keydown={stage.drum_on_key(event)}
     >
-      <h2 id="pegging-title">"Peg out a rhythm"</h2>
+      <h2 id="pegging-title">
+        if first.id is none { "Peg out a rhythm" } else { "Change {first.name}" }
+      </h2>
       <label>"Name" <input autofocus autocomplete="off" value={edit @draft.name}/></label>
       <div class="washing" role="group" aria-label="One bar of socks">
         for slot in 0..slots_per_bar {
@@ -62,6 +64,13 @@ view Editor(first: Draft) {
         }
       </div>
       <p class="muted">"Press a place to peg a sock on, and again to take it off."</p>
+      <div role="status">
+        if saved.programs.would_reset(@draft) {
+          <p class="alert warning">
+            "Saving different socks puts this program's soak back to 2 bars."
+          </p>
+        }
+      </div>
       <div role="alert">
         for i, reason in @reasons key i { <p class="alert danger">{explain(reason)}</p> }
         if performance.setback == :no_sound {

@@ -1,5 +1,5 @@
 import test_tabs { BrowserTab, css, open_tab, wait }
-import ../helpers { FakeSpeaker, first_plan, play }
+import ../helpers { FakeSpeaker, first_plan, play, play_with }
 import ../music/speaker { Speaker }
 import ../rules/plan { Plan }
 import ../rules/player { Player, own, son_clave }
@@ -169,4 +169,122 @@ test "on a phone, every place is in view and can take a finger" {
   tab.type("Name", "W".repeat(24))
   tab.tap("Save")
   expect tab.count(css(".sock")) == 5 and not tab.overflows_horizontally(css("html"))
+}
+
+const rumba_clave = "x..x...x..x.x..."
+
+fn warnings(tab: BrowserTab) -> List<Text> { tab.texts(css("#pegging [role=status] p")) }
+
+fn logged(tab: BrowserTab) -> List<Text> { tab.texts(css("#history tbody td:nth-child(2)")) }
+
+test "a clave is renamed, given other socks in two windows, and deleted" {
+  set_time_limit(120s)
+  (tab, other) = (open_tab("/"), open_tab("/"))
+  other.set_frame_rate(4)
+  add(tab, "Son clave", son_clave)
+  play(tab, Player { delay: 50 }, plan: Plan { ..first_plan, pattern: own(son_clave) })
+
+  tab.click("Change Son clave")
+  expect tab.value("Name") == "Son clave" and pegged(tab) == son_clave
+  tab.type("Name", "Clave")
+  expect warnings(tab) == []
+  tab.click("Save")
+  expect listed(tab)[5..] == ["Clave"] and tab.texts(css("#soak")) == ["3 bars"]
+
+  tab.click("Change Clave")
+  peg(tab, rumba_clave)
+  expect warnings(tab) == ["Saving different socks puts this program's soak back to 2 bars."]
+  tab.click("Save")
+  expect tab.texts(css("#soak")) == ["2 bars"]
+
+  plan = Plan { ..first_plan, pattern: own(rumba_clave) }
+  other.click("Change Clave")
+  peg(other, son_clave)
+  play_with(tab, plan, Player { delay: 50 }.taps(plan), () => {
+    tab.press("space")
+    if other.count(css("#pegging")) == 1 { other.click("Save") }
+    expect tab.count(css(".sock[data-slot='7']")) == 1
+  })
+
+  expect tab.texts(css("#results h2, #consequence")) == [
+    "A steady spin!",
+    "This program's socks have changed since the round began. The soak stays at 2 bars.",
+  ]
+  expect tab.texts(css("#soak")) == ["2 bars"] and tab.count(css(".sock[data-slot='6']")) == 1
+
+  tab.click("Delete Clave")
+  tab.click("Delete")
+  expect tab.is_checked("Cottons: Straight pulse") and listed(tab).size == 5
+  tab.reload()
+  expect tab.is_checked("Cottons: Straight pulse")
+  expect logged(tab) == ["Clave x..x...x..x.x...", "Son clave x..x..x...x.x..."]
+}
+
+test "a round still counts if another window only renames its program" {
+  set_time_limit(120s)
+  (tab, other) = (open_tab("/"), open_tab("/"))
+  other.set_frame_rate(4)
+  add(tab, "Son clave", son_clave)
+  other.click("Change Son clave")
+  other.type("Name", "Clave")
+  plan = Plan { ..first_plan, pattern: own(son_clave) }
+  play_with(tab, plan, Player { delay: 50 }.taps(plan), () => {
+    tab.press("space")
+    if other.count(css("#pegging")) == 1 { other.click("Save") }
+  })
+
+  expect tab.texts(css("#consequence")) == ["The soak grows to 3 bars."]
+  expect listed(tab)[5..] == ["Clave"] and logged(tab) == ["Son clave x..x..x...x.x..."]
+}
+
+test "deleting asks first, and leaves another program chosen" {
+  tab = open_tab("/")
+  add(tab, "Son", son_clave)
+  add(tab, "Rumba", rumba_clave)
+  tab.click("Delete Son")
+  expect tab.is_visible("Delete Son?")
+  tab.click("Cancel")
+  expect listed(tab)[5..] == ["Son", "Rumba"]
+
+  tab.click("Delete Son")
+  tab.click("Delete")
+  expect listed(tab)[5..] == ["Rumba"] and tab.is_checked("Rumba: Your own")
+  expect tab.is_focused("Peg out a rhythm")
+}
+
+test "a change that's cancelled chooses nothing, and one that's saved keeps its place in the list" {
+  tab = open_tab("/")
+  add(tab, "Son", son_clave)
+  add(tab, "Rumba", rumba_clave)
+  before = tab.stored(:local, "programs")
+  tab.click("Change Son")
+  peg(tab, rumba_clave)
+  tab.click("Save")
+  expect reasons(tab) == ["That's already the rhythm of Rumba."]
+  tab.click("Cancel")
+  expect tab.stored(:local, "programs") == before and tab.is_checked("Rumba: Your own")
+
+  tab.click("Change Son")
+  peg(tab, "x..x..x...x..x..")
+  tab.click("Save")
+  expect listed(tab)[5..] == ["Son", "Rumba"] and tab.is_checked("Son: Your own")
+}
+
+test "work on a program that another window deletes is saved as a new one" {
+  (tab, other) = (open_tab("/"), open_tab("/"))
+  add(tab, "Son", son_clave)
+  tab.click("Change Son")
+  other.click("Delete Son")
+  other.click("Delete")
+  tab.click("Save")
+  expect listed(other)[5..] == ["Son"] and tab.is_checked("Son: Your own")
+}
+
+test "no program can be added, changed or deleted during a round" {
+  tab = open_tab("/")
+  add(tab, "Son", son_clave)
+  buttons = ["Peg out a rhythm", "Change Son", "Delete Son"]
+  expect buttons.all(button => tab.is_enabled(button))
+  tab.click("Start the wash")
+  expect buttons.all(button => tab.is_disabled(button))
 }
