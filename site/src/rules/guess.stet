@@ -19,9 +19,12 @@ pub fn Span.has(self, delay: Int) -> Bool { @from <= delay < @to }
 // It's one beat long, since an even part sounds the same a beat later. Some sound the same sooner,
 // so theirs ends half a stroke beyond what's known of this device.
 pub fn Span.new(plan: Plan, known_delay: Int) -> Span {
+  claim result.to == span_end(plan, known_delay)
+
   beat = plan.time_of(slots_per_beat)
   to = if plan.pattern.repeats_within_beat() {
-    known_delay + plan.time_of(1) * plan.pattern.shortest_gap() / 2
+    known_delay
+      + if plan.pattern.shortest_gap() == 2 { plan.time_of(1) } else { plan.time_of(1) / 2 }
   } else {
     shortest_delay(plan) + beat
   }
@@ -61,7 +64,7 @@ pub proof fn guess_follows_the_beats(
   require plan.pattern.is_even(), is_in_order(taps), rough_delay(plan, taps, known_delay) returns _
   require is_in_range(plan, known_delay, least, most)
   require beats_of_wash(plan)
-      .count(due => is_clear(due, taps, least, most, Span(plan, known_delay).to))
+      .count(due => is_clear(due, taps, least, most, span_end(plan, known_delay)))
     >= 9
   claim least <= rough_delay(plan, taps, known_delay) <= most
 
@@ -72,13 +75,18 @@ pub proof fn guess_follows_the_beats(
 // The range is from a sixteenth early to three late. For a part that repeats within a beat, it's
 // half a stroke either side of the known delay.
 pub spec fn is_in_range(plan: Plan, known_delay: Int, least: Int, most: Int) -> Bool {
-  (sixteenth, stroke) = (plan.due(1), plan.pattern.shortest_gap())
-  if not plan.pattern.repeats_within_beat() {
-    return -sixteenth <= least and most < plan.due(4) - sixteenth
-  }
+  (to, is_own) = (span_end(plan, known_delay), plan.pattern is :own(_))
+  most < to
+    and if plan.pattern.repeats_within_beat() {
+      to - plan.due(plan.pattern.shortest_gap()) <= least and (is_own or -plan.due(1) <= least)
+    } else {
+      -plan.due(1) <= least
+    }
+}
 
-  to = known_delay + if stroke == 2 { sixteenth } else { sixteenth / 2 }
-  to - plan.due(stroke) <= least and most < to and (plan.pattern is :own(_) or -sixteenth <= least)
+pub spec fn span_end(plan: Plan, known_delay: Int) -> Int {
+  if not plan.pattern.repeats_within_beat() { return plan.due(4) - plan.due(1) }
+  known_delay + if plan.pattern.shortest_gap() == 2 { plan.due(1) } else { plan.due(1) / 2 }
 }
 
 // The beat has a tap that's from `least` to `most` late, and no other follows before `limit`.

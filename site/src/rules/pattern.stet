@@ -82,14 +82,17 @@ pub fn Pattern.place(self, slot: Int) -> Int { slot.floor_mod(@cycle()) }
 // The place of the first stroke that's on a beat, or else of the first of all. Delay is measured
 // there, and lilt is measured against it.
 pub fn Pattern.anchor(self) -> Int {
-  if [0, 4, 8, 12].any(beat => @has_stroke(beat)) { return 0 }
-  (@grid().find('x') else panic("every part that's played has a stroke")) % slots_per_beat
+  is_off_beat = not (@has_stroke(0) or @has_stroke(4) or @has_stroke(8) or @has_stroke(12))
+  if is_off_beat and @grid().find('x') is some(first) { first % slots_per_beat } else { 0 }
 }
 
 // Whether all the strokes are the same distance apart.
 pub fn Pattern.is_even(self) -> Bool {
+  claim if result { @shortest_gap() is 1 | 2 | 4 }
+
   if self is not :own(_) { return self is :pulse | :eighths | :offbeats }
   gap = @shortest_gap()
+  if slots_per_bar % gap != 0 { return false }
   for slot in 0..slots_per_bar {
     if @has_stroke(slot) != @has_stroke(slot + gap) { return false }
   }

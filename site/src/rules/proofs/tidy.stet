@@ -13,7 +13,7 @@ proof fn guess_is_close(
   require guess.rough_delay(plan, taps, known_delay) returns _
   claim least <= guess.rough_delay(plan, taps, known_delay) <= most
 
-  limit = guess.Span(plan, known_delay).to
+  limit = guess.span_end(plan, known_delay)
   prove every i, slot in meant {
     if slot < 80 { guess.is_clear(plan.due(slot), taps, least, most, limit) }
   } by {
