@@ -19,6 +19,7 @@
   --background: #0a222b;
   --foreground: #fdf6e3;
   --card: #11323d;
+  --popover: #11323d;
   --muted: #1a414e;
   --secondary: #1d4855;
   --accent: #214e5c;

@@ -155,3 +155,14 @@ test "a saved rhythm that can't be played isn't offered" {
   tab.reload()
   expect tab.count(css(".program")) == 5
 }
+
+test "a part that repeats within a beat comes with a warning until Cottons has measured the delay" {
+  set_time_limit(120s)
+  (grid, is_measured) = (".x.x.x.x.x.x.x.x", each(false, true))
+  tab = open_tab("/")
+  if is_measured { tab.store(:local, "device", `{"delay":250}`) }
+  hang_up(tab, [("Skank", grid)])
+  play(tab, Player { delay: 250 }, plan: plan_of(grid))
+  expect tab.has_text(css("#delay"), if is_measured { "250 ms late" } else { "50 ms early" })
+  expect tab.has_text(css("#delay"), "This part can hide a long delay.") != is_measured
+}

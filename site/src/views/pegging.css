@@ -1,4 +1,5 @@
-:global(#pegging) { width: min(46rem, 100vw - 1rem); max-width: none; }
+/* It hangs from the top, so that a warning doesn't move the socks from under the pointer. */
+:global(#pegging) { width: min(46rem, 100vw - 1rem); max-width: none; max-height: 92dvh; margin-top: 4dvh; }
 
 h2, p { margin: 0; }
 [role="alert"] { display: grid; gap: 0.5rem; }

@@ -107,7 +107,7 @@ view Place(slot: Int, has_sock: Bool, on.toggle) {
     on.click={on.toggle()}
   >
     <span>{syllable(slot)}</span>
-    <svg viewBox="-20 -9 46 70" aria-hidden="true"><Sock/></svg>
+    <svg viewBox="-20 -9 50 70" aria-hidden="true"><Sock/></svg>
   </button>
 }
 

@@ -168,6 +168,8 @@ view DelayNote(round: Report) {
     if round.plan.pattern == :eighths and performance.known_delay is none {
       " Eighths can hide a long delay, and then your swing reads backward. "
       "If your sound is wireless, play a round of Cottons first."
+    } else if round.plan.pattern.repeats_within_beat() and performance.known_delay is none {
+      " This part can hide a long delay. If your sound is wireless, play a round of Cottons first."
     }
   </p>
 }

@@ -1,4 +1,4 @@
-#stage { display: flex; flex-direction: column; overflow: hidden; border-radius: 1.25rem; background: var(--card); scroll-margin: 1rem; }
+#stage { display: flex; align-self: start; flex-direction: column; overflow: hidden; border-radius: 1.25rem; background: var(--card); scroll-margin: 1rem; }
 
 #pad {
   position: relative;
