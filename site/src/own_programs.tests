@@ -166,3 +166,20 @@ test "a part that repeats within a beat comes with a warning until Cottons has m
   expect tab.has_text(css("#delay"), if is_measured { "250 ms late" } else { "50 ms early" })
   expect tab.has_text(css("#delay"), "This part can hide a long delay.") != is_measured
 }
+
+test "the longest soak of the densest rhythm gets its report" {
+  set_time_limit(120s)
+  plan = Plan { pattern: own("xxxxxxxxxxxxxxxx"), tempo: 130, soak_bars: 16 }
+  tab = open_tab("/")
+  tab.store(
+    :local,
+    "programs",
+    `{"programs":[[1,{"edition":1,"name":"All","rung":6,"grid":"xxxxxxxxxxxxxxxx"}]],"next_id":2}`,
+  )
+  tab.click("All: Your own")
+  tab.type("Spin speed", "130")
+  play(tab, Player { delay: 50, wobble: [22, -22, 0], missed_slots: [200] }, plan: plan)
+  expect tab.is_visible("255 of 256 strokes tapped")
+  expect tab.texts(css("#results h2, #consequence"))
+    == ["A steady spin!", "The soak stays at 16 bars, the longest there is."]
+}

@@ -278,3 +278,15 @@ test "a rhythm that repeats every beat can lose its first stroke, but for the ra
 
   expect judged(plan, played.map(((_, time)) => time - 148), 0).delay == 452
 }
+
+test "in any rhythm, nothing that's tapped in the silence moves the delay" (
+  drawn: OwnPlan,
+  seed: u32,
+  times: List<u16>,
+) {
+  plan = drawn.plan()
+  var rng = random.new(seed)
+  with_band = plan.strokes(:wash, :soak).map(slot => plan.time_of(slot) + 40 + rng.below(31))
+  alone = times.map(time => plan.start_of(:soak) + 70 + Int(time) % 3000).sorted()
+  expect delay.measure(plan, with_band + alone, 50) == delay.measure(plan, with_band, 50)
+}
