@@ -69,6 +69,9 @@ pub proof fn missed_strokes_shift_nothing(
   )
   if delay.measure(plan, taps, known_delay) is some(late) {
     // The delay is the error of one of the wash's taps, so it's as close as the guess was.
+    rough = guess.rough_delay(plan, taps, known_delay)
+    with_band = tally.sort_out(plan, tally.counted(plan, taps, rough, :soak)).hits
+    prove any hit in with_band { hit.slot < 80 and rough + hit.error == late }
     prove least <= late <= most
     taps_are_matched(plan, taps, meant, least, most, late, :spin)
   }
