@@ -19,6 +19,20 @@ pub FakeSpeaker is Speaker {
 
 pub fn cue(tab: BrowserTab) -> Text { tab.texts(css(".cue")).join("") }
 
+// Reads a drawn rhythm back, with an x for each stroke. `within` is a selector for what holds it.
+pub fn drawn(tab: BrowserTab, within: Str) -> Text {
+  List
+    .filled_by(16, slot => tab.count(css("{within} .dots .stroke:nth-child({slot + 1})")))
+    .map(strokes => if strokes == 1 { "x" } else { "." })
+    .join("")
+}
+
+// The rhythms that the log draws, from its top row down.
+pub fn logged_rhythms(tab: BrowserTab) -> List<Text> {
+  rows = tab.count(css("#history tbody tr"))
+  List.filled_by(rows, row => drawn(tab, "#history tbody tr:nth-child({row + 1})"))
+}
+
 // Starts a round, calls `tap` at each of the times, and waits for the round to end.
 pub fn play_with(tab: BrowserTab, plan: Plan, times: [Int], tap: fn()) {
   tab.set_frame_rate(4)

@@ -1,7 +1,7 @@
 // Playing programs of one's own, which are put in the browser's storage.
 import json
 import test_tabs { BrowserTab, css, open_tab, wait }
-import ./helpers { FakeSpeaker, first_plan, play, play_with }
+import ./helpers { FakeSpeaker, first_plan, logged_rhythms, play, play_with }
 import ./music/speaker { Speaker }
 import ./rules/pattern { Grid }
 import ./rules/plan { Plan }
@@ -31,7 +31,10 @@ test "a program of one's own has its own soak, and is logged with its rhythm" {
   expect tab.texts(css(".detail"))[1]
     == "Compared with the beat, you kept playing the “&” about 40 ms late."
   expect tab.texts(css("#history tbody tr"))
-    == ["1 Son clave x..x..x...x.x... 100 2 bars dead on 40 ms late 0 ms Steady"]
+    == ["1 Son clave 100 2 bars dead on 40 ms late 0 ms Steady"]
+  expect logged_rhythms(tab) == [son_clave]
+  expect tab.name_of(css("#history [role=img]"))
+    == "Socks on beat 1, the a of 1, the & of 2, the & of 3, beat 4"
 
   tab.click("Hear the band in your head")
   imagined = Speaker.play.calls[1].args.notes.filter(it => it.voice == :clave and it.time >= 12_000)
@@ -125,7 +128,8 @@ test "a round whose program is deleted meanwhile is played out and logged" {
   expect tab.texts(css("#results h2, #consequence"))
     == ["A steady spin!", "This program has been deleted."]
   expect tab.is_checked("Cottons: Straight pulse") and tab.texts(css("#soak")) == ["2 bars"]
-  expect tab.texts(css("#history tbody td:nth-child(2)")) == ["Son clave x..x..x...x.x..."]
+  expect tab.texts(css("#history tbody td:nth-child(2)")) == ["Son clave"]
+  expect logged_rhythms(tab) == [son_clave]
 }
 
 test "what was saved before there were such programs still opens" {

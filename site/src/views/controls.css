@@ -55,11 +55,6 @@ input[type="range"] { width: 100%; }
 
 #new-program { width: 100%; margin-top: 0.6rem; }
 
-.dots { display: flex; align-items: center; gap: 1px; }
-.dots i { width: 4px; height: 4px; border-radius: 2px; background: #4d7783; }
-.dots i:nth-child(4n) { margin-right: 3px; }
-.dots .stroke { height: 16px; background: var(--coral); }
-
 .ladder { display: flex; justify-content: space-between; margin: 0; padding: 0; list-style: none; }
 
 .ladder li {

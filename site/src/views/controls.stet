@@ -4,10 +4,11 @@ import widgets/dialog
 import ../performance
 import ../rules/delay { usual_delay }
 import ../rules/ladder { soak_lengths }
-import ../rules/pattern { Own, Pattern, presets, slots_per_bar }
+import ../rules/pattern { Own, Pattern, presets }
 import ../rules/plan { fastest, slowest }
 import ../rules/rack { Draft }
 import ../saved { Settings }
+import ./dots { Dots }
 import ./pegging
 
 // A preview would otherwise go on playing the old part.
@@ -64,9 +65,7 @@ view Program(part: Pattern) {
       on.change={choose(Settings { ..saved.settings, pattern: part })}
     />
     <span><b>{part.title()}</b> <small>{part.hint()}</small></span>
-    <span class="dots">
-      for slot in 0..slots_per_bar { <i class.stroke={part.has_stroke(slot)}></i> }
-    </span>
+    <Dots part={part}/>
   </label>
 }
 

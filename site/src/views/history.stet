@@ -2,16 +2,16 @@
 import fields
 import extra/data_table { Query, column }
 import ../rules/logbook { Entry }
+import ./dots { Dots }
 import ./wording
 
 const rows_at_first = 10
 
-// An entry as the table sorts it, which for the program and the verdict is by their words. Only
-// the player's own programs show their rhythm.
+// An entry as the table sorts it, which for the program and the verdict is by their words.
 data Line {
+  entry: Entry,
   number: Int,
   program: Text,
-  rhythm: Text?,
   tempo: Int,
   soak: Int,
   landing: Int?,
@@ -24,9 +24,9 @@ Line is fields.Fields
 
 fn Line.new(entry: Entry) -> Line {
   Line {
+    entry,
     number: entry.number,
     program: entry.pattern.title(),
-    rhythm: if entry.pattern is :own(own) { own.grid } else { none },
     tempo: entry.tempo,
     soak: entry.soak_bars,
     landing: entry.landing,
@@ -60,7 +60,12 @@ pub view History(entries: List<Entry>) {
         match field {
           "program" => {
             "{line.program}"
-            if line.rhythm is some(rhythm) { " " <small class="rhythm">{rhythm}</small> }
+            part = line.entry.pattern
+            if part is :own(_) {
+              <div class="rhythm" role="img" aria-label={wording.rhythm(part)}>
+                <Dots part={part}/>
+              </div>
+            }
           }
           "soak" => "{line.soak} bars"
           "landing" => "{line.landing.map(ms => wording.early_or_late(F64(ms))) else "stopped early"}"

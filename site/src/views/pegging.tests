@@ -1,5 +1,5 @@
 import test_tabs { BrowserTab, css, open_tab, wait }
-import ../helpers { FakeSpeaker, first_plan, play, play_with }
+import ../helpers { FakeSpeaker, first_plan, logged_rhythms, play, play_with }
 import ../music/speaker { Speaker }
 import ../rules/plan { Plan }
 import ../rules/player { Player, own, son_clave }
@@ -217,7 +217,7 @@ test "a clave is renamed, given other socks in two windows, and deleted" {
   expect tab.is_checked("Cottons: Straight pulse") and listed(tab).size == 5
   tab.reload()
   expect tab.is_checked("Cottons: Straight pulse")
-  expect logged(tab) == ["Clave x..x...x..x.x...", "Son clave x..x..x...x.x..."]
+  expect logged(tab) == ["Clave", "Son clave"] and logged_rhythms(tab) == [rumba_clave, son_clave]
 }
 
 test "a round still counts if another window only renames its program" {
@@ -234,7 +234,8 @@ test "a round still counts if another window only renames its program" {
   })
 
   expect tab.texts(css("#consequence")) == ["The soak grows to 3 bars."]
-  expect listed(tab)[5..] == ["Clave"] and logged(tab) == ["Son clave x..x..x...x.x..."]
+  expect listed(tab)[5..] == ["Clave"] and logged(tab) == ["Son clave"]
+  expect logged_rhythms(tab) == [son_clave]
 }
 
 test "deleting asks first, and leaves another program chosen" {

@@ -1,6 +1,6 @@
-// A report's figures, put into words.
+// A report's figures and a part's rhythm, put into words.
 import ../rules/leaning { Apart }
-import ../rules/pattern { Pattern, slots_per_beat, syllable }
+import ../rules/pattern { Pattern, slots_per_bar, slots_per_beat, syllable }
 import ../rules/report { Report }
 import ../rules/steadiness { Marks, wobble_limit }
 import ../rules/timing { Habit, Trend }
@@ -107,4 +107,14 @@ fn group_name(part: Pattern, strokes: [Int]) -> Text {
   beats = if last == 0 { numbers[0] } else { "{numbers[..last].join(", ")} and {numbers[last]}" }
   if not is_on_beat { return "the “{syllable(first)}” of {beats}" }
   if last == 0 { "beat {beats}" } else { "beats {beats}" }
+}
+
+// A rhythm as it's counted aloud, for someone who can't see it drawn.
+pub fn rhythm(part: Pattern) -> Text {
+  places = part.slots(0, slots_per_bar).map(slot => {
+    beat = slot / slots_per_beat + 1
+    if slot % slots_per_beat == 0 { "beat {beat}" } else { "the {syllable(slot)} of {beat}" }
+  })
+
+  "Socks on {places.join(", ")}"
 }
