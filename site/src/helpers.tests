@@ -33,10 +33,15 @@ pub fn logged_rhythms(tab: BrowserTab) -> List<Text> {
   List.filled_by(rows, row => drawn(tab, "#history tbody tr:nth-child({row + 1})"))
 }
 
-// Starts a round, calls `tap` at each of the times, and waits for the round to end.
+// Starts a round and plays it out.
 pub fn play_with(tab: BrowserTab, plan: Plan, times: [Int], tap: fn()) {
   tab.set_frame_rate(4)
   tab.click("Start the wash")
+  play_out(plan, times, tap)
+}
+
+// In a round that has just begun, calls `tap` at each of the times, and waits for the end.
+pub fn play_out(plan: Plan, times: [Int], tap: fn()) {
   var now = 0
   for time in times {
     wait(Duration.from_ms(time - now))

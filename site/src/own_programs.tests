@@ -31,7 +31,7 @@ test "a program of one's own has its own soak, and is logged with its rhythm" {
   expect tab.texts(css(".detail"))[1]
     == "Compared with the beat, you kept playing the “&” about 40 ms late."
   expect tab.texts(css("#history tbody tr"))
-    == ["1 Son clave 100 2 bars dead on 40 ms late 0 ms Steady"]
+    == ["1 Son clave 100 2 bars dead on 40 ms late 0 ms Steady Again"]
   expect logged_rhythms(tab) == [son_clave]
   expect tab.name_of(css("#history [role=img]"))
     == "Socks on beat 1, the a of 1, the & of 2, the & of 3, beat 4"
@@ -146,7 +146,7 @@ test "what was saved before there were such programs still opens" {
   expect tab.is_checked("Mixed colors: Three, three, two")
   expect tab.texts(css("#tempo, #soak, #saved-delay")) == ["120 BPM", "6 bars", "120 ms"]
   expect tab.texts(css("#history tbody tr"))
-    == ["7 Mixed colors 120 4 bars 30 ms early straight 9 ms Steady"]
+    == ["7 Mixed colors 120 4 bars 30 ms early straight 9 ms Steady Again"]
 }
 
 test "a saved rhythm that can't be played isn't offered" {

@@ -26,6 +26,9 @@ var taps: List<Int> = []
 // The saved delay as the latest round began. Another tab may have saved a new one since.
 pub var known_delay: Int? = none
 
+// The program's own soak as the latest round began. A round from the log may have had another.
+pub var own_soak = 0
+
 pub action perform(next: Show) {
   restart if running
 
@@ -33,7 +36,11 @@ pub action perform(next: Show) {
   @current = next
   @time = next.start - 1
   @setback = none
-  if next.kind == :round { (@outcome, @known_delay) = (none, saved.delay) }
+  if next.kind == :round {
+    @outcome = none
+    @known_delay = saved.delay
+    @own_soak = saved.soak_bars(next.plan.pattern)
+  }
 
   :playing(wait) = await Speaker.play(next.notes, next.start) else {
     clear_stage()

@@ -1,7 +1,8 @@
 // The figures that are kept from past rounds.
 import json { Json }
 import ./pattern { Pattern }
-import ./plan { SoakBars, Tempo }
+import ./plan { Plan, SoakBars, Tempo }
+import ./rack { Rack }
 import ./report { Report }
 import ./steadiness { Marks }
 
@@ -21,6 +22,32 @@ pub data Entry {
 }
 
 pub Entry is Json
+
+// The round that would repeat an entry, or why there can't be one.
+pub type Repeat = ready(Plan) | deleted | other_socks
+
+// A program is known by its id, and is played as it stands today, under any new name.
+pub fn Entry.repeat(self, programs: Rack) -> Repeat {
+  claim match @pattern {
+    :own(logged) => match programs.find(logged.id) {
+      none => result == :deleted
+      some(today) if today.grid != logged.grid => result == :other_socks
+      some(today) => result is :ready(plan) and plan.pattern == :own(today)
+    }
+    else => result is :ready(plan) and plan.pattern == @pattern
+  }
+
+  // Nobody is given a different round to compare with the old one.
+  claim if result is :ready(plan) {
+    plan.pattern.grid() == @pattern.grid() and plan.tempo == @tempo and plan.soak_bars == @soak_bars
+  }
+
+  played = Plan { pattern: @pattern, tempo: @tempo, soak_bars: @soak_bars }
+  :own(logged) = @pattern else return :ready(played)
+  today = programs.find(logged.id) else return :deleted
+  if today.grid != logged.grid { return :other_socks }
+  :ready(Plan { ..played, pattern: :own(today) })
+}
 
 // The newest entry comes first.
 pub fn add(edit entries: List<Entry>, round: Report) {

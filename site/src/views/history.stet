@@ -1,8 +1,12 @@
 // The table of past rounds.
 import fields
-import extra/data_table { Query, column }
+import extra/data_table { Query, actions_column, column }
+import ../performance
 import ../rules/logbook { Entry }
+import ../rules/plan { Plan }
+import ../saved { Settings }
 import ./dots { Dots }
+import ./stage
 import ./wording
 
 const rows_at_first = 10
@@ -48,6 +52,7 @@ pub view History(entries: List<Entry>) {
     column("lilt", "Lilt", numeric: true),
     column("wobble", "Wobble", numeric: true),
     column("verdict", "Verdict"),
+    actions_column("Play again", width: 150),
   ]
   live lines = entries.map(entry => Line(entry))
   live table =
@@ -72,10 +77,31 @@ pub view History(entries: List<Entry>) {
           "lilt" if line.lilt == 0 => "straight"
           "lilt" => "{wording.early_or_late(F64(line.lilt))}"
           "wobble" => "{line.wobble} ms"
+          "actions" => <Again entry={line.entry}/>
           else => "{@table.cell_text(line, field)}"
         }
       }
     </data_table.Table>
     if entries.size > rows_at_first { <data_table.Footer table={@table}/> }
   </section>
+}
+
+view Again(entry: Entry) {
+  match entry.repeat(saved.programs) {
+    :ready(plan) => <button
+      aria-label="Again, round {entry.number}"
+      disabled={performance.is_in_round}
+      on.click={play_again(plan)}
+    >
+      "Again"
+    </button>
+    :deleted => <small class="why-not">"This program has been deleted."</small>
+    :other_socks => <small class="why-not">"This program's socks have changed."</small>
+  }
+}
+
+// The soak goes only into this round's plan, and is saved nowhere.
+fn play_again(plan: Plan) {
+  saved.choose(Settings { ..saved.settings, pattern: plan.pattern, tempo: plan.tempo })
+  stage.start_round(plan)
 }

@@ -22,8 +22,8 @@ test "the log lists each round, newest first, and outlasts a reload" {
 
   expect tab.is_visible("Laundry log")
   expect tab.texts(css("#history tbody tr")) == [
-    "2 Quick wash 120 2 bars 64 ms late 40 ms late 0 ms Steady",
-    "1 Cottons 100 2 bars 192 ms early straight 12 ms Not steady",
+    "2 Quick wash 120 2 bars 64 ms late 40 ms late 0 ms Steady Again",
+    "1 Cottons 100 2 bars 192 ms early straight 12 ms Not steady Again",
   ]
 }
 

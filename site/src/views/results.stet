@@ -87,18 +87,16 @@ table verdict(counts: Bool, is_steady: Bool) -> Str {
 // While a report is showing, the soak can be shortened, or another tab can lengthen it. The program
 // can be given other socks or deleted, too.
 fn consequence(round: Report) -> Text {
-  bars = saved.soak_bars(round.plan.pattern)
+  (before, bars) = (performance.own_soak, saved.soak_bars(round.plan.pattern))
   if round.plan.pattern is :own(played) and not saved.programs.still_has(played) {
     if saved.programs.find(played.id) is none { return "This program has been deleted." }
-    soak = if bars == round.plan.soak_bars { "stays at" } else { "is now" }
+    soak = if bars == before { "stays at" } else { "is now" }
     return "This program's socks have changed since the round began. The soak {soak} {bars} bars."
   }
 
-  if bars > round.plan.soak_bars and round.counts() and Marks(round).is_steady() {
-    return "The soak grows to {bars} bars."
-  }
-
-  if bars != round.plan.soak_bars { return "The soak is now {bars} bars." }
+  has_earned_it = round.plan.soak_bars == before and round.counts() and Marks(round).is_steady()
+  if bars > before and has_earned_it { return "The soak grows to {bars} bars." }
+  if bars != before { return "The soak is now {bars} bars." }
   if bars == ladder.longest_soak {
     "The soak stays at {bars} bars, the longest there is."
   } else {
