@@ -92,3 +92,26 @@ test "a shorter soak is played once and costs nothing, and the program's own sti
   expect verdict(tab) == ["A steady spin!", "The soak stays at 3 bars."]
   expect soaks(tab) == ["Soak 3 bars", "3 bars"]
 }
+
+// Cottons at 100 BPM and 2 bars, as the page saved it before it had these buttons.
+fn old_entry(number: Int) -> Text {
+  `{"pattern":"pulse","tempo":100,"soak_bars":2,"landing":-30,"lilt":0,"wobble":9,"was_steady":true,`
+    + "\"number\":{number}\}"
+}
+
+test "the oldest row of a full log is still there after it's played again" {
+  set_time_limit(120s)
+  tab = open_tab("/")
+  tab.set_frame_rate(4)
+  tab.store(:local, "log", "[{List.filled_by(100, i => old_entry(100 - i)).join(",")}]")
+  tab.click("Round")
+  pressed = rows(tab)[0]
+  tab.click(again(1))
+  finish(tab, exact, first_plan)
+  numbers = css("#history tbody td:first-child")
+  expect rows(tab)[0] == pressed and tab.texts(numbers)[..3] == ["1", "3", "4"]
+
+  // It's only spared from its own round.
+  play(tab, exact, plan: Plan { ..first_plan, soak_bars: 3 })
+  expect tab.texts(numbers)[..3] == ["3", "4", "5"]
+}

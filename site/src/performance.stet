@@ -3,6 +3,7 @@ import browser
 import ./music/show { Show }
 import ./music/speaker { Speaker }
 import ./rules/delay
+import ./rules/logbook { Entry }
 import ./rules/pattern { slots_per_beat }
 import ./rules/plan { Plan }
 import ./rules/report { Outcome }
@@ -29,7 +30,8 @@ pub var known_delay: Int? = none
 // The program's own soak as the latest round began. A round from the log may have had another.
 pub var own_soak = 0
 
-pub action perform(next: Show) {
+// `repeated` is the log's entry, if this is a round that's being played again.
+pub action perform(next: Show, repeated: Entry? = none) {
   restart if running
 
   clear_stage()
@@ -54,7 +56,7 @@ pub action perform(next: Show) {
     @time = elapsed(heard_at, await Window.next_frame())
   }
 
-  if next.kind == :round { finish_round(next.plan) }
+  if next.kind == :round { finish_round(next.plan, repeated) }
   clear_stage()
 }
 
@@ -85,10 +87,10 @@ fn is_still_tapping(plan: Plan) -> Bool {
   @taps.last() is some(latest) and @time - latest < plan.time_of(lull)
 }
 
-fn finish_round(plan: Plan) {
+fn finish_round(plan: Plan, repeated: Entry?) {
   @outcome = report.analyze(plan, @taps, @known_delay else delay.usual_delay)
   some(:measured(measured)) = @outcome else return
-  saved.record(measured)
+  saved.record(measured, repeated)
   if delay.is_trusted(plan, @taps, measured.delay) { saved.keep_delay(measured.delay) }
 }
 

@@ -71,11 +71,11 @@ pub fn shorten_soak() {
   }
 }
 
-pub fn record(round: Report) {
+pub fn record(round: Report, repeated: Entry?) {
   match round.plan.pattern {
     :own(_) => @rack_slot.change(it => it.record(round))
     else => @ladder_slot.change(it => it.record(round))
   }
 
-  @log_slot.change(it => logbook.add(edit it, round))
+  @log_slot.change(it => logbook.add(edit it, round, repeated: repeated))
 }

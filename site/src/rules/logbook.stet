@@ -49,10 +49,14 @@ pub fn Entry.repeat(self, programs: Rack) -> Repeat {
   :ready(Plan { ..played, pattern: :own(today) })
 }
 
-// The newest entry comes first.
-pub fn add(edit entries: List<Entry>, round: Report) {
+// The newest entry comes first. If the round repeats an entry, a full log drops another instead.
+pub fn add(edit entries: List<Entry>, round: Report, repeated: Entry? = none) {
   claim if round.is_off_the_socks() { identical(entries, old entries) }
   claim if not round.is_off_the_socks() { entries.size == min(old entries.size + 1, most_entries) }
+
+  // No entry is ever rewritten, and the one that was played again is still there to compare with.
+  claim every i in 1..entries.size { (old entries).has(entries[i]) }
+  claim if repeated is some(pressed) and (old entries).has(pressed) { entries.has(pressed) }
 
   if not round.counts() { return }
   marks = Marks(round)
@@ -68,5 +72,10 @@ pub fn add(edit entries: List<Entry>, round: Report) {
   }
 
   entries.insert(0, entry)
-  entries.truncate(min(entries.size, most_entries))
+  if entries.size <= most_entries { return }
+  if repeated is some(pressed) and entries[most_entries - 1..].has(pressed) {
+    entries[most_entries - 1] = pressed
+  }
+
+  entries.truncate(most_entries)
 }

@@ -91,7 +91,7 @@ view Again(entry: Entry) {
     :ready(plan) => <button
       aria-label="Again, round {entry.number}"
       disabled={performance.is_in_round}
-      on.click={play_again(plan)}
+      on.click={play_again(entry, plan)}
     >
       "Again"
     </button>
@@ -101,7 +101,7 @@ view Again(entry: Entry) {
 }
 
 // The soak goes only into this round's plan, and is saved nowhere.
-fn play_again(plan: Plan) {
+fn play_again(entry: Entry, plan: Plan) {
   saved.choose(Settings { ..saved.settings, pattern: plan.pattern, tempo: plan.tempo })
-  stage.start_round(plan)
+  stage.start_round(plan, repeated: entry)
 }

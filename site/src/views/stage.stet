@@ -2,6 +2,7 @@
 import icons { Icon }
 import ../music/show
 import ../performance
+import ../rules/logbook { Entry }
 import ../rules/plan { Phase, Plan }
 import ../scene/pose { Pose, pose_at }
 import ../scene/room { Room }
@@ -16,8 +17,8 @@ pub live pose = performance.current.map(playing => pose_at(playing, performance.
 live round_plan: Plan? = if performance.is_in_round { performance.current?.plan } else { none }
 live phase: Phase? = @round_plan?.phase_at(performance.time)
 
-pub fn start_round(plan: Plan) {
-  performance.perform(show.round(plan))
+pub fn start_round(plan: Plan, repeated: Entry? = none) {
+  performance.perform(show.round(plan), repeated: repeated)
   Window.focus("pad")
   Window.scroll_into_view("stage")
 }
