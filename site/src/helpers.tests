@@ -19,6 +19,12 @@ pub FakeSpeaker is Speaker {
 
 pub fn cue(tab: BrowserTab) -> Text { tab.texts(css(".cue")).join("") }
 
+// Whether all of an element is in a window of that height.
+pub fn is_in_view(tab: BrowserTab, target: Str, height: F64 = 800.0) -> Bool {
+  box = tab.bounding_box(target)
+  box.y >= 0.0 and box.y + box.height <= height
+}
+
 // Reads a drawn rhythm back, with an x for each stroke. `within` is a selector for what holds it.
 pub fn drawn(tab: BrowserTab, within: Str) -> Text {
   List

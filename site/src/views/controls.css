@@ -71,3 +71,18 @@ input[type="range"] { width: 100%; }
 
 .ladder .passed { border: 2px solid var(--blue); color: var(--blue); }
 .ladder .reached { border: 0; background: var(--blue); color: var(--ink); }
+
+/* Beside the picture, the panel takes the stage's height, and the list scrolls in what's left. */
+@media (min-width: 56rem) {
+  .choice { display: flex; flex: 1 0 auto; flex-direction: column; height: 25rem; }
+  .choice > * { flex: none; }
+  .choice h2 { margin-bottom: 0.1rem; }
+  .choice [role="radiogroup"] { flex: 0 1 auto; margin-inline: -0.5rem; padding-inline: 0.5rem; overflow-y: auto; scrollbar-width: thin; scrollbar-color: var(--input) transparent; }
+
+  /* There's always room for "Shorten it", or the list would shift as a program was chosen. */
+  .ladder + p { min-height: 2lh; }
+
+  .device { grid-column: 1 / -1; flex-direction: row; align-items: center; }
+  .device h2 { justify-content: start; gap: 0.75rem; margin: 0; }
+  .device p { margin-top: 0.2rem; }
+}

@@ -17,13 +17,18 @@ fn choose(chosen: Settings) {
   saved.choose(chosen)
 }
 
+// Only the list that's beside the picture scrolls. On a narrower screen, this would move the page.
+pub fn reveal_chosen() {
+  if Window.matches_media("(min-width: 56rem)") { Window.scroll_into_view("chosen") }
+}
+
 pub view Controls() {
   live settings = saved.settings
 
   <fieldset class="controls" aria-label="Settings" disabled={performance.is_in_round}>
-    <div>
-      <div role="radiogroup" aria-labelledby="programs">
-        <h2 id="programs">"Program"</h2>
+    <div class="choice">
+      <h2 id="programs">"Program"</h2>
+      <div role="radiogroup" aria-labelledby="programs" on.mount={reveal_chosen()}>
         for i, part in presets key i { <Program part={part}/> }
         for own in saved.programs.all() key own.id { <OwnProgram own={own}/> }
       </div>
@@ -42,6 +47,8 @@ pub view Controls() {
       />
     </div>
     <SoakLadder bars={saved.next_plan.soak_bars}/>
+  </fieldset>
+  <fieldset class="controls device" aria-label="Your device" disabled={performance.is_in_round}>
     <SavedDelay/>
     <label>
       <input
@@ -56,13 +63,18 @@ pub view Controls() {
 }
 
 view Program(part: Pattern) {
-  <label class="program">
+  live is_chosen = saved.settings.pattern == part
+
+  <label class="program" id={if @is_chosen { "chosen" } else { none }}>
     <input
       type="radio"
       name="program"
       aria-label="{part.title()}: {part.hint()}"
-      checked={saved.settings.pattern == part}
-      on.change={choose(Settings { ..saved.settings, pattern: part })}
+      checked={@is_chosen}
+      on.change={
+        choose(Settings { ..saved.settings, pattern: part })
+        reveal_chosen()
+      }
     />
     <span><b>{part.title()}</b> <small>{part.hint()}</small></span>
     <Dots part={part}/>
@@ -96,7 +108,9 @@ action ask_to_delete(own: Own) {
     accept: "Delete",
     is_destructive: true,
   ) {
+    was_chosen = saved.settings.pattern == :own(own)
     saved.delete_program(own.id)
+    if was_chosen { reveal_chosen() }
     Window.focus("new-program")
   }
 }

@@ -1,6 +1,10 @@
-import test_tabs { css, open_blank_tab, open_tab }
-import ../helpers { FakeSpeaker }
+import json
+import test_tabs { BrowserTab, css, open_blank_tab, open_tab }
+import ../helpers { FakeSpeaker, is_in_view }
 import ../music/speaker { Speaker }
+import ../rules/logbook { Entry }
+import ../rules/pattern { Grid }
+import ../rules/rack { Rack }
 
 with test_tabs, Speaker = FakeSpeaker {}
 
@@ -53,4 +57,104 @@ test "saved values that are out of range give the defaults" {
   tab.store(:local, "settings", `{"tempo":0}`)
   tab.visit("/")
   expect tab.texts(css("#tempo, #soak")) == ["100 BPM", "2 bars"]
+}
+
+// Opens the page with eight programs of one's own, and a round of the last in the log.
+fn open_full(width: Int) -> (BrowserTab, List<Pattern>) {
+  var rack = Rack()
+  for i in 0..8 {
+    grid = Grid("xx.....x{"x".repeat(i + 1)}".pad_end(16, fill: '.'))
+    _ = rack.save(Draft { name: "{"W".repeat(3 * i + 2)}{i}", grid })
+  }
+
+  all = presets.list() + rack.all().map(own => Pattern.own(own))
+  entry = Entry {
+    number: 1,
+    pattern: all[12],
+    tempo: 100,
+    soak_bars: 16,
+    landing: -130,
+    lilt: -100,
+    wobble: 19,
+    was_steady: false,
+  }
+
+  tab = open_blank_tab()
+  tab.resize(width, 800)
+  tab.store(:local, "programs", json.encode(rack))
+  tab.store(:local, "log", "[{json.encode(entry)}]")
+  tab.visit("/")
+  (tab, all)
+}
+
+fn label(part: Pattern) -> Text { "{part.title()}: {part.hint()}" }
+
+// Whether the list is scrolled so as to show the chosen program, give or take a pixel.
+fn shows_chosen(tab: BrowserTab) -> Bool {
+  (list, row) = (tab.bounding_box(css("[role=radiogroup]")), tab.bounding_box(css("#chosen")))
+  row.y >= list.y - 1.0 and row.y + row.height <= list.y + list.height + 1.0
+}
+
+fn shows_all_together(tab: BrowserTab) -> Bool {
+  ["Tap pad", "Spin speed", css("#tempo"), css("#soak"), css(".ladder"), "Start the wash"].all(
+    target => is_in_view(tab, target)
+  )
+}
+
+test "with thirteen programs, the picture, the speed, the soak and Start are seen together" {
+  set_time_limit(120s)
+  (tab, all) = open_full(each(1280, 900))
+  expect shows_all_together(tab)
+
+  for part in all[1..] {
+    tab.press_in(css("#chosen input"), "down")
+    expect tab.is_checked(label(part)) and shows_chosen(tab) and shows_all_together(tab)
+  }
+
+  tab.scroll_by(css("[role=radiogroup]"), 0.0, -1000.0)
+  expect not shows_chosen(tab) and shows_all_together(tab)
+  for part in all {
+    tab.click(label(part))
+    expect tab.is_checked(label(part)) and shows_all_together(tab)
+  }
+}
+
+test "the list shows a program that's chosen by Again, a reload, a deletion or a save" {
+  set_time_limit(120s)
+  (tab, all) = open_full(1280)
+  tab.click("Again, round 1")
+  expect tab.is_checked(label(all[12])) and shows_chosen(tab) and shows_all_together(tab)
+  tab.press("escape")
+  tab.reload()
+  expect shows_chosen(tab) and shows_all_together(tab)
+
+  tab.click("Delete {all[12].title()}")
+  tab.click("Delete")
+  expect tab.is_checked(label(:pulse)) and shows_chosen(tab)
+
+  tab.click("Peg out a rhythm")
+  tab.type("Name", "New")
+  for place in ["Beat 1", "Beat 2", "Beat 3", "The e of 3"] { tab.click(place) }
+
+  tab.click("Save")
+  expect tab.is_checked("New: Your own") and shows_chosen(tab)
+}
+
+test "a phone opens on the picture, whichever program is chosen" {
+  set_time_limit(120s)
+  (tab, all) = open_full(390)
+  tab.click(label(all[12]))
+  tab.visit("/?later")
+  expect tab.is_checked(label(all[12])) and is_in_view(tab, "Tap pad")
+}
+
+test "the log's buttons are within the window at any width, even beside the longest name" {
+  set_time_limit(120s)
+  (tab, _) = open_full(1280)
+  for width in [360, 768, 770, 900, 1215, 1216] {
+    tab.resize(width, 800)
+    (log, button) = (tab.bounding_box(css("#history")), tab.bounding_box("Again, round 1"))
+    expect button.x + button.width <= log.x + log.width + 1.0
+    expect not tab.overflows_horizontally(css("html"))
+  }
 }

@@ -5,6 +5,7 @@ import ../performance
 import ../rules/logbook { Entry }
 import ../rules/plan { Plan }
 import ../saved { Settings }
+import ./controls
 import ./dots { Dots }
 import ./stage
 import ./wording
@@ -45,7 +46,7 @@ pub view History(entries: List<Entry>) {
 
   live columns = [
     column("number", "Round"),
-    column("program", "Program"),
+    column("program", "Program", cell_class: "wrap"),
     column("tempo", "BPM", numeric: true),
     column("soak", "Soak", numeric: true),
     column("landing", "Landed", numeric: true),
@@ -103,5 +104,6 @@ view Again(entry: Entry) {
 // The soak goes only into this round's plan, and is saved nowhere.
 fn play_again(entry: Entry, plan: Plan) {
   saved.choose(Settings { ..saved.settings, pattern: plan.pattern, tempo: plan.tempo })
+  controls.reveal_chosen()
   stage.start_round(plan, repeated: entry)
 }

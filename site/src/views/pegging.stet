@@ -8,6 +8,7 @@ import ../rules/plan { Plan }
 import ../rules/rack { Draft, Reason, fewest_socks, longest_name }
 import ../saved
 import ../scene/room { Sock }
+import ./controls
 import ./stage
 
 // What the dialog starts from, while it's open.
@@ -41,6 +42,15 @@ view Editor(first: Draft) {
     @draft.grid = Grid("{@draft.grid[..slot]}{mark}{@draft.grid[slot + 1..]}")
   }
 
+  fn save() {
+    if saved.keep_program(@draft) {
+      controls.reveal_chosen()
+      close()
+    } else {
+      @was_refused = true
+    }
+  }
+
   fn hear() {
     performance.perform(show.preview(Plan { ..saved.next_plan, pattern: @draft.pattern() }))
   }
@@ -50,10 +60,7 @@ view Editor(first: Draft) {
     aria-labelledby="pegging-title"
     on.close={if @is_playing { performance.stop() } else { close() }}
   >
-    <form
-      on.submit={if saved.keep_program(@draft) { close() } else { @was_refused = true }}
-      on.keydown={stage.drum_on_key(event)}
-    >
+    <form on.submit={save()} on.keydown={stage.drum_on_key(event)}>
       <h2 id="pegging-title">
         if first.id is none { "Peg out a rhythm" } else { "Change {first.name}" }
       </h2>
