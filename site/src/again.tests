@@ -1,9 +1,9 @@
 // Playing a round from the log again.
-import test_tabs { BrowserTab, css, open_tab, wait }
-import ./helpers { FakeSpeaker, cue, first_plan, play, play_out }
+import test_tabs { BrowserTab, css, open_blank_tab, open_tab, wait }
+import ./helpers { FakeSpeaker, cue, first_plan, is_in_view, logged_rhythms, play, play_out }
 import ./music/speaker { Speaker }
 import ./rules/plan { Plan }
-import ./rules/player { Player }
+import ./rules/player { Player, own, son_clave }
 
 with test_tabs, Speaker = FakeSpeaker {}
 
@@ -114,4 +114,142 @@ test "the oldest row of a full log is still there after it's played again" {
   // It's only spared from its own round.
   play(tab, exact, plan: Plan { ..first_plan, soak_bars: 3 })
   expect tab.texts(numbers)[..3] == ["3", "4", "5"]
+}
+
+fn add_clave(tab: BrowserTab, name: Str) {
+  tab.click("Peg out a rhythm")
+  tab.type("Name", name)
+  for place in ["Beat 1", "The a of 1", "The & of 2", "The & of 3", "Beat 4"] { tab.click(place) }
+
+  tab.click("Save")
+}
+
+fn last_cells(tab: BrowserTab) -> List<Text> { tab.texts(css("#history tbody td:last-child")) }
+
+test "a renamed program is played under its new name, and a deleted one never again" {
+  set_time_limit(120s)
+  plan = Plan { pattern: own(son_clave), tempo: 90, soak_bars: 2 }
+  tab = open_tab("/")
+  add_clave(tab, "Son clave")
+  tab.type("Spin speed", "90")
+  play(tab, exact, plan: plan)
+  tab.click("Change Son clave")
+  tab.type("Name", "Clave")
+  tab.click("Save")
+  tab.click("Cottons: Straight pulse")
+  tab.type("Spin speed", "100")
+  tab.click("Hear the part")
+
+  hushes = Speaker.hush.calls.size
+  tab.click(again(1))
+  expect Speaker.hush.calls.size > hushes and cue(tab) == "Four beeps, and you're in."
+  expect tab.is_checked("Clave: Your own") and tab.texts(css("#tempo")) == ["90 BPM"]
+  expect soaks(tab) == ["Soak 2 bars", "3 bars"]
+  finish(tab, exact, plan)
+  expect verdict(tab) == ["A steady spin!", "The soak stays at 3 bars."]
+  expect rows(tab) == [
+    "2 Clave 90 2 bars dead on straight 0 ms Steady Again",
+    "1 Son clave 90 2 bars dead on straight 0 ms Steady Again",
+  ]
+  expect logged_rhythms(tab) == [son_clave, son_clave]
+
+  deleted = List.filled(2, Text("This program has been deleted."))
+  tab.click("Delete Clave")
+  tab.click("Delete")
+  expect last_cells(tab) == deleted and tab.count(css("#history tbody button")) == 0
+  add_clave(tab, "Clave")
+  expect tab.is_checked("Clave: Your own")
+  expect last_cells(tab) == deleted and tab.count(css("#history tbody button")) == 0
+}
+
+test "a row waits while its program has other socks, and earns a soak once they're back" {
+  set_time_limit(120s)
+  plan = Plan { ..first_plan, pattern: own(son_clave) }
+  tab = open_tab("/")
+  add_clave(tab, "Clave")
+  play(tab, exact, plan: plan)
+  for shown in ["This program's socks have changed.", "Again"] {
+    tab.click("Change Clave")
+    tab.click("The a of 4")
+    tab.click("Save")
+    expect last_cells(tab) == [shown]
+  }
+
+  tab.click(again(1))
+  finish(tab, exact, plan)
+  expect verdict(tab) == ["A steady spin!", "The soak grows to 3 bars."]
+}
+
+test "on a phone, a touch plays a row that was saved before there were buttons" {
+  set_time_limit(120s)
+  plan = Plan { pattern: :tresillo, tempo: 120, soak_bars: 4 }
+  tab = open_blank_tab()
+  tab.add_touch_screen()
+  tab.resize(390, 800)
+  tab.store(:local, "ladder", `{"rungs":[["tresillo",3]]}`)
+  tab.store(
+    :local,
+    "log",
+    `[{"number":7,"pattern":"tresillo","tempo":120,"soak_bars":4,"landing":-30,"lilt":0,"wobble":9,"was_steady":true}]`,
+  )
+  tab.visit("/")
+  tab.set_frame_rate(4)
+  tab.hover(again(7))
+  expect not is_in_view(tab, "Tap pad") and not tab.overflows_horizontally(css("html"))
+
+  tab.tap(again(7))
+  expect is_in_view(tab, "Tap pad") and is_in_view(tab, css(".cycle"))
+  expect_silence(10_000, 18_000)
+  finish(tab, exact, plan)
+  expect tab.texts(css("#history tbody td:nth-child(-n + 4)"))[..4]
+    == ["8", "Mixed colors", "120", "4 bars"]
+  expect verdict(tab) == ["A steady spin!", "The soak stays at 6 bars."]
+  expect soaks(tab) == ["Soak 6 bars", "6 bars"]
+  expect not tab.overflows_horizontally(css("html"))
+    and not tab.overflows_horizontally(css("#history table"))
+}
+
+test "a soak that's longer than the program's is played once, and earns nothing back" {
+  set_time_limit(120s)
+  plan = Plan { ..first_plan, soak_bars: 4 }
+  tab = open_tab("/")
+  tab.store(:local, "ladder", `{"rungs":[["pulse",2]]}`)
+  play(tab, Player { ..exact, slope: -8 }, plan: plan)
+  tab.click("Shorten it")
+  tab.click(again(1))
+  expect soaks(tab) == ["Soak 4 bars", "3 bars"]
+  finish(tab, exact, plan)
+  expect verdict(tab) == ["A steady spin!", "The soak stays at 3 bars."]
+  tab.click("Start the wash")
+  expect soaks(tab) == ["Soak 3 bars", "3 bars"]
+}
+
+test "a double click stops a replay, and starts one round" {
+  set_time_limit(120s)
+  tab = open_tab("/")
+  tab.store(:local, "log", "[{old_entry(1)}]")
+  tab.type("Spin speed", "130")
+  play(tab, exact, plan: Plan { ..first_plan, tempo: 130 })
+  tab.click("Hear the band in your head")
+  tab.double_click(again(1))
+  expect Speaker.play.calls.size == 3 and cue(tab) == "Four beeps, and you're in."
+  expect tab.is_disabled(again(2)) and tab.texts(css("#tempo")) == ["100 BPM"]
+}
+
+test "a shorter round neither undoes nor takes credit for a soak that another tab earns meanwhile" {
+  set_time_limit(120s)
+  three_bars = Plan { ..first_plan, soak_bars: 3 }
+  (tab, other) = (open_tab("/"), open_tab("/"))
+  other.set_frame_rate(4)
+  play(tab, exact)
+  other.click("Start the wash")
+  tab.click(again(1))
+  play_out(three_bars, exact.taps(three_bars), () => {
+    other.press("space")
+    tab.press("space")
+  })
+
+  expect verdict(other) == ["A steady spin!", "The soak grows to 4 bars."]
+  expect verdict(tab) == ["A steady spin!", "The soak is now 4 bars."]
+  expect tab.texts(css("#history tbody td:nth-child(4)")) == ["3 bars", "2 bars", "2 bars"]
 }
