@@ -35,6 +35,9 @@ pub fn Ladder.record(edit self, round: Report) {
   // A round never shortens a silence, or lengthens one by more than a step.
   claim every pattern: Pattern { 0 <= @rung(pattern) - old @rung(pattern) <= 1 }
 
+  // Going back to a shorter silence, or on to a longer one, leaves everything that was earned.
+  claim if round.plan.soak_bars != old @bars(round.plan.pattern) { identical(self, old self) }
+
   if round.counts() { @climb(round.plan, Marks(round)) }
 }
 

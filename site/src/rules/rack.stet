@@ -175,6 +175,9 @@ pub fn Rack.record(edit self, round: Report) {
           and round.plan.soak_bars < longest_soak)
   }
 
+  // No round costs a program its soak, whatever length it was played at.
+  claim every id, before in old @programs { @bars(id) is some(bars) and bars >= before.bars() }
+
   :own(played) = round.plan.pattern else return
   if not round.counts() or not Marks(round).is_steady() { return }
   edit program = @programs.get(played.id) else return
