@@ -242,7 +242,7 @@ test "someone who gives up is told so, and not where they'd have landed" {
 
   tab.reload()
   expect tab.texts(css("#history tbody tr"))
-    == ["1 Cottons 100 16 bars stopped early straight 0 ms Not steady"]
+    == ["1 Cottons 100 16 bars stopped early straight 0 ms Not steady Again"]
 }
 
 test "leaving out just the last bar isn't steady, though it's within every limit" {
