@@ -209,19 +209,44 @@ test "on a phone, a touch plays a row that was saved before there were buttons" 
     and not tab.overflows_horizontally(css("#history table"))
 }
 
-test "a soak that's longer than the program's is played once, and earns nothing back" {
+const unearned = "This soak has to be earned again."
+
+test "a row whose soak is longer than its program's waits until that's earned again" {
   set_time_limit(120s)
-  plan = Plan { ..first_plan, soak_bars: 4 }
   tab = open_tab("/")
-  tab.store(:local, "ladder", `{"rungs":[["pulse",2]]}`)
-  play(tab, Player { ..exact, slope: -8 }, plan: plan)
+  play(tab, exact)
+  play(tab, exact, plan: Plan { ..first_plan, soak_bars: 3 })
   tab.click("Shorten it")
-  tab.click(again(1))
-  expect soaks(tab) == ["Soak 4 bars", "3 bars"]
-  finish(tab, exact, plan)
-  expect verdict(tab) == ["A steady spin!", "The soak stays at 3 bars."]
-  tab.click("Start the wash")
-  expect soaks(tab) == ["Soak 3 bars", "3 bars"]
+  expect last_cells(tab) == ["Again", "Again"]
+  tab.click("Shorten it")
+  expect last_cells(tab) == [unearned, "Again"]
+  tab.reload()
+  expect last_cells(tab) == [unearned, "Again"] and tab.count(css("#history tbody button")) == 1
+
+  play(tab, exact)
+  expect verdict(tab) == ["A steady spin!", "The soak grows to 3 bars."]
+  tab.click(again(2))
+  expect_silence(12_000, 19_200)
+  tab.press("escape")
+
+  open_tab("/").click("Shorten it")
+  expect last_cells(tab) == ["Again", unearned, "Again"]
+}
+
+test "a longer row also waits when its program's socks are changed and changed back" {
+  set_time_limit(120s)
+  plan = Plan { ..first_plan, pattern: own(son_clave) }
+  tab = open_tab("/")
+  add_clave(tab, "Son clave")
+  play(tab, exact, plan: plan)
+  play(tab, exact, plan: Plan { ..plan, soak_bars: 3 })
+  for _ in 0..2 {
+    tab.click("Change Son clave")
+    tab.click("The a of 4")
+    tab.click("Save")
+  }
+
+  expect soaks(tab) == ["Soak 2 bars", "2 bars"] and last_cells(tab) == [unearned, "Again"]
 }
 
 test "a double click stops a replay, and starts one round" {
