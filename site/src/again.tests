@@ -2,6 +2,7 @@
 import test_tabs { BrowserTab, css, open_blank_tab, open_tab, wait }
 import ./helpers { FakeSpeaker, cue, first_plan, is_in_view, logged_rhythms, play, play_out }
 import ./music/speaker { Speaker }
+import ./rules/ladder { soak_lengths }
 import ./rules/plan { Plan }
 import ./rules/player { Player, own, son_clave }
 
@@ -93,10 +94,10 @@ test "a shorter soak is played once and costs nothing, and the program's own sti
   expect soaks(tab) == ["Soak 3 bars", "3 bars"]
 }
 
-// Cottons at 100 BPM and 2 bars, as the page saved it before it had these buttons.
-fn old_entry(number: Int) -> Text {
-  `{"pattern":"pulse","tempo":100,"soak_bars":2,"landing":-30,"lilt":0,"wobble":9,"was_steady":true,`
-    + "\"number\":{number}\}"
+// Cottons at 100 BPM, as the page saved it before it had these buttons.
+fn old_entry(number: Int, soak_bars: Int = 2) -> Text {
+  `{"pattern":"pulse","tempo":100,"landing":-30,"lilt":0,"wobble":9,"was_steady":true,`
+    + "\"soak_bars\":{soak_bars},\"number\":{number}\}"
 }
 
 test "the oldest row of a full log is still there after it's played again" {
@@ -247,6 +248,26 @@ test "a longer row also waits when its program's socks are changed and changed b
   }
 
   expect soaks(tab) == ["Soak 2 bars", "2 bars"] and last_cells(tab) == [unearned, "Again"]
+}
+
+// The claim in performance.stet is tried on each round that this starts.
+test "whatever a program's soak, just the rows of that length or less can be played" {
+  set_time_limit(120s)
+  tab = open_tab("/")
+  tab.set_frame_rate(4)
+  log = soak_lengths.map(bars => old_entry(bars, soak_bars: bars))
+  tab.store(:local, "log", "[{log.reversed().join(",")}]")
+  tab.store(:local, "ladder", `{"rungs":[["pulse",6],["eighths",6]]}`)
+  for earned in soak_lengths.reversed() {
+    for bars in soak_lengths.filter(bars => tab.is_visible(again(bars))) {
+      tab.click(again(bars))
+      tab.press("escape")
+    }
+
+    expect last_cells(tab).reversed()
+      == soak_lengths.map(bars => Text(if bars <= earned { "Again" } else { unearned }))
+    if earned > 2 { tab.click("Shorten it") }
+  }
 }
 
 test "a double click stops a replay, and starts one round" {

@@ -30,6 +30,11 @@ pub var known_delay: Int? = none
 // The program's own soak as the latest round began. A round from the log may have had another.
 pub var own_soak = 0
 
+// However a round is started, its silence has been earned.
+tested claim if @current is some(playing) and playing.kind == :round {
+  playing.plan.soak_bars <= @own_soak
+}
+
 // `repeated` is the log's entry, if this is a round that's being played again.
 pub action perform(next: Show, repeated: Entry? = none) {
   restart if running
