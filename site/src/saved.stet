@@ -23,6 +23,7 @@ live device_slot = storage.slot("device", Device {})
 
 pub live log = @log_slot.value
 pub live programs = @rack_slot.value
+pub live soaks = @ladder_slot.value
 
 pub live settings = Settings {
   ..@settings_slot.value,
@@ -46,7 +47,7 @@ fn latest(chosen: Pattern) -> Pattern {
 pub fn soak_bars(part: Pattern) -> SoakBars {
   match part {
     :own(own) => @programs.bars(own.id) else soak_lengths[0]
-    else => @ladder_slot.value.bars(part)
+    else => @soaks.bars(part)
   }
 }
 

@@ -1,5 +1,6 @@
 // The figures that are kept from past rounds.
 import json { Json }
+import ./ladder { Ladder }
 import ./pattern { Pattern }
 import ./plan { Plan, SoakBars, Tempo }
 import ./rack { Rack }
@@ -24,16 +25,18 @@ pub data Entry {
 pub Entry is Json
 
 // The round that would repeat an entry, or why there can't be one.
-pub type Repeat = ready(Plan) | deleted | other_socks
+pub type Repeat = ready(Plan) | deleted | other_socks | unearned
 
 // A program is known by its id, and is played as it stands today, under any new name.
-pub fn Entry.repeat(self, programs: Rack) -> Repeat {
+pub fn Entry.repeat(self, programs: Rack, soaks: Ladder) -> Repeat {
   claim match @pattern {
     :own(logged) => match programs.find(logged.id) {
       none => result == :deleted
       some(today) if today.grid != logged.grid => result == :other_socks
+      some(_) if programs.bars(logged.id) is some(bars) and bars < @soak_bars => result == :unearned
       some(today) => result is :ready(plan) and plan.pattern == :own(today)
     }
+    _ if soaks.bars(@pattern) < @soak_bars => result == :unearned
     else => result is :ready(plan) and plan.pattern == @pattern
   }
 
@@ -42,11 +45,24 @@ pub fn Entry.repeat(self, programs: Rack) -> Repeat {
     plan.pattern.grid() == @pattern.grid() and plan.tempo == @tempo and plan.soak_bars == @soak_bars
   }
 
-  played = Plan { pattern: @pattern, tempo: @tempo, soak_bars: @soak_bars }
-  :own(logged) = @pattern else return :ready(played)
-  today = programs.find(logged.id) else return :deleted
+  // Nor a silence that they haven't earned.
+  claim if result is :ready(plan) {
+    match plan.pattern {
+      :own(own) => programs.bars(own.id) is some(bars) and plan.soak_bars <= bars
+      else => plan.soak_bars <= soaks.bars(plan.pattern)
+    }
+  }
+
+  :own(logged) = @pattern else return @repeat_on(@pattern, soaks.bars(@pattern))
+  (some(today), some(bars)) =
+    (programs.find(logged.id), programs.bars(logged.id)) else return :deleted
   if today.grid != logged.grid { return :other_socks }
-  :ready(Plan { ..played, pattern: :own(today) })
+  @repeat_on(:own(today), bars)
+}
+
+fn Entry.repeat_on(self, pattern: Pattern, earned: SoakBars) -> Repeat {
+  if @soak_bars > earned { return :unearned }
+  :ready(Plan { pattern, tempo: @tempo, soak_bars: @soak_bars })
 }
 
 // The newest entry comes first. If the round repeats an entry, a full log drops another instead.

@@ -25,20 +25,20 @@ test "a full log keeps the entry that's played again, and drops the oldest of th
 test "an entry follows its program through a new name, other socks and back, until it's deleted" {
   var programs = Rack(), entries = List<Entry>()
   draft = Draft { id: 1, name: "Son clave", grid: pattern.Grid(son_clave) }
-  plan = Plan { pattern: :own(programs.save(draft)), tempo: 90, soak_bars: 3 }
+  plan = Plan { pattern: :own(programs.save(draft)), tempo: 90, soak_bars: 2 }
   add(edit entries, Player {}.report(plan))
-  expect entries[0].repeat(programs) == :ready(plan)
+  expect entries[0].repeat(programs, Ladder()) == :ready(plan)
 
   renamed = programs.save(Draft { ..draft, name: "Clave" })
-  expect entries[0].repeat(programs) == :ready(Plan { ..plan, pattern: :own(renamed) })
+  expect entries[0].repeat(programs, Ladder()) == :ready(Plan { ..plan, pattern: :own(renamed) })
 
   _ = programs.save(Draft { ..draft, grid: "x..x...x..x.x..." })
-  expect entries[0].repeat(programs) == :other_socks
+  expect entries[0].repeat(programs, Ladder()) == :other_socks
 
   restored = programs.save(draft)
-  expect entries[0].repeat(programs) == :ready(Plan { ..plan, pattern: :own(restored) })
+  expect entries[0].repeat(programs, Ladder()) == :ready(Plan { ..plan, pattern: :own(restored) })
 
   programs.delete(1)
   _ = programs.save(draft)
-  expect entries[0].repeat(programs) == :deleted
+  expect entries[0].repeat(programs, Ladder()) == :deleted
 }

@@ -88,7 +88,7 @@ pub view History(entries: List<Entry>) {
 }
 
 view Again(entry: Entry) {
-  match entry.repeat(saved.programs) {
+  match entry.repeat(saved.programs, saved.soaks) {
     :ready(plan) => <button
       aria-label="Again, round {entry.number}"
       disabled={performance.is_in_round}
@@ -98,6 +98,7 @@ view Again(entry: Entry) {
     </button>
     :deleted => <small class="why-not">"This program has been deleted."</small>
     :other_socks => <small class="why-not">"This program's socks have changed."</small>
+    :unearned => <small class="why-not">"This soak has to be earned again."</small>
   }
 }
 
