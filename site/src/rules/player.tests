@@ -40,6 +40,17 @@ pub fn report_of(plan: Plan, taps: [Int]) -> Report {
 
 pub fn Player.report(self, plan: Plan) -> Report { report_of(plan, @taps(plan)) }
 
+// The taps of someone with 50 ms of delay, who stops when the band returns. Each is `error(slot)`
+// late, where slots count from the start of the soak, so the wash's are negative.
+pub fn taps_by(plan: Plan, error: fn(Int) -> Int) -> List<Int> {
+  times = plan.strokes(:wash, :spin).map(slot => plan.time_of(slot) + error(slot - 80))
+  times.filter(time => time < plan.start_of(:spin)).map(time => time + 50).sorted()
+}
+
+pub fn report_by(plan: Plan, error: fn(Int) -> Int) -> Report {
+  report_of(plan, taps_by(plan, error))
+}
+
 // For drawing one of the five programs.
 pub type Preset = Pattern where it is not :own(_)
 pub type PresetPlan = Plan where it.pattern is not :own(_)

@@ -1,5 +1,5 @@
-import ./plan { Plan }
-import ./player { Player, PresetPlan, report_of }
+import ./plan { Plan, SoakBars }
+import ./player { Player, PresetPlan, report_by, report_of }
 import ./report
 
 const pulse = Plan { pattern: :pulse, tempo: 100, soak_bars: 2 }
@@ -54,4 +54,38 @@ test "whoever stops before the last bar isn't steady, and has drifted only as fa
   last = round.timing.splits[round.timing.splits.size - 1]
   expect Marks(round).drift == (slope * (last.slot - 80)).abs()
   expect not Marks(round).is_steady()
+}
+
+// The marks for Cottons, if each of these slots of the soak is so many milliseconds late.
+fn marks_with(soak_bars: SoakBars, errors: [(Int, Int)]) -> Marks {
+  Marks(
+    report_by(Plan { ..pulse, soak_bars }, slot => errors.first_where(it => it.0 == slot)?.1 else 0)
+  )
+}
+
+test "a fumble doesn't hide a rush at the end" {
+  expect marks_with(8, [(16, 100), (120, -96), (124, -192)]).drift == 192
+  expect marks_with(8, [(120, -96), (124, -192)]).drift == 194
+  expect marks_with(8, [(16, 100)]).is_steady()
+}
+
+test "a tap that's over a sixteenth out is wobble, unless it's the last or one of two in a row" {
+  side = each(-1, 1)
+  expect marks_with(8, [(124, side * 160)]).drift == 160
+  expect marks_with(8, [(124, side * 151)]).drift == 151
+  expect marks_with(8, [(124, side * 150)]).is_steady()
+  expect marks_with(8, [(124, side * 140)]).is_steady()
+  expect marks_with(8, [(60, side * 160)]).is_steady()
+  expect marks_with(16, [(60, side * 160), (64, side * 160)]).drift == 160
+  expect marks_with(16, [(60, side * 160), (64, side * 150)]).is_steady()
+  expect marks_with(16, [(60, side * 160), (68, side * 160)]).is_steady()
+  expect marks_with(16, [(60, side * 155), (64, side * -155)]).stayed_close()
+}
+
+test "a last tap that's only that far out by its lilt is steady" {
+  expect Marks(report_by(Plan { ..pulse, soak_bars: 4 }, slot => if slot % 16 == 12 {
+    170
+  } else {
+    0
+  })).is_steady()
 }

@@ -3,7 +3,7 @@ import ../helpers { FakeSpeaker, first_plan, play, play_with }
 import ../music/speaker { Speaker }
 import ../rules/ladder { soak_lengths }
 import ../rules/plan { Plan, SoakBars }
-import ../rules/player { Player }
+import ../rules/player { Player, taps_by }
 
 with test_tabs, Speaker = FakeSpeaker {}
 
@@ -276,4 +276,29 @@ test "a late 2 and 4 in Quick wash is lilt, and isn't swing" {
     "Wobbled by 0 ms within the limit of 30 ms",
   ]
   expect tab.has_text(css("#delay"), "arrived 50 ms late.")
+}
+
+// Plays one of the five programs at the soak that the plan has, with taps as `taps_by` gives them.
+fn play_by(plan: Plan, error: fn(Int) -> Int) -> BrowserTab {
+  tab = open_tab("/")
+  rung = soak_lengths.find(plan.soak_bars) else panic("a soak has one of those lengths")
+  rungs = ["pulse", "eighths", "offbeats", "tresillo", "telecoteco"].map(it => "[\"{it}\",{rung}]")
+  tab.store(:local, "ladder", "\{\"rungs\":[{rungs.join(",")}]\}")
+  tab.click("{plan.pattern.title()}: {plan.pattern.hint()}")
+  play_with(tab, plan, taps_by(plan, error), () => tab.press("space"))
+  tab
+}
+
+test "a rush at the end is over the limit, though a fumble has smoothed it out of the curve" {
+  set_time_limit(120s)
+  tab = play_by(Plan { ..first_plan, soak_bars: 8 }, slot => match slot {
+    16 => 100
+    120 => -96
+    124 => -192
+    else => 0
+  })
+
+  expect tab.texts(css("#results h2, #consequence"))
+    == ["Not steady yet", "The soak stays at 8 bars."]
+  expect tab.texts(css(".checks .failed")) == ["Drifted up to 192 ms over the limit of 150 ms"]
 }
