@@ -74,6 +74,25 @@ pub proof fn steady_round_was_finished(plan: Plan, taps: [Int], known_delay: Int
   }
 }
 
+// Whatever curve is drawn through the taps, the drift is only within its limit if the last one is
+// within a sixteenth of its stroke, and no two in a row are further than that on the same side.
+pub proof fn close_round_was_tapped_close(round: Report) {
+  spec sixteenth = round.plan.due(1)
+  spec last = round.timing.splits.size - 1
+  claim if Marks(round) returns marks and marks.stayed_close() {
+    (last < 0 or lateness(round, last).abs() <= sixteenth) and every i in 0..last {
+      not (lateness(round, i) > sixteenth and lateness(round, i + 1) > sixteenth)
+        and not (lateness(round, i) < -sixteenth and lateness(round, i + 1) < -sixteenth)
+    }
+  }
+}
+
+// How late the silence's matched tap number `i` was, with the delay and the lilt taken out.
+spec fn lateness(round: Report, i: Int) -> Int {
+  alone = round.hits.filter(hit => round.plan.is_in_soak(hit.slot))
+  alone[i].error - whole_ms(round.timing.splits[i].lilt)
+}
+
 spec fn silent_strokes(plan: Plan) -> [Int] {
   range_list(80, 80 + 16 * plan.soak_bars)
     .filter(slot => plan.pattern.grid()[slot.floor_mod(16)] == 'x')
