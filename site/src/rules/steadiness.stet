@@ -29,13 +29,49 @@ pub fn Marks.new(report: Report) -> Marks {
   claim if result.was_even() { report.timing.wobble <= 31.0 }
 
   Marks {
-    drift: whole_ms(report.furthest()),
+    drift: judged_drift(report),
     drift_limit: report.plan.time_of(1),
     wobble: whole_ms(report.timing.wobble),
     slips: report.missed.size + report.strays.size,
     strokes: report.strokes_due(),
     has_stopped_early: report.has_stopped_early,
   }
+}
+
+// The curve can smooth away a rush that looks like a fumble, so the taps can overrule it.
+fn judged_drift(report: Report) -> Int {
+  claim result >= whole_ms(report.furthest())
+
+  (drawn, tapped) = (whole_ms(report.furthest()), furthest_tapped(report))
+  if drawn <= report.plan.time_of(1) < tapped { tapped } else { drawn }
+}
+
+// How far out the last tap was, or any two in a row on the same side, with the lilt taken out.
+fn furthest_tapped(report: Report) -> Int {
+  spec count = report.timing.splits.size
+  claim count == 0 or lateness(report, count - 1).abs() <= result
+  claim every i in 1..count {
+    both_out(lateness(report, i - 1), lateness(report, i)) <= result
+  }
+
+  var furthest = 0, previous = 0
+  for tap, hit in report.hits.filter(hit => report.plan.is_in_soak(hit.slot)) {
+    invariant previous == if tap == 0 { 0 } else { lateness(report, tap - 1) }
+    invariant every i in 1..tap {
+      both_out(lateness(report, i - 1), lateness(report, i)) <= furthest
+    }
+
+    late = hit.error - whole_ms(report.timing.splits[tap].lilt)
+    furthest = max(furthest, both_out(previous, late))
+    previous = late
+  }
+
+  max(furthest, previous.abs())
+}
+
+// How far two taps are both out, if they're on the same side.
+fn both_out(a: Int, b: Int) -> Int {
+  if a > 0 and b > 0 { min(a, b) } else if a < 0 and b < 0 { min(-a, -b) } else { 0 }
 }
 
 pub fn Marks.slip_limit(self) -> Int { @strokes / strokes_per_slip }
