@@ -1,7 +1,7 @@
 import random
 import ./pattern { Pattern, presets }
 import ./plan { Plan }
-import ./player { Preset }
+import ./player { Preset, report_by }
 import ./tally { Hit }
 
 // The timing of an eight-bar silence. `error` is given the slots since the silence began.
@@ -104,4 +104,20 @@ test "one fumble is wobble, and doesn't carry the pulse with it" {
     timing = timing_of(plan.pattern, slot => if slot + 80 == fumbled { 100 } else { 0 })
     expect timing.splits.all(part => part.drift.abs() < 60.0)
   }
+}
+
+test "slowing down in the last bar neither makes a lilt nor adds to one" {
+  lean = each(0, 30)
+  round = report_by(
+    Plan { pattern: :telecoteco, tempo: 100, soak_bars: 4 },
+    slot => 15 * max(0, slot - 48) + (if slot.floor_mod(4) == 1 { lean } else { 0 }),
+  )
+  expect round.timing.trend == :dragging
+  expect leans(round.timing) == [(9, 30.0)].filter(_ => lean > 0)
+}
+
+test "nor does slowing down halfway through the longest soak" {
+  plan = Plan { pattern: each(:telecoteco, :tresillo), tempo: 100, soak_bars: 16 }
+  round = report_by(plan, slot => 15 * max(0, slot - 128))
+  expect round.timing.trend == :dragging and round.timing.lilts == []
 }

@@ -302,3 +302,13 @@ test "a rush at the end is over the limit, though a fumble has smoothed it out o
     == ["Not steady yet", "The soak stays at 8 bars."]
   expect tab.texts(css(".checks .failed")) == ["Drifted up to 192 ms over the limit of 150 ms"]
 }
+
+test "slowing down is dragging, and isn't laid back" {
+  set_time_limit(120s)
+  tab = play_by(
+    Plan { pattern: :telecoteco, tempo: 100, soak_bars: 4 },
+    slot => 15 * max(0, slot - 48),
+  )
+  expect tab.texts(css(".word")) == ["Dragging", "Straight", "Smooth"]
+  expect tab.texts(css("#history tbody td:nth-child(6)")) == ["straight"]
+}
