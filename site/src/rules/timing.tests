@@ -1,7 +1,7 @@
 import random
 import ./pattern { Pattern, presets }
 import ./plan { Plan }
-import ./player { Preset, report_by }
+import ./player { OwnPlan, Preset, own, report_by }
 import ./tally { Hit }
 
 // The timing of an eight-bar silence. `error` is given the slots since the silence began.
@@ -120,4 +120,91 @@ test "nor does slowing down halfway through the longest soak" {
   plan = Plan { pattern: each(:telecoteco, :tresillo), tempo: 100, soak_bars: 16 }
   round = report_by(plan, slot => 15 * max(0, slot - 128))
   expect round.timing.trend == :dragging and round.timing.lilts == []
+}
+
+// What the pulse does from some slot on: it takes up a new tempo, keeps on changing it, or jumps.
+type Change = sudden | gradual | slip
+type Percent = Int where -20 <= it <= 20
+type Lean = Int where 15 <= it.abs() <= 60
+
+// Whether the stroke at `leaning`, and those a multiple of `period` from it, have the same lilt
+// with the change as without it.
+fn keeps_lilt(
+  plan: Plan,
+  change: Change,
+  percent: Int,
+  from: Int,
+  leaning: Int,
+  period: Int,
+  lean: Int,
+) -> Bool {
+  steady = plan.strokes(:soak, :spin)
+    .map(slot => Hit { slot, error: if slot % period == leaning % period { lean } else { 0 } })
+  changed = steady.map(hit => {
+    (since, left) = (max(0, hit.slot - 80 - from), 16 * plan.soak_bars - from)
+    slots = match change {
+      :sudden => F64(since)
+      :gradual => F64(since * since) / F64(2 * left)
+      :slip => if since > 0 { 15.0 } else { 0.0 }
+    }
+
+    Hit { ..hit, error: hit.error + (slots * F64(plan.time_of(percent)) / 100.0).to_int_clamped() }
+  })
+
+  (some(before), some(after)) = (separate(plan, steady), separate(plan, changed)) else return false
+  List
+    .filled_by(16, slot => lean_at(after.lilts, slot) - lean_at(before.lilts, slot))
+    .all(difference => difference.abs() <= 5.0)
+}
+
+test "in any rhythm, whatever the pulse does and wherever, the lilt is as it would have been" (
+  drawn: OwnPlan,
+  change: Change,
+  percent: Percent,
+  moment: u8,
+  pick: u8,
+  lean: Lean?,
+) {
+  set_time_limit(120s)
+  plan = Plan { ..drawn.plan(), soak_bars: max(3, drawn.soak_bars) }
+  strokes = plan.pattern.slots(0, 16)
+  for period in [4, 8, 16].filter(period => period == 4 or plan.soak_bars >= 4) {
+    from = moment % (16 * plan.soak_bars)
+    expect keeps_lilt(
+      plan,
+      change,
+      percent,
+      from,
+      strokes[pick % strokes.size],
+      period,
+      lean else 0,
+    )
+  }
+}
+
+test "so it is in the five programs, even in the shortest soak" {
+  set_time_limit(120s)
+  plan = Plan { pattern: presets[each(0..5)], tempo: 100, soak_bars: 2 }
+  (change, percent, lean) = (each(Change.sudden, :gradual, :slip), each(-10, 10), each(0, 30))
+  leaning = plan.pattern.slots(0, 16)[1]
+  for from in 0..32 {
+    expect keeps_lilt(plan, change, percent, from, leaning, plan.pattern.cycle(), lean)
+  }
+}
+
+test "with wobble too, a change of tempo seldom passes for a lilt" {
+  set_time_limit(120s)
+  var rng = random.new(1), imagined = 0
+  for _ in 0..100 {
+    timing =
+      timing_of(:telecoteco, slot => 20 * max(0, slot - 64) + (5.0 * rng.normal()).to_int_clamped())
+    if not timing.lilts.is_empty() { imagined += 1 }
+  }
+
+  expect imagined <= 5
+}
+
+test "one fumble isn't a lean of its stroke, though that's only tapped twice" {
+  plan = Plan { pattern: own("....x....xxxxx.x"), tempo: 100, soak_bars: 2 }
+  expect report_by(plan, slot => if slot == 10 { -52 } else { 0 }).timing.lilts == []
 }
