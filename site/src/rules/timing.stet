@@ -7,6 +7,7 @@ import ./leaning { Apart }
 import ./pattern { slots_per_bar, slots_per_beat }
 import ./plan { Plan }
 import ./tally { Hit }
+import ./turns
 
 // One hit for each group of strokes goes to its lilt, and this many more are needed for tempo and
 // wobble.
@@ -82,9 +83,10 @@ pub fn separate(
 
   leans = hits.map(hit => if hit.slot >= shared_lean.from_slot { shared_lean.size } else { 0 })
   upright = List.filled_by(hits.size, i => Hit { ..hits[i], error: hits[i].error - leans[i] })
-  var parts = try fit(plan, upright, Apart {})
+  turned = turns.find(plan, upright)
+  var parts = try fit(plan, turns.undo(turned, upright), [], Apart {})
   apart = leaning.set_apart(plan, parts.splits, known_apart)
-  if apart != Apart {} { parts = try fit(plan, upright, apart) }
+  if apart != Apart {} or not turned.is_empty() { parts = try fit(plan, upright, turned, apart) }
   for i, lean in leans { parts.splits[i].lilt += F64(lean) }
 
   parts
@@ -94,20 +96,18 @@ pub spec fn are_splits_of(splits: [Split], hits: [Hit]) -> Bool {
   splits.size == hits.size and every i in 0..hits.size { splits[i].slot == hits[i].slot }
 }
 
-fn fit(plan: Plan, hits: [Hit], apart: Apart) -> Timing? {
+fn fit(plan: Plan, hits: [Hit], turned: [turns.Turn], apart: Apart) -> Timing? {
   claim if result is some(found) { are_splits_of(found.splits, hits) }
 
-  anchor = leaning.anchor_of(plan.pattern, apart)
-  groups = hits.group_by(hit => leaning.group_of(plan.pattern, apart, hit.slot))
-  if hits.size < groups.size + spare_hits or not groups.has(anchor) { return none }
+  groups = grouped(plan, hits, apart)
+  if hits.size < groups.size + spare_hits
+      or not groups.has(leaning.anchor_of(plan.pattern, apart)) {
+    return none
+  }
 
   lines = fit_lines(groups)
-  leftovers = hits.map(
-    hit => level(hit, lines.slope) - lines.height(leaning.group_of(plan.pattern, apart, hit.slot))
-  )
-  noise = unevenness(leftovers, groups.size)
-  lilts = consistent_lilts(groups, lines, anchor, noise)
-    .sorted_by(lilt => (plan.pattern.place(lilt.strokes[0]), lilt.strokes[0]))
+  noise = unevenness(off_lines(plan, hits, apart, lines), groups.size)
+  lilts = consistent_lilts(plan, hits, turned, apart)
   leans = hits.map(hit => lean_at(lilts, hit.slot))
   levels = List.filled_by(hits.size, i => (hits[i].slot, level(hits[i], lines.slope) - leans[i]))
   bends = curve.through(levels)
@@ -125,6 +125,16 @@ fn fit(plan: Plan, hits: [Hit], apart: Apart) -> Timing? {
     apart,
     wobble: bends.scatter(also_fitted: lilts.size),
   }
+}
+
+fn grouped(plan: Plan, hits: [Hit], apart: Apart) -> Map<Group, List<Hit>> {
+  hits.group_by(hit => leaning.group_of(plan.pattern, apart, hit.slot))
+}
+
+fn off_lines(plan: Plan, hits: [Hit], apart: Apart, lines: Lines) -> List<F64> {
+  hits.map(
+    hit => level(hit, lines.slope) - lines.height(leaning.group_of(plan.pattern, apart, hit.slot))
+  )
 }
 
 // A hit's error without the part that a steady tempo explains.
@@ -161,22 +171,23 @@ fn unevenness(leftovers: [F64], groups: Int) -> F64 {
   (squares / F64(2 * (leftovers.size - 1 - groups))).sqrt()
 }
 
-fn consistent_lilts(
-  groups: Map<Group, List<Hit>>,
-  lines: Lines,
-  anchor: Group,
-  wobble: F64,
-) -> List<Lilt> {
+// The lines only run straight once the pulse's turns have been undone.
+fn consistent_lilts(plan: Plan, hits: [Hit], turned: [turns.Turn], apart: Apart) -> List<Lilt> {
+  straight = turns.undo(turned, hits)
+  groups = grouped(plan, straight, apart)
+  (lines, anchor) = (fit_lines(groups), leaning.anchor_of(plan.pattern, apart))
+  wobble =
+    unevenness(off_lines(plan, straight, apart, lines), groups.size + max(0, turned.size - 1))
   anchor_hits = groups.get(anchor) else panic("the anchor was tapped")
   var lilts = List<Lilt>()
-  for group, hits in groups {
+  for group, tapped in groups {
     lean = lines.height(group) - lines.height(anchor)
-    chance = wobble * (1.0 / F64(hits.size) + 1.0 / F64(anchor_hits.size)).sqrt()
-    has_repeated = hits.size > 1 and anchor_hits.size > 1
+    chance = wobble * (1.0 / F64(tapped.size) + 1.0 / F64(anchor_hits.size)).sqrt()
+    has_repeated = tapped.size > 1 and anchor_hits.size > 1
     if has_repeated and stands_out(lean, chance) { lilts.push(Lilt { strokes: group, lean }) }
   }
 
-  lilts
+  lilts.sorted_by(lilt => (plan.pattern.place(lilt.strokes[0]), lilt.strokes[0]))
 }
 
 // Whether a lean is real, if wobble alone would give it a standard error of `chance`.

@@ -208,3 +208,9 @@ test "one fumble isn't a lean of its stroke, though that's only tapped twice" {
   plan = Plan { pattern: own("....x....xxxxx.x"), tempo: 100, soak_bars: 2 }
   expect report_by(plan, slot => if slot == 10 { -52 } else { 0 }).timing.lilts == []
 }
+
+test "a slip at a bar line isn't taken for one a bar away, with leans to make up for it" {
+  plan = Plan { pattern: own("...x.x....x.x..."), tempo: 100, soak_bars: 3 }
+  from = each(16, 32)
+  expect report_by(plan, slot => if slot >= from { 23 } else { 0 }).timing.lilts == []
+}
