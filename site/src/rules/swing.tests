@@ -1,6 +1,6 @@
 import random
 import ./plan { Plan }
-import ./player { Player, PresetPlan, report_of }
+import ./player { Player, PresetPlan, report_by, report_of }
 import ./report
 import ./steadiness { Marks }
 
@@ -65,4 +65,41 @@ test "wobble alone seldom makes the beat lean" {
   }
 
   expect leaned <= 3
+}
+
+fn is_and(slot: Int) -> Bool { slot.floor_mod(4) == 2 }
+
+test "a swing that stops, grows or starts in the soak isn't drift, and its average is lilt" {
+  (round, average, wobble) = each(
+    (report_by(eighths, slot => if is_and(slot) and slot < 32 { 100 } else { 0 }), 50.0, 37.0),
+    (
+      report_by(eighths, slot => if is_and(slot) { max(0, slot) * 100 / 64 } else { 0 }),
+      50.0,
+      21.0,
+    ),
+    (
+      report_by(Plan { ..eighths, soak_bars: 2 }, slot => if is_and(slot) and slot >= 16 {
+        100
+      } else {
+        0
+      }),
+      50.0,
+      39.0,
+    ),
+  )
+  expect round.timing.trend == :holding and round.tempo().to_fixed(1) == "100.0"
+  expect round.furthest().round() == 0.0 and round.timing.swing().is_near(average, 1.0)
+
+  // The “&”s are half of the taps, and are 50 ms from their average, or 29 ms if the swing grows.
+  expect round.timing.wobble.is_near(wobble, 1.5)
+}
+
+test "a true rush is measured through a steady swing, and through one that stops" {
+  until = each(64, 32)
+  round = report_by(
+    eighths,
+    slot => -3 * max(0, slot) + (if is_and(slot) and slot < until { 100 } else { 0 }),
+  )
+  expect round.landing()?.round() == -192.0
+    and round.timing.swing().round() == F64(until * 100 / 64)
 }

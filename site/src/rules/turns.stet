@@ -143,7 +143,8 @@ fn Fit.best_turn(self) -> Turn? {
     Option { turn, novelty, step } = @options[i]
     if novelty < 0.01 { continue }
 
-    // A jump can fit just as well a bar away, with leans to make up for it. Its step breaks the tie.
+    // A jump can fit just as well a bar away, with leans to make up for it. Its step breaks the
+    // tie.
     explained = overlap * overlap / novelty + step / 1_000_000.0
     if explained > most { (best, most) = (turn, explained) }
   }

@@ -312,3 +312,14 @@ test "slowing down is dragging, and isn't laid back" {
   expect tab.texts(css(".word")) == ["Dragging", "Straight", "Smooth"]
   expect tab.texts(css("#history tbody td:nth-child(6)")) == ["straight"]
 }
+
+test "dropping a swing halfway isn't rushing, though it's uneven" {
+  set_time_limit(120s)
+  tab = play_by(
+    Plan { pattern: :eighths, tempo: 100, soak_bars: 4 },
+    slot => if slot.floor_mod(4) == 2 and slot < 32 { 100 } else { 0 },
+  )
+  expect tab.texts(css(".word")) == ["Holding tempo", "58% swing", "Unbalanced load"]
+  expect tab.texts(css(".detail"))[0]
+    == "You played at 100.0 BPM against the band's 100, and were dead on when it came back."
+}
