@@ -51,7 +51,7 @@ fn change_at(plan: Plan, hits: [Hit], parts: Timing, place: Int) -> F64 {
 
   change = parts.lean_of_place(place) - F64(median(with_band.map(hit => hit.error)))
   at_each_place = F64(parts.splits.size * plan.pattern.shortest_gap()) / F64(slots_per_beat)
-  chance = parts.wobble * (2.0 / F64(with_band.size) + 2.0 / at_each_place).sqrt()
+  chance = parts.jitter * (2.0 / F64(with_band.size) + 2.0 / at_each_place).sqrt()
   if timing.stands_out(change, chance) { change } else { 0.0 }
 }
 

@@ -71,11 +71,11 @@ fn is_and(slot: Int) -> Bool { slot.floor_mod(4) == 2 }
 
 test "a swing that stops, grows or starts in the soak isn't drift, and its average is lilt" {
   (round, average, wobble) = each(
-    (report_by(eighths, slot => if is_and(slot) and slot < 32 { 100 } else { 0 }), 50.0, 37.0),
+    (report_by(eighths, slot => if is_and(slot) and slot < 32 { 100 } else { 0 }), 50.0, 35.4),
     (
       report_by(eighths, slot => if is_and(slot) { max(0, slot) * 100 / 64 } else { 0 }),
       50.0,
-      21.0,
+      20.4,
     ),
     (
       report_by(Plan { ..eighths, soak_bars: 2 }, slot => if is_and(slot) and slot >= 16 {
@@ -84,14 +84,14 @@ test "a swing that stops, grows or starts in the soak isn't drift, and its avera
         0
       }),
       50.0,
-      39.0,
+      35.4,
     ),
   )
   expect round.timing.trend == :holding and round.tempo().to_fixed(1) == "100.0"
   expect round.furthest().round() == 0.0 and round.timing.swing().is_near(average, 1.0)
 
   // The “&”s are half of the taps, and are 50 ms from their average, or 29 ms if the swing grows.
-  expect round.timing.wobble.is_near(wobble, 1.5)
+  expect round.timing.wobble.is_near(wobble, 0.5)
 }
 
 test "a true rush is measured through a steady swing, and through one that stops" {

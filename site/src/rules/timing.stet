@@ -6,6 +6,7 @@ import ./curve
 import ./leaning { Apart }
 import ./pattern { slots_per_bar, slots_per_beat }
 import ./plan { Plan }
+import ./sway
 import ./tally { Hit }
 import ./turns
 
@@ -42,8 +43,9 @@ pub data Lilt { strokes: Group, lean: F64 }
 
 pub type Trend = rushing | holding | dragging
 
-// `slope` is the milliseconds lost in each slot, and `wobble` is a standard deviation. The strokes
-// in `apart` weren't fitted with the others at their place.
+// `slope` is the milliseconds lost in each slot, and `wobble` is a standard deviation. `jitter` is
+// the same without a changing swing's part in it. The strokes in `apart` weren't fitted with the
+// others at their place.
 pub data Timing {
   splits: List<Split>,
   slope: F64,
@@ -51,6 +53,7 @@ pub data Timing {
   lilts: List<Lilt>,
   apart: Apart,
   wobble: F64,
+  jitter: F64,
 }
 
 pub fn Timing.strongest_lilt(self) -> Lilt? { @lilts.max_by(lilt => lilt.lean.abs()) }
@@ -82,14 +85,42 @@ pub fn separate(
   claim if result is some(found) { are_splits_of(found.splits, hits) }
 
   leans = hits.map(hit => if hit.slot >= shared_lean.from_slot { shared_lean.size } else { 0 })
-  upright = List.filled_by(hits.size, i => Hit { ..hits[i], error: hits[i].error - leans[i] })
+  upright = less(hits, leans)
   turned = turns.find(plan, upright)
   var parts = try fit(plan, turns.undo(turned, upright), [], Apart {})
   apart = leaning.set_apart(plan, parts.splits, known_apart)
-  if apart != Apart {} or not turned.is_empty() { parts = try fit(plan, upright, turned, apart) }
+  swaying = sway.find(plan, upright, turned, apart)
+  if not swaying.is_empty() {
+    sways = hits.map(hit => swaying.get(hit.slot) else 0)
+    steadied = less(upright, sways)
+    parts = try fit(plan, steadied, turns.find(plan, steadied), apart)
+    parts.add_wobble(sways)
+
+    // The taps that sway were put on the pulse, so they say nothing of how sure its tempo is.
+    guides = hits.filter(hit => not swaying.has(hit.slot))
+    parts.jitter *= (F64(hits.size) / F64(guides.size)).sqrt()
+    parts.trend = trend_of(guides, parts.slope, parts.jitter)
+  } else if apart != Apart {} or not turned.is_empty() {
+    parts = try fit(plan, upright, turned, apart)
+  }
+
   for i, lean in leans { parts.splits[i].lilt += F64(lean) }
 
   parts
+}
+
+fn Timing.add_wobble(edit self, extra: [Int]) {
+  var squares = 0.0
+  for i, size in extra {
+    squares += F64(size) * (F64(size) + 2.0 * @splits[i].wobble)
+    @splits[i].wobble += F64(size)
+  }
+
+  @wobble = (@wobble.powi(2) + squares / F64(@splits.size)).sqrt()
+}
+
+fn less(hits: [Hit], errors: [Int]) -> List<Hit> {
+  List.filled_by(hits.size, i => Hit { ..hits[i], error: hits[i].error - errors[i] })
 }
 
 pub spec fn are_splits_of(splits: [Split], hits: [Hit]) -> Bool {
@@ -111,6 +142,7 @@ fn fit(plan: Plan, hits: [Hit], turned: [turns.Turn], apart: Apart) -> Timing? {
   leans = hits.map(hit => lean_at(lilts, hit.slot))
   levels = List.filled_by(hits.size, i => (hits[i].slot, level(hits[i], lines.slope) - leans[i]))
   bends = curve.through(levels)
+  wobble = bends.scatter(also_fitted: lilts.size)
 
   Timing {
     splits: List.filled_by(hits.size, i => Split {
@@ -123,7 +155,8 @@ fn fit(plan: Plan, hits: [Hit], turned: [turns.Turn], apart: Apart) -> Timing? {
     trend: trend_of(hits, lines.slope, noise),
     lilts,
     apart,
-    wobble: bends.scatter(also_fitted: lilts.size),
+    wobble,
+    jitter: wobble,
   }
 }
 
@@ -157,13 +190,19 @@ fn fit_lines(groups: Map<Group, List<Hit>>) -> Lines {
   Lines { slope, heights }
 }
 
+// The errors of one group's hits, without the part that their own average tempo explains.
+pub fn untilted(hits: [Hit]) -> List<F64> {
+  slope = fit_lines(hits.group_by(_ => Group())).slope
+  hits.map(hit => level(hit, slope))
+}
+
 fn Lines.height(self, group: Group) -> F64 {
   @heights.get(group) else panic("every group that was tapped has a line")
 }
 
 // A first estimate of the wobble, before the drift is known. It goes by the steps between
 // neighbors, so that a tempo that bends slowly adds next to nothing.
-fn unevenness(leftovers: [F64], groups: Int) -> F64 {
+pub fn unevenness(leftovers: [F64], groups: Int) -> F64 {
   var squares = 0.0
   for i in 1..leftovers.size { squares += (leftovers[i] - leftovers[i - 1]).powi(2) }
 

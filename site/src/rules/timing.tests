@@ -125,7 +125,10 @@ test "nor does slowing down halfway through the longest soak" {
 // What the pulse does from some slot on: it takes up a new tempo, keeps on changing it, or jumps.
 type Change = sudden | gradual | slip
 type Percent = Int where -20 <= it <= 20
-type Lean = Int where 15 <= it.abs() <= 60
+
+// A fainter lean on one stroke can be missed at any tempo, so there would be nothing to compare
+// with.
+type Lean = Int where 20 <= it.abs() <= 60
 
 // Whether the stroke at `leaning`, and those a multiple of `period` from it, have the same lilt
 // with the change as without it.
