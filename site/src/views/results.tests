@@ -323,3 +323,21 @@ test "dropping a swing halfway isn't rushing, though it's uneven" {
   expect tab.texts(css(".detail"))[0]
     == "You played at 100.0 BPM against the band's 100, and were dead on when it came back."
 }
+
+test "slipping an eighth from the band isn't dead on, and earns no soak" {
+  set_time_limit(120s)
+  tab = play_by(Plan { pattern: :telecoteco, tempo: 100, soak_bars: 8 }, slot => if slot >= 96 {
+    300
+  } else {
+    0
+  })
+
+  expect tab.texts(css("#results h2, #consequence"))
+    == ["Not steady yet", "The soak stays at 8 bars."]
+  expect tab.texts(css(".checks li")) == [
+    "Drifted up to 300 ms over the limit of 150 ms",
+    "Wobbled by 0 ms within the limit of 30 ms",
+    "0 missed or stray within the limit of 8",
+  ]
+  expect tab.texts(css("#history tbody td:nth-child(5)")) == ["300 ms late"]
+}
