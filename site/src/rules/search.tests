@@ -1,6 +1,8 @@
 // Slipping from the band by a few sixteenths, and carrying on from there.
+import random
 import ./plan { Plan }
-import ./player { report_by, report_of, taps_by }
+import ./player { OwnPlan, own, report_by, report_of, taps_by }
+import ./report { Report }
 import ./steadiness { Marks }
 
 const heavy_duty = Plan { pattern: :telecoteco, tempo: 100, soak_bars: 8 }
@@ -36,4 +38,113 @@ test "a rest in a rush is still a rest" {
   taps = taps_by(heavy_duty, slot => -3 * max(0, slot))
   round = report_of(heavy_duty, taps[..54].list() + taps[72..])
   expect round.landing()?.round() == -384.0 and round.missed.size == 18 and round.strays == []
+}
+
+// The player is `size` ms late from one slot of the soak up to another. To get earlier, they cut
+// each gap by up to half. This gives each tap before the band's return, with its stroke's slot.
+fn slipping_taps(plan: Plan, size: Int, from: Int, to: Int = 999) -> List<(Int, Int)> {
+  var taps = List<(Int, Int)>(), late = 0, last = 0
+  for slot in plan.strokes(:wash, :spin) {
+    aim = if from <= slot - 80 < to { size } else { 0 }
+    late = max(aim, late - plan.time_of(slot - last) / 2)
+    taps.push((slot, plan.time_of(slot) + late))
+    last = slot
+  }
+
+  taps.filter(((_, time)) => time < plan.start_of(:spin))
+}
+
+fn heard(plan: Plan, played: [(Int, Int)]) -> Report {
+  report_of(plan, played.map(((_, time)) => time + 50))
+}
+
+// Every tap has its own stroke, and the slip is drift, and isn't anything else.
+fn expect_slip(plan: Plan, played: [(Int, Int)], size: Int, landing: Int) {
+  round = heard(plan, played)
+  expect round.hits.map(hit => (hit.slot, plan.time_of(hit.slot) + hit.error)) == played
+  expect round.missed == [] and round.strays == [] and round.timing.lilts == []
+  expect round.landing()?.is_near(F64(landing), 30.0) == true
+  expect round.furthest() > F64(size.abs() - 30)
+  if size.abs() > plan.time_of(1) { expect not Marks(round).is_steady() }
+}
+
+test "in the tresillo and the telecoteco, every slip that's kept for two bars is drift" {
+  set_time_limit(120s)
+  plan = Plan { pattern: each(:tresillo, :telecoteco), tempo: each(70, 100, 130), soak_bars: 3 }
+  size = plan.time_of(each(-6, -5, -4, -3, -2, 2, 3, 4, 5, 6)) / 2
+  for from in plan.pattern.slots(0, 17) {
+    expect_slip(plan, slipping_taps(plan, size, from), size, size)
+  }
+}
+
+test "so is one that's made good after two bars" {
+  set_time_limit(120s)
+  plan = Plan { pattern: each(:tresillo, :telecoteco), tempo: 100, soak_bars: 6 }
+  size = 150 * each(-3, -2, -1, 1, 2, 3)
+  for from in plan.pattern.slots(16, 32) {
+    expect_slip(plan, slipping_taps(plan, size, from, to: from + 32), size, 0)
+  }
+}
+
+type Sixteenths = Int where 1 <= it.abs() <= 3
+
+test "so is a slip in any uneven rhythm that has two strokes within an eighth" (
+  drawn: OwnPlan,
+  sixteenths: Sixteenths,
+  moment: u8,
+) {
+  set_time_limit(120s)
+  plan = drawn.plan()
+  if plan.pattern.is_even() or plan.pattern.shortest_gap() > 2 { return }
+  (size, from) = (plan.time_of(sixteenths), moment % (16 * plan.soak_bars - 31))
+  round = heard(plan, slipping_taps(plan, size, from))
+  expect round.landing()?.is_near(F64(size), 30.0) == true
+  if sixteenths.abs() > 1 { expect not Marks(round).is_steady() }
+}
+
+// Each error is within a third of a gap of the one before, so the proof in tidy.stet gives this.
+test "in a sparser one, a slip may be the very taps of a tidy player who pushes one stroke" {
+  plan = Plan { pattern: own("x..x..x...x..x.."), tempo: 100, soak_bars: 2 }
+  round = heard(plan, slipping_taps(plan, 450, 0))
+  expect round.missed == [80] and round.timing.splits.map(it => it.error().round()).min() == -150.0
+}
+
+test "with wobble too, a slip is seldom lost, and misses seldom pass for one" {
+  set_time_limit(120s)
+  plan = Plan { pattern: each(:tresillo, :telecoteco), tempo: 100, soak_bars: 4 }
+  var rng = random.new(1), lost = 0, imagined = 0
+  for i in 0..120 {
+    size = [-450, -300, -150, 150, 300, 450][i % 6]
+    slipped = slipping_taps(plan, size, rng.below(33))
+      .map(((slot, time)) => (slot, time + (15.0 * rng.normal()).to_int_clamped()))
+    if heard(plan, slipped).landing()?.is_near(F64(size), 50.0) != true { lost += 1 }
+
+    patchy = taps_by(plan, _ => (15.0 * rng.normal()).to_int_clamped())
+      .filter(tap => tap < 12_000 or rng.chance(0.75))
+    if report_of(plan, patchy).furthest() > 75.0 { imagined += 1 }
+  }
+
+  expect lost <= 2 and imagined <= 1
+}
+
+// Either lean leaves the tresillo nearer to itself three sixteenths away than to the band.
+test "a heavy lean isn't a slip, however long it's kept up" {
+  (place, lean) = each((0, 100), (6, -100))
+  round = report_by(
+    Plan { ..mixed_colors, soak_bars: 16 },
+    slot => if slot >= 0 and slot % 8 == place { lean } else { 0 },
+  )
+  expect round.missed == [] and round.furthest() < 101.0 and round.timing.lilts != []
+}
+
+test "nor is a delay that's short of the range, though the whole round is then misread" {
+  (plan, late) = (each(heavy_duty, mixed_colors), each(-450, -350, -250))
+  taps = plan.strokes(:wash, :done).map(slot => plan.time_of(slot) + late)
+  expect report_of(plan, taps).furthest() < 2.0
+}
+
+test "a few taps out of place are wobble, and aren't a slip" {
+  plan = Plan { pattern: :pulse, tempo: 100, soak_bars: 4 }
+  round = report_by(plan, slot => if slot is 24 | 28 { 120 } else { 0 })
+  expect round.timing.wobble > 20.0 and round.furthest() < 100.0
 }
