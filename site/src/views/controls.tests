@@ -81,7 +81,9 @@ fn open_full(width: Int) -> (BrowserTab, List<Pattern>) {
 
   tab = open_blank_tab()
   tab.resize(width, 800)
-  tab.store(:local, "programs", json.encode(rack))
+
+  // The row can only be played again if its soak has been earned.
+  tab.store(:local, "programs", json.encode(rack).replace(`"rung":0`, `"rung":6`))
   tab.store(:local, "log", "[{json.encode(entry)}]")
   tab.visit("/")
   (tab, all)
