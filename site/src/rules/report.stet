@@ -161,7 +161,7 @@ fn last_split(parts: Timing) -> Split { parts.splits.last() else panic("a timing
 // Where the player's pulse was heading after their last tap.
 fn drift_beyond(parts: Timing, slot: Int) -> F64 {
   last = last_split(parts)
-  last.drift + parts.slope * F64(slot - last.slot)
+  last.drift + parts.heading * F64(slot - last.slot)
 }
 
 // The right rhythm in the wrong place, such as offbeats on the beat, looks just like another delay.

@@ -47,6 +47,25 @@ const gaps_in_rest = 6
 // Slopes that are closer than this count as the same tempo.
 const same_slope = 0.05
 
+// A player may also slip by up to three sixteenths, and carry on from there. That takes a bar or
+// two to pay, so readings only compete with those that have as many slips, while they're not far
+// behind.
+const slips_kept = 8
+const readings_slipped = 2
+const furthest_behind = 1.0
+
+// These are in sixteenths, with room for wobble.
+const shortest_slip = 0.4
+const longest_slip = 3.5
+
+// Someone who has slipped may well slip back, and a slip may be spread over several taps.
+const first_slip_cost = 0.45
+const later_slip_cost = 0.3
+const spread_cost = 0.05
+
+// A stroke that's this much of a sixteenth out, bar after bar, isn't leaning but misplaced.
+const furthest_lean = 0.8
+
 // The round's plan, and each stroke's slot.
 pub type Layout { plan: Plan, slots: List<Int> }
 
@@ -54,11 +73,17 @@ pub fn Layout.new(plan: Plan, slots: [Int]) -> Layout { Layout { plan, slots: sl
 
 type Stroke { time: Int, place: Int, slot_in_bar: Int }
 
+// The strokes to match, some lengths in milliseconds, and the time at which the band stops. A
+// pause that's longer than `rest` may hide a change of tempo.
+type Part { strokes: List<Stroke>, gap: Int, sixteenth: Int, bar: Int, rest: Int, silence: Int }
+
 // One account of the taps so far. The player's pulse was `offset` late at `as_of`, and gets `slope`
 // later with each millisecond. They play each place late by its lean as well.
 //
 // `surprises` has the latest at each slot of the bar. `roughness` is their recent variance, in
 // gaps, from one bar to the next, so that no lean adds to it.
+//
+// They last slipped at `slipped_at`. If that was the latest tap, `slip` is how far they've gone.
 type Reading {
   matches: Matches = Matches(),
   next_stroke: Size = 0,
@@ -68,6 +93,8 @@ type Reading {
   leans: [F64; slots_per_bar] = [0.0; slots_per_bar],
   surprises: [F64; slots_per_bar] = [0.0; slots_per_bar],
   roughness: F64 = 0.0,
+  slipped_at: Int? = none,
+  slip: F64 = 0.0,
   cost: F64 = 0.0,
 }
 
@@ -78,35 +105,120 @@ pub fn likeliest(taps: [Int], stroke_times: [Int], gap: Int, layout: Layout) -> 
     slot_in_bar: layout.slots[i] % slots_per_bar,
   })
 
-  (silence, bar) = (layout.plan.start_of(:soak), layout.plan.time_of(slots_per_bar))
-  has_long_rests = layout.plan.pattern.longest_gap() > slots_per_beat
+  (plan, end) = (layout.plan, taps.last() else return Matches())
+  (silence, bar) = (plan.start_of(:soak), plan.time_of(slots_per_bar))
+  has_long_rests = plan.pattern.longest_gap() > slots_per_beat
   rest = if has_long_rests { min(bar, gaps_in_rest * gap) } else { bar }
-  var readings: List<Reading> = [Reading {}]
+  part = Part { strokes, gap, sixteenth: plan.time_of(1), bar, rest, silence }
+
+  // The readings with no slip come first, then those with one, and so on.
+  var ranks: List<List<Reading>> = [[Reading {}]]
+  is_even = plan.pattern.is_even()
   for tap, time in taps {
-    if time >= silence {
-      best = readings.first_items(readings_changed)
-      readings += best.flat_map(reading => reading.at_other_tempos(silence))
-      if time - max(readings[0].as_of, silence) > rest {
-        readings += readings[0].through_rest(time, strokes, silence, bar)
-      }
-    }
-
-    var next = List<Reading>()
-    for reading in readings {
-      next.push(Reading { ..reading, cost: reading.cost + stray_cost })
-      for stroke in reading.strokes_around(time, strokes) {
-        next.push(reading.after(Match { tap, stroke }, time, strokes[stroke], gap))
-      }
-    }
-
-    readings = cheapest(next)
+    // An even part sounds the same after a slip, and so may less than a bar of any other.
+    ranks = next_ranks(ranks, tap, time, part, may_slip: not is_even and time + bar <= end)
   }
 
-  // No later match will charge a reading for the strokes that it has just let pass.
-  end = taps.last() else return Matches()
-  readings.sort_by(reading => reading.cost + cost_of_misses(reading.strokes_passed(end, strokes)))
-  if layout.plan.soak_bars < leaning.fewest_bars { return readings[0].matches }
-  with_far_leans(readings[0].matches, taps, strokes, layout.plan.time_of(1))
+  var matches = best_at_end(ranks[0], end, strokes)
+  best = best_at_end(ranks.flatten(), end, strokes)
+  if best != matches and needs_slip(matches, best, taps, part) { matches = best }
+  if plan.soak_bars < leaning.fewest_bars { return matches }
+  with_far_leans(matches, taps, strokes, part.sixteenth)
+}
+
+fn next_ranks(
+  ranks: [List<Reading>],
+  tap: Size,
+  time: Int,
+  part: Part,
+  may_slip: Bool,
+) -> List<List<Reading>> {
+  var next = List<List<Reading>>(), slips = List<Reading>()
+  for rank, readings in ranks {
+    most = if rank == 0 { readings_kept } else { slips_kept }
+    next.push(cheapest(continued(readings, tap, time, part) + slips, most))
+    slips = readings.first_items(readings_slipped)
+      .filter(reading => may_slip and reading.has_settled(time, part))
+      .flat_map(reading => reading.slipping_to(tap, time, part, is_spread: false))
+  }
+
+  next.push(cheapest(slips, slips_kept))
+  least = next.filter_map(readings => readings.first()?.cost).min() else panic("one is always kept")
+  for edit readings in next[1..] {
+    readings.retain(reading => reading.cost < least + furthest_behind)
+  }
+
+  while next[next.size - 1].is_empty() { _ = next.pop() }
+
+  next
+}
+
+// The ways in which some readings, best first, can take one more tap without a new slip.
+fn continued(take readings: List<Reading>, tap: Size, time: Int, part: Part) -> List<Reading> {
+  if time >= part.silence and not readings.is_empty() {
+    best = readings.first_items(readings_changed).filter(reading => reading.has_settled(time, part))
+    readings += best.flat_map(reading => reading.at_other_tempos(part.silence))
+    if time - max(readings[0].as_of, part.silence) > part.rest {
+      readings += readings[0].through_rest(time, part.strokes, part.silence, part.bar)
+    }
+  }
+
+  var next = List<Reading>()
+  for reading in readings {
+    next.push(Reading { ..reading, slip: 0.0, cost: reading.cost + stray_cost })
+    for stroke in reading.strokes_around(time, part.strokes) {
+      next.push(reading.after(Match { tap, stroke }, time, part.strokes[stroke], part.gap))
+    }
+
+    if reading.slip != 0.0 {
+      next += reading.slipping_to(tap, time, part, is_spread: true)
+    }
+  }
+
+  next
+}
+
+// No later match will charge a reading for the strokes that it has just let pass.
+fn best_at_end(readings: [Reading], end: Int, strokes: [Stroke]) -> Matches {
+  costs =
+    readings.map(reading => reading.cost + cost_of_misses(reading.strokes_passed(end, strokes)))
+  readings[costs.find_min_by(cost => cost) else panic("one is always kept")].matches
+}
+
+// Misses or a heavy lean can look like a slip. So one is only believed if the `plain` matches have
+// more strays, misplace a stroke, or end further off than a slip goes. If they misplace one in the
+// wash, it's the delay or the part that's wrong.
+fn needs_slip(plain: Matches, slipped: Matches, taps: [Int], part: Part) -> Bool {
+  (some(last), some(other)) = (plain.pairs.last(), slipped.pairs.last()) else return true
+  in_wash = steps(plain, taps, part, pair => part.strokes[pair.stroke].time < part.silence)
+  if in_wash.any(stroke => stroke.size > 2 and is_misplaced(stroke, part)) { return false }
+
+  apart = part.error(last, taps) - part.error(other, taps)
+  plain.pairs.size < slipped.pairs.size
+    or F64(apart.abs()) > longest_slip * F64(part.sixteenth)
+    or steps(plain, taps, part, pair => not slipped.pairs.has(pair))
+      .any(stroke => is_misplaced(stroke, part))
+}
+
+// For each stroke of the bar, how far the error moves at each of its matches that's `wanted`. After
+// a stray, that's taken to be a sixteenth.
+fn steps(matches: Matches, taps: [Int], part: Part, wanted: fn(Match) -> Bool) -> List<List<Int>> {
+  var found = Map<Int, List<Int>>()
+  for i, pair in matches.pairs {
+    if i == 0 or not wanted(pair) { continue }
+    before = matches.pairs[i - 1]
+    step = (part.error(pair, taps) - part.error(before, taps)).abs()
+    edit moves = found.get_or_insert(part.strokes[pair.stroke].slot_in_bar, [])
+    moves.push(if pair.tap > before.tap + 1 { part.sixteenth } else { step })
+  }
+
+  found.values()
+}
+
+fn Part.error(self, pair: Match, taps: [Int]) -> Int { taps[pair.tap] - @strokes[pair.stroke].time }
+
+fn is_misplaced(moves: [Int], part: Part) -> Bool {
+  F64(moves.sum()) >= furthest_lean * F64(part.sixteenth * moves.size)
 }
 
 // A stroke that leans by most of a gap looks like a miss with a stray beside it. If they're less
@@ -183,6 +295,37 @@ fn Reading.through_rest(
   })
 }
 
+// For a bar after a slip, a reading neither slips again nor changes tempo.
+fn Reading.has_settled(self, time: Int, part: Part) -> Bool {
+  since = @slipped_at else return true
+  time >= since + part.bar
+}
+
+// The player slipped just as far as would bring one of the silence's strokes to this tap. If that
+// `is_spread`, it's more of the slip that they made at the tap before.
+fn Reading.slipping_to(self, tap: Size, time: Int, part: Part, is_spread: Bool) -> List<Reading> {
+  var found = List<Reading>()
+  (so_far, cost) = if is_spread {
+    (@slip, spread_cost)
+  } else {
+    (0.0, if @slipped_at is none { first_slip_cost } else { later_slip_cost })
+  }
+
+  for stroke in @next_stroke..part.strokes.size {
+    size = F64(time) - @expected(part.strokes[stroke])
+    sixteenths = (so_far + size) / F64(part.sixteenth)
+    if sixteenths < -longest_slip { break }
+    if part.strokes[stroke].time < part.silence or size * so_far < 0.0 { continue }
+    if not (shortest_slip <= sixteenths.abs() <= longest_slip) { continue }
+
+    moved = Reading { ..self, offset: @offset + size, slipped_at: time, cost: @cost + cost }
+    matched = moved.after(Match { tap, stroke }, time, part.strokes[stroke], part.gap)
+    found.push(Reading { ..matched, slip: so_far + size })
+  }
+
+  found
+}
+
 // How many free strokes this reading expects before `time`.
 fn Reading.strokes_passed(self, time: Int, strokes: [Stroke]) -> Int {
   strokes[@next_stroke..].partition_point(stroke => @expected(stroke) < F64(time))
@@ -218,6 +361,7 @@ fn Reading.after(self, pair: Match, time: Int, stroke: Stroke, gap: Int) -> Read
     leans,
     surprises,
     roughness: @roughness + roughness_gain * (variance - @roughness),
+    slipped_at: @slipped_at,
     cost: @cost + (surprise / F64(gap)).powi(2) + cost_of_misses(pair.stroke - @next_stroke),
   }
 }
@@ -228,11 +372,11 @@ fn Reading.is_like(self, other: Reading) -> Bool {
 }
 
 // Of the readings that are alike, only the best is kept.
-fn cheapest(take readings: List<Reading>) -> List<Reading> {
+fn cheapest(take readings: List<Reading>, most: Int) -> List<Reading> {
   readings.sort_by(reading => reading.cost)
   var kept = List<Reading>()
   for reading in take readings {
-    if kept.size == readings_kept { break }
+    if kept.size == most { break }
     if not kept.any(other => other.is_like(reading)) { kept.push(reading) }
   }
 

@@ -97,8 +97,15 @@ test "so is a slip in any uneven rhythm that has two strokes within an eighth" (
   plan = drawn.plan()
   if plan.pattern.is_even() or plan.pattern.shortest_gap() > 2 { return }
   (size, from) = (plan.time_of(sixteenths), moment % (16 * plan.soak_bars - 31))
-  round = heard(plan, slipping_taps(plan, size, from))
-  expect round.landing()?.is_near(F64(size), 30.0) == true
+  played = slipping_taps(plan, size, from)
+
+  // The band can cut a late player off with too few taps for any report.
+  if played.count(((slot, _)) => slot >= 80) < 7 { return }
+  round = heard(plan, played)
+  expect round.last_tap().error().is_near(F64(size), 1.0)
+
+  // In two bars, the tap that slipped may be one of only two that lilt is measured against.
+  if plan.soak_bars > 2 { expect round.landing()?.is_near(F64(size), 30.0) == true }
   if sixteenths.abs() > 1 { expect not Marks(round).is_steady() }
 }
 

@@ -2,10 +2,11 @@
 //
 // Drift is the slow curve that the player's pulse follows. Lilt is a lean that comes back at the
 // same place in each cycle, every two beats, or at one stroke of each bar. Wobble is what's left.
-import ./curve
+import ./curve { Curve }
 import ./leaning { Apart }
 import ./pattern { slots_per_bar, slots_per_beat }
 import ./plan { Plan }
+import ./slips
 import ./sway
 import ./tally { Hit }
 import ./turns
@@ -43,12 +44,13 @@ pub data Lilt { strokes: Group, lean: F64 }
 
 pub type Trend = rushing | holding | dragging
 
-// `slope` is the milliseconds lost in each slot, and `wobble` is a standard deviation. `jitter` is
-// the same without a changing swing's part in it. The strokes in `apart` weren't fitted with the
-// others at their place.
+// `slope` is the milliseconds lost in each slot, and `heading` is the same without any slips.
+// `wobble` is a standard deviation, and `jitter` is the same without a changing swing's part in it.
+// The strokes in `apart` weren't fitted with the others at their place.
 pub data Timing {
   splits: List<Split>,
   slope: F64,
+  heading: F64,
   trend: Trend,
   lilts: List<Lilt>,
   apart: Apart,
@@ -140,24 +142,51 @@ fn fit(plan: Plan, hits: [Hit], turned: [turns.Turn], apart: Apart) -> Timing? {
   noise = unevenness(off_lines(plan, hits, apart, lines), groups.size)
   lilts = consistent_lilts(plan, hits, turned, apart)
   leans = hits.map(hit => lean_at(lilts, hit.slot))
-  levels = List.filled_by(hits.size, i => (hits[i].slot, level(hits[i], lines.slope) - leans[i]))
-  bends = curve.through(levels)
-  wobble = bends.scatter(also_fitted: lilts.size)
+
+  var pulse = pulse_of(hits, leans, lines.slope, [])
+  jumps = slips.find(plan, turned, hits, leans)
+  if not jumps.is_empty() {
+    heading = fit_lines(grouped(plan, turns.undo(jumps, hits), apart)).slope
+    slipping = pulse_of(hits, leans, heading, jumps)
+    if slipping.wobble(lilts) < pulse.wobble(lilts) { pulse = slipping }
+  }
 
   Timing {
     splits: List.filled_by(hits.size, i => Split {
       slot: hits[i].slot,
-      drift: lines.slope * F64(hits[i].slot) + bends.heights[i],
+      drift: pulse.drift(i, hits[i].slot),
       lilt: leans[i],
-      wobble: bends.leftovers[i],
+      wobble: pulse.bends.leftovers[i],
     }),
     slope: lines.slope,
+    heading: pulse.heading,
     trend: trend_of(hits, lines.slope, noise),
     lilts,
     apart,
-    wobble,
-    jitter: wobble,
+    wobble: pulse.wobble(lilts),
+    jitter: pulse.wobble(lilts),
   }
+}
+
+// The pulse is a steady tempo with a smooth curve on top. No such curve can follow a slip, so any
+// slips are `jumps` on top of that.
+type Pulse { heading: F64, bends: Curve, jumps: List<turns.Turn> }
+
+fn pulse_of(hits: [Hit], leans: [F64], heading: F64, jumps: [turns.Turn]) -> Pulse {
+  levels = List.filled_by(hits.size, i => {
+    slot = hits[i].slot
+    (slot, level(hits[i], heading) - leans[i] - jumps.sum(jump => jump.at(slot)))
+  })
+
+  Pulse { heading, bends: curve.through(levels), jumps: jumps.list() }
+}
+
+fn Pulse.drift(self, hit: Int, slot: Int) -> F64 {
+  @heading * F64(slot) + @bends.heights[hit] + @jumps.sum(jump => jump.at(slot))
+}
+
+fn Pulse.wobble(self, lilts: [Lilt]) -> F64 {
+  @bends.scatter(also_fitted: lilts.size + @jumps.size)
 }
 
 fn grouped(plan: Plan, hits: [Hit], apart: Apart) -> Map<Group, List<Hit>> {

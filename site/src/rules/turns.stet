@@ -54,19 +54,21 @@ pub fn find(plan: Plan, hits: [Hit]) -> List<Turn> {
   start = Turn { slot: hits[0].slot, kind: :new_tempo }
   steady.add(steady.shape(start))
 
-  // A turn and a turn back may only be worth adding together.
-  var found = List<Turn>(), best = copy steady, trial = List<Turn>()
-  while trial.size < min(found.size + 2, most_turns) and steady.freedom() - trial.size > 1 {
-    trial = steady.with_one_more(trial) else break
-    better = steady.with_turns(trial)
-    evidence = F64(better.freedom()) * (best.squares() / better.squares()).ln()
-    if evidence >= least_evidence * F64(trial.size - found.size)
-        and not better.makes_up_a_lean(period) {
-      (found, best) = (trial, better)
+  var found = steady.likely_turns(period)
+  if found.is_empty() { return [] }
+
+  // A few jumps can pass for a swerve, well enough to keep the search from finding it.
+  if found.any(turn => turn.kind == :jump) {
+    var smooth = copy steady
+    for edit option in smooth.options {
+      if option.turn.kind == :jump { option.novelty = 0.0 }
     }
+
+    other = smooth.likely_turns(period)
+    if steady.with_turns(other).is_likelier_than(steady.with_turns(found)) { found = other }
   }
 
-  if found.is_empty() { [] } else { best.sized([start].list() + found, hits) }
+  steady.with_turns(found).sized([start].list() + found, hits)
 }
 
 // The hits as they'd have been without these turns.
@@ -123,6 +125,26 @@ fn Fit.with_turns(self, turns: [Turn]) -> Fit {
   for turn in turns { fit.add(@shape(turn)) }
 
   fit
+}
+
+fn Fit.likely_turns(self, period: Int) -> List<Turn> {
+  var found = List<Turn>(), best = copy self, trial = List<Turn>()
+
+  // A turn and a turn back may only be worth adding together.
+  while trial.size < min(found.size + 2, most_turns) and @freedom() - trial.size > 1 {
+    trial = @with_one_more(trial) else break
+    fit = @with_turns(trial)
+    if fit.is_likelier_than(best) and not fit.makes_up_a_lean(period) {
+      (found, best) = (trial, fit)
+    }
+  }
+
+  found
+}
+
+fn Fit.is_likelier_than(self, other: Fit) -> Bool {
+  evidence = F64(min(@freedom(), other.freedom())) * (other.squares() / @squares()).ln()
+  evidence > least_evidence * F64(other.freedom() - @freedom())
 }
 
 // A lone turn falls between two real ones, so each is placed again with the others in the fit.
