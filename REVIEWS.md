@@ -1,5 +1,7 @@
 # Reviews
 
+Bugs 1 to 4 below have been fixed, and their inputs are in the tests. The gaps are still open.
+
 ## 2027-01-08, at 0cd34b3
 
 Two bugs, both in how a change of tempo is reported. I found none in Again.

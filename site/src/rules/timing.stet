@@ -88,6 +88,8 @@ pub fn separate(
 
   leans = hits.map(hit => if hit.slot >= shared_lean.from_slot { shared_lean.size } else { 0 })
   upright = less(hits, leans)
+
+  // The first fit leaves out the pulse's turns, to show which strokes lean by themselves.
   turned = turns.find(plan, upright)
   var parts = try fit(plan, turns.undo(turned, upright), [], Apart {})
   apart = leaning.set_apart(plan, parts.splits, known_apart)
@@ -121,6 +123,7 @@ fn Timing.add_wobble(edit self, extra: [Int]) {
   @wobble = (@wobble.powi(2) + squares / F64(@splits.size)).sqrt()
 }
 
+// The hits, each with so much taken off its error.
 fn less(hits: [Hit], errors: [Int]) -> List<Hit> {
   List.filled_by(hits.size, i => Hit { ..hits[i], error: hits[i].error - errors[i] })
 }
@@ -143,6 +146,7 @@ fn fit(plan: Plan, hits: [Hit], turned: [turns.Turn], apart: Apart) -> Timing? {
   lilts = consistent_lilts(plan, hits, turned, apart)
   leans = hits.map(hit => lean_at(lilts, hit.slot))
 
+  // What looks like a slip may be part of a swerve, which the curve follows better by itself.
   var pulse = pulse_of(hits, leans, lines.slope, [])
   jumps = slips.find(plan, turned, hits, leans)
   if not jumps.is_empty() {
