@@ -28,6 +28,7 @@ pub fn Marks.new(report: Report) -> Marks {
 
   claim if result.was_even() { report.timing.wobble <= 31.0 }
 
+  proof rounding_is_close(report.furthest(), report.plan.time_of(1))
   Marks {
     drift: judged_drift(report),
     drift_limit: report.plan.time_of(1),

@@ -37,3 +37,8 @@ proof fn is_silent_stroke(plan: Plan, slot: Int) {
 
   prove range_list(80, 80 + 16 * plan.soak_bars)[slot - 80] == slot
 }
+
+proof fn rounding_is_close(time: F64, limit: Int) {
+  require 0 <= limit <= 1000
+  claim if whole_ms(time) returns ms and ms <= limit { time <= F64(limit) + 1.0 }
+}
