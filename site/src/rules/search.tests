@@ -1,6 +1,6 @@
 // Slipping from the band by a few sixteenths, and carrying on from there.
 import random
-import ./plan { Plan }
+import ./plan { Phase, Plan }
 import ./player { OwnPlan, own, report_by, report_of, taps_by }
 import ./report { Report }
 import ./steadiness { Marks }
@@ -154,4 +154,43 @@ test "a few taps out of place are wobble, and aren't a slip" {
   plan = Plan { pattern: :pulse, tempo: 100, soak_bars: 4 }
   round = report_by(plan, slot => if slot is 24 | 28 { 120 } else { 0 })
   expect round.timing.wobble > 20.0 and round.furthest() < 100.0
+}
+
+// From the start of one phase, the strokes are late by each of `errors` in turn.
+fn in_turn(plan: Plan, errors: [Int], slot: Int, from: Phase) -> Int {
+  stroke = plan.strokes(from, :spin).find(80 + slot) else return 0
+  errors[stroke % errors.size]
+}
+
+fn uneven_report(plan: Plan, errors: [Int], from: Phase = :wash) -> Report {
+  report_by(plan, slot => in_turn(plan, errors, slot, from))
+}
+
+test "heavy wobble that never leaves the band is wobble, and nothing else" {
+  fast = Plan { ..heavy_duty, tempo: 130 }
+  (round, wobble) = match each(1..=5) {
+    1 => (uneven_report(heavy_duty, [-60, 70, 0, -50, -40, 40, 40]), 50.0)
+    2 => (uneven_report(fast, [40, -50, 0, 20, 50, -40, -20]), 38.0)
+    3 => (uneven_report(fast, [40, -50, 0, 20, 50, -40, -20], from: :soak), 38.0)
+    4 => (uneven_report(Plan { ..fast, pattern: :tresillo }, [0, -50, 0, 70, -40, -60, 80]), 57.0)
+    else => {
+      mine = Plan { pattern: own("x.xx.xx.x.xx.xx."), tempo: 130, soak_bars: 4 }
+      (uneven_report(mine, [30, -40, 40, -40, 30, 0, -20]), 33.0)
+    }
+  }
+
+  marks = Marks(round)
+  expect round.timing.trend == :holding and round.timing.lilts == [] and marks.drift < 40
+  expect round.missed == [] and round.strays == [] and not round.has_stopped_early
+  expect round.timing.wobble.is_near(wobble, 5.0) and not marks.was_even()
+}
+
+test "a slip with light wobble on top is still a slip" {
+  errors = [20, -30, 0, 10, 30, -20, -10]
+  round = report_by(
+    heavy_duty,
+    slot => in_turn(heavy_duty, errors, slot, :wash) + (if slot >= 96 { 300 } else { 0 }),
+  )
+  expect round.landing()?.is_near(300.0, 30.0) == true and not Marks(round).is_steady()
+  expect round.missed == [] and round.strays == []
 }

@@ -341,3 +341,17 @@ test "slipping an eighth from the band isn't dead on, and earns no soak" {
   ]
   expect tab.texts(css("#history tbody td:nth-child(5)")) == ["300 ms late"]
 }
+
+test "someone who's uneven but never leaves the band is told to work on their wobble" {
+  set_time_limit(120s)
+  plan = Plan { pattern: :telecoteco, tempo: 100, soak_bars: 8 }
+  errors = [-60, 70, 0, -50, -40, 40, 40]
+  tab = play_by(plan, slot => errors[plan.pattern.slots(16, 80 + slot).size % errors.size])
+  expect tab.texts(css("#results h2, .word"))
+    == ["Not steady yet", "Holding tempo", "Straight", "Unbalanced load"]
+  expect tab.texts(css(".checks li")) == [
+    "Drifted up to 11 ms within the limit of 150 ms",
+    "Wobbled by 50 ms over the limit of 30 ms",
+    "0 missed or stray within the limit of 9",
+  ]
+}
