@@ -1,5 +1,6 @@
 // Slipping from the band by a few sixteenths, and carrying on from there.
 import random
+import ./pattern { Pattern }
 import ./plan { Phase, Plan }
 import ./player { OwnPlan, own, report_by, report_of, taps_by }
 import ./report { Report }
@@ -193,4 +194,56 @@ test "a slip with light wobble on top is still a slip" {
   )
   expect round.landing()?.is_near(300.0, 30.0) == true and not Marks(round).is_steady()
   expect round.missed == [] and round.strays == []
+}
+
+fn scattered(edit rng: random.Rng, wobble: Int) -> Int {
+  (F64(wobble) * rng.normal()).round().to_int_clamped()
+}
+
+// How many of 200 rounds with no drift are over its limit. `wobble` gives its size at each slot.
+fn lost_in_200(plan: Plan, wobble: fn(Int) -> Int) -> Int {
+  var rng = random.new(1), lost = 0
+  for _ in 0..200 {
+    taps = taps_by(plan, slot => scattered(edit rng, wobble(slot)))
+    if report.analyze(plan, taps) is :measured(round) and not Marks(round).stayed_close() {
+      lost += 1
+    }
+  }
+
+  lost
+}
+
+// `before` is how many of these very rounds were lost before slips were followed.
+test "heavy wobble is drift no more often than it was without slips, give or take two in 100" {
+  set_time_limit(120s)
+  (part, tempo, soak_bars, wobble, before) = each(
+    (Pattern.telecoteco, 130, 8, 40, 0),
+    (Pattern.telecoteco, 100, 8, 50, 0),
+    (Pattern.telecoteco, 130, 2, 50, 20),
+    (Pattern.telecoteco, 70, 4, 70, 1),
+    (Pattern.tresillo, 130, 8, 65, 83),
+    (own("x.xx.xx.x.xx.xx."), 130, 4, 40, 3),
+  )
+  expect lost_in_200(Plan { pattern: part, tempo, soak_bars }, _ => wobble) <= before + 4
+}
+
+test "so is wobble that starts with the soak, or comes and goes in it" {
+  set_time_limit(120s)
+  (soak_bars, from, to, elsewhere, before) =
+    each((8, 0, 128, 0, 53), (16, 128, 256, 15, 7), (16, 64, 192, 15, 9))
+  plan = Plan { pattern: :telecoteco, tempo: 130, soak_bars }
+  expect lost_in_200(plan, slot => if from <= slot < to { 40 } else { elsewhere }) <= before + 4
+}
+
+test "with 20 ms of wobble, a slip in the soak's first six bars is found" {
+  set_time_limit(120s)
+  plan = Plan { ..heavy_duty, tempo: each(100, 130) }
+  var rng = random.new(1), found = 0
+  for i in 0..200 {
+    (size, from) = (plan.time_of(1 + i % 3), rng.below(96))
+    round = report_by(plan, slot => scattered(edit rng, 20) + (if slot >= from { size } else { 0 }))
+    if round.landing()?.is_near(F64(size), 60.0) == true { found += 1 }
+  }
+
+  expect found >= 195
 }
