@@ -1,4 +1,5 @@
 // A player with exactly known habits, whom the other tests share.
+import random
 import ./pattern { Grid, Own, Pattern }
 import ./plan { Plan, SoakBars, Tempo }
 import ./report { Report }
@@ -49,6 +50,11 @@ pub fn taps_by(plan: Plan, error: fn(Int) -> Int) -> List<Int> {
 
 pub fn report_by(plan: Plan, error: fn(Int) -> Int) -> Report {
   report_of(plan, taps_by(plan, error))
+}
+
+// One tap's error, for a player whose wobble is normally distributed.
+pub fn scattered(edit rng: random.Rng, wobble: Int) -> Int {
+  (F64(wobble) * rng.normal()).round().to_int_clamped()
 }
 
 // For drawing one of the five programs.

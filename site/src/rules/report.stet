@@ -4,6 +4,7 @@ import ./guess
 import ./median { is_shifted, sorting_shifts }
 import ./pattern { slots_per_bar, slots_per_beat }
 import ./plan { Plan, ms_per_minute }
+import ./roughness
 import ./swing
 import ./tally { Hit, Tally }
 import ./timing { Split, Timing }
@@ -103,14 +104,23 @@ fn report_on(plan: Plan, times: [Int], late: Int, known_delay: Int) -> Report? {
     is_permutation(report.silent_hits() + report.strays, plan.in_silence(times))
   }
 
-  Tally { hits, strays } = tally.sort_out(plan, times)
+  // Heavy wobble passes for slips, so a round that has it is read again without any.
+  with_slips = tally.sort_out(plan, times)
+  may_slip = not roughness.hides_slips(plan, with_slips)
+  Tally { hits, strays } = if may_slip {
+    with_slips
+  } else {
+    tally.sort_out(plan, times, may_slip: false)
+  }
+
   alone = hits.filter(hit => plan.is_in_soak(hit.slot))
   known_apart = delay.leaning_anchors(plan, hits)
   parts = try timing.separate(
     plan,
     alone,
-    shared_lean: swing.beat_lean(plan, hits, known_apart),
+    shared_lean: swing.beat_lean(plan, hits, known_apart, may_slip),
     known_apart: known_apart,
+    may_slip: may_slip,
   )
   last_bar = plan.time_of(plan.first_slot(:spin) - slots_per_bar)
   has_stopped_early = not times.any(time => last_bar <= time < plan.start_of(:spin))

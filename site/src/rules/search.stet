@@ -66,10 +66,12 @@ const spread_cost = 0.05
 // A stroke that's this much of a sixteenth out, bar after bar, isn't leaning but misplaced.
 const furthest_lean = 0.8
 
-// The round's plan, and each stroke's slot.
-pub type Layout { plan: Plan, slots: List<Int> }
+// The round's plan, each stroke's slot, and whether to look for slips.
+pub type Layout { plan: Plan, slots: List<Int>, may_slip: Bool }
 
-pub fn Layout.new(plan: Plan, slots: [Int]) -> Layout { Layout { plan, slots: slots.list() } }
+pub fn Layout.new(plan: Plan, slots: [Int], may_slip: Bool = true) -> Layout {
+  Layout { plan, slots: slots.list(), may_slip }
+}
 
 type Stroke { time: Int, place: Int, slot_in_bar: Int }
 
@@ -113,10 +115,11 @@ pub fn likeliest(taps: [Int], stroke_times: [Int], gap: Int, layout: Layout) -> 
 
   // The readings with no slip come first, then those with one, and so on.
   var ranks: List<List<Reading>> = [[Reading {}]]
-  is_even = plan.pattern.is_even()
+
+  // An even part sounds the same after a slip, and so may less than a bar of any other.
+  may_slip = layout.may_slip and not plan.pattern.is_even()
   for tap, time in taps {
-    // An even part sounds the same after a slip, and so may less than a bar of any other.
-    ranks = next_ranks(ranks, tap, time, part, may_slip: not is_even and time + bar <= end)
+    ranks = next_ranks(ranks, tap, time, part, may_slip: may_slip and time + bar <= end)
   }
 
   var matches = best_at_end(ranks[0], end, strokes)

@@ -2,7 +2,7 @@
 import random
 import ./pattern { Pattern }
 import ./plan { Phase, Plan }
-import ./player { OwnPlan, own, report_by, report_of, taps_by }
+import ./player { OwnPlan, own, report_by, report_of, scattered, taps_by }
 import ./report { Report }
 import ./steadiness { Marks }
 
@@ -194,10 +194,6 @@ test "a slip with light wobble on top is still a slip" {
   )
   expect round.landing()?.is_near(300.0, 30.0) == true and not Marks(round).is_steady()
   expect round.missed == [] and round.strays == []
-}
-
-fn scattered(edit rng: random.Rng, wobble: Int) -> Int {
-  (F64(wobble) * rng.normal()).round().to_int_clamped()
 }
 
 // How many of 200 rounds with no drift are over its limit. `wobble` gives its size at each slot.

@@ -77,12 +77,14 @@ type Lines { slope: F64, heights: Map<Group, F64> }
 pub data SharedLean { size: Int = 0, from_slot: Int = 0 }
 
 // The hits are in order. Returns none if there are too few to tell the parts apart.
-// `known_apart` has any strokes that are to be fitted apart, whatever they do here.
+// `known_apart` has any strokes that are to be fitted apart, whatever they do here. The drift only
+// has jumps in it if the player `may_slip`.
 pub fn separate(
   plan: Plan,
   hits: [Hit],
   shared_lean: SharedLean = SharedLean {},
   known_apart: Apart = Apart {},
+  may_slip: Bool = true,
 ) -> Timing? {
   claim if result is some(found) { are_splits_of(found.splits, hits) }
 
@@ -90,14 +92,14 @@ pub fn separate(
   upright = less(hits, leans)
 
   // The first fit leaves out the pulse's turns, to show which strokes lean by themselves.
-  turned = turns.find(plan, upright)
-  var parts = try fit(plan, turns.undo(turned, upright), [], Apart {})
+  turned = turns.find(plan, upright, may_slip: may_slip)
+  var parts = try fit(plan, turns.undo(turned, upright), [], Apart {}, may_slip)
   apart = leaning.set_apart(plan, parts.splits, known_apart)
   swaying = sway.find(plan, upright, turned, apart)
   if not swaying.is_empty() {
     sways = hits.map(hit => swaying.get(hit.slot) else 0)
     steadied = less(upright, sways)
-    parts = try fit(plan, steadied, turns.find(plan, steadied), apart)
+    parts = try fit(plan, steadied, turns.find(plan, steadied, may_slip: may_slip), apart, may_slip)
     parts.add_wobble(sways)
 
     // The taps that sway were put on the pulse, so they say nothing of how sure its tempo is.
@@ -105,7 +107,7 @@ pub fn separate(
     parts.jitter *= (F64(hits.size) / F64(guides.size)).sqrt()
     parts.trend = trend_of(guides, parts.slope, parts.jitter)
   } else if apart != Apart {} or not turned.is_empty() {
-    parts = try fit(plan, upright, turned, apart)
+    parts = try fit(plan, upright, turned, apart, may_slip)
   }
 
   for i, lean in leans { parts.splits[i].lilt += F64(lean) }
@@ -132,7 +134,7 @@ pub spec fn are_splits_of(splits: [Split], hits: [Hit]) -> Bool {
   splits.size == hits.size and every i in 0..hits.size { splits[i].slot == hits[i].slot }
 }
 
-fn fit(plan: Plan, hits: [Hit], turned: [turns.Turn], apart: Apart) -> Timing? {
+fn fit(plan: Plan, hits: [Hit], turned: [turns.Turn], apart: Apart, may_slip: Bool) -> Timing? {
   claim if result is some(found) { are_splits_of(found.splits, hits) }
 
   groups = grouped(plan, hits, apart)
@@ -148,7 +150,7 @@ fn fit(plan: Plan, hits: [Hit], turned: [turns.Turn], apart: Apart) -> Timing? {
 
   // What looks like a slip may be part of a swerve, which the curve follows better by itself.
   var pulse = pulse_of(hits, leans, lines.slope, [])
-  jumps = slips.find(plan, turned, hits, leans)
+  jumps = if may_slip { slips.find(plan, turned, hits, leans) } else { [] }
   if not jumps.is_empty() {
     heading = fit_lines(grouped(plan, turns.undo(jumps, hits), apart)).slope
     slipping = pulse_of(hits, leans, heading, jumps)

@@ -41,7 +41,7 @@ type Option { turn: Turn, novelty: F64, step: F64 }
 
 // The hits are in order. The first turn is the tempo that they start at, and there are none at all
 // if that never changes.
-pub fn find(plan: Plan, hits: [Hit]) -> List<Turn> {
+pub fn find(plan: Plan, hits: [Hit], may_slip: Bool = true) -> List<Turn> {
   period = if plan.soak_bars < leaning.fewest_bars { plan.pattern.cycle() } else { slots_per_bar }
   strokes = hits.group_by(hit => hit.slot % period).keys()
   if hits.size < strokes.size + 3 { return [] }
@@ -57,8 +57,9 @@ pub fn find(plan: Plan, hits: [Hit]) -> List<Turn> {
   var found = steady.likely_turns(period)
   if found.is_empty() { return [] }
 
-  // A few jumps can pass for a swerve, well enough to keep the search from finding it.
-  if found.any(turn => turn.kind == :jump) {
+  // A few jumps can pass for a swerve, well enough to keep the search from finding it. They
+  // would then be drawn as slips.
+  if may_slip and found.any(turn => turn.kind == :jump) {
     var smooth = copy steady
     for edit option in smooth.options {
       if option.turn.kind == :jump { option.novelty = 0.0 }
