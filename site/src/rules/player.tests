@@ -1,12 +1,74 @@
-// A player with exactly known habits, whom the other tests share.
+// The one simulated player, whom the other tests share. Slots count from the first beep of the
+// count-in, just as they do in a plan and in a report.
 import random
 import ./pattern { Grid, Own, Pattern }
-import ./plan { Plan, SoakBars, Tempo }
+import ./plan { Phase, Plan, SoakBars, Tempo }
 import ./report { Report }
 
-// All in milliseconds. In the silence, the player loses `slope` in each slot. `swing` holds back
-// every "&", with `extra_swing` on top in the silence, and `wobble` is added to the silence's
-// strokes in turn. The stroke at `leaning_slot` of every bar is `lean` late.
+// The soak's first slot. One bar of count-in and four of wash come before it.
+pub const soak_start = 80
+
+// The first slot of one of the soak's bars, which count from 1.
+pub fn soak_bar(number: Int) -> Int { soak_start + 16 * (number - 1) }
+
+// How many slots have gone by since `from`, which is none until then.
+pub fn since(from: Int, slot: Int) -> Int { max(0, slot - from) }
+
+// When a tap arrived, and the slot of the stroke that it was meant for.
+pub data Tap { slot: Int, time: Int }
+
+// One round as it was played, on a device that has that `delay`.
+pub data Playing { plan: Plan, delay: Int, taps: List<Tap> }
+
+// Every stroke is tapped from the wash up to the start of `until`, `error(slot)` milliseconds late.
+pub fn Playing.new(
+  plan: Plan,
+  error: fn(Int) -> Int,
+  until: Phase = :spin,
+  delay: Int = 50,
+) -> Playing {
+  taps = plan.strokes(:wash, until)
+    .map(slot => Tap { slot, time: plan.time_of(slot) + error(slot) + delay })
+  Playing { plan, delay, taps }
+}
+
+// The player stops when they hear the band return, wherever they've got to.
+pub fn Playing.cut_off(self) -> Playing {
+  Playing { ..self, taps: @taps.filter(tap => tap.time - @delay < @plan.start_of(:spin)) }
+}
+
+pub fn Playing.without(self, slots: [Int]) -> Playing {
+  Playing { ..self, taps: @taps.filter(tap => not slots.has(tap.slot)) }
+}
+
+pub fn Playing.times(self) -> List<Int> { @taps.map(tap => tap.time).sorted() }
+
+pub fn Playing.report(self, known_delay: Int = 50) -> Report {
+  report_of(@plan, @times(), known_delay: known_delay)
+}
+
+pub fn report_of(plan: Plan, times: [Int], known_delay: Int = 50) -> Report {
+  :measured(round) =
+    report.analyze(plan, times, known_delay) else panic("the round couldn't be measured")
+  round
+}
+
+// The usual round, which has 50 ms of delay and stops when the band returns.
+pub fn report_by(plan: Plan, error: fn(Int) -> Int) -> Report {
+  Playing(plan, error).cut_off().report()
+}
+
+// Each tap that a report matched, with the slot of the stroke that it was given.
+pub fn matched(round: Report) -> List<Tap> {
+  round.hits.map(hit => Tap {
+    slot: hit.slot,
+    time: round.plan.time_of(hit.slot) + hit.error + round.delay,
+  })
+}
+
+// The commonest habits, all in milliseconds. In the silence, the player loses `slope` in each slot.
+// `swing` holds back every "&", with `extra_swing` on top in the silence, and `wobble` is added to
+// the silence's strokes in turn. The stroke at `leaning_slot` of every bar is `lean` late.
 pub data Player {
   delay: Int = 0,
   slope: Int = 0,
@@ -20,36 +82,24 @@ pub data Player {
 }
 
 pub fn Player.taps(self, plan: Plan) -> List<Int> {
-  var taps = @strays.map(time => time + @delay)
-  for i, slot in plan.strokes(:wash, :spin) {
-    if @missed_slots.has(slot) { continue }
-    silent_slots = slot - plan.first_slot(:soak)
-    drift = if silent_slots < 0 { 0 } else { @slope * silent_slots + @wobble[i % @wobble.size] }
-    swing = if silent_slots < 0 { @swing } else { @swing + @extra_swing }
-    lilt = if slot % 4 == 2 { swing } else { 0 }
-    lean = if slot % 16 == @leaning_slot { @lean } else { 0 }
-    taps.push(plan.time_of(slot) + @delay + drift + lilt + lean)
-  }
-
-  taps.sorted()
+  playing = Playing(plan, slot => @error(plan, slot), delay: @delay).without(@missed_slots)
+  (playing.times() + @strays.map(time => time + @delay)).sorted()
 }
 
-pub fn report_of(plan: Plan, taps: [Int]) -> Report {
-  :measured(measured) = report.analyze(plan, taps) else panic("the round couldn't be measured")
-  measured
+fn Player.error(self, plan: Plan, slot: Int) -> Int {
+  is_alone = slot >= soak_start
+  wobble = if is_alone { in_turn(plan, @wobble, slot) } else { 0 }
+  swing = if is_alone { @swing + @extra_swing } else { @swing }
+  lean = if slot % 16 == @leaning_slot { @lean } else { 0 }
+  @slope * since(soak_start, slot) + wobble + lean + (if slot % 4 == 2 { swing } else { 0 })
 }
 
 pub fn Player.report(self, plan: Plan) -> Report { report_of(plan, @taps(plan)) }
 
-// The taps of someone with 50 ms of delay, who stops when the band returns. Each is `error(slot)`
-// late, where slots count from the start of the soak, so the wash's are negative.
-pub fn taps_by(plan: Plan, error: fn(Int) -> Int) -> List<Int> {
-  times = plan.strokes(:wash, :spin).map(slot => plan.time_of(slot) + error(slot - 80))
-  times.filter(time => time < plan.start_of(:spin)).map(time => time + 50).sorted()
-}
-
-pub fn report_by(plan: Plan, error: fn(Int) -> Int) -> Report {
-  report_of(plan, taps_by(plan, error))
+// One tap's error, if from the start of a phase the strokes are late by each of `errors` in turn.
+pub fn in_turn(plan: Plan, errors: [Int], slot: Int, from: Phase = :wash) -> Int {
+  if slot < plan.first_slot(from) { return 0 }
+  errors[plan.pattern.slots(plan.first_slot(from), slot).size % errors.size]
 }
 
 // One tap's error, for a player whose wobble is normally distributed.

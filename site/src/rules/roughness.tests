@@ -1,13 +1,17 @@
 import random
-import ./player { OwnPlan, report_of, scattered, taps_by }
+import ./player { OwnPlan, Playing, report_by, scattered, since, soak_bar, soak_start }
 import ./plan { Tempo }
 
-// The taps are as `taps_by` gives them, with their delay.
-fn is_too_uneven(plan: Plan, taps: [Int]) -> Bool {
-  hides_slips(plan, tally.sort_out(plan, taps.map(tap => tap - 50)))
+fn is_too_uneven(playing: Playing) -> Bool {
+  times = playing.cut_off().times().map(time => time - playing.delay)
+  hides_slips(playing.plan, tally.sort_out(playing.plan, times))
 }
 
-expect not is_too_uneven(Plan { pattern: :pulse, tempo: 100, soak_bars: 2 }, [])
+expect not is_too_uneven(Playing {
+  plan: Plan { pattern: :pulse, tempo: 100, soak_bars: 2 },
+  delay: 50,
+  taps: [],
+})
 
 test "the line is at about a quarter of a sixteenth" {
   set_time_limit(120s)
@@ -15,8 +19,8 @@ test "the line is at about a quarter of a sixteenth" {
   plan = Plan { pattern: :telecoteco, tempo, soak_bars: 8 }
   var rng = random.new(1)
   for _ in 0..20 {
-    expect not is_too_uneven(plan, taps_by(plan, _ => scattered(edit rng, light)))
-    expect is_too_uneven(plan, taps_by(plan, _ => scattered(edit rng, heavy)))
+    expect not is_too_uneven(Playing(plan, _ => scattered(edit rng, light)))
+    expect is_too_uneven(Playing(plan, _ => scattered(edit rng, heavy)))
   }
 }
 
@@ -26,12 +30,13 @@ test "a slip, a lean and a change of tempo don't add up to wobble, in any rhythm
   leaning_slot: u8,
 ) {
   plan = drawn.plan()
-  (slip, change) = (80 + moments.0 % (16 * plan.soak_bars), 80 + moments.1 % (16 * plan.soak_bars))
+  (slip, change) =
+    (soak_start + moments.0 % (16 * plan.soak_bars), soak_start + moments.1 % (16 * plan.soak_bars))
   hits = plan.strokes(:wash, :spin).map(slot => Hit {
     slot,
     error: (if slot >= slip { plan.time_of(3) } else { 0 })
       + (if slot % 16 == leaning_slot % 16 { plan.time_of(1) / 2 } else { 0 })
-      + plan.time_of(max(0, slot - change)) / 5,
+      + plan.time_of(since(change, slot)) / 5,
   })
 
   expect not hides_slips(plan, Tally { hits, strays: [] })
@@ -40,15 +45,15 @@ test "a slip, a lean and a change of tempo don't add up to wobble, in any rhythm
 test "a rough wash hides no slip in a long soak that's tight" {
   plan = Plan { pattern: :telecoteco, tempo: 100, soak_bars: 8 }
   var rng = random.new(1)
-  taps = taps_by(plan, slot => if slot < 0 {
+  round = report_by(plan, slot => if slot < soak_start {
     scattered(edit rng, 45)
-  } else if slot < 96 {
+  } else if slot < soak_bar(7) {
     0
   } else {
     300
   })
 
-  expect report_of(plan, taps).landing()?.is_near(300.0, 30.0) == true
+  expect round.landing()?.is_near(300.0, 30.0) == true
 }
 
 test "a round that's too uneven is read with no slip, even if it had one" {
@@ -56,9 +61,12 @@ test "a round that's too uneven is read with no slip, even if it had one" {
   plan = Plan { pattern: each(:pulse, :tresillo, :telecoteco), tempo: 100, soak_bars: 8 }
   var rng = random.new(1), uneven = 0
   for _ in 0..20 {
-    taps = taps_by(plan, slot => scattered(edit rng, 60) + (if slot >= 64 { 280 } else { 0 }))
-    round = report_of(plan, taps)
-    times = tally.counted(plan, taps, round.delay, :spin)
+    playing = Playing(
+      plan,
+      slot => scattered(edit rng, 60) + (if slot >= soak_bar(5) { 280 } else { 0 }),
+    ).cut_off()
+    round = playing.report()
+    times = tally.counted(plan, playing.times(), round.delay, :spin)
 
     // So few taps as the pulse has can come out fairly even by chance.
     if not hides_slips(plan, tally.sort_out(plan, times)) { continue }

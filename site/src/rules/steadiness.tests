@@ -1,5 +1,5 @@
 import ./plan { Plan, SoakBars }
-import ./player { Player, PresetPlan, report_by, report_of }
+import ./player { Player, Playing, PresetPlan, report_by, since, soak_bar, soak_start }
 import ./report
 
 const pulse = Plan { pattern: :pulse, tempo: 100, soak_bars: 2 }
@@ -35,8 +35,8 @@ test "hammering on the keys is never steady" (plan: PresetPlan) {
 
 test "rushing 240 ms ahead in one bar and falling back in the next isn't steady" {
   plan = Plan { ..pulse, soak_bars: 8 }
-  taps = plan.strokes(:wash, :spin).map(slot => slot * 150 - 15 * max(0, 16 - (slot - 144).abs()))
-  marks = Marks(report_of(plan, taps))
+  marks =
+    Marks(Playing(plan, slot => -15 * max(0, 16 - (slot - soak_bar(5)).abs()), delay: 0).report())
   expect not marks.stayed_close() and marks.was_even()
 }
 
@@ -52,34 +52,33 @@ test "whoever stops before the last bar isn't steady, and has drifted only as fa
   kept = max(plan.strokes(:wash, :soak).size, taps.size - left_out % 20)
   :measured(round) = report.analyze(plan, taps[..kept]) else return
   last = round.timing.splits[round.timing.splits.size - 1]
-  expect Marks(round).drift == (slope * (last.slot - 80)).abs()
+  expect Marks(round).drift == (slope * since(soak_start, last.slot)).abs()
   expect not Marks(round).is_steady()
 }
 
-// The marks for Cottons, if each of these slots of the soak is so many milliseconds late.
-fn marks_with(soak_bars: SoakBars, errors: [(Int, Int)]) -> Marks {
-  Marks(
-    report_by(Plan { ..pulse, soak_bars }, slot => errors.first_where(it => it.0 == slot)?.1 else 0)
-  )
+// The marks for Cottons, if some taps are out. Each is given as (bar of the soak, beat, ms late).
+fn marks_with(soak_bars: SoakBars, errors: [(Int, Int, Int)]) -> Marks {
+  late = Map.of(errors, ((bar, beat, ms)) => (soak_bar(bar) + 4 * (beat - 1), ms))
+  Marks(report_by(Plan { ..pulse, soak_bars }, slot => late.get(slot) else 0))
 }
 
 test "a fumble doesn't hide a rush at the end" {
-  expect marks_with(8, [(16, 100), (120, -96), (124, -192)]).drift == 192
-  expect marks_with(8, [(120, -96), (124, -192)]).drift == 194
-  expect marks_with(8, [(16, 100)]).is_steady()
+  expect marks_with(8, [(2, 1, 100), (8, 3, -96), (8, 4, -192)]).drift == 192
+  expect marks_with(8, [(8, 3, -96), (8, 4, -192)]).drift == 194
+  expect marks_with(8, [(2, 1, 100)]).is_steady()
 }
 
 test "a tap that's over a sixteenth out is wobble, unless it's the last or one of two in a row" {
   side = each(-1, 1)
-  expect marks_with(8, [(124, side * 160)]).drift == 160
-  expect marks_with(8, [(124, side * 151)]).drift == 151
-  expect marks_with(8, [(124, side * 150)]).is_steady()
-  expect marks_with(8, [(124, side * 140)]).is_steady()
-  expect marks_with(8, [(60, side * 160)]).is_steady()
-  expect marks_with(16, [(60, side * 160), (64, side * 160)]).drift == 160
-  expect marks_with(16, [(60, side * 160), (64, side * 150)]).is_steady()
-  expect marks_with(16, [(60, side * 160), (68, side * 160)]).is_steady()
-  expect marks_with(16, [(60, side * 155), (64, side * -155)]).stayed_close()
+  expect marks_with(8, [(8, 4, side * 160)]).drift == 160
+  expect marks_with(8, [(8, 4, side * 151)]).drift == 151
+  expect marks_with(8, [(8, 4, side * 150)]).is_steady()
+  expect marks_with(8, [(8, 4, side * 140)]).is_steady()
+  expect marks_with(8, [(4, 4, side * 160)]).is_steady()
+  expect marks_with(16, [(4, 4, side * 160), (5, 1, side * 160)]).drift == 160
+  expect marks_with(16, [(4, 4, side * 160), (5, 1, side * 150)]).is_steady()
+  expect marks_with(16, [(4, 4, side * 160), (5, 2, side * 160)]).is_steady()
+  expect marks_with(16, [(4, 4, side * 155), (5, 1, side * -155)]).stayed_close()
 }
 
 test "a last tap that's only that far out by its lilt is steady" {

@@ -1,7 +1,8 @@
 import random
 import ./plan { Plan }
-import ./player { OwnPlan, Player, PresetPlan, report_by, report_of, taps_by }
-import ./report
+import ./player {
+  OwnPlan, Player, Playing, PresetPlan, report_by, report_of, since, soak_bar, soak_start,
+}
 import ./steadiness { Marks }
 
 const eighths = Plan { pattern: :eighths, tempo: 100, soak_bars: 4 }
@@ -25,7 +26,7 @@ test "nor is it at any other speed" (plan: PresetPlan, share: u8, starts: Bool) 
 
 test "nor is it when the pulse measured a delay that the device no longer has" {
   taps = Player { delay: 40, extra_swing: 100 }.taps(eighths)
-  :measured(found) = report.analyze(eighths, taps, 330) else panic("it was played")
+  found = report_of(eighths, taps, known_delay: 330)
   expect found.delay == 340 and Marks(found).drift == 0
 }
 
@@ -46,7 +47,7 @@ test "a beat that leans is lilt, so the parts still add up to each tap's error" 
   round = Player { delay: 250, extra_swing: 100 }.report(eighths)
   expect round.timing.splits[..4].map(it => it.lilt.round()) == [0.0, 0.0, 100.0, 0.0]
   expect round.timing.splits.map(it => it.error().round())
-    == round.hits.filter(hit => 80 <= hit.slot < 144).map(hit => F64(hit.error))
+    == round.hits.filter(hit => soak_start <= hit.slot < soak_bar(5)).map(hit => F64(hit.error))
 }
 
 test "in the other parts, the pulse follows the first stroke" {
@@ -67,18 +68,22 @@ test "wobble alone seldom makes the beat lean" {
   expect leaned <= 3
 }
 
-fn is_and(slot: Int) -> Bool { slot.floor_mod(4) == 2 }
+fn is_and(slot: Int) -> Bool { slot % 4 == 2 }
 
 test "a swing that stops, grows or starts in the soak isn't drift, and its average is lilt" {
   (round, average, wobble) = each(
-    (report_by(eighths, slot => if is_and(slot) and slot < 32 { 100 } else { 0 }), 50.0, 35.4),
     (
-      report_by(eighths, slot => if is_and(slot) { max(0, slot) * 100 / 64 } else { 0 }),
+      report_by(eighths, slot => if is_and(slot) and slot < soak_bar(3) { 100 } else { 0 }),
+      50.0,
+      35.4,
+    ),
+    (
+      report_by(eighths, slot => if is_and(slot) { since(soak_start, slot) * 100 / 64 } else { 0 }),
       50.0,
       20.4,
     ),
     (
-      report_by(Plan { ..eighths, soak_bars: 2 }, slot => if is_and(slot) and slot >= 16 {
+      report_by(Plan { ..eighths, soak_bars: 2 }, slot => if is_and(slot) and slot >= soak_bar(2) {
         100
       } else {
         0
@@ -95,13 +100,13 @@ test "a swing that stops, grows or starts in the soak isn't drift, and its avera
 }
 
 test "a true rush is measured through a steady swing, and through one that stops" {
-  until = each(64, 32)
+  bars = each(4, 2)
   round = report_by(
     eighths,
-    slot => -3 * max(0, slot) + (if is_and(slot) and slot < until { 100 } else { 0 }),
+    slot => -3 * since(soak_start, slot)
+      + (if is_and(slot) and slot < soak_bar(bars + 1) { 100 } else { 0 }),
   )
-  expect round.landing()?.round() == -192.0
-    and round.timing.swing().round() == F64(until * 100 / 64)
+  expect round.landing()?.round() == -192.0 and round.timing.swing().round() == F64(bars * 100 / 4)
 }
 
 // What a swing does between two slots of the soak.
@@ -117,6 +122,11 @@ fn Course.share(self, from: Int, to: Int, slot: Int) -> F64 {
     :fades => 1.0 - ramp
     :comes_and_goes => if from <= slot < to { 1.0 } else { 0.0 }
   }
+}
+
+// How late a stroke of the eighths is, if the swing's full size is 100 ms.
+fn Course.swing(self, from: Int, to: Int, slot: Int) -> F64 {
+  if is_and(slot) { 100.0 * @share(from, to, slot) } else { 0.0 }
 }
 
 // As a share of a third of the part's shortest gap, which in the eighths makes triplets.
@@ -139,10 +149,10 @@ test "with a sock on every beat, no course that a swing takes is drift while the
     offbeats = plan.pattern.slots(0, 16).filter(slot => slot % 4 != 0)
     if offbeats.is_empty() { continue }
     (place, size) = (offbeats[pick % offbeats.size] % 4, F64(plan.gap() / 3 * percent / 100))
-    from = start % (16 * plan.soak_bars)
+    from = soak_start + start % (16 * plan.soak_bars)
     round = report_by(plan, slot => {
       swing = size * course.share(from, from + 1 + length, slot)
-      if slot.floor_mod(4) == place { swing.to_int_clamped() } else { 0 }
+      if slot % 4 == place { swing.to_int_clamped() } else { 0 }
     })
 
     expect round.timing.trend == :holding and round.furthest() < 5.0
@@ -160,30 +170,25 @@ test "with a sock on every beat, no course that a swing takes is drift while the
 
 test "nor is it under a delay so long that the “&” is taken for the beat" {
   (course, late) = (Course.all[each(0..5)], each(210, 300, 440))
-  for from in [8, 24, 32, 48] {
-    taps = taps_by(eighths, slot => {
-      if is_and(slot) {
-        (100.0 * course.share(from, from + 12, slot)).to_int_clamped()
-      } else {
-        0
-      }
-    })
-
-    round = report_of(eighths, taps.map(tap => tap - 50 + late))
+  for from in [soak_bar(1) + 8, soak_bar(2) + 8, soak_bar(3), soak_bar(4)] {
+    round = Playing(
+      eighths,
+      slot => course.swing(from, from + 12, slot).to_int_clamped(),
+      delay: late,
+    ).report()
     expect round.timing.trend == :holding and round.furthest() < 2.0
   }
 }
 
 test "with wobble too, a swing that stops or grows seldom passes for a change of tempo" {
   set_time_limit(120s)
-  (course, from) = each((Course.stops, 32), (Course.grows, 0))
+  (course, from) = each((Course.stops, soak_bar(3)), (Course.grows, soak_start))
   var rng = random.new(1), misread = 0
   for _ in 0..100 {
-    round = report_by(eighths, slot => {
-      swing = if is_and(slot) { 100.0 * course.share(from, 64, slot) } else { 0.0 }
-      (swing + 12.0 * rng.normal()).to_int_clamped()
-    })
-
+    round = report_by(
+      eighths,
+      slot => (course.swing(from, soak_bar(5), slot) + 12.0 * rng.normal()).to_int_clamped(),
+    )
     if round.timing.trend != :holding { misread += 1 }
   }
 
@@ -192,16 +197,13 @@ test "with wobble too, a swing that stops or grows seldom passes for a change of
 
 test "one fumbled “&” isn't a swing" {
   plan = Plan { ..eighths, soak_bars: 2 }
-  for fumbled in 2..32 by 4 {
+  for fumbled in soak_start + 2..soak_bar(3) by 4 {
     expect report_by(plan, slot => if slot == fumbled { 100 } else { 0 }).timing.lilts == []
   }
 }
 
 test "where the beats are left out for a while, the “&”s still show the pulse" {
-  round = report_of(
-    eighths,
-    taps_by(eighths, slot => 5 * max(0, slot - 32))
-      .filter(tap => tap < 17_000 or (tap - 16_850) % 620 != 0),
-  )
+  last_beats = List.filled_by(7, beat => soak_bar(3) + 4 * (beat + 1))
+  round = Playing(eighths, slot => 5 * since(soak_bar(3), slot)).without(last_beats).report()
   expect round.missed.size == 7 and round.landing()?.is_near(160.0, 15.0) == true
 }

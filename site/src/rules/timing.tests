@@ -1,13 +1,13 @@
 import random
 import ./pattern { Pattern, presets }
 import ./plan { Plan }
-import ./player { OwnPlan, Preset, own, report_by }
+import ./player { OwnPlan, Preset, own, report_by, since, soak_bar, soak_start }
 import ./tally { Hit }
 
-// The timing of an eight-bar silence. `error` is given the slots since the silence began.
+// The timing of an eight-bar silence, in which each stroke is `error(slot)` late.
 fn timing_of(pattern: Pattern, error: fn(Int) -> Int) -> Timing {
   plan = Plan { pattern, tempo: 100, soak_bars: 8 }
-  hits = plan.strokes(:soak, :spin).map(slot => Hit { slot, error: error(slot - 80) })
+  hits = plan.strokes(:soak, :spin).map(slot => Hit { slot, error: error(slot) })
   separate(plan, hits) else panic("every stroke was tapped")
 }
 
@@ -16,7 +16,7 @@ fn leans(timing: Timing) -> List<(Int, F64)> {
 }
 
 test "rushing is neither wobble nor lilt" {
-  timing = timing_of(presets[each(0..5)], slot => -3 * slot)
+  timing = timing_of(presets[each(0..5)], slot => -3 * since(soak_start, slot))
   expect timing.trend == :rushing and timing.slope.is_near(-3.0, 0.001)
   expect timing.wobble < 0.001 and timing.lilts.is_empty()
 }
@@ -29,7 +29,7 @@ test "a lilt is neither drift nor wobble" {
 }
 
 test "a tempo that sags more and more is drift, and not wobble" {
-  timing = timing_of(:eighths, slot => slot * slot / 40)
+  timing = timing_of(:eighths, slot => since(soak_start, slot).pow(2) / 40)
   expect timing.trend == :dragging and timing.wobble < 3.0 and timing.lilts.is_empty()
   expect timing.splits.all(part => part.wobble.abs() < 5.0)
 }
@@ -47,8 +47,10 @@ test "wobble is measured at its true size, and seldom passes for a lilt or a tre
 
 test "all three at once are told apart" {
   var rng = random.new(2)
-  timing =
-    timing_of(:eighths, slot => 2 * slot + slot % 4 * 30 + (12.0 * rng.normal()).to_int_clamped())
+  timing = timing_of(
+    :eighths,
+    slot => 2 * since(soak_start, slot) + slot % 4 * 30 + (12.0 * rng.normal()).to_int_clamped(),
+  )
   expect timing.slope.is_near(2.0, 0.15) and timing.wobble.is_near(12.0, 3.0)
   expect timing.lilts.size == 1 and timing.lilts[0].lean.is_near(60.0, 8.0)
 }
@@ -78,7 +80,8 @@ test "a swerve away from the band and back is drift, however short or steep" (
   reach: Reach,
   turn: Turn,
 ) {
-  timing = timing_of(pattern, slot => steepness * max(0, reach - (slot - turn).abs()))
+  timing =
+    timing_of(pattern, slot => steepness * max(0, reach - (since(soak_start, slot) - turn).abs()))
 
   // The curve may round off the turn by what the player gains in a beat and a half.
   for part in timing.splits {
@@ -93,7 +96,10 @@ test "whatever isn't drift or lilt counts in full toward the wobble" (
   pattern: Preset,
   steps: List<i8>,
 ) {
-  timing = timing_of(pattern, slot => steps.first_items(slot / 4).sum(step => Int(step)))
+  timing = timing_of(
+    pattern,
+    slot => steps.first_items(since(soak_start, slot) / 4).sum(step => Int(step)),
+  )
   squares = timing.splits.sum(part => part.wobble.powi(2))
   expect (squares / F64(timing.splits.size)).sqrt() <= timing.wobble + 0.001
 }
@@ -101,7 +107,7 @@ test "whatever isn't drift or lilt counts in full toward the wobble" (
 test "one fumble is wobble, and doesn't carry the pulse with it" {
   plan = Plan { pattern: presets[each(0..5)], tempo: 100, soak_bars: 8 }
   for fumbled in plan.strokes(:soak, :spin) {
-    timing = timing_of(plan.pattern, slot => if slot + 80 == fumbled { 100 } else { 0 })
+    timing = timing_of(plan.pattern, slot => if slot == fumbled { 100 } else { 0 })
     expect timing.splits.all(part => part.drift.abs() < 60.0)
   }
 }
@@ -110,7 +116,7 @@ test "slowing down in the last bar neither makes a lilt nor adds to one" {
   lean = each(0, 30)
   round = report_by(
     Plan { pattern: :telecoteco, tempo: 100, soak_bars: 4 },
-    slot => 15 * max(0, slot - 48) + (if slot.floor_mod(4) == 1 { lean } else { 0 }),
+    slot => 15 * since(soak_bar(4), slot) + (if slot % 4 == 1 { lean } else { 0 }),
   )
   expect round.timing.trend == :dragging
   expect leans(round.timing) == [(9, 30.0)].filter(_ => lean > 0)
@@ -118,7 +124,7 @@ test "slowing down in the last bar neither makes a lilt nor adds to one" {
 
 test "nor does slowing down halfway through the longest soak" {
   plan = Plan { pattern: each(:telecoteco, :tresillo), tempo: 100, soak_bars: 16 }
-  round = report_by(plan, slot => 15 * max(0, slot - 128))
+  round = report_by(plan, slot => 15 * since(soak_bar(9), slot))
   expect round.timing.trend == :dragging and round.timing.lilts == []
 }
 
@@ -144,11 +150,11 @@ fn keeps_lilt(
   steady = plan.strokes(:soak, :spin)
     .map(slot => Hit { slot, error: if slot % period == leaning % period { lean } else { 0 } })
   changed = steady.map(hit => {
-    (since, left) = (max(0, hit.slot - 80 - from), 16 * plan.soak_bars - from)
+    (gone, left) = (since(from, hit.slot), plan.first_slot(:spin) - from)
     slots = match change {
-      :sudden => F64(since)
-      :gradual => F64(since * since) / F64(2 * left)
-      :slip => if since > 0 { 15.0 } else { 0.0 }
+      :sudden => F64(gone)
+      :gradual => F64(gone * gone) / F64(2 * left)
+      :slip => if gone > 0 { 15.0 } else { 0.0 }
     }
 
     Hit { ..hit, error: hit.error + (slots * F64(plan.time_of(percent)) / 100.0).to_int_clamped() }
@@ -172,7 +178,7 @@ test "in any rhythm, whatever the pulse does and wherever, the lilt is as it wou
   plan = Plan { ..drawn.plan(), soak_bars: max(3, drawn.soak_bars) }
   strokes = plan.pattern.slots(0, 16)
   for period in [4, 8, 16].filter(period => period == 4 or plan.soak_bars >= 4) {
-    from = moment % (16 * plan.soak_bars)
+    from = soak_start + moment % (16 * plan.soak_bars)
     expect keeps_lilt(
       plan,
       change,
@@ -190,7 +196,7 @@ test "so it is in the five programs, even in the shortest soak" {
   plan = Plan { pattern: presets[each(0..5)], tempo: 100, soak_bars: 2 }
   (change, percent, lean) = (each(Change.sudden, :gradual, :slip), each(-10, 10), each(0, 30))
   leaning = plan.pattern.slots(0, 16)[1]
-  for from in 0..32 {
+  for from in soak_start..soak_bar(3) {
     expect keeps_lilt(plan, change, percent, from, leaning, plan.pattern.cycle(), lean)
   }
 }
@@ -199,8 +205,10 @@ test "with wobble too, a change of tempo seldom passes for a lilt" {
   set_time_limit(120s)
   var rng = random.new(1), imagined = 0
   for _ in 0..100 {
-    timing =
-      timing_of(:telecoteco, slot => 20 * max(0, slot - 64) + (5.0 * rng.normal()).to_int_clamped())
+    timing = timing_of(
+      :telecoteco,
+      slot => 20 * since(soak_bar(5), slot) + (5.0 * rng.normal()).to_int_clamped(),
+    )
     if not timing.lilts.is_empty() { imagined += 1 }
   }
 
@@ -209,11 +217,11 @@ test "with wobble too, a change of tempo seldom passes for a lilt" {
 
 test "one fumble isn't a lean of its stroke, though that's only tapped twice" {
   plan = Plan { pattern: own("....x....xxxxx.x"), tempo: 100, soak_bars: 2 }
-  expect report_by(plan, slot => if slot == 10 { -52 } else { 0 }).timing.lilts == []
+  expect report_by(plan, slot => if slot == soak_start + 10 { -52 } else { 0 }).timing.lilts == []
 }
 
 test "a slip at a bar line isn't taken for one a bar away, with leans to make up for it" {
   plan = Plan { pattern: own("...x.x....x.x..."), tempo: 100, soak_bars: 3 }
-  from = each(16, 32)
+  from = soak_bar(each(2, 3))
   expect report_by(plan, slot => if slot >= from { 23 } else { 0 }).timing.lilts == []
 }

@@ -3,7 +3,7 @@ import ../helpers { FakeSpeaker, first_plan, play, play_with }
 import ../music/speaker { Speaker }
 import ../rules/ladder { soak_lengths }
 import ../rules/plan { Plan, SoakBars }
-import ../rules/player { Player, taps_by }
+import ../rules/player { Player, Playing, in_turn, since, soak_bar }
 
 with test_tabs, Speaker = FakeSpeaker {}
 
@@ -278,26 +278,24 @@ test "a late 2 and 4 in Quick wash is lilt, and isn't swing" {
   expect tab.has_text(css("#delay"), "arrived 50 ms late.")
 }
 
-// Plays one of the five programs at the soak that the plan has, with taps as `taps_by` gives them.
+// Plays one of the five programs at the soak that the plan has.
 fn play_by(plan: Plan, error: fn(Int) -> Int) -> BrowserTab {
   tab = open_tab("/")
   rung = soak_lengths.find(plan.soak_bars) else panic("a soak has one of those lengths")
   rungs = ["pulse", "eighths", "offbeats", "tresillo", "telecoteco"].map(it => "[\"{it}\",{rung}]")
   tab.store(:local, "ladder", "\{\"rungs\":[{rungs.join(",")}]\}")
   tab.click("{plan.pattern.title()}: {plan.pattern.hint()}")
-  play_with(tab, plan, taps_by(plan, error), () => tab.press("space"))
+  play_with(tab, plan, Playing(plan, error).cut_off().times(), () => tab.press("space"))
   tab
 }
 
 test "a rush at the end is over the limit, though a fumble has smoothed it out of the curve" {
   set_time_limit(120s)
-  tab = play_by(Plan { ..first_plan, soak_bars: 8 }, slot => match slot {
-    16 => 100
-    120 => -96
-    124 => -192
-    else => 0
-  })
-
+  errors = [(soak_bar(2), 100), (soak_bar(8) + 8, -96), (soak_bar(8) + 12, -192)]
+  tab = play_by(
+    Plan { ..first_plan, soak_bars: 8 },
+    slot => errors.first_where(it => it.0 == slot)?.1 else 0,
+  )
   expect tab.texts(css("#results h2, #consequence"))
     == ["Not steady yet", "The soak stays at 8 bars."]
   expect tab.texts(css(".checks .failed")) == ["Drifted up to 192 ms over the limit of 150 ms"]
@@ -307,7 +305,7 @@ test "slowing down is dragging, and isn't laid back" {
   set_time_limit(120s)
   tab = play_by(
     Plan { pattern: :telecoteco, tempo: 100, soak_bars: 4 },
-    slot => 15 * max(0, slot - 48),
+    slot => 15 * since(soak_bar(4), slot),
   )
   expect tab.texts(css(".word")) == ["Dragging", "Straight", "Smooth"]
   expect tab.texts(css("#history tbody td:nth-child(6)")) == ["straight"]
@@ -317,7 +315,7 @@ test "dropping a swing halfway isn't rushing, though it's uneven" {
   set_time_limit(120s)
   tab = play_by(
     Plan { pattern: :eighths, tempo: 100, soak_bars: 4 },
-    slot => if slot.floor_mod(4) == 2 and slot < 32 { 100 } else { 0 },
+    slot => if slot % 4 == 2 and slot < soak_bar(3) { 100 } else { 0 },
   )
   expect tab.texts(css(".word")) == ["Holding tempo", "58% swing", "Unbalanced load"]
   expect tab.texts(css(".detail"))[0]
@@ -326,11 +324,10 @@ test "dropping a swing halfway isn't rushing, though it's uneven" {
 
 test "slipping an eighth from the band isn't dead on, and earns no soak" {
   set_time_limit(120s)
-  tab = play_by(Plan { pattern: :telecoteco, tempo: 100, soak_bars: 8 }, slot => if slot >= 96 {
-    300
-  } else {
-    0
-  })
+  tab = play_by(
+    Plan { pattern: :telecoteco, tempo: 100, soak_bars: 8 },
+    slot => if slot >= soak_bar(7) { 300 } else { 0 },
+  )
 
   expect tab.texts(css("#results h2, #consequence"))
     == ["Not steady yet", "The soak stays at 8 bars."]
@@ -346,7 +343,7 @@ test "someone who's uneven but never leaves the band is told to work on their wo
   set_time_limit(120s)
   plan = Plan { pattern: :telecoteco, tempo: 100, soak_bars: 8 }
   errors = [-60, 70, 0, -50, -40, 40, 40]
-  tab = play_by(plan, slot => errors[plan.pattern.slots(16, 80 + slot).size % errors.size])
+  tab = play_by(plan, slot => in_turn(plan, errors, slot))
   expect tab.texts(css("#results h2, .word"))
     == ["Not steady yet", "Holding tempo", "Straight", "Unbalanced load"]
   expect tab.texts(css(".checks li")) == [
