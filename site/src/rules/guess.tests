@@ -6,20 +6,16 @@ import ./player { Player, PresetPlan }
 
 const eighths = Plan { pattern: :eighths, tempo: 100, soak_bars: 2 }
 
-fn late_taps(plan: Plan, delay: Int) -> List<Int> {
-  plan.strokes(:wash, :spin).map(slot => plan.time_of(slot) + delay)
-}
-
 test "the rough estimate finds a delay, even if the first strokes are missed" {
   plan = Plan { ..eighths, pattern: presets[each(0..5)] }
   delay = each(-60, 0, 170)
-  expect rough_delay(plan, late_taps(plan, delay)[each(0, 1, 5)..], usual_delay) == delay
+  expect rough_delay(plan, Player { delay }.taps(plan)[each(0, 1, 5)..], usual_delay) == delay
 }
 
 test "a delay of a whole eighth is found by the pulse, and then known for the eighths" {
   pulse = Plan { ..eighths, pattern: :pulse }
-  expect rough_delay(pulse, late_taps(pulse, 320), usual_delay) == 320
-  expect rough_delay(eighths, late_taps(eighths, 310), 320) == 310
+  expect rough_delay(pulse, Player { delay: 320 }.taps(pulse), usual_delay) == 320
+  expect rough_delay(eighths, Player { delay: 310 }.taps(eighths), 320) == 310
 }
 
 test "no one missed stroke moves the guess, even at the ends of the range and with a swing" {

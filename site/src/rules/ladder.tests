@@ -1,7 +1,7 @@
 import ./logbook { Entry }
 import ./pattern { Pattern }
 import ./plan { Plan, Tempo }
-import ./player { Player }
+import ./player { Player, report_of }
 import ./report
 import ./steadiness { Marks }
 
@@ -54,8 +54,7 @@ test "on any device, a part earns its soak on the socks, and not an eighth away 
 
 test "a tresillo that's an eighth early is also one that's a sixteenth late, with a stroke pushed" {
   plan = Plan { pattern: :tresillo, tempo: 70, soak_bars: 2 }
-  :measured(round) =
-    report.analyze(plan, Player { delay: -429 }.taps(plan), 0) else panic("it was played")
+  round = report_of(plan, Player { delay: -429 }.taps(plan), known_delay: 0)
   expect round.delay == 214 and round.counts()
   expect round.timing.lilts.map(lilt => lilt.lean.round()) == [-214.0]
 }

@@ -4,16 +4,15 @@ import ./delay
 import ./guess
 import ./pattern
 import ./plan { Plan, SoakBars }
-import ./player { OwnPlan, Player, own, son_clave }
-import ./report { Report, analyze }
+import ./player {
+  OwnPlan, Player, Playing, drifting, leans, matched, own, report_of, scattered, soak_start,
+  son_clave,
+}
+import ./report { Report }
 import ./steadiness { Marks }
 
 fn plan_of(grid: Str, soak_bars: SoakBars) -> Plan {
   Plan { pattern: own(grid), tempo: 100, soak_bars }
-}
-
-fn leans(round: Report) -> List<(List<Int>, F64)> {
-  round.timing.lilts.map(lilt => (lilt.strokes, lilt.lean.round()))
 }
 
 test "a son clave that rushes, with one stroke left out" {
@@ -25,11 +24,11 @@ test "a son clave that rushes, with one stroke left out" {
 
 test "a son clave's “&”s share a lilt, and from four bars one can have its own" {
   both = Player { delay: 50, swing: 40 }.report(plan_of(son_clave, 2))
-  expect leans(both) == [([6, 10], 40.0)] and both.delay == 50
+  expect leans(both.timing) == [([6, 10], 40.0)] and both.delay == 50
   expect both.furthest() < 2.0 and both.timing.wobble < 2.0
 
   one = Player { delay: 50, leaning_slot: 10, lean: 60 }.report(plan_of(son_clave, 4))
-  expect leans(one) == [([10], 60.0)] and one.delay == 50
+  expect leans(one.timing) == [([10], 60.0)] and one.delay == 50
 }
 
 test "the delay is measured on the beat, or else at the first sock's place" {
@@ -40,7 +39,7 @@ test "the delay is measured on the beat, or else at the first sock's place" {
     ("......x..x...xx.", 90, [9, 13].list(), -40.0),
   )
   round = Player { delay: 50, swing: 40 }.report(plan_of(grid, 2))
-  expect round.delay == late and leans(round) == [(strokes, lean)] and round.furthest() < 2.0
+  expect round.delay == late and leans(round.timing) == [(strokes, lean)] and round.furthest() < 2.0
 }
 
 test "a sock on the bar's last sixteenth is missed like any other" {
@@ -76,19 +75,14 @@ test "no two strokes of any rhythm are closer than its gap, and some two are tha
 const sixteenths = "xxxxxxxxxxxxxxxx"
 const es_and_as = ".x.x.x.x.x.x.x.x"
 
-fn judged(plan: Plan, taps: [Int], saved_delay: Int) -> Report {
-  :measured(round) = analyze(plan, taps, saved_delay) else panic("the round was played")
-  round
-}
-
 test "sixteen socks are read by the saved delay, and a son clave can be off them" {
   plan = plan_of(sixteenths, 2)
-  round = judged(plan, Player { delay: 260, missed_slots: [16, 88] }.taps(plan), 250)
+  round =
+    report_of(plan, Player { delay: 260, missed_slots: [16, 88] }.taps(plan), known_delay: 250)
   expect round.delay == 260 and round.missed == [88] and round.counts()
   expect Marks(round) == Marks { drift: 0, drift_limit: 150, wobble: 0, slips: 1, strokes: 32 }
 
-  clave = plan_of(son_clave, 2)
-  expect not judged(clave, Player { delay: 50 }.taps(clave), 250).counts()
+  expect not Playing(plan_of(son_clave, 2), _ => 0).report(known_delay: 250).counts()
 }
 
 type SavedDelay = Int where -100 <= it <= 440
@@ -102,15 +96,15 @@ test "a part that repeats within a beat is read by the nearest delay, whichever 
   for (grid, period) in [(sixteenths, 150), (es_and_as, 300)] {
     plan = plan_of(grid, 2)
     wash = plan.strokes(:wash, :soak)
-    taps = plan.strokes(:wash, :done).map(slot => 150 * slot + late)
+    playing = Playing(plan, _ => 0, until: :done, delay: late)
     for missed in [0, pick % wash.size] {
-      round = judged(plan, taps[..missed].list() + taps[missed + 1..], saved)
+      round = playing.without([wash[missed]]).report(known_delay: saved)
       expect (round.delay - late) % period == 0 and 2 * (round.delay - saved).abs() <= period
       expect round.furthest() == 0.0 and round.strays == []
 
       // A reading that's a stroke out can move the wash's last stroke into the silence.
       left_out = wash[missed] + (late - round.delay) / 150
-      expect round.missed == [left_out].filter(slot => slot >= 80)
+      expect round.missed == [left_out].filter(slot => slot >= soak_start)
     }
   }
 }
@@ -119,26 +113,23 @@ test "in such a part, a swing that starts or stops with the soak isn't drift at 
   (grid, swung, most) = each((es_and_as, 3, 1.0), (sixteenths, 1, 15.0), (sixteenths, 2, 15.0))
   (plan, starts) = (plan_of(grid, 4), each(true, false))
   for late in 0..450 by 10 {
-    taps = plan.strokes(:wash, :done).map(slot => {
-      is_swung = slot % 4 == swung and (slot >= 80) == starts
-      150 * slot + late + (if is_swung { 40 } else { 0 })
-    })
+    playing = Playing(
+      plan,
+      slot => if slot % 4 == swung and (slot >= soak_start) == starts { 40 } else { 0 },
+      until: :done,
+      delay: late,
+    )
 
     // The taps can't show whether the first three strokes of sixteen were the wash's or the soak's.
-    expect judged(plan, taps, 50).furthest() < most
+    expect playing.report().furthest() < most
   }
 }
 
-// Each stroke from the wash on, with the time of its tap before any delay.
-fn taps_of(plan: Plan, error: fn(Int) -> Int) -> List<(Int, Int)> {
-  plan.strokes(:wash, :done).map(slot => (slot, plan.time_of(slot) + error(slot)))
-}
-
 // How many taps before the band's return don't get the stroke that they were meant for.
-fn mismatches(plan: Plan, played: [(Int, Int)], late: Int) -> Int {
-  round = judged(plan, played.map(((_, time)) => time + late), late)
-  found = round.hits.map(hit => (hit.slot, plan.time_of(hit.slot) + hit.error + round.delay - late))
-  played.count(it => it.1 + late - round.delay < plan.start_of(:spin) and not found.has(it))
+fn mismatches(playing: Playing) -> Int {
+  round = playing.report(known_delay: playing.delay)
+  (found, spin) = (matched(round), playing.plan.start_of(:spin))
+  playing.taps.count(tap => tap.time - round.delay < spin and not found.has(tap))
 }
 
 type Slope = Int where -4 <= it <= 4
@@ -196,35 +187,36 @@ test "in any rhythm, a missed stroke shifts no match of someone who drifts and l
 ) {
   set_time_limit(120s)
   plan = Plan { ..drawn.plan(), soak_bars: drawn.soak_bars.clamp(3, 4) }
-  var played = taps_of(plan, slot => {
-    lean = if slot % 4 == place % 4 { plan.time_of(1) * percent / 100 } else { 0 }
-    lean + max(0, plan.time_of(slot) - plan.start_of(:soak)) * permille / 1000
-  })
-
-  missed = pick % plan.strokes(:wash, :spin).size
-  played.remove(missed)
+  lean = plan.time_of(1) * percent / 100
+  strokes = plan.strokes(:wash, :spin)
+  missed = strokes[pick % strokes.size]
+  playing = Playing(
+    plan,
+    slot => drifting(plan, permille, slot) + (if slot % 4 == place % 4 { lean } else { 0 }),
+    until: :done,
+  )
 
   // The one exception is the next test's, where just one tap follows the miss.
-  later = played[missed..].count(((_, time)) => time < plan.start_of(:spin))
-  expect mismatches(plan, played, 50) <= (if later == 1 { 1 } else { 0 })
+  later = playing.cut_off().taps.count(tap => tap.slot > missed)
+  expect mismatches(playing.without([missed])) <= (if later == 1 { 1 } else { 0 })
 }
 
 // Slot 137 is left out. No later tap shows that the last one isn't that stroke, at a slower tempo.
 test "a last tap that leans toward a missed neighbor may take its stroke" {
   plan = Plan { pattern: own("..xx.x...xx....."), tempo: 70, soak_bars: 4 }
-  played = taps_of(plan, slot => {
-    max(0, plan.time_of(slot) - plan.start_of(:soak)) * 8 / 1000
-      - (if slot % 4 == 2 { 70 } else { 0 })
-  })
-
-  round = judged(plan, played.filter(((slot, _)) => slot != 137).map(((_, time)) => time + 50), 50)
+  playing = Playing(
+    plan,
+    slot => drifting(plan, 8, slot) - (if slot % 4 == 2 { 70 } else { 0 }),
+    until: :done,
+  )
+  round = playing.without([137]).report()
   expect round.missed == [138] and round.strays == []
 }
 
 test "a slight change of tempo is followed across a rest that a miss has lengthened" {
   plan = Plan { pattern: own("....xx....x..x.."), tempo: 89, soak_bars: 2 }
-  played = taps_of(plan, slot => max(0, plan.time_of(slot) - plan.time_of(92)) * -51 / 1000)
-  expect mismatches(plan, played.filter(((slot, _)) => slot != 100), 50) == 0
+  playing = Playing(plan, slot => drifting(plan, -51, slot, from: 92), until: :done)
+  expect mismatches(playing.without([100])) == 0
 }
 
 type Lean = Int where 10 <= it <= 35
@@ -241,15 +233,15 @@ test "in any rhythm, a lean that comes every beat, two beats or bar is lilt and 
   (chosen, lean) = (strokes[pick % strokes.size], if is_early { -size } else { size })
   for period in [4, 8, 16] {
     leaning = strokes.filter(slot => slot % period == chosen % period)
-    played = taps_of(plan, slot => if leaning.has(slot % 16) { lean } else { 0 })
-    round = judged(plan, played.map(((_, time)) => time + 50), 50)
+    round =
+      Playing(plan, slot => if leaning.has(slot % 16) { lean } else { 0 }, until: :done).report()
     expect round.furthest() < 2.0 and round.timing.wobble < 2.0 and Marks(round).slips == 0
 
     // Where the delay is measured, the lean may be read as the others leaning the opposite way.
     if chosen % 4 == plan.pattern.anchor() and round.delay == 50 + lean {
       expect round.timing.lilts.all(lilt => lilt.lean.round() == F64(-lean))
     } else {
-      expect round.delay == 50 and leans(round) == [(leaning, F64(lean))]
+      expect round.delay == 50 and leans(round.timing) == [(leaning, F64(lean))]
     }
   }
 }
@@ -260,8 +252,7 @@ test "in a sparse or a dense rhythm, wobble has its true size, and seldom passes
     plan = plan_of(grid, 4)
     var rng = random.new(1), rounds = List<Report>()
     for _ in 0..100 {
-      played = taps_of(plan, _ => (15.0 * rng.normal()).round().to_int_clamped())
-      rounds.push(judged(plan, played.map(((_, time)) => time + 50), 50))
+      rounds.push(Playing(plan, _ => scattered(edit rng, 15), until: :done).report())
     }
 
     expect (rounds.sum(round => round.timing.wobble) / 100.0).is_near(15.0, 1.0)
@@ -273,10 +264,13 @@ test "in a sparse or a dense rhythm, wobble has its true size, and seldom passes
 // and who tapped early in the count-in.
 test "a rhythm that repeats every beat can lose its first stroke, but for the range's first 15 ms" {
   plan = plan_of(each("xx..", "x..x", ".xx.", ".xxx", "x.xx").repeat(4), 2)
-  played = taps_of(plan, _ => 0)[1..].list()
-  for late in [-135, -100, 50, 300, 449] { expect mismatches(plan, played, late) == 0 }
+  first = plan.strokes(:wash, :soak)[0]
+  for late in [-135, -100, 50, 300, 449] {
+    expect mismatches(Playing(plan, _ => 0, until: :done, delay: late).without([first])) == 0
+  }
 
-  expect judged(plan, played.map(((_, time)) => time - 148), 0).delay == 452
+  at_the_start = Playing(plan, _ => 0, until: :done, delay: -148).without([first])
+  expect at_the_start.report(known_delay: 0).delay == 452
 }
 
 test "in any rhythm, nothing that's tapped in the silence moves the delay" (

@@ -4,6 +4,7 @@ import random
 import ./pattern { Grid, Own, Pattern }
 import ./plan { Phase, Plan, SoakBars, Tempo }
 import ./report { Report }
+import ./timing { Timing }
 
 // The soak's first slot. One bar of count-in and four of wash come before it.
 pub const soak_start = 80
@@ -66,6 +67,11 @@ pub fn matched(round: Report) -> List<Tap> {
   })
 }
 
+// Each lilt's strokes, and how many whole milliseconds they lean by.
+pub fn leans(timing: Timing) -> List<(List<Int>, F64)> {
+  timing.lilts.map(lilt => (lilt.strokes, lilt.lean.round()))
+}
+
 // The commonest habits, all in milliseconds. In the silence, the player loses `slope` in each slot.
 // `swing` holds back every "&", with `extra_swing` on top in the silence, and `wobble` is added to
 // the silence's strokes in turn. The stroke at `leaning_slot` of every bar is `lean` late.
@@ -100,6 +106,11 @@ pub fn Player.report(self, plan: Plan) -> Report { report_of(plan, @taps(plan)) 
 pub fn in_turn(plan: Plan, errors: [Int], slot: Int, from: Phase = :wash) -> Int {
   if slot < plan.first_slot(from) { return 0 }
   errors[plan.pattern.slots(plan.first_slot(from), slot).size % errors.size]
+}
+
+// One tap's error, if from the slot `from` on the player's time runs `permille` slow.
+pub fn drifting(plan: Plan, permille: Int, slot: Int, from: Int = soak_start) -> Int {
+  max(0, plan.time_of(slot) - plan.time_of(from)) * permille / 1000
 }
 
 // One tap's error, for a player whose wobble is normally distributed.

@@ -1,7 +1,9 @@
 import random
 import ./pattern { Pattern, presets }
 import ./plan { Plan }
-import ./player { Player, Preset, PresetPlan, report_of }
+import ./player {
+  Player, Playing, Preset, PresetPlan, Tap, drifting, matched, report_of, soak_bar, soak_start,
+}
 
 // The silence has slots 80 to 111, from 12,000 to 16,800 ms.
 const pulse = Plan { pattern: :pulse, tempo: 100, soak_bars: 2 }
@@ -63,8 +65,8 @@ test "nor does any other delay in the range, on a first visit or a later one" (
   }
 
   (least, greatest) = delay_range(plan, known_delay)
-  :measured(plain) = analyze(plan, Player { ..player, delay: known_delay }.taps(plan), known_delay)
-    else panic("it was played")
+  plain =
+    report_of(plan, Player { ..player, delay: known_delay }.taps(plan), known_delay: known_delay)
   expect plain.delay == known_delay
 
   // Each stroke's time is rounded, which blurs the range's start by a millisecond or two.
@@ -75,7 +77,7 @@ test "nor does any other delay in the range, on a first visit or a later one" (
 }
 
 test "nothing that's tapped in the silence moves the delay" (plan: PresetPlan, times: List<u16>) {
-  with_band = wandering_taps(plan, times.size)[..plan.strokes(:wash, :soak).size]
+  with_band = wandering(plan, times.size).times()[..plan.strokes(:wash, :soak).size]
   alone = times.map(time => plan.start_of(:soak) + 70 + Int(time) % 3000).sorted()
   expect delay.measure(plan, with_band.list() + alone, 50) == delay.measure(plan, with_band, 50)
 }
@@ -151,7 +153,7 @@ test "a stray tap just before the band's return is counted, wherever the first g
 
 test "rushing and then dragging back lands well, but has still strayed" {
   plan = Plan { ..pulse, soak_bars: 16 }
-  taps = plan.strokes(:wash, :spin).map(slot => slot * 150 - 3 * max(0, 128 - (slot - 208).abs()))
+  taps = Playing(plan, slot => -3 * max(0, 128 - (slot - soak_bar(9)).abs()), delay: 0).times()
   report = report_of(plan, taps.reversed())
   expect report.landing()?.is_near(0.0, 20.0) == true and report.furthest() > 340.0
 }
@@ -188,40 +190,34 @@ test "a delay too long for the eighths to recognize still isn't drift" {
 }
 
 // As with people, this player's tempo wanders in the silence, and their hand adds noise on top.
-fn wandering_taps(plan: Plan, seed: Int) -> List<Int> {
-  var rng = random.new(seed), taps = List<Int>(), offset = 70.0, slope = 0.0, last_slot = 0
-  for slot in plan.strokes(:wash, :spin) {
-    if slot >= plan.first_slot(:soak) {
+fn wandering(plan: Plan, seed: Int) -> Playing {
+  var rng = random.new(seed), offset = 70.0, slope = 0.0, last_slot = 0
+  Playing(plan, slot => {
+    if slot >= soak_start {
       slope += 0.7 * rng.normal()
       offset += slope * F64(slot - last_slot) + 8.0 * rng.normal()
     }
 
-    taps.push(plan.time_of(slot) + (offset + 15.0 * rng.normal()).to_int_clamped())
     last_slot = slot
-  }
-
-  taps
+    (offset + 15.0 * rng.normal()).to_int_clamped()
+  }, delay: 0)
 }
 
-// Each stroke of the silence that was matched, with the time of its tap.
-fn matched(report: Report) -> List<(Int, Int)> {
-  report.timing.splits.map(
-    it => (
-      it.slot,
-      report.plan.time_of(it.slot) + report.delay + it.error().round().to_int_clamped(),
-    )
-  )
+fn matched_in_soak(round: Report) -> List<Tap> {
+  matched(round).filter(tap => round.plan.is_in_soak(tap.slot))
 }
 
 // A neighbor that fell about halfway may take the stroke that was left free. Nothing else may move.
 test "leaving out any one tap of a wandering player doesn't shift the other matches" {
   set_time_limit(120s)
   plan = Plan { pattern: presets[each(0..5)], tempo: each(70, 130), soak_bars: 8 }
-  taps = wandering_taps(plan, each(0..12))
-  whole = Map.of(matched(report_of(plan, taps)), ((slot, time)) => (time, slot))
-  for missed in taps {
-    for (slot, time) in matched(report_of(plan, taps.filter(tap => tap != missed))) {
-      if whole.get(time) is some(before) { expect slot == before or slot == whole.get(missed) }
+  playing = wandering(plan, each(0..12))
+  whole = Map.of(matched_in_soak(playing.report()), tap => (tap.time, tap.slot))
+  for missed in playing.taps {
+    for tap in matched_in_soak(playing.without([missed.slot]).report()) {
+      if whole.get(tap.time) is some(before) {
+        expect tap.slot == before or tap.slot == whole.get(missed.time)
+      }
     }
   }
 }
@@ -237,17 +233,16 @@ test "a swinging player keeps every stroke, whichever one is left out and whatev
 
   (least, greatest) = delay_range(plan, 50)
   delay = each(least + 15, 50, greatest - 15)
-  var rng = random.new(7), played = List<(Int, Int)>()
-  for slot in plan.strokes(:wash, :spin) {
-    lilt = if slot % 4 == 2 { plan.gap() / 3 + 1 } else { 0 }
-    played.push((slot, plan.time_of(slot) + delay + lilt + rng.below(21) - 10))
-  }
-
-  for left_out in played {
-    rest = played.filter(it => it != left_out)
-    report = report_of(plan, rest.map(((_, time)) => time))
-    expect report.hits.map(hit => (hit.slot, plan.time_of(hit.slot) + report.delay + hit.error))
-      == rest
+  swing = plan.gap() / 3 + 1
+  var rng = random.new(7)
+  playing = Playing(
+    plan,
+    slot => (if slot % 4 == 2 { swing } else { 0 }) + rng.below(21) - 10,
+    delay: delay,
+  )
+  for left_out in playing.taps {
+    rest = playing.without([left_out.slot])
+    expect matched(rest.report()) == rest.taps
   }
 }
 
@@ -307,9 +302,8 @@ test "a last tap just after a miss goes to the stroke that makes the playing tid
 
 test "one missed stroke doesn't shift the matches of someone who slows to 80 BPM in mid-silence" {
   plan = Plan { ..pulse, soak_bars: 4 }
-  with_band = plan.strokes(:wash, :soak).map(slot => plan.time_of(slot))
-  alone = List.filled_by(9, beat => 600 * beat) + [5550, 7050, 7800, 8550, 9300]
-  report = report_of(plan, (with_band + alone.map(time => 12_000 + time)).map(time => time + 50))
+  playing = Playing(plan, slot => drifting(plan, 250, slot, from: soak_bar(3)))
+  report = playing.cut_off().without([120]).report()
 
   expect report.hits[25..].map(hit => hit.error) == [150, 450, 600, 750, 900]
   expect report.missed == [120] and report.strays == [] and report.timing.trend == :dragging
@@ -318,33 +312,35 @@ test "one missed stroke doesn't shift the matches of someone who slows to 80 BPM
   expect report.landing()?.is_near(1020.0, 30.0) == true and report.timing.wobble < 30.0
 }
 
-// The player changes tempo `change` ms into the silence. This gives each of their taps up to the
-// band's return, with the slot that it was meant for.
-fn changing_taps(plan: Plan, change: Int, percent_faster: Int, swing: Int) -> List<(Int, Int)> {
-  taps = plan.strokes(:wash, :done).map(slot => {
-    since = max(0, plan.time_of(slot) - plan.start_of(:soak) - change)
+// The player changes tempo `change` ms into the silence.
+fn changing_tempo(plan: Plan, change: Int, percent_faster: Int, swing: Int) -> Playing {
+  playing = Playing(plan, slot => {
+    gone = max(0, plan.time_of(slot) - plan.start_of(:soak) - change)
     lilt = if slot % 4 == 2 and plan.pattern != :offbeats { swing } else { 0 }
-    (slot, plan.time_of(slot) - since + since * 100 / (100 + percent_faster) + lilt)
-  })
+    gone * 100 / (100 + percent_faster) - gone + lilt
+  }, until: :done)
 
-  taps.filter(((_, time)) => time < plan.start_of(:spin))
+  playing.cut_off()
 }
 
-// Whether each tap keeps its stroke if the one at `missed` is left out. If that's near the end, too
+// Whether each tap keeps its stroke if tap number `missed` is left out. If that's near the end, too
 // few taps may follow to show the new tempo, and only the earlier ones count.
-fn survives_miss(plan: Plan, played: [(Int, Int)], missed: Int, swings: Bool = false) -> Bool {
-  rest = played[..missed].list() + played[missed + 1..]
-  report = report_of(plan, rest.map(((_, time)) => time + 50))
-  var found = report.hits.map(hit => (hit.slot, plan.time_of(hit.slot) + hit.error))
+fn survives_miss(playing: Playing, missed: Int, swings: Bool = false) -> Bool {
+  rest = playing.without([playing.taps[missed].slot])
+  report = rest.report()
+  if report.delay != playing.delay { return false }
+  var found = matched(report)
 
   // An “&” that's swung toward the very next sixteenth may take that stroke once it's free.
-  (slot, time) = rest[missed - 1]
-  if swings and slot % 4 == 2 and found.get(missed - 1) == (slot + 1, time) {
-    found[missed - 1] = (slot, time)
+  before = rest.taps[missed - 1]
+  if swings
+      and before.slot % 4 == 2
+      and found.get(missed - 1) == Tap { ..before, slot: before.slot + 1 } {
+    found[missed - 1] = before
   }
 
-  if rest.size - missed > (if swings { 3 } else { 1 }) { return found == rest }
-  found.first_items(missed) == rest[..missed]
+  if rest.taps.size - missed > (if swings { 3 } else { 1 }) { return found == rest.taps }
+  found.first_items(missed) == rest.taps[..missed]
 }
 
 type PercentFaster = Int where -20 <= it <= 20
@@ -361,48 +357,41 @@ test "wherever the tempo changes by up to a fifth, a missed stroke near there sh
   short = Plan { ..plan, soak_bars: min(plan.soak_bars, 4) }
   change = Int(moment) % (short.start_of(:spin) - short.start_of(:soak))
   swing = short.time_of(if short.pattern == :eighths { 2 } else { 1 }) * late / 100
-  played = changing_taps(short, change, faster, swing)
-  before = played.count(((_, time)) => time < short.start_of(:soak) + change)
-  expect survives_miss(short, played, min(before + later, played.size - 1), swings: swing > 0)
+  playing = changing_tempo(short, change, faster, swing)
+  before = playing.taps.count(tap => tap.time - playing.delay < short.start_of(:soak) + change)
+  expect survives_miss(playing, min(before + later, playing.taps.size - 1), swings: swing > 0)
 }
 
 test "nor does any stroke of the silence, after a change of a whole fifth on any of its beats" {
   set_time_limit(120s)
   plan = Plan { pattern: presets[each(0..5)], tempo: 100, soak_bars: 2 }
-  played = changing_taps(plan, 600 * each(0..8), each(-20, 20), 0)
-  for missed in plan.strokes(:wash, :soak).size..played.size {
-    expect survives_miss(plan, played, missed)
+  playing = changing_tempo(plan, 600 * each(0..8), each(-20, 20), 0)
+  for missed in plan.strokes(:wash, :soak).size..playing.taps.size {
+    expect survives_miss(playing, missed)
   }
 }
 
 test "a swung tap that takes a missed neighbor's stroke leaves the later matches alone" {
   plan = Plan { pattern: :telecoteco, tempo: 128, soak_bars: 2 }
-  played = changing_taps(plan, 2456, 14, 56).filter(((slot, _)) => slot != 103)
-  hits = report_of(plan, played.map(((_, time)) => time + 50)).hits
+  hits = changing_tempo(plan, 2456, 14, 56).without([103]).report().hits
   expect hits[hits.size - 7..].map(hit => hit.slot) == [100, 103, 105, 107, 109, 110, 112]
 }
 
-// From the start of the soak, each slot is `permille` longer. The player leaves out the two bars
-// from the slot `rest`. This gives each of their other taps, with the slot that it was meant for.
-fn resting_taps(plan: Plan, permille: Int, rest: Int) -> List<(Int, Int)> {
-  slots = plan.strokes(:wash, :done).filter(slot => not (rest <= slot < rest + 32))
-  taps = slots.map(slot => {
-    alone = max(0, plan.time_of(slot) - plan.start_of(:soak))
-    (slot, plan.time_of(slot) + alone * permille / 1000)
-  })
-
-  taps.filter(((_, time)) => time < plan.start_of(:spin))
+// The player drifts evenly through the soak, and leaves out the two bars from the slot `rest`.
+fn resting(plan: Plan, permille: Int, rest: Int) -> Playing {
+  playing = Playing(plan, slot => drifting(plan, permille, slot), until: :done)
+  playing.cut_off().without(plan.pattern.slots(rest, rest + 32))
 }
 
-fn is_matched_rightly(plan: Plan, played: [(Int, Int)]) -> Bool {
-  :measured(report) = analyze(plan, played.map(((_, time)) => time + 50)) else return false
-  report.hits.map(hit => (hit.slot, plan.time_of(hit.slot) + hit.error)) == played
+fn is_matched_rightly(playing: Playing) -> Bool {
+  report = playing.report()
+  report.delay == playing.delay and matched(report) == playing.taps
 }
 
 test "someone who drags by 4% and rests for two bars is still dragging" {
   (pattern, missed) = each((Pattern.telecoteco, 18), (Pattern.tresillo, 12))
   plan = Plan { pattern, tempo: 100, soak_bars: 6 }
-  report = report_of(plan, resting_taps(plan, 40, 96).map(((_, time)) => time + 50))
+  report = resting(plan, 40, soak_bar(2)).report()
   expect report.timing.trend == :dragging and report.tempo().to_fixed(1) == "96.2"
   expect report.landing()?.round() == 576.0 and report.timing.lilts == []
   expect report.missed.size == missed and report.strays == []
@@ -418,12 +407,13 @@ test "an even drift of up to 4% is followed through a rest of two bars, wherever
   set_time_limit(120s)
   for pattern in [Pattern.tresillo, :telecoteco] {
     long = Plan { ..plan, pattern, soak_bars: max(plan.soak_bars, 3) }
-    rest = 80 + pick % (16 * long.soak_bars - 32)
-    played = resting_taps(long, permille, rest)
+    rest = soak_start + pick % (16 * long.soak_bars - 32)
+    playing = resting(long, permille, rest)
 
     // One tap can't show how many strokes went by, as in the next test, and five may get no report.
-    if played.count(((slot, _)) => slot >= rest) != 1 and played.count(it => it.0 >= 80) > 5 {
-      expect is_matched_rightly(long, played)
+    if playing.taps.count(tap => tap.slot >= rest) != 1
+        and playing.taps.count(tap => tap.slot >= soak_start) > 5 {
+      expect is_matched_rightly(playing)
     }
   }
 }
@@ -432,7 +422,7 @@ test "an even drift of up to 4% is followed through a rest of two bars, wherever
 // stroke, much as the tap before the rest was, so the playing is tidy if it's given that.
 test "a single tap after a rest goes to the stroke that makes the playing tidy" {
   plan = Plan { pattern: :telecoteco, tempo: 100, soak_bars: 6 }
-  hits = report_of(plan, resting_taps(plan, 30, 140).map(((_, time)) => time + 50)).hits
+  hits = resting(plan, 30, 140).report().hits
   expect hits[hits.size - 2..] == [Hit { slot: 139, error: 265 }, Hit { slot: 174, error: 268 }]
 }
 
@@ -440,8 +430,8 @@ test "a rest on any of the silence's first beats is followed too, with little dr
   set_time_limit(120s)
   plan = Plan { pattern: each(:tresillo, :telecoteco), tempo: each(70, 100, 130), soak_bars: 4 }
   for permille in [-40, -30, -20, 20, 30, 40] {
-    for rest in 80..=100 by 4 {
-      expect is_matched_rightly(plan, resting_taps(plan, permille, rest))
+    for rest in soak_start..=soak_bar(2) + 4 by 4 {
+      expect is_matched_rightly(resting(plan, permille, rest))
     }
   }
 }

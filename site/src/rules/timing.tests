@@ -1,7 +1,7 @@
 import random
 import ./pattern { Pattern, presets }
 import ./plan { Plan }
-import ./player { OwnPlan, Preset, own, report_by, since, soak_bar, soak_start }
+import ./player { OwnPlan, Preset, leans, own, report_by, since, soak_bar, soak_start }
 import ./tally { Hit }
 
 // The timing of an eight-bar silence, in which each stroke is `error(slot)` late.
@@ -9,10 +9,6 @@ fn timing_of(pattern: Pattern, error: fn(Int) -> Int) -> Timing {
   plan = Plan { pattern, tempo: 100, soak_bars: 8 }
   hits = plan.strokes(:soak, :spin).map(slot => Hit { slot, error: error(slot) })
   separate(plan, hits) else panic("every stroke was tapped")
-}
-
-fn leans(timing: Timing) -> List<(Int, F64)> {
-  timing.lilts.map(lilt => (lilt.strokes[0], lilt.lean.round()))
 }
 
 test "rushing is neither wobble nor lilt" {
@@ -23,7 +19,7 @@ test "rushing is neither wobble nor lilt" {
 
 test "a lilt is neither drift nor wobble" {
   timing = timing_of(:tresillo, slot => [0, 0, 0, -25, 0, 0, 40, 0][slot % 8])
-  expect leans(timing) == [(3, -25.0), (6, 40.0)]
+  expect leans(timing) == [([3, 11], -25.0), ([6, 14], 40.0)]
   expect timing.trend == :holding and timing.wobble < 0.001
   expect timing.splits.all(part => part.drift.abs() < 0.001)
 }
@@ -119,7 +115,7 @@ test "slowing down in the last bar neither makes a lilt nor adds to one" {
     slot => 15 * since(soak_bar(4), slot) + (if slot % 4 == 1 { lean } else { 0 }),
   )
   expect round.timing.trend == :dragging
-  expect leans(round.timing) == [(9, 30.0)].filter(_ => lean > 0)
+  expect leans(round.timing) == (if lean == 0 { [] } else { [([9, 13], 30.0)] })
 }
 
 test "nor does slowing down halfway through the longest soak" {
