@@ -1,5 +1,6 @@
 import random
 import ./plan { Plan, Tempo }
+import ./player { PresetPlan, wandering }
 
 const eighths = Plan { pattern: :eighths, tempo: 100, soak_bars: 2 }
 
@@ -13,6 +14,12 @@ test "the delay is the middle error on the beat, whatever the offbeats and the s
 }
 
 expect estimate(eighths, [Hit { slot: 16, error: 0 }, Hit { slot: 20, error: 0 }]) is none
+
+test "nothing that's tapped in the silence moves the delay" (plan: PresetPlan, times: List<u16>) {
+  with_band = wandering(plan, times.size).times()[..plan.strokes(:wash, :soak).size]
+  alone = times.map(time => plan.start_of(:soak) + 70 + Int(time) % 3000).sorted()
+  expect measure(plan, with_band.list() + alone, 50) == measure(plan, with_band, 50)
+}
 
 // The time from one tap to the next, as a share of the beat.
 type PercentOfBeat = Int where 15 <= it <= 90 or 115 <= it <= 300

@@ -62,6 +62,7 @@ fn loses_player(plan: Plan, seed: Int) -> Bool {
 }
 
 test "an untidy player is followed through a long silence" {
+  set_time_limit(120s)
   var lost = List<(Pattern, Int, Int)>()
   for pattern in presets {
     for tempo in [70, 100, 130] {

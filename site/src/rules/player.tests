@@ -118,6 +118,30 @@ pub fn scattered(edit rng: random.Rng, wobble: Int) -> Int {
   (F64(wobble) * rng.normal()).round().to_int_clamped()
 }
 
+// As with people, this player's tempo wanders in the silence, and their hand adds noise on top.
+pub fn wandering(plan: Plan, seed: Int) -> Playing {
+  var rng = random.new(seed), offset = 70.0, slope = 0.0, last_slot = 0
+  Playing(plan, slot => {
+    if slot >= soak_start {
+      slope += 0.7 * rng.normal()
+      offset += slope * F64(slot - last_slot) + 8.0 * rng.normal()
+    }
+
+    last_slot = slot
+    (offset + 15.0 * rng.normal()).to_int_clamped()
+  }, delay: 0)
+}
+
+// The least and the greatest delay that a part is read right under, as README.md gives them.
+pub fn delay_range(plan: Plan, known_delay: Int) -> (Int, Int) {
+  sixteenth = 15_000 / plan.tempo
+  if plan.pattern == :eighths {
+    return (known_delay - sixteenth, known_delay + sixteenth - 1)
+  }
+
+  (-sixteenth, 3 * sixteenth - 1)
+}
+
 // For drawing one of the five programs.
 pub type Preset = Pattern where it is not :own(_)
 pub type PresetPlan = Plan where it.pattern is not :own(_)

@@ -1,246 +1,261 @@
-// Slipping from the band by a few sixteenths, and carrying on from there.
+// Following a player who misses strokes, swings hard, changes tempo or rests.
 import random
-import ./pattern { Pattern }
-import ./plan { Phase, Plan }
+import ./pattern { Pattern, presets }
+import ./plan { Plan }
 import ./player {
-  OwnPlan, Playing, in_turn, matched, own, report_by, report_of, scattered, since, soak_bar,
-  soak_start,
+  Player, Playing, PresetPlan, Tap, delay_range, drifting, matched, soak_bar, soak_start, wandering,
 }
 import ./report { Report }
-import ./steadiness { Marks }
+import ./tally { Hit }
 
-const heavy_duty = Plan { pattern: :telecoteco, tempo: 100, soak_bars: 8 }
-const mixed_colors = Plan { pattern: :tresillo, tempo: 100, soak_bars: 4 }
+const pulse = Plan { pattern: :pulse, tempo: 100, soak_bars: 2 }
 
-test "the last two bars of the telecoteco, played an eighth late or early, are drift" {
-  hurried = soak_bar(7) + 2
-  (round, landing) = each(
-    (report_by(heavy_duty, slot => if slot >= soak_bar(7) { 300 } else { 0 }), 300.0),
-    (
-      report_by(heavy_duty, slot => if slot > hurried {
-        -300
-      } else if slot == hurried {
-        -150
-      } else {
-        0
-      }),
-      -300.0,
-    ),
+type Slope = Int where -9 <= it <= 9
+
+test "a missed stroke leaves every other tap's error as it was" (
+  plan: PresetPlan,
+  slope: Slope,
+  pick: u8,
+) {
+  player = Player { delay: 60, slope, swing: 20 }
+  whole = player.report(plan).timing.splits
+  missed = whole[pick % (whole.size - 1)].slot
+  report = Player { ..player, missed_slots: [missed] }.report(plan)
+
+  expect report.missed == [missed]
+  expect report.timing.splits.map(it => (it.slot, it.error().round()))
+    == whole.filter(it => it.slot != missed).map(it => (it.slot, it.error().round()))
+}
+
+fn matched_in_soak(round: Report) -> List<Tap> {
+  matched(round).filter(tap => round.plan.is_in_soak(tap.slot))
+}
+
+// A neighbor that fell about halfway may take the stroke that was left free. Nothing else may move.
+test "leaving out any one tap of a wandering player doesn't shift the other matches" {
+  set_time_limit(120s)
+  plan = Plan { pattern: presets[each(0..5)], tempo: each(70, 130), soak_bars: 8 }
+  playing = wandering(plan, each(0..12))
+  whole = Map.of(matched_in_soak(playing.report()), tap => (tap.time, tap.slot))
+  for missed in playing.taps {
+    for tap in matched_in_soak(playing.without([missed.slot]).report()) {
+      if whole.get(tap.time) is some(before) {
+        expect tap.slot == before or tap.slot == whole.get(missed.time)
+      }
+    }
+  }
+}
+
+// This swing is too heavy to be tidy, so no proof covers its matches.
+test "a swinging player keeps every stroke, whichever one is left out and whatever the delay" {
+  set_time_limit(120s)
+  plan = Plan {
+    pattern: each(:eighths, :tresillo, :telecoteco),
+    tempo: each(70, 130),
+    soak_bars: 2,
+  }
+
+  (least, greatest) = delay_range(plan, 50)
+  delay = each(least + 15, 50, greatest - 15)
+  swing = plan.gap() / 3 + 1
+  var rng = random.new(7)
+  playing = Playing(
+    plan,
+    slot => (if slot % 4 == 2 { swing } else { 0 }) + rng.below(21) - 10,
+    delay: delay,
   )
-  expect round.landing()?.is_near(landing, 10.0) == true and not Marks(round).is_steady()
-  expect round.missed == [] and round.strays == [] and round.timing.lilts == []
+  for left_out in playing.taps {
+    rest = playing.without([left_out.slot])
+    expect matched(rest.report()) == rest.taps
+  }
 }
 
-test "a whole soak of the tresillo, played three sixteenths late, is drift and isn't lilt" {
-  round = report_by(mixed_colors, slot => if slot >= soak_start { 450 } else { 0 })
-  expect round.landing()?.round() == 450.0 and not Marks(round).is_steady()
-  expect round.missed == [] and round.strays == [] and round.timing.lilts == []
+test "one missed stroke doesn't shift the matches of someone who bolts as the band stops" {
+  report = Player { slope: -30, missed_slots: [92] }.report(pulse)
+  expect report.missed == [92] and report.tempo().round() == 125.0
 }
 
-test "misses that leave the look of a slip are still misses" {
-  left_out = [0, 7, 14, 23, 30].map(slots => soak_bar(7) + slots)
-  round = Playing(heavy_duty, _ => 0).without(left_out).report()
-  expect round.landing() == 0.0 and Marks(round).is_steady()
-  expect round.missed == left_out and round.strays == []
+test "nor of someone who drags in a dotted swing" {
+  plan = Plan { pattern: :eighths, tempo: 130, soak_bars: 2 }
+  report = Player { slope: 16, swing: 115, missed_slots: [86] }.report(plan)
+  expect report.missed == [86] and report.strays == []
 }
 
-test "a rest in a rush is still a rest" {
-  taps = Playing(heavy_duty, slot => -3 * since(soak_start, slot)).times()
-  round = report_of(heavy_duty, taps[..54].list() + taps[72..])
-  expect round.landing()?.round() == -384.0 and round.missed.size == 18 and round.strays == []
+// How much longer the player's beat is in the silence, and how far their "&" goes toward the next
+// stroke.
+type PercentSlower = Int where -20 <= it <= 20
+type PercentLate = Int where 0 <= it <= 50
+
+test "whatever tempo and swing a player takes into the silence, a missed stroke shifts nothing" (
+  plan: PresetPlan,
+  slower: PercentSlower,
+  late: PercentLate,
+  pick: u8,
+) {
+  set_time_limit(120s)
+  played = Plan { ..plan, soak_bars: min(plan.soak_bars, 4) }
+  swing = played.time_of(if played.pattern == :eighths { 2 } else { 1 }) * late / 100
+  strokes = played.strokes(:wash, :spin)
+  missed = strokes[strokes.size - 1 - pick % strokes.size]
+  player = Player {
+    delay: 40,
+    slope: played.time_of(1) * slower / 100,
+    swing,
+    missed_slots: [missed],
+  }
+
+  report = player.report(played)
+
+  before_return = player.taps(played).count(tap => tap - report.delay < played.start_of(:spin))
+  meant = strokes.filter(slot => slot != missed).first_items(before_return).list()
+  found = report.hits.map(hit => hit.slot)
+
+  // The one exception is the next test's, where no later tap can tell two strokes apart.
+  last = meant.size - 1
+  expect found == meant
+    or (meant[last - 1] < missed < meant[last] and found == meant[..last] + [meant[last] + 1])
 }
 
-// The player is `size` ms late from one slot up to another. To get earlier, they cut each gap by up
-// to half.
-fn slipping(plan: Plan, size: Int, from: Int, to: Int = 999) -> Playing {
-  var late = 0, last = 0
+// After the miss, the last tap is 100 ms later than the one before. That's 50 ms early for the next
+// stroke, so these are also the taps of a tidy player who meant that one, and the proof gives it.
+test "a last tap just after a miss goes to the stroke that makes the playing tidy" {
+  plan = Plan { pattern: :telecoteco, tempo: 100, soak_bars: 4 }
+  hits = Player { delay: 40, slope: 25, missed_slots: [132] }.report(plan).hits
+  expect hits[hits.size - 2..] == [Hit { slot: 130, error: 1250 }, Hit { slot: 135, error: 1200 }]
+}
+
+test "one missed stroke doesn't shift the matches of someone who slows to 80 BPM in mid-silence" {
+  plan = Plan { ..pulse, soak_bars: 4 }
+  playing = Playing(plan, slot => drifting(plan, 250, slot, from: soak_bar(3)))
+  report = playing.cut_off().without([120]).report()
+
+  expect report.hits[25..].map(hit => hit.error) == [150, 450, 600, 750, 900]
+  expect report.missed == [120] and report.strays == [] and report.timing.trend == :dragging
+
+  // With no stroke left out, they land 1,020 ms late.
+  expect report.landing()?.is_near(1020.0, 30.0) == true and report.timing.wobble < 30.0
+}
+
+// The player changes tempo `change` ms into the silence.
+fn changing_tempo(plan: Plan, change: Int, percent_faster: Int, swing: Int) -> Playing {
   playing = Playing(plan, slot => {
-    aim = if from <= slot < to { size } else { 0 }
-    late = max(aim, late - plan.time_of(slot - last) / 2)
-    last = slot
-    late
-  })
+    gone = max(0, plan.time_of(slot) - plan.start_of(:soak) - change)
+    lilt = if slot % 4 == 2 and plan.pattern != :offbeats { swing } else { 0 }
+    gone * 100 / (100 + percent_faster) - gone + lilt
+  }, until: :done)
 
   playing.cut_off()
 }
 
-// Every tap has its own stroke, and the slip is drift, and isn't anything else.
-fn expect_slip(playing: Playing, size: Int, landing: Int) {
-  round = playing.report()
-  expect round.delay == playing.delay and matched(round) == playing.taps
-  expect round.missed == [] and round.strays == [] and round.timing.lilts == []
-  expect round.landing()?.is_near(F64(landing), 30.0) == true
-  expect round.furthest() > F64(size.abs() - 30)
-  if size.abs() > playing.plan.time_of(1) { expect not Marks(round).is_steady() }
-}
+// Whether each tap keeps its stroke if tap number `missed` is left out. If that's near the end, too
+// few taps may follow to show the new tempo, and only the earlier ones count.
+fn survives_miss(playing: Playing, missed: Int, swings: Bool = false) -> Bool {
+  rest = playing.without([playing.taps[missed].slot])
+  report = rest.report()
+  if report.delay != playing.delay { return false }
+  var found = matched(report)
 
-test "in the tresillo and the telecoteco, every slip that's kept for two bars is drift" {
-  set_time_limit(120s)
-  plan = Plan { pattern: each(:tresillo, :telecoteco), tempo: each(70, 100, 130), soak_bars: 3 }
-  size = plan.time_of(each(-6, -5, -4, -3, -2, 2, 3, 4, 5, 6)) / 2
-  for from in plan.pattern.slots(soak_start, soak_bar(2) + 1) {
-    expect_slip(slipping(plan, size, from), size, size)
+  // An “&” that's swung toward the very next sixteenth may take that stroke once it's free.
+  before = rest.taps[missed - 1]
+  if swings
+      and before.slot % 4 == 2
+      and found.get(missed - 1) == Tap { ..before, slot: before.slot + 1 } {
+    found[missed - 1] = before
   }
+
+  if rest.taps.size - missed > (if swings { 3 } else { 1 }) { return found == rest.taps }
+  found.first_items(missed) == rest.taps[..missed]
 }
 
-test "so is one that's made good after two bars" {
-  set_time_limit(120s)
-  plan = Plan { pattern: each(:tresillo, :telecoteco), tempo: 100, soak_bars: 6 }
-  size = 150 * each(-3, -2, -1, 1, 2, 3)
-  for from in plan.pattern.slots(soak_bar(2), soak_bar(3)) {
-    expect_slip(slipping(plan, size, from, to: from + 32), size, 0)
-  }
-}
+type PercentFaster = Int where -20 <= it <= 20
+type StrokesLater = Int where -2 <= it <= 6
 
-type Sixteenths = Int where 1 <= it.abs() <= 3
-
-test "so is a slip in any uneven rhythm that has two strokes within an eighth" (
-  drawn: OwnPlan,
-  sixteenths: Sixteenths,
-  moment: u8,
+test "wherever the tempo changes by up to a fifth, a missed stroke near there shifts nothing" (
+  plan: PresetPlan,
+  moment: u16,
+  faster: PercentFaster,
+  late: PercentLate,
+  later: StrokesLater,
 ) {
   set_time_limit(120s)
-  plan = drawn.plan()
-  if plan.pattern.is_even() or plan.pattern.shortest_gap() > 2 { return }
-  (size, from) = (plan.time_of(sixteenths), soak_start + moment % (16 * plan.soak_bars - 31))
-  playing = slipping(plan, size, from)
-
-  // The band can cut a late player off with too few taps for any report.
-  if playing.taps.count(tap => tap.slot >= soak_start) < 7 { return }
-  round = playing.report()
-  expect round.last_tap().error().is_near(F64(size), 1.0)
-
-  // In two bars, the tap that slipped may be one of only two that lilt is measured against.
-  if plan.soak_bars > 2 { expect round.landing()?.is_near(F64(size), 30.0) == true }
-  if sixteenths.abs() > 1 { expect not Marks(round).is_steady() }
+  short = Plan { ..plan, soak_bars: min(plan.soak_bars, 4) }
+  change = Int(moment) % (short.start_of(:spin) - short.start_of(:soak))
+  swing = short.time_of(if short.pattern == :eighths { 2 } else { 1 }) * late / 100
+  playing = changing_tempo(short, change, faster, swing)
+  before = playing.taps.count(tap => tap.time - playing.delay < short.start_of(:soak) + change)
+  expect survives_miss(playing, min(before + later, playing.taps.size - 1), swings: swing > 0)
 }
 
-// Each error is within a third of a gap of the one before, so the proof in tidy.stet gives this.
-test "in a sparser one, a slip may be the very taps of a tidy player who pushes one stroke" {
-  plan = Plan { pattern: own("x..x..x...x..x.."), tempo: 100, soak_bars: 2 }
-  round = slipping(plan, 450, soak_start).report()
-  expect round.missed == [soak_start]
-    and round.timing.splits.map(it => it.error().round()).min() == -150.0
-}
-
-test "with wobble too, a slip is seldom lost, and misses seldom pass for one" {
+test "nor does any stroke of the silence, after a change of a whole fifth on any of its beats" {
   set_time_limit(120s)
-  plan = Plan { pattern: each(:tresillo, :telecoteco), tempo: 100, soak_bars: 4 }
-  var rng = random.new(1), lost = 0, imagined = 0
-  for i in 0..120 {
-    size = [-450, -300, -150, 150, 300, 450][i % 6]
-    var slipped = slipping(plan, size, soak_start + rng.below(33))
-    for edit tap in slipped.taps { tap.time += (15.0 * rng.normal()).to_int_clamped() }
-
-    if slipped.report().landing()?.is_near(F64(size), 50.0) != true { lost += 1 }
-
-    patchy = Playing(plan, _ => (15.0 * rng.normal()).to_int_clamped())
-      .times()
-      .filter(tap => tap < 12_000 or rng.chance(0.75))
-    if report_of(plan, patchy).furthest() > 75.0 { imagined += 1 }
+  plan = Plan { pattern: presets[each(0..5)], tempo: 100, soak_bars: 2 }
+  playing = changing_tempo(plan, 600 * each(0..8), each(-20, 20), 0)
+  for missed in plan.strokes(:wash, :soak).size..playing.taps.size {
+    expect survives_miss(playing, missed)
   }
-
-  expect lost <= 2 and imagined <= 1
 }
 
-// Either lean leaves the tresillo nearer to itself three sixteenths away than to the band.
-test "a heavy lean isn't a slip, however long it's kept up" {
-  (place, lean) = each((0, 100), (6, -100))
-  round = report_by(
-    Plan { ..mixed_colors, soak_bars: 16 },
-    slot => if slot >= soak_start and slot % 8 == place { lean } else { 0 },
-  )
-  expect round.missed == [] and round.furthest() < 101.0 and round.timing.lilts != []
+test "a swung tap that takes a missed neighbor's stroke leaves the later matches alone" {
+  plan = Plan { pattern: :telecoteco, tempo: 128, soak_bars: 2 }
+  hits = changing_tempo(plan, 2456, 14, 56).without([103]).report().hits
+  expect hits[hits.size - 7..].map(hit => hit.slot) == [100, 103, 105, 107, 109, 110, 112]
 }
 
-test "nor is a delay that's short of the range, though the whole round is then misread" {
-  (plan, late) = (each(heavy_duty, mixed_colors), each(-450, -350, -250))
-  expect Playing(plan, _ => 0, until: :done, delay: late).report().furthest() < 2.0
+// The player drifts evenly through the soak, and leaves out the two bars from the slot `rest`.
+fn resting(plan: Plan, permille: Int, rest: Int) -> Playing {
+  playing = Playing(plan, slot => drifting(plan, permille, slot), until: :done)
+  playing.cut_off().without(plan.pattern.slots(rest, rest + 32))
 }
 
-test "a few taps out of place are wobble, and aren't a slip" {
-  plan = Plan { pattern: :pulse, tempo: 100, soak_bars: 4 }
-  round = report_by(plan, slot => if slot - soak_bar(2) is 8 | 12 { 120 } else { 0 })
-  expect round.timing.wobble > 20.0 and round.furthest() < 100.0
+fn is_matched_rightly(playing: Playing) -> Bool {
+  report = playing.report()
+  report.delay == playing.delay and matched(report) == playing.taps
 }
 
-fn uneven_report(plan: Plan, errors: [Int], from: Phase = :wash) -> Report {
-  report_by(plan, slot => in_turn(plan, errors, slot, from: from))
+test "someone who drags by 4% and rests for two bars is still dragging" {
+  (pattern, missed) = each((Pattern.telecoteco, 18), (Pattern.tresillo, 12))
+  plan = Plan { pattern, tempo: 100, soak_bars: 6 }
+  report = resting(plan, 40, soak_bar(2)).report()
+  expect report.timing.trend == :dragging and report.tempo().to_fixed(1) == "96.2"
+  expect report.landing()?.round() == 576.0 and report.timing.lilts == []
+  expect report.missed.size == missed and report.strays == []
 }
 
-test "heavy wobble that never leaves the band is wobble, and nothing else" {
-  fast = Plan { ..heavy_duty, tempo: 130 }
-  (round, wobble) = match each(1..=5) {
-    1 => (uneven_report(heavy_duty, [-60, 70, 0, -50, -40, 40, 40]), 50.0)
-    2 => (uneven_report(fast, [40, -50, 0, 20, 50, -40, -20]), 38.0)
-    3 => (uneven_report(fast, [40, -50, 0, 20, 50, -40, -20], from: :soak), 38.0)
-    4 => (uneven_report(Plan { ..fast, pattern: :tresillo }, [0, -50, 0, 70, -40, -60, 80]), 57.0)
-    else => {
-      mine = Plan { pattern: own("x.xx.xx.x.xx.xx."), tempo: 130, soak_bars: 4 }
-      (uneven_report(mine, [30, -40, 40, -40, 30, 0, -20]), 33.0)
+type Permille = Int where -40 <= it <= 40
+
+test "an even drift of up to 4% is followed through a rest of two bars, wherever that falls" (
+  plan: PresetPlan,
+  permille: Permille,
+  pick: u8,
+) {
+  set_time_limit(120s)
+  for pattern in [Pattern.tresillo, :telecoteco] {
+    long = Plan { ..plan, pattern, soak_bars: max(plan.soak_bars, 3) }
+    rest = soak_start + pick % (16 * long.soak_bars - 32)
+    playing = resting(long, permille, rest)
+
+    // One tap can't show how many strokes went by, as in the next test, and five may get no report.
+    if playing.taps.count(tap => tap.slot >= rest) != 1
+        and playing.taps.count(tap => tap.slot >= soak_start) > 5 {
+      expect is_matched_rightly(playing)
     }
   }
-
-  marks = Marks(round)
-  expect round.timing.trend == :holding and round.timing.lilts == [] and marks.drift < 40
-  expect round.missed == [] and round.strays == [] and not round.has_stopped_early
-  expect round.timing.wobble.is_near(wobble, 5.0) and not marks.was_even()
 }
 
-test "a slip with light wobble on top is still a slip" {
-  errors = [20, -30, 0, 10, 30, -20, -10]
-  round = report_by(
-    heavy_duty,
-    slot => in_turn(heavy_duty, errors, slot) + (if slot >= soak_bar(7) { 300 } else { 0 }),
-  )
-  expect round.landing()?.is_near(300.0, 30.0) == true and not Marks(round).is_steady()
-  expect round.missed == [] and round.strays == []
+// The last tap is meant for slot 173, and is 418 ms late. It's also 268 ms late for the next
+// stroke, much as the tap before the rest was, so the playing is tidy if it's given that.
+test "a single tap after a rest goes to the stroke that makes the playing tidy" {
+  plan = Plan { pattern: :telecoteco, tempo: 100, soak_bars: 6 }
+  hits = resting(plan, 30, 140).report().hits
+  expect hits[hits.size - 2..] == [Hit { slot: 139, error: 265 }, Hit { slot: 174, error: 268 }]
 }
 
-// How many of 200 rounds with no drift are over its limit. `wobble` gives its size at each slot.
-fn lost_in_200(plan: Plan, wobble: fn(Int) -> Int) -> Int {
-  var rng = random.new(1), lost = 0
-  for _ in 0..200 {
-    taps = Playing(plan, slot => scattered(edit rng, wobble(slot))).cut_off().times()
-    if report.analyze(plan, taps) is :measured(round) and not Marks(round).stayed_close() {
-      lost += 1
+test "a rest on any of the silence's first beats is followed too, with little drift to go by" {
+  set_time_limit(120s)
+  plan = Plan { pattern: each(:tresillo, :telecoteco), tempo: each(70, 100, 130), soak_bars: 4 }
+  for permille in [-40, -30, -20, 20, 30, 40] {
+    for rest in soak_start..=soak_bar(2) + 4 by 4 {
+      expect is_matched_rightly(resting(plan, permille, rest))
     }
   }
-
-  lost
-}
-
-// `before` is how many of these very rounds were lost before slips were followed.
-test "heavy wobble is drift no more often than it was without slips, give or take two in 100" {
-  set_time_limit(120s)
-  (part, tempo, soak_bars, wobble, before) = each(
-    (Pattern.telecoteco, 130, 8, 40, 0),
-    (Pattern.telecoteco, 100, 8, 50, 0),
-    (Pattern.telecoteco, 130, 2, 50, 20),
-    (Pattern.telecoteco, 70, 4, 70, 1),
-    (Pattern.tresillo, 130, 8, 65, 83),
-    (own("x.xx.xx.x.xx.xx."), 130, 4, 40, 3),
-  )
-  expect lost_in_200(Plan { pattern: part, tempo, soak_bars }, _ => wobble) <= before + 4
-}
-
-test "so is wobble that starts with the soak, or comes and goes in it" {
-  set_time_limit(120s)
-  (soak_bars, first_bar, elsewhere, before) = each((8, 1, 0, 53), (16, 9, 15, 7), (16, 5, 15, 9))
-  (from, to) = (soak_bar(first_bar), soak_bar(first_bar + 8))
-  plan = Plan { pattern: :telecoteco, tempo: 130, soak_bars }
-  expect lost_in_200(plan, slot => if from <= slot < to { 40 } else { elsewhere }) <= before + 4
-}
-
-test "with 20 ms of wobble, a slip in the soak's first six bars is found" {
-  set_time_limit(120s)
-  plan = Plan { ..heavy_duty, tempo: each(100, 130) }
-  var rng = random.new(1), found = 0
-  for i in 0..200 {
-    (size, from) = (plan.time_of(1 + i % 3), soak_start + rng.below(6 * 16))
-    round = report_by(plan, slot => scattered(edit rng, 20) + (if slot >= from { size } else { 0 }))
-    if round.landing()?.is_near(F64(size), 60.0) == true { found += 1 }
-  }
-
-  expect found >= 195
 }
