@@ -1,6 +1,9 @@
 // Playing a round from the log again.
 import test_tabs { BrowserTab, css, open_blank_tab, open_tab, wait }
-import ./helpers { FakeSpeaker, cue, first_plan, is_in_view, logged_rhythms, play, play_out }
+import ./helpers {
+  FakeSpeaker, add_program, cue, first_plan, is_in_view, log_rows, logged_rhythms, play, play_out,
+  verdict,
+}
 import ./music/speaker { Speaker }
 import ./rules/ladder { soak_lengths }
 import ./rules/plan { Plan }
@@ -17,10 +20,6 @@ fn finish(tab: BrowserTab, player: Player, plan: Plan) {
   play_out(plan, player.taps(plan), () => tab.press("space"))
 }
 
-fn rows(tab: BrowserTab) -> List<Text> { tab.texts(css("#history tbody tr")) }
-
-fn verdict(tab: BrowserTab) -> List<Text> { tab.texts(css("#results h2, #consequence")) }
-
 // The soak on the strip under the picture, and the one on the panel.
 fn soaks(tab: BrowserTab) -> List<Text> { tab.texts(css(".cycle li:nth-child(3), #soak")) }
 
@@ -36,7 +35,7 @@ test "a shorter soak is played once and costs nothing, and the program's own sti
   tab = open_tab("/")
   play(tab, Player { ..exact, slope: -3 })
   first_row = "1 Cottons 100 2 bars 96 ms early straight 0 ms Steady Again"
-  expect rows(tab) == [first_row] and verdict(tab)[1] == "The soak grows to 3 bars."
+  expect log_rows(tab) == [first_row] and verdict(tab)[1] == "The soak grows to 3 bars."
 
   tab.click("Heavy duty: Samba's telecoteco")
   tab.type("Spin speed", "120")
@@ -45,22 +44,22 @@ test "a shorter soak is played once and costs nothing, and the program's own sti
   expect soaks(tab) == ["Soak 2 bars", "3 bars"]
   expect_silence(12_000, 16_800)
   finish(tab, exact, first_plan)
-  expect rows(tab) == ["2 Cottons 100 2 bars dead on straight 0 ms Steady Again", first_row]
+  expect log_rows(tab) == ["2 Cottons 100 2 bars dead on straight 0 ms Steady Again", first_row]
   expect verdict(tab) == ["A steady spin!", "The soak stays at 3 bars."]
 
   three_bars = Plan { ..first_plan, soak_bars: 3 }
   tab.click("Next round")
   expect soaks(tab) == ["Soak 3 bars", "3 bars"]
   finish(tab, Player { ..exact, slope: -6 }, three_bars)
-  expect rows(tab)[0] == "3 Cottons 100 3 bars 288 ms early straight 0 ms Not steady Again"
+  expect log_rows(tab)[0] == "3 Cottons 100 3 bars 288 ms early straight 0 ms Not steady Again"
   tab.click(again(3))
   finish(tab, exact, three_bars)
-  expect rows(tab)[0] == "4 Cottons 100 3 bars dead on straight 0 ms Steady Again"
+  expect log_rows(tab)[0] == "4 Cottons 100 3 bars dead on straight 0 ms Steady Again"
   expect verdict(tab) == ["A steady spin!", "The soak grows to 4 bars."]
 
   // From the keyboard, in a sorted log.
   tab.click("Landed")
-  sorted = rows(tab)
+  sorted = log_rows(tab)
   expect sorted[1] == first_row
   tab.press_in(again(1), each("space", "enter"))
   expect soaks(tab) == ["Soak 2 bars", "4 bars"] and Speaker.play.calls.size == 5
@@ -72,9 +71,9 @@ test "a shorter soak is played once and costs nothing, and the program's own sti
   expect cue(tab) == "The band is soaking. Keep tapping!"
   tab.press("escape")
   wait(20s)
-  expect rows(tab) == sorted and soaks(tab) == ["Soak 4 bars", "4 bars"]
+  expect log_rows(tab) == sorted and soaks(tab) == ["Soak 4 bars", "4 bars"]
   tab.reload()
-  expect rows(tab).size == 4 and soaks(tab) == ["Soak 4 bars", "4 bars"]
+  expect log_rows(tab).size == 4 and soaks(tab) == ["Soak 4 bars", "4 bars"]
 
   // By today's delay, and not the one that the row was played with.
   delicates = Plan { ..first_plan, pattern: :offbeats }
@@ -86,10 +85,10 @@ test "a shorter soak is played once and costs nothing, and the program's own sti
   tab.click(again(5))
   finish(tab, exact, delicates)
   expect verdict(tab) == ["Off the socks?", "This round doesn't count. The soak stays at 3 bars."]
-  expect rows(tab).size == 6
+  expect log_rows(tab).size == 6
   tab.click(again(5))
   finish(tab, wireless, delicates)
-  expect rows(tab)[0] == "7 Delicates 100 2 bars dead on straight 0 ms Steady Again"
+  expect log_rows(tab)[0] == "7 Delicates 100 2 bars dead on straight 0 ms Steady Again"
   expect verdict(tab) == ["A steady spin!", "The soak stays at 3 bars."]
   expect soaks(tab) == ["Soak 3 bars", "3 bars"]
 }
@@ -106,23 +105,15 @@ test "the oldest row of a full log is still there after it's played again" {
   tab.set_frame_rate(4)
   tab.store(:local, "log", "[{List.filled_by(100, i => old_entry(100 - i)).join(",")}]")
   tab.click("Round")
-  pressed = rows(tab)[0]
+  pressed = log_rows(tab)[0]
   tab.click(again(1))
   finish(tab, exact, first_plan)
   numbers = css("#history tbody td:first-child")
-  expect rows(tab)[0] == pressed and tab.texts(numbers)[..3] == ["1", "3", "4"]
+  expect log_rows(tab)[0] == pressed and tab.texts(numbers)[..3] == ["1", "3", "4"]
 
   // It's only spared from its own round.
   play(tab, exact, plan: Plan { ..first_plan, soak_bars: 3 })
   expect tab.texts(numbers)[..3] == ["3", "4", "5"]
-}
-
-fn add_clave(tab: BrowserTab, name: Str) {
-  tab.click("Peg out a rhythm")
-  tab.type("Name", name)
-  for place in ["Beat 1", "The a of 1", "The & of 2", "The & of 3", "Beat 4"] { tab.click(place) }
-
-  tab.click("Save")
 }
 
 fn last_cells(tab: BrowserTab) -> List<Text> { tab.texts(css("#history tbody td:last-child")) }
@@ -131,7 +122,7 @@ test "a renamed program is played under its new name, and a deleted one never ag
   set_time_limit(120s)
   plan = Plan { pattern: own(son_clave), tempo: 90, soak_bars: 2 }
   tab = open_tab("/")
-  add_clave(tab, "Son clave")
+  add_program(tab, "Son clave", son_clave)
   tab.type("Spin speed", "90")
   play(tab, exact, plan: plan)
   tab.click("Change Son clave")
@@ -148,7 +139,7 @@ test "a renamed program is played under its new name, and a deleted one never ag
   expect soaks(tab) == ["Soak 2 bars", "3 bars"]
   finish(tab, exact, plan)
   expect verdict(tab) == ["A steady spin!", "The soak stays at 3 bars."]
-  expect rows(tab) == [
+  expect log_rows(tab) == [
     "2 Clave 90 2 bars dead on straight 0 ms Steady Again",
     "1 Son clave 90 2 bars dead on straight 0 ms Steady Again",
   ]
@@ -158,7 +149,7 @@ test "a renamed program is played under its new name, and a deleted one never ag
   tab.click("Delete Clave")
   tab.click("Delete")
   expect last_cells(tab) == deleted and tab.count(css("#history tbody button")) == 0
-  add_clave(tab, "Clave")
+  add_program(tab, "Clave", son_clave)
   expect tab.is_checked("Clave: Your own")
   expect last_cells(tab) == deleted and tab.count(css("#history tbody button")) == 0
 }
@@ -167,7 +158,7 @@ test "a row waits while its program has other socks, and earns a soak once they'
   set_time_limit(120s)
   plan = Plan { ..first_plan, pattern: own(son_clave) }
   tab = open_tab("/")
-  add_clave(tab, "Clave")
+  add_program(tab, "Clave", son_clave)
   play(tab, exact, plan: plan)
   for shown in ["This program's socks have changed.", "Again"] {
     tab.click("Change Clave")
@@ -238,7 +229,7 @@ test "a longer row also waits when its program's socks are changed and changed b
   set_time_limit(120s)
   plan = Plan { ..first_plan, pattern: own(son_clave) }
   tab = open_tab("/")
-  add_clave(tab, "Son clave")
+  add_program(tab, "Son clave", son_clave)
   play(tab, exact, plan: plan)
   play(tab, exact, plan: Plan { ..plan, soak_bars: 3 })
   for _ in 0..2 {

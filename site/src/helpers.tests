@@ -1,6 +1,8 @@
+// What the page's tests share: a speaker, and ways to read the page, work it and play on it.
 import test_tabs { BrowserTab, css, wait }
 import ./music/score { Note, Voice }
 import ./music/speaker { Speaker }
+import ./rules/pattern { Pattern }
 import ./rules/plan { Plan }
 import ./rules/player { Player }
 
@@ -18,6 +20,20 @@ pub FakeSpeaker is Speaker {
 }
 
 pub fn cue(tab: BrowserTab) -> Text { tab.texts(css(".cue")).join("") }
+
+// The report's heading, and what it says about the soak.
+pub fn verdict(tab: BrowserTab) -> List<Text> { tab.texts(css("#results h2, #consequence")) }
+
+pub fn report_title(tab: BrowserTab) -> Text { tab.texts(css("#results h2")).join("") }
+
+// The chosen program's soak, as the panel shows it.
+pub fn shown_soak(tab: BrowserTab) -> Text { tab.texts(css("#soak")).join("") }
+
+pub fn log_rows(tab: BrowserTab) -> List<Text> { tab.texts(css("#history tbody tr")) }
+
+pub fn logged_names(tab: BrowserTab) -> List<Text> {
+  tab.texts(css("#history tbody td:nth-child(2)"))
+}
 
 // Whether all of an element is in a window of that height.
 pub fn is_in_view(tab: BrowserTab, target: Str, height: F64 = 800.0) -> Bool {
@@ -39,6 +55,37 @@ pub fn logged_rhythms(tab: BrowserTab) -> List<Text> {
   List.filled_by(rows, row => drawn(tab, "#history tbody tr:nth-child({row + 1})"))
 }
 
+pub fn label(part: Pattern) -> Text { "{part.title()}: {part.hint()}" }
+
+pub fn choose_program(tab: BrowserTab, part: Pattern) { tab.click(label(part)) }
+
+// The label of one of the sixteen places in the dialog for pegging out a rhythm.
+pub fn place(slot: Int) -> Text {
+  if slot % 4 == 0 { return "Beat {slot / 4 + 1}" }
+  "The {["e", "&", "a"][slot % 4 - 1]} of {slot / 4 + 1}"
+}
+
+pub fn pegged(tab: BrowserTab) -> Text {
+  List
+    .filled_by(16, slot => tab.attribute(place(slot), "aria-pressed"))
+    .map(pressed => if pressed == "true" { "x" } else { "." })
+    .join("")
+}
+
+pub fn peg(tab: BrowserTab, grid: Str) {
+  before = pegged(tab)
+  for slot in 0..16 {
+    if before[slot] != grid[slot] { tab.click(place(slot)) }
+  }
+}
+
+pub fn add_program(tab: BrowserTab, name: Str, grid: Str) {
+  tab.click("Peg out a rhythm")
+  tab.type("Name", name)
+  peg(tab, grid)
+  tab.click("Save")
+}
+
 // Starts a round and plays it out.
 pub fn play_with(tab: BrowserTab, plan: Plan, times: [Int], tap: fn()) {
   tab.set_frame_rate(4)
@@ -58,6 +105,11 @@ pub fn play_out(plan: Plan, times: [Int], tap: fn()) {
   wait(Duration.from_ms(plan.start_of(:done) - now) + 1500ms)
 }
 
+// Starts a round, and taps it with Space at each of the times.
+pub fn play_taps(tab: BrowserTab, plan: Plan, times: [Int]) {
+  play_with(tab, plan, times, () => tab.press("space"))
+}
+
 pub fn play(tab: BrowserTab, player: Player, plan: Plan = first_plan) {
-  play_with(tab, plan, player.taps(plan), () => tab.press("space"))
+  play_taps(tab, plan, player.taps(plan))
 }

@@ -1,7 +1,10 @@
 // Playing programs of one's own, which are put in the browser's storage.
 import json
 import test_tabs { BrowserTab, css, open_tab, wait }
-import ./helpers { FakeSpeaker, first_plan, logged_rhythms, play, play_with }
+import ./helpers {
+  FakeSpeaker, first_plan, log_rows, logged_names, logged_rhythms, play, play_with, report_title,
+  shown_soak, verdict,
+}
 import ./music/speaker { Speaker }
 import ./rules/pattern { Grid }
 import ./rules/plan { Plan }
@@ -26,12 +29,10 @@ test "a program of one's own has its own soak, and is logged with its rhythm" {
   tab = open_tab("/")
   hang_up(tab, [("Rumba", "x..x...x..x.x..."), ("Son clave", son_clave)])
   play(tab, Player { delay: 50, swing: 40 }, plan: plan_of(son_clave))
-  expect tab.texts(css("#results h2, #consequence"))
-    == ["A steady spin!", "The soak grows to 3 bars."]
+  expect verdict(tab) == ["A steady spin!", "The soak grows to 3 bars."]
   expect tab.texts(css(".detail"))[1]
     == "Compared with the beat, you kept playing the “&” about 40 ms late."
-  expect tab.texts(css("#history tbody tr"))
-    == ["1 Son clave 100 2 bars dead on 40 ms late 0 ms Steady Again"]
+  expect log_rows(tab) == ["1 Son clave 100 2 bars dead on 40 ms late 0 ms Steady Again"]
   expect logged_rhythms(tab) == [son_clave]
   expect tab.name_of(css("#history [role=img]"))
     == "Socks on beat 1, the a of 1, the & of 2, the & of 3, beat 4"
@@ -46,11 +47,11 @@ test "a program of one's own has its own soak, and is logged with its rhythm" {
     ("Son clave: Your own", "3 bars"),
   ] {
     tab.click(program)
-    expect tab.texts(css("#soak")) == [soak]
+    expect shown_soak(tab) == soak
   }
 
   tab.click("Shorten it")
-  expect tab.texts(css("#soak")) == ["2 bars"]
+  expect shown_soak(tab) == "2 bars"
 }
 
 test "a lilt is named by its stroke, and by what it's measured against" {
@@ -88,8 +89,7 @@ test "sixteen socks are read by the saved delay, which they don't replace" {
 
   tab.click("Son clave: Your own")
   play(tab, Player { delay: 50 }, plan: plan_of(son_clave))
-  expect tab.texts(css("#results h2")) == ["Off the socks?"]
-    and tab.texts(css("#soak")) == ["2 bars"]
+  expect report_title(tab) == "Off the socks?" and shown_soak(tab) == "2 bars"
   expect tab.count(css("#history tbody tr")) == 1
 }
 
@@ -125,10 +125,9 @@ test "a round whose program is deleted meanwhile is played out and logged" {
     expect tab.count(css(".sock")) == 5
   })
 
-  expect tab.texts(css("#results h2, #consequence"))
-    == ["A steady spin!", "This program has been deleted."]
-  expect tab.is_checked("Cottons: Straight pulse") and tab.texts(css("#soak")) == ["2 bars"]
-  expect tab.texts(css("#history tbody td:nth-child(2)")) == ["Son clave"]
+  expect verdict(tab) == ["A steady spin!", "This program has been deleted."]
+  expect tab.is_checked("Cottons: Straight pulse") and shown_soak(tab) == "2 bars"
+  expect logged_names(tab) == ["Son clave"]
   expect logged_rhythms(tab) == [son_clave]
 }
 
@@ -145,8 +144,7 @@ test "what was saved before there were such programs still opens" {
   tab.reload()
   expect tab.is_checked("Mixed colors: Three, three, two")
   expect tab.texts(css("#tempo, #soak, #saved-delay")) == ["120 BPM", "6 bars", "120 ms"]
-  expect tab.texts(css("#history tbody tr"))
-    == ["7 Mixed colors 120 4 bars 30 ms early straight 9 ms Steady Again"]
+  expect log_rows(tab) == ["7 Mixed colors 120 4 bars 30 ms early straight 9 ms Steady Again"]
 }
 
 test "a saved rhythm that can't be played isn't offered" {
@@ -184,6 +182,5 @@ test "the longest soak of the densest rhythm gets its report" {
   tab.type("Spin speed", "130")
   play(tab, Player { delay: 50, wobble: [22, -22, 0], missed_slots: [200] }, plan: plan)
   expect tab.is_visible("255 of 256 strokes tapped")
-  expect tab.texts(css("#results h2, #consequence"))
-    == ["A steady spin!", "The soak stays at 16 bars, the longest there is."]
+  expect verdict(tab) == ["A steady spin!", "The soak stays at 16 bars, the longest there is."]
 }

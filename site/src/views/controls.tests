@@ -1,6 +1,6 @@
 import json
 import test_tabs { BrowserTab, css, open_blank_tab, open_tab }
-import ../helpers { FakeSpeaker, is_in_view }
+import ../helpers { FakeSpeaker, add_program, choose_program, is_in_view, label, shown_soak }
 import ../music/speaker { Speaker }
 import ../rules/logbook { Entry }
 import ../rules/pattern { Grid }
@@ -44,11 +44,11 @@ test "taps can be silenced" {
 test "each part has its own soak, which can be shortened" {
   tab = open_tab("/")
   tab.store(:local, "ladder", `{"rungs":[["pulse",1],["offbeats",4]]}`)
-  expect tab.texts(css("#soak")) == ["3 bars"]
+  expect shown_soak(tab) == "3 bars"
   tab.click("Shorten it")
-  expect tab.texts(css("#soak")) == ["2 bars"] and not tab.is_visible("Shorten it")
+  expect shown_soak(tab) == "2 bars" and not tab.is_visible("Shorten it")
   tab.click("Delicates: Only the offbeats")
-  expect tab.texts(css("#soak")) == ["8 bars"]
+  expect shown_soak(tab) == "8 bars"
 }
 
 test "saved values that are out of range give the defaults" {
@@ -89,8 +89,6 @@ fn open_full(width: Int) -> (BrowserTab, List<Pattern>) {
   (tab, all)
 }
 
-fn label(part: Pattern) -> Text { "{part.title()}: {part.hint()}" }
-
 // Whether the list is scrolled so as to show the chosen program, give or take a pixel.
 fn shows_chosen(tab: BrowserTab) -> Bool {
   (list, row) = (tab.bounding_box(css("[role=radiogroup]")), tab.bounding_box(css("#chosen")))
@@ -116,7 +114,7 @@ test "with thirteen programs, the picture, the speed, the soak and Start are see
   tab.scroll_by(css("[role=radiogroup]"), 0.0, -1000.0)
   expect not shows_chosen(tab) and shows_all_together(tab)
   for part in all {
-    tab.click(label(part))
+    choose_program(tab, part)
     expect tab.is_checked(label(part)) and shows_all_together(tab)
   }
 }
@@ -134,18 +132,14 @@ test "the list shows a program that's chosen by Again, a reload, a deletion or a
   tab.click("Delete")
   expect tab.is_checked(label(:pulse)) and shows_chosen(tab)
 
-  tab.click("Peg out a rhythm")
-  tab.type("Name", "New")
-  for place in ["Beat 1", "Beat 2", "Beat 3", "The e of 3"] { tab.click(place) }
-
-  tab.click("Save")
+  add_program(tab, "New", "x...x...xx......")
   expect tab.is_checked("New: Your own") and shows_chosen(tab)
 }
 
 test "a phone opens on the picture, whichever program is chosen" {
   set_time_limit(120s)
   (tab, all) = open_full(390)
-  tab.click(label(all[12]))
+  choose_program(tab, all[12])
   tab.visit("/?later")
   expect tab.is_checked(label(all[12])) and is_in_view(tab, "Tap pad")
 }

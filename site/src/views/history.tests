@@ -1,5 +1,5 @@
 import test_tabs { css, open_tab, role }
-import ../helpers { FakeSpeaker, first_plan, play }
+import ../helpers { FakeSpeaker, first_plan, log_rows, play }
 import ../music/speaker { Speaker }
 import ../rules/plan { Plan }
 import ../rules/player { Player }
@@ -21,7 +21,7 @@ test "the log lists each round, newest first, and outlasts a reload" {
   tab.reload()
 
   expect tab.is_visible("Laundry log")
-  expect tab.texts(css("#history tbody tr")) == [
+  expect log_rows(tab) == [
     "2 Quick wash 120 2 bars 64 ms late 40 ms late 0 ms Steady Again",
     "1 Cottons 100 2 bars 192 ms early straight 12 ms Not steady Again",
   ]

@@ -1,36 +1,13 @@
 import test_tabs { BrowserTab, css, open_tab, wait }
-import ../helpers { FakeSpeaker, first_plan, logged_rhythms, play, play_with }
+import ../helpers {
+  FakeSpeaker, add_program, first_plan, logged_names, logged_rhythms, peg, pegged, place, play,
+  play_with, shown_soak, verdict,
+}
 import ../music/speaker { Speaker }
 import ../rules/plan { Plan }
 import ../rules/player { Player, own, son_clave }
 
 with test_tabs, Speaker = FakeSpeaker {}
-
-fn place(slot: Int) -> Text {
-  if slot % 4 == 0 { return "Beat {slot / 4 + 1}" }
-  "The {["e", "&", "a"][slot % 4 - 1]} of {slot / 4 + 1}"
-}
-
-fn pegged(tab: BrowserTab) -> Text {
-  List
-    .filled_by(16, slot => tab.attribute(place(slot), "aria-pressed"))
-    .map(pressed => if pressed == "true" { "x" } else { "." })
-    .join("")
-}
-
-fn peg(tab: BrowserTab, grid: Str) {
-  before = pegged(tab)
-  for slot in 0..16 {
-    if before[slot] != grid[slot] { tab.click(place(slot)) }
-  }
-}
-
-fn add(tab: BrowserTab, name: Str, grid: Str) {
-  tab.click("Peg out a rhythm")
-  tab.type("Name", name)
-  peg(tab, grid)
-  tab.click("Save")
-}
 
 fn reasons(tab: BrowserTab) -> List<Text> { tab.texts(css("#pegging [role=alert] p")) }
 
@@ -53,7 +30,7 @@ test "a son clave is added, heard and played, and outlasts a reload" {
   peg(tab, son_clave)
   tab.click("Save")
   expect tab.count(css("#pegging")) == 0 and listed(tab)[5..] == ["Son clave"]
-  expect tab.is_checked("Son clave: Your own") and tab.texts(css("#soak")) == ["2 bars"]
+  expect tab.is_checked("Son clave: Your own") and shown_soak(tab) == "2 bars"
   expect tab.count(css(".sock")) == 5
 
   tab.click("Hear the part")
@@ -96,11 +73,13 @@ test "a refusal gives its reason, and keeps the work" {
 test "there's no room for a ninth, even if it was begun before another window saved the eighth" {
   set_time_limit(120s)
   (first, second) = (open_tab("/"), open_tab("/"))
-  for i in 1..=7 { add(first, "No. {i}", "x".repeat(8 + i).pad_end(16, '.')) }
+  for i in 1..=7 {
+    add_program(first, "No. {i}", "x".repeat(8 + i).pad_end(16, '.'))
+  }
 
   expect first.count(css("#no-room")) == 0
   second.click("Peg out a rhythm")
-  add(first, "No. 8", "x".repeat(16))
+  add_program(first, "No. 8", "x".repeat(16))
   no_room = "You have eight programs of your own, and there's no room for a ninth."
   expect first.texts(css("#no-room")) == [no_room] and first.is_disabled("Peg out a rhythm")
 
@@ -175,13 +154,11 @@ const rumba_clave = "x..x...x..x.x..."
 
 fn warnings(tab: BrowserTab) -> List<Text> { tab.texts(css("#pegging [role=status] p")) }
 
-fn logged(tab: BrowserTab) -> List<Text> { tab.texts(css("#history tbody td:nth-child(2)")) }
-
 test "a clave is renamed, given other socks in two windows, and deleted" {
   set_time_limit(120s)
   (tab, other) = (open_tab("/"), open_tab("/"))
   other.set_frame_rate(4)
-  add(tab, "Son clave", son_clave)
+  add_program(tab, "Son clave", son_clave)
   play(tab, Player { delay: 50 }, plan: Plan { ..first_plan, pattern: own(son_clave) })
 
   tab.click("Change Son clave")
@@ -189,13 +166,13 @@ test "a clave is renamed, given other socks in two windows, and deleted" {
   tab.type("Name", "Clave")
   expect warnings(tab) == []
   tab.click("Save")
-  expect listed(tab)[5..] == ["Clave"] and tab.texts(css("#soak")) == ["3 bars"]
+  expect listed(tab)[5..] == ["Clave"] and shown_soak(tab) == "3 bars"
 
   tab.click("Change Clave")
   peg(tab, rumba_clave)
   expect warnings(tab) == ["Saving different socks puts this program's soak back to 2 bars."]
   tab.click("Save")
-  expect tab.texts(css("#soak")) == ["2 bars"]
+  expect shown_soak(tab) == "2 bars"
 
   plan = Plan { ..first_plan, pattern: own(rumba_clave) }
   other.click("Change Clave")
@@ -206,25 +183,26 @@ test "a clave is renamed, given other socks in two windows, and deleted" {
     expect tab.count(css(".sock[data-slot='7']")) == 1
   })
 
-  expect tab.texts(css("#results h2, #consequence")) == [
+  expect verdict(tab) == [
     "A steady spin!",
     "This program's socks have changed since the round began. The soak stays at 2 bars.",
   ]
-  expect tab.texts(css("#soak")) == ["2 bars"] and tab.count(css(".sock[data-slot='6']")) == 1
+  expect shown_soak(tab) == "2 bars" and tab.count(css(".sock[data-slot='6']")) == 1
 
   tab.click("Delete Clave")
   tab.click("Delete")
   expect tab.is_checked("Cottons: Straight pulse") and listed(tab).size == 5
   tab.reload()
   expect tab.is_checked("Cottons: Straight pulse")
-  expect logged(tab) == ["Clave", "Son clave"] and logged_rhythms(tab) == [rumba_clave, son_clave]
+  expect logged_names(tab) == ["Clave", "Son clave"]
+    and logged_rhythms(tab) == [rumba_clave, son_clave]
 }
 
 test "a round still counts if another window only renames its program" {
   set_time_limit(120s)
   (tab, other) = (open_tab("/"), open_tab("/"))
   other.set_frame_rate(4)
-  add(tab, "Son clave", son_clave)
+  add_program(tab, "Son clave", son_clave)
   other.click("Change Son clave")
   other.type("Name", "Clave")
   plan = Plan { ..first_plan, pattern: own(son_clave) }
@@ -234,14 +212,14 @@ test "a round still counts if another window only renames its program" {
   })
 
   expect tab.texts(css("#consequence")) == ["The soak grows to 3 bars."]
-  expect listed(tab)[5..] == ["Clave"] and logged(tab) == ["Son clave"]
+  expect listed(tab)[5..] == ["Clave"] and logged_names(tab) == ["Son clave"]
   expect logged_rhythms(tab) == [son_clave]
 }
 
 test "deleting asks first, and leaves another program chosen" {
   tab = open_tab("/")
-  add(tab, "Son", son_clave)
-  add(tab, "Rumba", rumba_clave)
+  add_program(tab, "Son", son_clave)
+  add_program(tab, "Rumba", rumba_clave)
   tab.click("Delete Son")
   expect tab.is_visible("Delete Son?")
   tab.click("Cancel")
@@ -255,8 +233,8 @@ test "deleting asks first, and leaves another program chosen" {
 
 test "a change that's cancelled chooses nothing, and one that's saved keeps its place in the list" {
   tab = open_tab("/")
-  add(tab, "Son", son_clave)
-  add(tab, "Rumba", rumba_clave)
+  add_program(tab, "Son", son_clave)
+  add_program(tab, "Rumba", rumba_clave)
   before = tab.stored(:local, "programs")
   tab.click("Change Son")
   peg(tab, rumba_clave)
@@ -273,7 +251,7 @@ test "a change that's cancelled chooses nothing, and one that's saved keeps its 
 
 test "work on a program that another window deletes is saved as a new one" {
   (tab, other) = (open_tab("/"), open_tab("/"))
-  add(tab, "Son", son_clave)
+  add_program(tab, "Son", son_clave)
   tab.click("Change Son")
   other.click("Delete Son")
   other.click("Delete")
@@ -283,7 +261,7 @@ test "work on a program that another window deletes is saved as a new one" {
 
 test "no program can be added, changed or deleted during a round" {
   tab = open_tab("/")
-  add(tab, "Son", son_clave)
+  add_program(tab, "Son", son_clave)
   buttons = ["Peg out a rhythm", "Change Son", "Delete Son"]
   expect buttons.all(button => tab.is_enabled(button))
   tab.click("Start the wash")

@@ -58,7 +58,7 @@ view Measured(round: Report) {
 
   <header>
     <div>
-      <h2>{verdict(round.counts(), @marks.is_steady())}</h2>
+      <h2>{title(round.counts(), @marks.is_steady())}</h2>
       <p id="consequence">
         if not round.counts() { "This round doesn't count. " }
         {consequence(round)}
@@ -78,7 +78,7 @@ view Measured(round: Report) {
   <DelayNote round={round}/>
 }
 
-table verdict(counts: Bool, is_steady: Bool) -> Str {
+table title(counts: Bool, is_steady: Bool) -> Str {
   false | _     => "Off the socks?"
   true  | true  => "A steady spin!"
   true  | false => "Not steady yet"

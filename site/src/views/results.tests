@@ -1,5 +1,7 @@
 import test_tabs { BrowserTab, css, open_tab, wait }
-import ../helpers { FakeSpeaker, first_plan, play, play_with }
+import ../helpers {
+  FakeSpeaker, choose_program, first_plan, log_rows, play, play_taps, shown_soak, verdict,
+}
 import ../music/speaker { Speaker }
 import ../rules/ladder { soak_lengths }
 import ../rules/plan { Plan, SoakBars }
@@ -10,8 +12,7 @@ with test_tabs, Speaker = FakeSpeaker {}
 test "perfect playing on a slow device is steady, and the next silence is longer" {
   tab = open_tab("/")
   play(tab, Player { delay: 240 })
-  expect tab.texts(css("#results h2, #consequence"))
-    == ["A steady spin!", "The soak grows to 3 bars."]
+  expect verdict(tab) == ["A steady spin!", "The soak grows to 3 bars."]
   expect tab.texts(css(".word")) == ["Holding tempo", "Straight", "Smooth"]
   expect tab.has_text(css("#delay"), "arrived 240 ms late.")
     and tab.has_text(css("#delay"), "wireless")
@@ -24,8 +25,7 @@ test "perfect playing on a slow device is steady, and the next silence is longer
 test "rushing is reported as drift alone, and doesn't lengthen the silence" {
   tab = open_tab("/")
   play(tab, Player { delay: 70, slope: -6, missed_slots: [88] })
-  expect tab.texts(css("#results h2, #consequence"))
-    == ["Not steady yet", "The soak stays at 2 bars."]
+  expect verdict(tab) == ["Not steady yet", "The soak stays at 2 bars."]
   expect tab.texts(css(".word")) == ["Rushing", "Straight", "Smooth"]
   expect tab.texts(css(".detail"))[0]
     == "You played at 104.2 BPM against the band's 100, and were 192 ms early when it came back."
@@ -84,20 +84,15 @@ test "uneven playing is reported as wobble alone" {
   expect tab.texts(css(".word")) == ["Holding tempo", "Straight", "Unbalanced load"]
   expect tab.texts(css(".checks .failed")) == ["Wobbled by 48 ms over the limit of 30 ms"]
   expect tab.has_text(css(".detail"), "about 48 ms either way")
-  expect tab.texts(css("#soak")) == ["2 bars"]
+  expect shown_soak(tab) == "2 bars"
 }
 
 test "a round with too few taps says which part to tap in" {
   (last_tap, advice) = each((0, "while the band plays"), (11_900, "When the band stops"))
   tab = open_tab("/")
-  play_with(
-    tab,
-    first_plan,
-    Player {}.taps(first_plan).filter(time => time < last_tap),
-    () => tab.press("space"),
-  )
+  play_taps(tab, first_plan, Player {}.taps(first_plan).filter(time => time < last_tap))
   expect tab.is_visible("Too few taps to measure") and tab.has_text(css("#consequence"), advice)
-  expect tab.texts(css("#soak")) == ["2 bars"]
+  expect shown_soak(tab) == "2 bars"
 }
 
 test "on a phone, the report comes into view from its top, and the next round goes back to the stage" {
@@ -118,10 +113,9 @@ test "rushing ahead and then dragging back isn't steady, however well it lands" 
   tab.store(:local, "ladder", `{"rungs":[["pulse",6]]}`)
   plan = Plan { ..first_plan, soak_bars: 16 }
   taps = plan.strokes(:wash, :spin).map(slot => slot * 150 - 3 * max(0, 128 - (slot - 208).abs()))
-  play_with(tab, plan, taps, () => tab.press("space"))
+  play_taps(tab, plan, taps)
   expect tab.texts(css(".word")) == ["Wandering", "Straight", "Smooth"]
-  expect tab.texts(css("#results h2, #consequence"))
-    == ["Not steady yet", "The soak stays at 16 bars, the longest there is."]
+  expect verdict(tab) == ["Not steady yet", "The soak stays at 16 bars, the longest there is."]
 }
 
 // The report's Next round button comes up just where the middle of the pad was.
@@ -169,8 +163,7 @@ test "an unsteady round doesn't take the credit for another tab's steady one" {
   (first, second) = (open_tab("/"), open_tab("/"))
   play(first, Player { slope: -8 })
   play(second, Player {})
-  expect first.texts(css("#results h2, #consequence"))
-    == ["Not steady yet", "The soak is now 3 bars."]
+  expect verdict(first) == ["Not steady yet", "The soak is now 3 bars."]
 }
 
 // Cottons with 50 ms of delay, and one beat of every bar 100 ms late.
@@ -179,7 +172,7 @@ fn play_leaning(tab: BrowserTab, soak_bars: SoakBars, beat: Int) {
   tab.store(:local, "ladder", `{"rungs":[["pulse",` + "{soak_lengths.find(soak_bars) else 0}]]\}")
   taps = plan.strokes(:wash, :spin)
     .map(slot => plan.time_of(slot) + 50 + (if slot % 16 == 4 * (beat - 1) { 100 } else { 0 }))
-  play_with(tab, plan, taps, () => tab.press("space"))
+  play_taps(tab, plan, taps)
 }
 
 test "a beat that's late in every bar is lilt, and is the only one named" {
@@ -230,7 +223,7 @@ test "someone who gives up is told so, and not where they'd have landed" {
   tab.store(:local, "ladder", `{"rungs":[["pulse",6]]}`)
   plan = Plan { ..first_plan, soak_bars: 16 }
   taps = Player { delay: 50, slope: -6 }.taps(plan)[..24]
-  play_with(tab, plan, taps, () => tab.press("space"))
+  play_taps(tab, plan, taps)
 
   expect tab.texts(css("#results h2, .word")) == ["Not steady yet", "Rushing", "Straight", "Smooth"]
   expect tab.texts(css(".detail"))[0]
@@ -241,8 +234,7 @@ test "someone who gives up is told so, and not where they'd have landed" {
     == "Your taps through the silence, until you stopped early, 168 ms ahead"
 
   tab.reload()
-  expect tab.texts(css("#history tbody tr"))
-    == ["1 Cottons 100 16 bars stopped early straight 0 ms Not steady Again"]
+  expect log_rows(tab) == ["1 Cottons 100 16 bars stopped early straight 0 ms Not steady Again"]
 }
 
 test "leaving out just the last bar isn't steady, though it's within every limit" {
@@ -252,8 +244,7 @@ test "leaving out just the last bar isn't steady, though it's within every limit
   (slope, ending) = each((0, "still in time."), (1, "108 ms behind."))
   plan = Plan { ..first_plan, soak_bars: 8 }
   play(tab, Player { slope, missed_slots: [192, 196, 200, 204] }, plan: plan)
-  expect tab.texts(css("#results h2, #consequence"))
-    == ["Not steady yet", "The soak stays at 8 bars."]
+  expect verdict(tab) == ["Not steady yet", "The soak stays at 8 bars."]
   expect tab.texts(css(".checks .failed")) == ["Stopped early with no tap in the last bar"]
   expect tab.texts(css(".detail"))[0].ends_with("and stopped early, {ending}")
 }
@@ -265,7 +256,7 @@ test "a late 2 and 4 in Quick wash is lilt, and isn't swing" {
   tab.click("Quick wash: Eighths, even or swung")
   plan = Plan { pattern: :eighths, tempo: 100, soak_bars: 4 }
   taps = plan.strokes(:wash, :spin).map(slot => 150 * slot + (if slot % 8 == 4 { 130 } else { 50 }))
-  play_with(tab, plan, taps, () => tab.press("space"))
+  play_taps(tab, plan, taps)
 
   expect tab.texts(css("#results h2, .word"))
     == ["A steady spin!", "Holding tempo", "Laid back", "Smooth"]
@@ -284,8 +275,8 @@ fn play_by(plan: Plan, error: fn(Int) -> Int) -> BrowserTab {
   rung = soak_lengths.find(plan.soak_bars) else panic("a soak has one of those lengths")
   rungs = ["pulse", "eighths", "offbeats", "tresillo", "telecoteco"].map(it => "[\"{it}\",{rung}]")
   tab.store(:local, "ladder", "\{\"rungs\":[{rungs.join(",")}]\}")
-  tab.click("{plan.pattern.title()}: {plan.pattern.hint()}")
-  play_with(tab, plan, Playing(plan, error).cut_off().times(), () => tab.press("space"))
+  choose_program(tab, plan.pattern)
+  play_taps(tab, plan, Playing(plan, error).cut_off().times())
   tab
 }
 
@@ -296,8 +287,7 @@ test "a rush at the end is over the limit, though a fumble has smoothed it out o
     Plan { ..first_plan, soak_bars: 8 },
     slot => errors.first_where(it => it.0 == slot)?.1 else 0,
   )
-  expect tab.texts(css("#results h2, #consequence"))
-    == ["Not steady yet", "The soak stays at 8 bars."]
+  expect verdict(tab) == ["Not steady yet", "The soak stays at 8 bars."]
   expect tab.texts(css(".checks .failed")) == ["Drifted up to 192 ms over the limit of 150 ms"]
 }
 
@@ -329,8 +319,7 @@ test "slipping an eighth from the band isn't dead on, and earns no soak" {
     slot => if slot >= soak_bar(7) { 300 } else { 0 },
   )
 
-  expect tab.texts(css("#results h2, #consequence"))
-    == ["Not steady yet", "The soak stays at 8 bars."]
+  expect verdict(tab) == ["Not steady yet", "The soak stays at 8 bars."]
   expect tab.texts(css(".checks li")) == [
     "Drifted up to 300 ms over the limit of 150 ms",
     "Wobbled by 0 ms within the limit of 30 ms",

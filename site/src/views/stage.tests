@@ -1,5 +1,5 @@
 import test_tabs { css, open_tab, wait }
-import ../helpers { FakeSpeaker, cue, first_plan, play, play_with }
+import ../helpers { FakeSpeaker, choose_program, cue, first_plan, play, play_with, shown_soak }
 import ../music/speaker { Speaker }
 import ../rules/plan { Plan }
 import ../rules/player { Player }
@@ -100,7 +100,7 @@ test "a steady round doesn't count if it's stopped or hidden, even after the ban
   if way == "hide" { tab.show() }
   wait(1s)
 
-  expect tab.texts(css("#soak")) == [if way == "finish" { "3 bars" } else { "2 bars" }]
+  expect shown_soak(tab) == if way == "finish" { "3 bars" } else { "2 bars" }
   expect tab.is_visible("Laundry log") == (way == "finish")
 }
 
@@ -148,7 +148,7 @@ test "two tabs that pass the same silence at once climb one rung between them" {
   })
 
   for tab in [first, second] {
-    expect tab.is_visible("A steady spin!") and tab.texts(css("#soak")) == ["3 bars"]
+    expect tab.is_visible("A steady spin!") and shown_soak(tab) == "3 bars"
   }
 }
 
@@ -157,7 +157,7 @@ test "whatever the part and the speed, the report waits for the player to stop t
   plan = Plan { ..first_plan, pattern: each(:pulse, :offbeats, :tresillo), tempo: each(70, 130) }
   tab = open_tab("/")
   tab.set_frame_rate(4)
-  tab.click("{plan.pattern.title()}: {plan.pattern.hint()}")
+  choose_program(tab, plan.pattern)
   tab.type("Spin speed", "{plan.tempo}")
   tab.click("Start the wash")
   var now = 0
