@@ -1,8 +1,8 @@
 // Playing a round from the log again.
 import test_tabs { BrowserTab, css, open_blank_tab, open_tab, wait }
 import ./helpers {
-  FakeSpeaker, add_program, cue, first_plan, is_in_view, log_rows, logged_rhythms, play, play_out,
-  verdict,
+  FakeSpeaker, add_program, cue, first_plan, is_in_view, log_entry, log_rows, logged_rhythms, play,
+  play_out, store_log, store_soaks, verdict,
 }
 import ./music/speaker { Speaker }
 import ./rules/ladder { soak_lengths }
@@ -93,17 +93,11 @@ test "a shorter soak is played once and costs nothing, and the program's own sti
   expect soaks(tab) == ["Soak 3 bars", "3 bars"]
 }
 
-// Cottons at 100 BPM, as the page saved it before it had these buttons.
-fn old_entry(number: Int, soak_bars: Int = 2) -> Text {
-  `{"pattern":"pulse","tempo":100,"landing":-30,"lilt":0,"wobble":9,"was_steady":true,`
-    + "\"soak_bars\":{soak_bars},\"number\":{number}\}"
-}
-
 test "the oldest row of a full log is still there after it's played again" {
   set_time_limit(120s)
   tab = open_tab("/")
   tab.set_frame_rate(4)
-  tab.store(:local, "log", "[{List.filled_by(100, i => old_entry(100 - i)).join(",")}]")
+  store_log(tab, List.filled_by(100, i => log_entry(100 - i)))
   tab.click("Round")
   pressed = log_rows(tab)[0]
   tab.click(again(1))
@@ -178,7 +172,7 @@ test "on a phone, a touch plays a row that was saved before there were buttons" 
   tab = open_blank_tab()
   tab.add_touch_screen()
   tab.resize(390, 800)
-  tab.store(:local, "ladder", `{"rungs":[["tresillo",3]]}`)
+  store_soaks(tab, [(:tresillo, 6)])
   tab.store(
     :local,
     "log",
@@ -246,9 +240,8 @@ test "whatever a program's soak, just the rows of that length or less can be pla
   set_time_limit(120s)
   tab = open_tab("/")
   tab.set_frame_rate(4)
-  log = soak_lengths.map(bars => old_entry(bars, soak_bars: bars))
-  tab.store(:local, "log", "[{log.reversed().join(",")}]")
-  tab.store(:local, "ladder", `{"rungs":[["pulse",6],["eighths",6]]}`)
+  store_log(tab, soak_lengths.reversed().map(bars => log_entry(bars, soak_bars: bars)))
+  store_soaks(tab, [(:pulse, 16), (:eighths, 16)])
   for earned in soak_lengths.reversed() {
     for bars in soak_lengths.filter(bars => tab.is_visible(again(bars))) {
       tab.click(again(bars))
@@ -264,7 +257,7 @@ test "whatever a program's soak, just the rows of that length or less can be pla
 test "a double click stops a replay, and starts one round" {
   set_time_limit(120s)
   tab = open_tab("/")
-  tab.store(:local, "log", "[{old_entry(1)}]")
+  store_log(tab, [log_entry(1)])
   tab.type("Spin speed", "130")
   play(tab, exact, plan: Plan { ..first_plan, tempo: 130 })
   tab.click("Hear the band in your head")

@@ -1,10 +1,14 @@
-// What the page's tests share: a speaker, and ways to read the page, work it and play on it.
-import test_tabs { BrowserTab, css, wait }
+// What the page's tests share: a speaker, and ways to set the page up, read it and play on it.
+import json
+import test_tabs { BrowserTab, css, open_tab, wait }
 import ./music/score { Note, Voice }
 import ./music/speaker { Speaker }
+import ./rules/ladder
+import ./rules/logbook { Entry }
 import ./rules/pattern { Pattern }
-import ./rules/plan { Plan }
-import ./rules/player { Player }
+import ./rules/plan { Plan, SoakBars }
+import ./rules/player { Player, Playing }
+import ./rules/rack
 
 // A first visit's round. Its silence has slots 80 to 111, from 12,000 to 16,800 ms.
 pub const first_plan = Plan { pattern: :pulse, tempo: 100, soak_bars: 2 }
@@ -86,6 +90,55 @@ pub fn add_program(tab: BrowserTab, name: Str, grid: Str) {
   tab.click("Save")
 }
 
+// These four write to the browser's storage, as another tab would. Each replaces what was there.
+pub fn store_soaks(tab: BrowserTab, bars: [(Pattern, Int)]) {
+  tab.store(:local, "ladder", json.encode(ladder.earned(bars)))
+}
+
+// Returns the programs, which are given as (name, grid).
+pub fn store_programs(
+  tab: BrowserTab,
+  programs: [(Text, Text)],
+  soak_bars: Int = 2,
+) -> List<Pattern> {
+  all = rack.earned(programs, soak_bars)
+  tab.store(:local, "programs", json.encode(all))
+  all.all().map(own => Pattern.own(own))
+}
+
+pub fn store_log(tab: BrowserTab, entries: List<Entry>) {
+  tab.store(:local, "log", json.encode(entries))
+}
+
+pub fn store_delay(tab: BrowserTab, ms: Int) { tab.store(:local, "device", "\{\"delay\":{ms}\}") }
+
+// A steady round of Cottons at 100 BPM.
+pub fn log_entry(number: Int, soak_bars: SoakBars = 2) -> Entry {
+  Entry {
+    number: Size(number),
+    pattern: :pulse,
+    tempo: 100,
+    soak_bars,
+    landing: -30,
+    lilt: 0,
+    wobble: 9,
+    was_steady: true,
+  }
+}
+
+// Opens the page with the plan's program and speed chosen, and its soak earned.
+pub fn open_at(plan: Plan) -> BrowserTab {
+  tab = open_tab("/")
+  match plan.pattern {
+    :own(own) => _ = store_programs(tab, [(own.name, own.grid)], soak_bars: plan.soak_bars)
+    else => store_soaks(tab, [(plan.pattern, plan.soak_bars)])
+  }
+
+  choose_program(tab, plan.pattern)
+  tab.type("Spin speed", "{plan.tempo}")
+  tab
+}
+
 // Starts a round and plays it out.
 pub fn play_with(tab: BrowserTab, plan: Plan, times: [Int], tap: fn()) {
   tab.set_frame_rate(4)
@@ -112,4 +165,11 @@ pub fn play_taps(tab: BrowserTab, plan: Plan, times: [Int]) {
 
 pub fn play(tab: BrowserTab, player: Player, plan: Plan = first_plan) {
   play_taps(tab, plan, player.taps(plan))
+}
+
+// Opens the page at a plan, and plays the round that `player.report_by` would.
+pub fn open_and_play(plan: Plan, error: fn(Int) -> Int) -> BrowserTab {
+  tab = open_at(plan)
+  play_taps(tab, plan, Playing(plan, error).cut_off().times())
+  tab
 }

@@ -1,33 +1,22 @@
 // Playing programs of one's own, which are put in the browser's storage.
-import json
-import test_tabs { BrowserTab, css, open_tab, wait }
+import test_tabs { css, open_tab, wait }
 import ./helpers {
-  FakeSpeaker, first_plan, log_rows, logged_names, logged_rhythms, play, play_with, report_title,
-  shown_soak, verdict,
+  FakeSpeaker, first_plan, log_rows, logged_names, logged_rhythms, open_at, play, play_with,
+  report_title, shown_soak, store_delay, store_programs, verdict,
 }
 import ./music/speaker { Speaker }
-import ./rules/pattern { Grid }
 import ./rules/plan { Plan }
 import ./rules/player { Player, own, son_clave }
-import ./rules/rack { Draft, Rack }
 
 with test_tabs, Speaker = FakeSpeaker {}
-
-// Saves the programs as another tab would, and chooses the last.
-fn hang_up(tab: BrowserTab, programs: [(Str, Str)]) {
-  var all = Rack()
-  for (name, grid) in programs { _ = all.save(Draft { name, grid: Grid(grid) }) }
-
-  tab.store(:local, "programs", json.encode(all))
-  tab.click("{programs[programs.size - 1].0}: Your own")
-}
 
 fn plan_of(grid: Str) -> Plan { Plan { ..first_plan, pattern: own(grid) } }
 
 test "a program of one's own has its own soak, and is logged with its rhythm" {
   set_time_limit(120s)
   tab = open_tab("/")
-  hang_up(tab, [("Rumba", "x..x...x..x.x..."), ("Son clave", son_clave)])
+  _ = store_programs(tab, [("Rumba", "x..x...x..x.x..."), ("Son clave", son_clave)])
+  tab.click("Son clave: Your own")
   play(tab, Player { delay: 50, swing: 40 }, plan: plan_of(son_clave))
   expect verdict(tab) == ["A steady spin!", "The soak grows to 3 bars."]
   expect tab.texts(css(".detail"))[1]
@@ -61,18 +50,9 @@ test "a lilt is named by its stroke, and by what it's measured against" {
     (son_clave, 3, "the beat, you kept playing the “a”"),
     (".x....x..x....x.", 14, "the rest of the bar, you kept playing the “&” of 4"),
   )
-  tab = open_tab("/")
-  tab.store(
-    :local,
-    "programs",
-    `{"programs":[[1,{"edition":1,"name":"Mine","rung":2,"grid":"` + grid + `"}]],"next_id":2}`,
-  )
-  tab.click("Mine: Your own")
-  play(tab, Player { delay: 50, leaning_slot, lean: 60 }, plan: Plan {
-    ..plan_of(grid),
-    soak_bars: 4,
-  })
-
+  plan = Plan { ..plan_of(grid), soak_bars: 4 }
+  tab = open_at(plan)
+  play(tab, Player { delay: 50, leaning_slot, lean: 60 }, plan: plan)
   expect tab.texts(css(".detail"))[1] == "Compared with {detail} about 60 ms late."
 }
 
@@ -80,8 +60,9 @@ test "sixteen socks are read by the saved delay, which they don't replace" {
   set_time_limit(120s)
   sixteenths = "xxxxxxxxxxxxxxxx"
   tab = open_tab("/")
-  tab.store(:local, "device", `{"delay":250}`)
-  hang_up(tab, [("Son clave", son_clave), ("All", sixteenths)])
+  store_delay(tab, 250)
+  _ = store_programs(tab, [("Son clave", son_clave), ("All", sixteenths)])
+  tab.click("All: Your own")
   play(tab, Player { delay: 260, missed_slots: [16, 88] }, plan: plan_of(sixteenths))
   expect tab.is_visible("A steady spin!") and tab.is_visible("31 of 32 strokes tapped")
   expect tab.has_text(css("#delay"), "arrived 260 ms late.")
@@ -96,10 +77,8 @@ test "sixteen socks are read by the saved delay, which they don't replace" {
 test "the report waits through a rest of two beats, even for someone who drags" {
   set_time_limit(120s)
   plan = Plan { ..plan_of("xx.x....x......."), tempo: each(70, 130) }
-  tab = open_tab("/")
+  tab = open_at(plan)
   tab.set_frame_rate(8)
-  hang_up(tab, [("Sparse", plan.pattern.grid())])
-  tab.type("Spin speed", "{plan.tempo}")
   tab.click("Start the wash")
   var now = 0
   for slot in plan.pattern.slots(plan.first_slot(:wash), plan.first_slot(:done) + 32) {
@@ -118,10 +97,11 @@ test "a round whose program is deleted meanwhile is played out and logged" {
   set_time_limit(120s)
   plan = plan_of(son_clave)
   tab = open_tab("/")
-  hang_up(tab, [("Son clave", son_clave)])
+  _ = store_programs(tab, [("Son clave", son_clave)])
+  tab.click("Son clave: Your own")
   play_with(tab, plan, Player { delay: 50 }.taps(plan), () => {
     tab.press("space")
-    tab.store(:local, "programs", `{"programs":[],"next_id":2}`)
+    _ = store_programs(tab, [])
     expect tab.count(css(".sock")) == 5
   })
 
@@ -147,6 +127,18 @@ test "what was saved before there were such programs still opens" {
   expect log_rows(tab) == ["7 Mixed colors 120 4 bars 30 ms early straight 9 ms Steady Again"]
 }
 
+test "a program of one's own opens from its saved form, with its soak" {
+  tab = open_tab("/")
+  tab.store(
+    :local,
+    "programs",
+    `{"programs":[[1,{"edition":1,"name":"Mine","rung":2,"grid":"x..x..x...x.x..."}]],"next_id":2}`,
+  )
+  tab.reload()
+  tab.click("Mine: Your own")
+  expect shown_soak(tab) == "4 bars" and tab.count(css(".sock")) == 5
+}
+
 test "a saved rhythm that can't be played isn't offered" {
   tab = open_tab("/")
   tab.store(
@@ -162,8 +154,9 @@ test "a part that repeats within a beat comes with a warning until Cottons has m
   set_time_limit(120s)
   (grid, is_measured) = (".x.x.x.x.x.x.x.x", each(false, true))
   tab = open_tab("/")
-  if is_measured { tab.store(:local, "device", `{"delay":250}`) }
-  hang_up(tab, [("Skank", grid)])
+  if is_measured { store_delay(tab, 250) }
+  _ = store_programs(tab, [("Skank", grid)])
+  tab.click("Skank: Your own")
   play(tab, Player { delay: 250 }, plan: plan_of(grid))
   expect tab.has_text(css("#delay"), if is_measured { "250 ms late" } else { "50 ms early" })
   expect tab.has_text(css("#delay"), "This part can hide a long delay.") != is_measured
@@ -172,14 +165,7 @@ test "a part that repeats within a beat comes with a warning until Cottons has m
 test "the longest soak of the densest rhythm gets its report" {
   set_time_limit(120s)
   plan = Plan { pattern: own("xxxxxxxxxxxxxxxx"), tempo: 130, soak_bars: 16 }
-  tab = open_tab("/")
-  tab.store(
-    :local,
-    "programs",
-    `{"programs":[[1,{"edition":1,"name":"All","rung":6,"grid":"xxxxxxxxxxxxxxxx"}]],"next_id":2}`,
-  )
-  tab.click("All: Your own")
-  tab.type("Spin speed", "130")
+  tab = open_at(plan)
   play(tab, Player { delay: 50, wobble: [22, -22, 0], missed_slots: [200] }, plan: plan)
   expect tab.is_visible("255 of 256 strokes tapped")
   expect verdict(tab) == ["A steady spin!", "The soak stays at 16 bars, the longest there is."]

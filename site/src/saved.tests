@@ -1,6 +1,7 @@
 import test_tabs { css, open_tab }
 import ./helpers {
   FakeSpeaker, choose_program, first_plan, log_rows, play, play_with, report_title, shown_soak,
+  store_delay, store_soaks,
 }
 import ./music/speaker { Speaker }
 import ./rules/plan { Plan }
@@ -100,11 +101,11 @@ test "Cottons' delay serves for the visit even if the browser can't save it" {
 test "a round is judged by the delay that was saved as it began, whatever another tab saves" {
   (late, title, soak) = each((250, "A steady spin!", "3 bars"), (40, "Off the socks?", "2 bars"))
   tab = open_tab("/")
-  tab.store(:local, "device", `{"delay":250}`)
+  store_delay(tab, 250)
   tab.click("Delicates: Only the offbeats")
   play_with(tab, delicates, Player { delay: late }.taps(delicates), () => {
     tab.press("space")
-    tab.store(:local, "device", `{"delay":40}`)
+    store_delay(tab, 40)
   })
 
   tab.click("Hear the band in your head")
@@ -118,6 +119,6 @@ test "a round that doesn't count takes no credit for another tab's" {
   tab = open_tab("/")
   choose_program(tab, :offbeats)
   play(tab, Player { delay: 330 }, plan: delicates)
-  tab.store(:local, "ladder", `{"rungs":[["offbeats",1]]}`)
+  store_soaks(tab, [(:offbeats, 3)])
   expect tab.texts(css("#consequence")) == ["This round doesn't count. The soak is now 3 bars."]
 }

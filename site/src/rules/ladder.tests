@@ -5,6 +5,15 @@ import ./player { Player, report_of }
 import ./report
 import ./steadiness { Marks }
 
+// For other tests, a ladder on which each of these programs has earned a soak of so many bars.
+pub fn earned(soaks: [(Pattern, Int)]) -> Ladder {
+  Ladder { rungs: Map.of(soaks, ((part, bars)) => (part, rung_of(bars))) }
+}
+
+pub fn rung_of(bars: Int) -> Rung {
+  Rung(soak_lengths.find_where(length => length == bars) else panic("no soak has that length"))
+}
+
 const steady = Marks { drift: 0, drift_limit: 150, wobble: 0, slips: 0, strokes: 8 }
 
 test "steady rounds climb every rung, and then stay at the top" {

@@ -5,11 +5,20 @@ const rumba_clave = "x..x...x..x.x..."
 
 fn draft(name: Str, grid: Str, id: Int? = none) -> Draft { Draft { id, name, grid: Grid(grid) } }
 
-fn with_clave() -> Rack {
+// For other tests too, a rack of (name, grid) programs that have each earned a soak of so many
+// bars.
+pub fn earned(programs: [(Text, Text)], bars: Int) -> Rack {
   var rack = Rack()
-  _ = rack.save(draft("Son clave", son_clave)) catch _ { panic("it's a fair program") }
+  for (name, grid) in programs {
+    _ = rack.save(draft(name, grid)) catch _ { panic("it's a fair program") }
+  }
+
+  for _, edit program in rack.programs { program.rung = ladder.rung_of(bars) }
+
   rack
 }
+
+fn with_clave() -> Rack { earned([("Son clave", son_clave)], 2) }
 
 fn refusals(take rack: Rack, tried: Draft) -> List<Reason> {
   _ = rack.save(tried) catch _ { return rack.objections(tried) }

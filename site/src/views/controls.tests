@@ -1,10 +1,10 @@
-import json
 import test_tabs { BrowserTab, css, open_blank_tab, open_tab }
-import ../helpers { FakeSpeaker, add_program, choose_program, is_in_view, label, shown_soak }
+import ../helpers {
+  FakeSpeaker, add_program, choose_program, is_in_view, label, shown_soak, store_log,
+  store_programs, store_soaks,
+}
 import ../music/speaker { Speaker }
 import ../rules/logbook { Entry }
-import ../rules/pattern { Grid }
-import ../rules/rack { Rack }
 
 with test_tabs, Speaker = FakeSpeaker {}
 
@@ -43,7 +43,7 @@ test "taps can be silenced" {
 
 test "each part has its own soak, which can be shortened" {
   tab = open_tab("/")
-  tab.store(:local, "ladder", `{"rungs":[["pulse",1],["offbeats",4]]}`)
+  store_soaks(tab, [(:pulse, 3), (:offbeats, 8)])
   expect shown_soak(tab) == "3 bars"
   tab.click("Shorten it")
   expect shown_soak(tab) == "2 bars" and not tab.is_visible("Shorten it")
@@ -61,30 +61,28 @@ test "saved values that are out of range give the defaults" {
 
 // Opens the page with eight programs of one's own, and a round of the last in the log.
 fn open_full(width: Int) -> (BrowserTab, List<Pattern>) {
-  var rack = Rack()
-  for i in 0..8 {
-    grid = Grid("xx.....x{"x".repeat(i + 1)}".pad_end(16, fill: '.'))
-    _ = rack.save(Draft { name: "{"W".repeat(3 * i + 2)}{i}", grid })
-  }
-
-  all = presets.list() + rack.all().map(own => Pattern.own(own))
-  entry = Entry {
-    number: 1,
-    pattern: all[12],
-    tempo: 100,
-    soak_bars: 16,
-    landing: -130,
-    lilt: -100,
-    wobble: 19,
-    was_steady: false,
-  }
-
   tab = open_blank_tab()
   tab.resize(width, 800)
+  programs = List.filled_by(
+    8,
+    i => ("{"W".repeat(3 * i + 2)}{i}", "xx.....x{"x".repeat(i + 1)}".pad_end(16, fill: '.')),
+  )
 
   // The row can only be played again if its soak has been earned.
-  tab.store(:local, "programs", json.encode(rack).replace(`"rung":0`, `"rung":6`))
-  tab.store(:local, "log", "[{json.encode(entry)}]")
+  all = presets.list() + store_programs(tab, programs, soak_bars: 16)
+  store_log(tab, [
+    Entry {
+      number: 1,
+      pattern: all[12],
+      tempo: 100,
+      soak_bars: 16,
+      landing: -130,
+      lilt: -100,
+      wobble: 19,
+      was_steady: false,
+    },
+  ])
+
   tab.visit("/")
   (tab, all)
 }

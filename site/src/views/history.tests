@@ -1,5 +1,5 @@
 import test_tabs { css, open_tab, role }
-import ../helpers { FakeSpeaker, first_plan, log_rows, play }
+import ../helpers { FakeSpeaker, first_plan, log_rows, play, store_soaks }
 import ../music/speaker { Speaker }
 import ../rules/plan { Plan }
 import ../rules/player { Player }
@@ -31,7 +31,7 @@ test "a log from before rounds could stop early still opens, and sorts with one 
   tab = open_tab("/")
   entry = `"pattern":"pulse","tempo":100,"soak_bars":4,"lilt":0,"wobble":9,"was_steady":false`
   tab.store(:local, "log", "[\{\"number\":1,\"landing\":-300,{entry}\}]")
-  tab.store(:local, "ladder", `{"rungs":[["pulse",2]]}`)
+  store_soaks(tab, [(:pulse, 4)])
   play(tab, Player { missed_slots: [128, 132, 136, 140] }, plan: Plan {
     ..first_plan,
     soak_bars: 4,

@@ -1,13 +1,14 @@
-import test_tabs { BrowserTab, css, open_tab, wait }
+import test_tabs { css, open_tab, wait }
 import ../helpers {
-  FakeSpeaker, choose_program, first_plan, log_rows, play, play_taps, shown_soak, verdict,
+  FakeSpeaker, first_plan, log_rows, open_and_play, open_at, play, play_taps, shown_soak, verdict,
 }
 import ../music/speaker { Speaker }
-import ../rules/ladder { soak_lengths }
 import ../rules/plan { Plan, SoakBars }
 import ../rules/player { Player, Playing, in_turn, since, soak_bar }
 
 with test_tabs, Speaker = FakeSpeaker {}
+
+const quick_wash = Plan { pattern: :eighths, tempo: 100, soak_bars: 4 }
 
 test "perfect playing on a slow device is steady, and the next silence is longer" {
   tab = open_tab("/")
@@ -54,11 +55,8 @@ test "swing is a share of the player's own beat, and is steady" {
 }
 
 test "on a first visit, a long delay doesn't turn a swing in the soak into drift" {
-  tab = open_tab("/")
-  tab.store(:local, "ladder", `{"rungs":[["eighths",2]]}`)
-  tab.click("Quick wash: Eighths, even or swung")
-  plan = Plan { pattern: :eighths, tempo: 100, soak_bars: 4 }
-  play(tab, Player { delay: each(60, 250), extra_swing: 100 }, plan: plan)
+  tab = open_at(quick_wash)
+  play(tab, Player { delay: each(60, 250), extra_swing: 100 }, plan: quick_wash)
   expect tab.texts(css(".checks li")) == [
     "Drifted up to 0 ms within the limit of 150 ms",
     "Wobbled by 0 ms within the limit of 30 ms",
@@ -109,10 +107,9 @@ test "on a phone, the report comes into view from its top, and the next round go
 }
 
 test "rushing ahead and then dragging back isn't steady, however well it lands" {
-  tab = open_tab("/")
-  tab.store(:local, "ladder", `{"rungs":[["pulse",6]]}`)
   plan = Plan { ..first_plan, soak_bars: 16 }
-  taps = plan.strokes(:wash, :spin).map(slot => slot * 150 - 3 * max(0, 128 - (slot - 208).abs()))
+  tab = open_at(plan)
+  taps = Playing(plan, slot => -3 * max(0, 128 - (slot - soak_bar(9)).abs()), delay: 0).times()
   play_taps(tab, plan, taps)
   expect tab.texts(css(".word")) == ["Wandering", "Straight", "Smooth"]
   expect verdict(tab) == ["Not steady yet", "The soak stays at 16 bars, the longest there is."]
@@ -166,20 +163,15 @@ test "an unsteady round doesn't take the credit for another tab's steady one" {
   expect verdict(first) == ["Not steady yet", "The soak is now 3 bars."]
 }
 
-// Cottons with 50 ms of delay, and one beat of every bar 100 ms late.
-fn play_leaning(tab: BrowserTab, soak_bars: SoakBars, beat: Int) {
-  plan = Plan { ..first_plan, soak_bars }
-  tab.store(:local, "ladder", `{"rungs":[["pulse",` + "{soak_lengths.find(soak_bars) else 0}]]\}")
-  taps = plan.strokes(:wash, :spin)
-    .map(slot => plan.time_of(slot) + 50 + (if slot % 16 == 4 * (beat - 1) { 100 } else { 0 }))
-  play_taps(tab, plan, taps)
-}
-
 test "a beat that's late in every bar is lilt, and is the only one named" {
   set_time_limit(120s)
   (soak_bars, beat) = each((SoakBars(4), 4), (SoakBars(16), 4), (SoakBars(4), 1))
-  tab = open_tab("/")
-  play_leaning(tab, soak_bars, beat)
+  tab = open_and_play(Plan { ..first_plan, soak_bars }, slot => if slot % 16 == 4 * (beat - 1) {
+    100
+  } else {
+    0
+  })
+
   expect tab.texts(css("#results h2, .word"))
     == ["A steady spin!", "Holding tempo", "Laid back", "Smooth"]
   expect tab.texts(css(".detail"))[1]
@@ -192,17 +184,14 @@ test "a beat that's late in every bar is lilt, and is the only one named" {
 }
 
 test "in a soak of two bars, that lean is still wobble" {
-  tab = open_tab("/")
-  play_leaning(tab, 2, 4)
+  tab = open_and_play(first_plan, slot => if slot % 16 == 12 { 100 } else { 0 })
   expect tab.texts(css(".word"))[1] == "Straight"
   expect tab.texts(css(".checks .failed")) == ["Wobbled by 48 ms over the limit of 30 ms"]
 }
 
 test "a lone stroke in the eighths isn't a swing, and doesn't hide one" {
   set_time_limit(120s)
-  tab = open_tab("/")
-  tab.store(:local, "ladder", `{"rungs":[["eighths",2]]}`)
-  tab.click("Quick wash: Eighths, even or swung")
+  tab = open_at(quick_wash)
   (swing, word, detail) = each(
     (0, "Laid back", "the rest of the bar, you kept playing the “&” of 4 about 40 ms late"),
     (
@@ -211,17 +200,15 @@ test "a lone stroke in the eighths isn't a swing, and doesn't hide one" {
       "the beat, you kept playing the “&” of 1, 2 and 3 about 60 ms late, and the “&” of 4 about 100 ms late",
     ),
   )
-  plan = Plan { pattern: :eighths, tempo: 100, soak_bars: 4 }
-  play(tab, Player { swing, leaning_slot: 14, lean: 40 }, plan: plan)
+  play(tab, Player { swing, leaning_slot: 14, lean: 40 }, plan: quick_wash)
   expect tab.texts(css(".word"))[1] == word
     and tab.texts(css(".detail"))[1] == "Compared with {detail}."
 }
 
 test "someone who gives up is told so, and not where they'd have landed" {
   set_time_limit(120s)
-  tab = open_tab("/")
-  tab.store(:local, "ladder", `{"rungs":[["pulse",6]]}`)
   plan = Plan { ..first_plan, soak_bars: 16 }
+  tab = open_at(plan)
   taps = Player { delay: 50, slope: -6 }.taps(plan)[..24]
   play_taps(tab, plan, taps)
 
@@ -239,10 +226,9 @@ test "someone who gives up is told so, and not where they'd have landed" {
 
 test "leaving out just the last bar isn't steady, though it's within every limit" {
   set_time_limit(120s)
-  tab = open_tab("/")
-  tab.store(:local, "ladder", `{"rungs":[["pulse",4]]}`)
   (slope, ending) = each((0, "still in time."), (1, "108 ms behind."))
   plan = Plan { ..first_plan, soak_bars: 8 }
+  tab = open_at(plan)
   play(tab, Player { slope, missed_slots: [192, 196, 200, 204] }, plan: plan)
   expect verdict(tab) == ["Not steady yet", "The soak stays at 8 bars."]
   expect tab.texts(css(".checks .failed")) == ["Stopped early with no tap in the last bar"]
@@ -251,13 +237,7 @@ test "leaving out just the last bar isn't steady, though it's within every limit
 
 test "a late 2 and 4 in Quick wash is lilt, and isn't swing" {
   set_time_limit(120s)
-  tab = open_tab("/")
-  tab.store(:local, "ladder", `{"rungs":[["eighths",2]]}`)
-  tab.click("Quick wash: Eighths, even or swung")
-  plan = Plan { pattern: :eighths, tempo: 100, soak_bars: 4 }
-  taps = plan.strokes(:wash, :spin).map(slot => 150 * slot + (if slot % 8 == 4 { 130 } else { 50 }))
-  play_taps(tab, plan, taps)
-
+  tab = open_and_play(quick_wash, slot => if slot % 8 == 4 { 80 } else { 0 })
   expect tab.texts(css("#results h2, .word"))
     == ["A steady spin!", "Holding tempo", "Laid back", "Smooth"]
   expect tab.texts(css(".detail"))[1]
@@ -269,21 +249,10 @@ test "a late 2 and 4 in Quick wash is lilt, and isn't swing" {
   expect tab.has_text(css("#delay"), "arrived 50 ms late.")
 }
 
-// Plays one of the five programs at the soak that the plan has.
-fn play_by(plan: Plan, error: fn(Int) -> Int) -> BrowserTab {
-  tab = open_tab("/")
-  rung = soak_lengths.find(plan.soak_bars) else panic("a soak has one of those lengths")
-  rungs = ["pulse", "eighths", "offbeats", "tresillo", "telecoteco"].map(it => "[\"{it}\",{rung}]")
-  tab.store(:local, "ladder", "\{\"rungs\":[{rungs.join(",")}]\}")
-  choose_program(tab, plan.pattern)
-  play_taps(tab, plan, Playing(plan, error).cut_off().times())
-  tab
-}
-
 test "a rush at the end is over the limit, though a fumble has smoothed it out of the curve" {
   set_time_limit(120s)
   errors = [(soak_bar(2), 100), (soak_bar(8) + 8, -96), (soak_bar(8) + 12, -192)]
-  tab = play_by(
+  tab = open_and_play(
     Plan { ..first_plan, soak_bars: 8 },
     slot => errors.first_where(it => it.0 == slot)?.1 else 0,
   )
@@ -293,7 +262,7 @@ test "a rush at the end is over the limit, though a fumble has smoothed it out o
 
 test "slowing down is dragging, and isn't laid back" {
   set_time_limit(120s)
-  tab = play_by(
+  tab = open_and_play(
     Plan { pattern: :telecoteco, tempo: 100, soak_bars: 4 },
     slot => 15 * since(soak_bar(4), slot),
   )
@@ -303,10 +272,12 @@ test "slowing down is dragging, and isn't laid back" {
 
 test "dropping a swing halfway isn't rushing, though it's uneven" {
   set_time_limit(120s)
-  tab = play_by(
-    Plan { pattern: :eighths, tempo: 100, soak_bars: 4 },
-    slot => if slot % 4 == 2 and slot < soak_bar(3) { 100 } else { 0 },
-  )
+  tab = open_and_play(quick_wash, slot => if slot % 4 == 2 and slot < soak_bar(3) {
+    100
+  } else {
+    0
+  })
+
   expect tab.texts(css(".word")) == ["Holding tempo", "58% swing", "Unbalanced load"]
   expect tab.texts(css(".detail"))[0]
     == "You played at 100.0 BPM against the band's 100, and were dead on when it came back."
@@ -314,7 +285,7 @@ test "dropping a swing halfway isn't rushing, though it's uneven" {
 
 test "slipping an eighth from the band isn't dead on, and earns no soak" {
   set_time_limit(120s)
-  tab = play_by(
+  tab = open_and_play(
     Plan { pattern: :telecoteco, tempo: 100, soak_bars: 8 },
     slot => if slot >= soak_bar(7) { 300 } else { 0 },
   )
@@ -332,7 +303,7 @@ test "someone who's uneven but never leaves the band is told to work on their wo
   set_time_limit(120s)
   plan = Plan { pattern: :telecoteco, tempo: 100, soak_bars: 8 }
   errors = [-60, 70, 0, -50, -40, 40, 40]
-  tab = play_by(plan, slot => in_turn(plan, errors, slot))
+  tab = open_and_play(plan, slot => in_turn(plan, errors, slot))
   expect tab.texts(css("#results h2, .word"))
     == ["Not steady yet", "Holding tempo", "Straight", "Unbalanced load"]
   expect tab.texts(css(".checks li")) == [

@@ -1,8 +1,13 @@
+import json
 import test_tabs { css, open_tab, wait }
-import ../helpers { FakeSpeaker, choose_program, cue, first_plan, play, play_with, shown_soak }
+import ../helpers {
+  FakeSpeaker, choose_program, cue, first_plan, log_entry, play, play_with, shown_soak, store_log,
+  store_soaks,
+}
 import ../music/speaker { Speaker }
 import ../rules/plan { Plan }
 import ../rules/player { Player }
+import ../saved { Settings }
 
 with test_tabs, Speaker = FakeSpeaker {}
 
@@ -186,7 +191,7 @@ test "eighths that were tapped by mistake in Cottons don't mislead Quick wash ab
 
 test "a round keeps showing its own soak when another tab picks a different program" {
   (first, second) = (open_tab("/"), open_tab("/"))
-  first.store(:local, "ladder", `{"rungs":[["pulse",4]]}`)
+  store_soaks(first, [(:pulse, 8)])
   first.click("Start the wash")
   second.click("Delicates: Only the offbeats")
   wait(1s)
@@ -195,18 +200,20 @@ test "a round keeps showing its own soak when another tab picks a different prog
 
 test "nothing that another tab saves changes the stage in a round, or makes an unsteady one grow" {
   set_time_limit(120s)
-  (key, saved) = each(
-    ("ladder", `{"rungs":[]}`),
-    ("ladder", `{"rungs":[["pulse",6]]}`),
-    ("settings", `{"pattern":"telecoteco","tempo":70}`),
-  )
+  change = each("shortest soak", "longest soak", "program and speed")
   plan = Plan { ..first_plan, soak_bars: 3 }
   tab = open_tab("/")
-  tab.store(:local, "ladder", `{"rungs":[["pulse",1]]}`)
+  store_soaks(tab, [(:pulse, 3)])
   play_with(tab, plan, Player { slope: -8 }.taps(plan), () => {
     tab.press("space")
     before = tab.texts(css("#stage"))
-    tab.store(:local, key, saved)
+    match change {
+      "shortest soak" => store_soaks(tab, [])
+      "longest soak" => store_soaks(tab, [(:pulse, 16)])
+      else =>
+        tab.store(:local, "settings", json.encode(Settings { pattern: :telecoteco, tempo: 70 }))
+    }
+
     expect tab.texts(css("#stage")) == before and tab.count(css(".sock")) == 4
   })
 
@@ -227,10 +234,7 @@ test "a letter drums on a fresh page, and along with a preview" {
 test "outside a round, a letter drums wherever the focus is, unless that takes typing" {
   set_time_limit(120s)
   tab = open_tab("/")
-  entry =
-    `"pattern":"pulse","tempo":100,"soak_bars":2,"landing":0,"lilt":0,"wobble":0,"was_steady":true`
-  entries = List.filled_by(12, i => "\{\"number\":{12 - i},{entry}\}")
-  tab.store(:local, "log", "[{entries.join(",")}]")
+  store_log(tab, List.filled_by(12, i => log_entry(12 - i)))
   play(tab, Player {})
 
   var drummed = 0, typed = 0
