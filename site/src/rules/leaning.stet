@@ -1,8 +1,8 @@
 // Finds the strokes that lean in every bar while their fellows, at the same place in the cycle,
 // don't. A stroke is known here by its slot in the bar.
+import ./chance
 import ./pattern { Pattern, slots_per_bar }
 import ./plan { Plan }
-import ./timing { Split }
 
 // A shorter silence has too few bars to tell such a lean from wobble.
 pub const fewest_bars = 4
@@ -10,6 +10,9 @@ const fewest_taps = 3
 
 // Every stroke gets a chance to stand out by luck, so the wobble is taken to be this much larger.
 const caution = 1.33
+
+// Some strokes of the bar that share a lilt.
+pub type Group = List<Int>
 
 // The strokes that have a lilt apart from their place's. A `lone` one has its own. Those that are
 // `paired` share one with their twin, half a bar away, so it comes every two beats.
@@ -26,7 +29,7 @@ type Stroke { slot: Int, place: Int, errors: List<F64>, is_paired: Bool = false 
 type Suspect { strokes: List<Stroke>, fellows: List<Stroke> }
 
 // The strokes that share a lilt with the one at `slot`.
-pub fn group_of(part: Pattern, apart: Apart, slot: Int) -> List<Int> {
+pub fn group_of(part: Pattern, apart: Apart, slot: Int) -> Group {
   stroke = slot % slots_per_bar
   if apart.lone.has(stroke) { return [stroke] }
   part.slots(0, slots_per_bar).filter(
@@ -37,17 +40,17 @@ pub fn group_of(part: Pattern, apart: Apart, slot: Int) -> List<Int> {
 }
 
 // The strokes that the pulse follows, and that lilt is measured against.
-pub fn anchor_of(part: Pattern, apart: Apart) -> List<Int> {
+pub fn anchor_of(part: Pattern, apart: Apart) -> Group {
   part.slots(0, slots_per_bar).filter(it => part.place(it) == part.anchor() and not apart.has(it))
 }
 
-// Whatever is set apart leaves another stroke at its place. Those in `known` needn't stand out
-// again.
-pub fn set_apart(plan: Plan, splits: [Split], known: Apart) -> Apart {
+// `off_pulse` has each tap's slot, and its error with the drift taken out. Whatever is set apart
+// leaves another stroke at its place. Those in `known` needn't stand out again.
+pub fn set_apart(plan: Plan, off_pulse: [(Int, F64)], known: Apart) -> Apart {
   if plan.soak_bars < fewest_bars { return Apart {} }
   var rest = List<Stroke>(), apart = Apart {}
-  for slot, taps in splits.group_by(split => split.slot % slots_per_bar) {
-    errors = taps.map(split => split.lilt + split.wobble)
+  for slot, taps in off_pulse.group_by(((at, _)) => at % slots_per_bar) {
+    errors = taps.map(((_, error)) => error)
     if errors.size >= fewest_taps {
       rest.push(Stroke { slot, place: plan.pattern.place(slot), errors })
     }
@@ -95,7 +98,7 @@ fn distance(these: [Stroke], those: [Stroke]) -> F64 {
 // Whether they're further apart than taps that scatter by `spread` would be by chance.
 fn differ(these: [Stroke], those: [Stroke], spread: F64) -> Bool {
   shares = 1.0 / F64(these.sum(it => it.errors.size)) + 1.0 / F64(those.sum(it => it.errors.size))
-  timing.stands_out(distance(these, those), spread * shares.sqrt())
+  chance.stands_out(distance(these, those), spread * shares.sqrt())
 }
 
 // How far the strokes' errors vary from bar to bar, as a standard deviation.

@@ -1,13 +1,15 @@
-// Keeps a swing that changes during the silence from passing for drift.
+// Keeps a swing that changes during the silence from passing for drift. One that changes as the
+// band stops leaves no trace within the silence, and is swing.stet's job.
 //
 // Where there's a stroke on every beat, the beats show the pulse by themselves. If other strokes
 // don't keep one lean against them, those are said to sway, and the drift isn't drawn through them.
+import ./chance { stands_out, unevenness }
 import ./curve
 import ./leaning { Apart }
+import ./lines { grouped, untilted }
 import ./pattern { slots_per_bar, slots_per_beat }
 import ./plan { Plan }
 import ./tally { Hit }
-import ./timing
 import ./turns { Turn }
 
 // Fewer taps than this can't show a pulse, or tell a fumble from a change of swing.
@@ -32,7 +34,7 @@ pub fn find(plan: Plan, hits: [Hit], turned: [Turn], apart: Apart) -> Map<Int, I
   strokes = part.slots(0, slots_per_bar)
   if strokes.count(slot => slot % slots_per_beat == 0) < 4 or strokes.size == 4 { return sways }
 
-  groups = hits.group_by(hit => leaning.group_of(part, apart, hit.slot))
+  groups = grouped(part, hits, apart)
   anchor = groups.get(leaning.anchor_of(part, apart)) else return sways
   if anchor.size < fewest_taps { return sways }
 
@@ -64,15 +66,11 @@ pub fn find(plan: Plan, hits: [Hit], turned: [Turn], apart: Apart) -> Map<Int, I
 // there it's whichever keeps the band's tempo, or else one of its own, or else looks like the beat.
 fn true_beats(groups: [List<Hit>], apart: Apart) -> List<Hit> {
   places = groups.filter(group => group.size >= fewest_taps and not apart.has(group[0].slot))
-  wobble = places.map(group => timing.unevenness(timing.untilted(group), 1)).min()
-    else panic("the beat was tapped")
+  wobble =
+    places.map(group => unevenness(untilted(group), 1)).min() else panic("the beat was tapped")
   places.min_by(group => {
     allowed = if place_of(group) == 0 { benefit_of_doubt * wobble } else { wobble }
-    (
-      not is_level(errors(group), allowed),
-      not is_level(timing.untilted(group), allowed),
-      place_of(group),
-    )
+    (not is_level(errors(group), allowed), not is_level(untilted(group), allowed), place_of(group))
   }) else panic("the beat was tapped")
 }
 
@@ -83,8 +81,8 @@ fn is_level(values: [F64], wobble: F64) -> Bool {
     var total = 0.0
     for i, value in values[from..].first_items(values.size / 2) {
       total += value - average
-      chance = wobble * (1.0 / F64(i + 1) - 1.0 / F64(values.size)).sqrt()
-      if total.abs() / F64(i + 1) > max(faintest, standard_errors * chance) { return false }
+      doubt = wobble * (1.0 / F64(i + 1) - 1.0 / F64(values.size)).sqrt()
+      if total.abs() / F64(i + 1) > max(faintest, standard_errors * doubt) { return false }
     }
   }
 
@@ -101,8 +99,8 @@ fn average_lean(leans: [F64], wobble: F64) -> F64 {
 
   var squares = List.filled_by(usual.size - 1, i => (usual[i + 1] - usual[i]).powi(2)).sorted()
   if has_enough { _ = squares.pop() }
-  chance = ((mean(squares) / 2.0 + wobble * wobble) / F64(usual.size)).sqrt()
-  if timing.stands_out(mean(usual), chance) { mean(usual) } else { 0.0 }
+  doubt = ((mean(squares) / 2.0 + wobble * wobble) / F64(usual.size)).sqrt()
+  if stands_out(mean(usual), doubt) { mean(usual) } else { 0.0 }
 }
 
 // The pulse runs straight between two beats, and on beyond the first and the last.

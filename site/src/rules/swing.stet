@@ -1,9 +1,11 @@
-// Keeps a change of swing, as the band stops, from passing for drift.
+// Keeps a change of swing, as the band stops, from passing for drift. One that comes later in the
+// silence is sway.stet's job.
 //
 // A delay of more than half a stroke makes the eighths' "&" look like the beat, and nothing in the
 // wash can show that: the taps are those of someone who left out the first stroke. So drift mustn't
 // depend on which is which. The pulse has only moved as far as both of them have. The same goes for
 // any part that repeats within a beat.
+import ./chance { stands_out }
 import ./leaning { Apart }
 import ./median { median }
 import ./pattern { slots_per_beat }
@@ -52,8 +54,8 @@ fn change_at(plan: Plan, hits: [Hit], parts: Timing, place: Int) -> F64 {
 
   change = parts.lean_of_place(place) - F64(median(with_band.map(hit => hit.error)))
   at_each_place = F64(parts.splits.size * plan.pattern.shortest_gap()) / F64(slots_per_beat)
-  chance = parts.jitter * (2.0 / F64(with_band.size) + 2.0 / at_each_place).sqrt()
-  if timing.stands_out(change, chance) { change } else { 0.0 }
+  doubt = parts.jitter * (2.0 / F64(with_band.size) + 2.0 / at_each_place).sqrt()
+  if stands_out(change, doubt) { change } else { 0.0 }
 }
 
 // The part of two moves that they share, which is nothing if they go opposite ways.

@@ -1,4 +1,5 @@
 import random
+import ./lilt { lean_at }
 import ./pattern { Pattern, presets }
 import ./plan { Plan }
 import ./player { OwnPlan, Preset, leans, own, report_by, since, soak_bar, soak_start }
