@@ -2,11 +2,11 @@
 // strokes lean by themselves.
 import ./chance
 import ./curve { Curve }
+import ./jumps
 import ./leaning { Apart }
 import ./lilt { Lilt }
 import ./lines { Lines, grouped, level }
 import ./plan { Plan }
-import ./slips
 import ./tally { Hit }
 import ./turns { Turn }
 
@@ -42,10 +42,10 @@ pub fn fit(plan: Plan, hits: [Hit], turned: [Turn], apart: Apart, may_slip: Bool
 
   // What looks like a slip may be part of a swerve, which the curve follows better by itself.
   var pulse = pulse_of(hits, leans, parallel.slope, [])
-  jumps = if may_slip { slips.find(plan, turned, hits, leans) } else { [] }
-  if not jumps.is_empty() {
-    heading = Lines(grouped(part, turns.undo(jumps, hits), apart)).slope
-    slipping = pulse_of(hits, leans, heading, jumps)
+  slipped = if may_slip { jumps.find(plan, turned, hits, leans) } else { [] }
+  if not slipped.is_empty() {
+    heading = Lines(grouped(part, turns.undo(slipped, hits), apart)).slope
+    slipping = pulse_of(hits, leans, heading, slipped)
     if slipping.wobble(lilts) < pulse.wobble(lilts) { pulse = slipping }
   }
 

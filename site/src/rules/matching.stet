@@ -3,17 +3,26 @@
 // Counting taps won't do, since one missed stroke would shift every later match. Nor will taking
 // the nearest stroke, since someone who rushes through a long silence ends up whole beats ahead. So
 // a tap is placed by where the player's own pulse had got to.
+import ./far_leans
+import ./layout { Layout }
 import ./matches { Match, Matches }
-import ./search { Layout }
+import ./search { Likeliest }
+import ./slips
 
-// `taps` and `strokes` are times, in order, and no two strokes are closer than `gap`.
-pub fn match_taps(taps: [Int], strokes: [Int], gap: Int, layout: Layout) -> Matches {
+// `taps` are times, in order.
+pub fn match_taps(taps: [Int], layout: Layout, may_slip: Bool) -> Matches {
   // Whichever strokes are missed, and however far the drift goes, tidy taps get their own strokes.
   claim every meant: List<Size> {
-    if is_tidy(taps, strokes, gap, meant) { are_as_meant(result, meant, taps.size) }
+    if is_tidy(taps, layout.times(), layout.gap, meant) { are_as_meant(result, meant, taps.size) }
   }
 
-  follow(taps, strokes, gap) else search.likeliest(taps, strokes, gap, layout)
+  follow(taps, layout.times(), layout.gap) else match_untidy(taps, layout, may_slip)
+}
+
+fn match_untidy(taps: [Int], layout: Layout, may_slip: Bool) -> Matches {
+  Likeliest { plain, best } = search.likeliest(taps, layout, may_slip)
+  has_slipped = best != plain and slips.is_believed(plain, best, taps, layout)
+  far_leans.added_to(if has_slipped { best } else { plain }, taps, layout)
 }
 
 // `meant` has the stroke that each tap was aimed at, and may skip any. The playing is tidy if a

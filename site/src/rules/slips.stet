@@ -1,52 +1,50 @@
-// Picks out the slips among the pulse's turns. A slip is a sudden move that the player keeps to.
-import ./pattern { slots_per_bar }
-import ./plan { Plan }
-import ./tally { Hit }
-import ./turns { Turn }
+// A slip is a sudden move from the band, which the player keeps to. search.stet looks for one, and
+// this file decides whether to believe it.
+import ./layout { Layout }
+import ./matches { Match, Matches }
 
-// No change of tempo loses or gains more than this share of a slot.
-const steepest_tempo = 0.33
+// These are in sixteenths, with room for wobble.
+pub const shortest_slip = 0.4
+pub const longest_slip = 3.5
 
-// Gives a jump at each tap that slipped. `leans` has each hit's lilt.
-pub fn find(plan: Plan, turned: [Turn], hits: [Hit], leans: [F64]) -> List<Turn> {
-  if turned.is_empty() { return [] }
-  slots = hits.map(hit => hit.slot)
-  first = slots[0]
-  steps = List.filled_by(
-    slots[slots.size - 1] - first,
-    i => turned.sum(turn => turn.at(first + i + 1) - turn.at(first + i)),
-  )
-  usual = steps.sorted_by(step => step)[steps.size / 2]
-  sudden = steps.map(step => if (step - usual).abs() > steepest_tempo * F64(plan.time_of(1)) {
-    step - usual
-  } else {
-    0.0
-  })
+// A stroke that's this much of a sixteenth out, bar after bar, isn't leaning but misplaced.
+const furthest_lean = 0.8
 
-  levels =
-    List.filled_by(hits.size, i => F64(hits[i].error) - leans[i] - usual * F64(slots[i] - first))
+// Misses or a heavy lean can look like a slip. So one is only believed if the `plain` matches have
+// more strays, misplace a stroke, or end further off than a slip goes. If they misplace one in the
+// wash, it's the delay or the part that's wrong.
+pub fn is_believed(plain: Matches, slipped: Matches, taps: [Int], layout: Layout) -> Bool {
+  (some(last), some(other)) = (plain.pairs.last(), slipped.pairs.last()) else return true
+  in_wash = steps(plain, taps, layout, pair => layout.strokes[pair.stroke].time < layout.silence)
+  if in_wash.any(stroke => stroke.size > 2 and is_misplaced(stroke, layout)) { return false }
 
-  var found = List<Turn>()
-  for i in 1..slots.size {
-    size = sudden[slots[i - 1] - first..slots[i] - first].sum()
-    if size != 0.0 and is_kept(slots, levels, i, size) {
-      found.push(Turn { slot: slots[i], kind: :jump, size })
-    }
-  }
-
-  found
+  apart = layout.error(last, taps) - layout.error(other, taps)
+  plain.pairs.size < slipped.pairs.size
+    or F64(apart.abs()) > longest_slip * F64(layout.sixteenth)
+    or steps(plain, taps, layout, pair => not slipped.pairs.has(pair))
+      .any(stroke => is_misplaced(stroke, layout))
 }
 
-// Turns can also fit a fumble or a swerve. In a slip, the taps themselves take the step to the one
-// at `i`, and nearly all stay on their own side of it for a bar each way.
-fn is_kept(slots: [Int], levels: [F64], i: Int, size: F64) -> Bool {
-  from = slots.partition_point(slot => slot < slots[i] - slots_per_bar)
-  to = slots.partition_point(slot => slot < slots[i] + slots_per_bar)
-  if to == slots.size or (levels[i] - levels[i - 1]) / size < 0.5 { return false }
+// For each stroke of the bar, how far the error moves at each of its matches that's `wanted`. After
+// a stray, that's taken to be a sixteenth.
+fn steps(
+  matches: Matches,
+  taps: [Int],
+  layout: Layout,
+  wanted: fn(Match) -> Bool,
+) -> List<List<Int>> {
+  var found = Map<Int, List<Int>>()
+  for i, pair in matches.pairs {
+    if i == 0 or not wanted(pair) { continue }
+    before = matches.pairs[i - 1]
+    step = (layout.error(pair, taps) - layout.error(before, taps)).abs()
+    edit moves = found.get_or_insert(layout.strokes[pair.stroke].slot_in_bar, [])
+    moves.push(if pair.tap > before.tap + 1 { layout.sixteenth } else { step })
+  }
 
-  // Before the silence, they were with the band.
-  before = levels[from..i].list() + [0.0].first_items(if from == 0 { 1 } else { 0 })
-  halfway = (levels[i - 1] + levels[i]) / 2.0
-  5 * before.count(level => (level - halfway) / size > 0.0) <= before.size
-    and 5 * levels[i..to].count(level => (level - halfway) / size < 0.0) <= to - i
+  found.values()
+}
+
+fn is_misplaced(moves: [Int], layout: Layout) -> Bool {
+  F64(moves.sum()) >= furthest_lean * F64(layout.sixteenth * moves.size)
 }

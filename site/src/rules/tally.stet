@@ -1,8 +1,8 @@
 // Sorts a round's taps into those that were meant for a stroke and those that weren't.
+import ./layout { Layout }
 import ./matching
 import ./pattern
 import ./plan { Phase, Plan, due_grows }
-import ./search { Layout }
 
 part proofs/tally
 
@@ -76,9 +76,8 @@ pub fn sort_out(plan: Plan, times: [Int], may_slip: Bool = true) -> Tally {
 
   // Someone who rushes runs out of the silence's strokes, so the part goes on well beyond them.
   slots = plan.pattern.slots(plan.first_slot(:wash), 2 * plan.first_slot(:spin))
-  strokes = slots.map(slot => plan.time_of(slot))
-  pairs =
-    matching.match_taps(times, strokes, plan.gap(), Layout(plan, slots, may_slip: may_slip)).pairs
+  layout = Layout(plan, slots)
+  pairs = matching.match_taps(times, layout, may_slip).pairs
   prove every meant: List<Int> {
     if is_tidy(plan, times, meant) {
       pairs.size == times.size and every i, pair in pairs {
@@ -86,7 +85,7 @@ pub fn sort_out(plan: Plan, times: [Int], may_slip: Bool = true) -> Tally {
       }
     }
   } by {
-    is_tidy_to_matcher(plan, times, meant, slots, strokes)
+    is_tidy_to_matcher(plan, times, meant, slots, layout.times())
   }
 
   var hits = List<Hit>(), strays = List<Int>()
@@ -102,7 +101,7 @@ pub fn sort_out(plan: Plan, times: [Int], may_slip: Bool = true) -> Tally {
     }
 
     if pairs.get(hits.size) is some(pair) and pair.tap == tap {
-      hits.push(Hit { slot: slots[pair.stroke], error: time - strokes[pair.stroke] })
+      hits.push(Hit { slot: slots[pair.stroke], error: time - layout.strokes[pair.stroke].time })
     } else {
       strays.push(time)
     }
