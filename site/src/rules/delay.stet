@@ -15,15 +15,21 @@ const fewest_samples = 3
 // too little was tapped while the band played.
 pub fn measure(plan: Plan, taps: [Int], known_delay: Int) -> Int? {
   rough = guess.rough_delay(plan, taps, known_delay)
-  hits = tally.sort_out(plan, tally.counted(plan, taps, rough, :soak)).hits
+  hits = tally.sort_out(plan, tally.counted(plan, taps, rough, :soak), :followed).hits
   rough + try estimate(plan, upright(plan, hits))
 }
 
 // The anchor's strokes that leaned apart from the others in the wash. Neither the delay nor the
 // pulse follows them.
+//
+// Slips are followed here even in a round that's too uneven for them. The silence has a say in
+// that, and it mustn't change which strokes the delay was measured on.
 pub fn leaning_anchors(plan: Plan, hits: [Hit]) -> Apart {
-  with_band = timing.separate(plan, hits.filter(hit => hit.slot < plan.first_slot(:soak)))
-    else return Apart {}
+  with_band = timing.separate(
+    plan,
+    hits.filter(hit => hit.slot < plan.first_slot(:soak)),
+    :followed,
+  ) else return Apart {}
   (part, apart) = (plan.pattern, with_band.apart)
   Apart {
     lone: apart.lone.filter(slot => part.place(slot) == part.anchor()),

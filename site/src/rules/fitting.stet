@@ -7,6 +7,7 @@ import ./leaning { Apart }
 import ./lilt { Lilt }
 import ./lines { Lines, grouped, level }
 import ./plan { Plan }
+import ./slips { Slips }
 import ./tally { Hit }
 import ./turns { Turn }
 
@@ -29,7 +30,7 @@ pub data Fitted {
 }
 
 // Returns none if there are too few hits, or none of them is the anchor's.
-pub fn fit(plan: Plan, hits: [Hit], turned: [Turn], apart: Apart, may_slip: Bool) -> Fitted? {
+pub fn fit(plan: Plan, hits: [Hit], turned: [Turn], apart: Apart, slips: Slips) -> Fitted? {
   part = plan.pattern
   groups = grouped(part, hits, apart)
   if hits.size < groups.size + spare_hits or not groups.has(leaning.anchor_of(part, apart)) {
@@ -42,7 +43,7 @@ pub fn fit(plan: Plan, hits: [Hit], turned: [Turn], apart: Apart, may_slip: Bool
 
   // What looks like a slip may be part of a swerve, which the curve follows better by itself.
   var pulse = pulse_of(hits, leans, parallel.slope, [])
-  slipped = if may_slip { jumps.find(plan, turned, hits, leans) } else { [] }
+  slipped = if slips == :followed { jumps.find(plan, turned, hits, leans) } else { [] }
   if not slipped.is_empty() {
     heading = Lines(grouped(part, turns.undo(slipped, hits), apart)).slope
     slipping = pulse_of(hits, leans, heading, slipped)

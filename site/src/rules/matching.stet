@@ -7,21 +7,21 @@ import ./far_leans
 import ./layout { Layout }
 import ./matches { Match, Matches }
 import ./search { Likeliest }
-import ./slips
+import ./slips { Slips, is_believed }
 
 // `taps` are times, in order.
-pub fn match_taps(taps: [Int], layout: Layout, may_slip: Bool) -> Matches {
+pub fn match_taps(taps: [Int], layout: Layout, slips: Slips) -> Matches {
   // Whichever strokes are missed, and however far the drift goes, tidy taps get their own strokes.
   claim every meant: List<Size> {
     if is_tidy(taps, layout.times(), layout.gap, meant) { are_as_meant(result, meant, taps.size) }
   }
 
-  follow(taps, layout.times(), layout.gap) else match_untidy(taps, layout, may_slip)
+  follow(taps, layout.times(), layout.gap) else match_untidy(taps, layout, slips)
 }
 
-fn match_untidy(taps: [Int], layout: Layout, may_slip: Bool) -> Matches {
-  Likeliest { plain, best } = search.likeliest(taps, layout, may_slip)
-  has_slipped = best != plain and slips.is_believed(plain, best, taps, layout)
+fn match_untidy(taps: [Int], layout: Layout, slips: Slips) -> Matches {
+  Likeliest { plain, best } = search.likeliest(taps, layout, slips)
+  has_slipped = best != plain and is_believed(plain, best, taps, layout)
   far_leans.added_to(if has_slipped { best } else { plain }, taps, layout)
 }
 

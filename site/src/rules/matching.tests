@@ -7,11 +7,11 @@ const pulse = Plan { pattern: :pulse, tempo: 100, soak_bars: 8 }
 // The (tap, stroke) pairs for taps against a stroke every 600 ms.
 fn pairs(taps: [Int]) -> List<(Int, Int)> {
   layout = Layout(pulse, pulse.pattern.slots(0, 160))
-  match_taps(taps, layout, true).pairs.map(pair => (Int(pair.tap), Int(pair.stroke)))
+  match_taps(taps, layout, :followed).pairs.map(pair => (Int(pair.tap), Int(pair.stroke)))
 }
 
 expect pairs([]) == []
-expect match_taps([5], Layout(pulse, []), true).pairs.is_empty()
+expect match_taps([5], Layout(pulse, []), :followed).pairs.is_empty()
 expect pairs([10, 590, 1810, 2400]) == [(0, 0), (1, 1), (2, 3), (3, 4)]
 
 test "a key that bounces gets one match, for the closer tap" {
@@ -54,7 +54,7 @@ fn untidy_taps(plan: Plan, seed: Int) -> List<(Int, Int)> {
 fn loses_player(plan: Plan, seed: Int) -> Bool {
   layout = Layout(plan, plan.strokes(:wash, :done))
   taps = untidy_taps(plan, seed)
-  found = match_taps(taps.map(tap => tap.0), layout, true).pairs
+  found = match_taps(taps.map(tap => tap.0), layout, :followed).pairs
   is_right = found.map(pair => pair.stroke == taps[pair.tap].1)
   found.size * 5 < taps.size * 4 or is_right.split_where(it => it).any(wrong => wrong.size >= 3)
 }

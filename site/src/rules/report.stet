@@ -1,10 +1,21 @@
-// Goes from the taps of a round to all that the page says about it.
+// Goes from the taps of a round to all that the page says about it. These are the steps:
+//
+// 1. Guess the device's delay (guess.stet), measure it on the wash (delay.stet) and take it out.
+// 2. Match the taps to strokes, following any slips (tally.stet, matching.stet).
+// 3. If the playing is too uneven for a slip (roughness.stet), match them again without any.
+// 4. See which of the anchor's strokes leaned in the wash (delay.stet), and whether a swing changed
+//    as the band stopped (swing.stet).
+// 5. Split the silence's errors into drift, lilt and wobble (timing.stet).
+// 6. Work out which strokes were missed, and whether the player stopped early.
+//
+// steadiness.stet then judges the report.
 import ./delay
 import ./guess
 import ./median { is_shifted, sorting_shifts }
 import ./pattern { slots_per_bar, slots_per_beat }
 import ./plan { Plan, ms_per_minute }
 import ./roughness
+import ./slips { Slips }
 import ./swing
 import ./tally { Hit, Tally }
 import ./timing { Split, Timing }
@@ -104,24 +115,13 @@ fn report_on(plan: Plan, times: [Int], late: Int, known_delay: Int) -> Report? {
     is_permutation(report.silent_hits() + report.strays, plan.in_silence(times))
   }
 
-  // Heavy wobble passes for slips, so a round that has it is read again without any.
-  with_slips = tally.sort_out(plan, times)
-  may_slip = not roughness.hides_slips(plan, with_slips)
-  Tally { hits, strays } = if may_slip {
-    with_slips
-  } else {
-    tally.sort_out(plan, times, may_slip: false)
-  }
-
+  (Tally { hits, strays }, slips) = match_round(plan, times)
   alone = hits.filter(hit => plan.is_in_soak(hit.slot))
   known_apart = delay.leaning_anchors(plan, hits)
-  parts = try timing.separate(
-    plan,
-    alone,
-    shared_lean: swing.beat_lean(plan, hits, known_apart, may_slip),
-    known_apart: known_apart,
-    may_slip: may_slip,
-  )
+  shared_lean = swing.beat_lean(plan, hits, known_apart, slips)
+  parts =
+    try timing.separate(plan, alone, slips, shared_lean: shared_lean, known_apart: known_apart)
+
   last_bar = plan.time_of(plan.first_slot(:spin) - slots_per_bar)
   has_stopped_early = not times.any(time => last_bar <= time < plan.start_of(:spin))
   cut_off = first_unreached(plan, parts, has_stopped_early)
@@ -139,6 +139,13 @@ fn report_on(plan: Plan, times: [Int], late: Int, known_delay: Int) -> Report? {
     strays: strays.filter(time => plan.start_of(:soak) <= time < plan.start_of(:spin)),
     has_stopped_early,
   }
+}
+
+// Heavy wobble passes for slips, so a round that has it is read again without any.
+fn match_round(plan: Plan, times: [Int]) -> (Tally, Slips) {
+  with_slips = tally.sort_out(plan, times, :followed)
+  if not roughness.hides_slips(plan, with_slips) { return (with_slips, :followed) }
+  (tally.sort_out(plan, times, :ignored), :ignored)
 }
 
 fn untapped(plan: Plan, hits: [Hit], cut_off: Int) -> List<Int> {

@@ -12,7 +12,7 @@ const heavy_duty = Plan { pattern: :telecoteco, tempo: 100, soak_bars: 8 }
 
 fn is_too_uneven(playing: Playing) -> Bool {
   times = playing.cut_off().times().map(time => time - playing.delay)
-  hides_slips(playing.plan, tally.sort_out(playing.plan, times))
+  hides_slips(playing.plan, tally.sort_out(playing.plan, times, :followed))
 }
 
 expect not is_too_uneven(Playing {
@@ -77,9 +77,9 @@ test "a round that's too uneven is read with no slip, even if it had one" {
     times = tally.counted(plan, playing.times(), round.delay, :spin)
 
     // So few taps as the pulse has can come out fairly even by chance.
-    if not hides_slips(plan, tally.sort_out(plan, times)) { continue }
+    if not hides_slips(plan, tally.sort_out(plan, times, :followed)) { continue }
     uneven += 1
-    expect round.hits == tally.sort_out(plan, times, may_slip: false).hits
+    expect round.hits == tally.sort_out(plan, times, :ignored).hits
 
     // A jump in the drift would be left out of its heading.
     expect round.timing.heading == round.timing.slope

@@ -3,7 +3,7 @@
 import ./layout { Layout, Stroke }
 import ./matches { Match, Matches }
 import ./pattern { slots_per_bar }
-import ./slips { longest_slip, shortest_slip }
+import ./slips { Slips, longest_slip, shortest_slip }
 
 const readings_kept = 16
 
@@ -80,14 +80,14 @@ type Reading {
 // The best matches that have no slip in them, and the best of all.
 pub data Likeliest { plain: Matches, best: Matches }
 
-pub fn likeliest(taps: [Int], layout: Layout, may_slip: Bool) -> Likeliest {
+pub fn likeliest(taps: [Int], layout: Layout, slips: Slips) -> Likeliest {
   end = taps.last() else return Likeliest { plain: Matches(), best: Matches() }
 
   // The readings with no slip come first, then those with one, and so on.
   var ranks: List<List<Reading>> = [[Reading {}]]
 
   // An even part sounds the same after a slip, and so may less than a bar of any other.
-  can_tell = may_slip and not layout.plan.pattern.is_even()
+  can_tell = slips == :followed and not layout.plan.pattern.is_even()
   for tap, time in taps {
     ranks = next_ranks(ranks, tap, time, layout, tries_slips: can_tell and time + layout.bar <= end)
   }

@@ -1,7 +1,11 @@
-// A slip is a sudden move from the band, which the player keeps to. search.stet looks for one, and
-// this file decides whether to believe it.
+// A slip is a sudden move from the band, which the player keeps to. search.stet looks for one among
+// the taps, this file decides whether to believe it, and jumps.stet puts it in the drift.
 import ./layout { Layout }
 import ./matches { Match, Matches }
+
+// Whether taps are read with slips or without. report.stet chooses once for each round. There's no
+// default, so that no step can quietly read a round the other way.
+pub type Slips = followed | ignored
 
 // These are in sixteenths, with room for wobble.
 pub const shortest_slip = 0.4

@@ -45,7 +45,7 @@ pub fn find(plan: Plan, hits: [Hit], turned: [Turn], apart: Apart) -> Map<Int, I
   // The curve rounds off a turn, and that's no sway if every stroke took the turn with the beats.
   on_beat = hits.filter(hit => hit.slot % slots_per_beat == 0)
   if groups.all((_, group) => is_level(errors(turns.undo(turned, group)), wobble))
-      and (turned.is_empty() or not turns.find(plan, on_beat).is_empty()) {
+      and (turned.is_empty() or not turns.find(plan, on_beat, :ignored).is_empty()) {
     return sways
   }
 

@@ -10,11 +10,12 @@ import ./leaning { Apart }
 import ./median { median }
 import ./pattern { slots_per_beat }
 import ./plan { Plan }
+import ./slips { Slips }
 import ./tally { Hit }
 import ./timing { SharedLean, Timing }
 
 // How late the beat's stroke became when the band stopped, without the pulse.
-pub fn beat_lean(plan: Plan, hits: [Hit], known_apart: Apart, may_slip: Bool = true) -> SharedLean {
+pub fn beat_lean(plan: Plan, hits: [Hit], known_apart: Apart, slips: Slips) -> SharedLean {
   part = plan.pattern
   if not part.repeats_within_beat() { return SharedLean {} }
   (soak, spin) = (plan.first_slot(:soak), plan.first_slot(:spin))
@@ -22,8 +23,7 @@ pub fn beat_lean(plan: Plan, hits: [Hit], known_apart: Apart, may_slip: Bool = t
   // Under such a delay, the strokes before this slot may really be the last of the wash.
   sure = soak + slots_per_beat - part.shortest_gap()
   alone = hits.filter(hit => sure <= hit.slot < spin)
-  parts = timing.separate(plan, alone, known_apart: known_apart, may_slip: may_slip)
-    else return SharedLean {}
+  parts = timing.separate(plan, alone, slips, known_apart: known_apart) else return SharedLean {}
 
   first = parts.splits[0]
   beat_moved = first.drift - parts.slope * F64(first.slot - soak)

@@ -61,7 +61,7 @@ test "wobble alone seldom makes the beat lean" {
   for _ in 0..100 {
     hits = eighths.strokes(:wash, :spin)
       .map(slot => Hit { slot, error: slot % 4 * 30 + (20.0 * rng.normal()).to_int_clamped() })
-    if beat_lean(eighths, hits, Apart {}).size != 0 { leaned += 1 }
+    if beat_lean(eighths, hits, Apart {}, :followed).size != 0 { leaned += 1 }
   }
 
   expect leaned <= 3

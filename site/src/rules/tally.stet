@@ -3,6 +3,7 @@ import ./layout { Layout }
 import ./matching
 import ./pattern
 import ./plan { Phase, Plan, due_grows }
+import ./slips { Slips }
 
 part proofs/tally
 
@@ -62,7 +63,7 @@ pub spec fn is_tidy(plan: Plan, times: [Int], meant: [Int]) -> Bool {
 }
 
 // The times are in order, and have no delay in them.
-pub fn sort_out(plan: Plan, times: [Int], may_slip: Bool = true) -> Tally {
+pub fn sort_out(plan: Plan, times: [Int], slips: Slips) -> Tally {
   // Each tap becomes one hit or one stray, and nothing else does.
   claim is_permutation(result.hits.map(hit => hit.time(plan)) + result.strays, times)
   claim are_in_order(result.hits)
@@ -77,7 +78,7 @@ pub fn sort_out(plan: Plan, times: [Int], may_slip: Bool = true) -> Tally {
   // Someone who rushes runs out of the silence's strokes, so the part goes on well beyond them.
   slots = plan.pattern.slots(plan.first_slot(:wash), 2 * plan.first_slot(:spin))
   layout = Layout(plan, slots)
-  pairs = matching.match_taps(times, layout, may_slip).pairs
+  pairs = matching.match_taps(times, layout, slips).pairs
   prove every meant: List<Int> {
     if is_tidy(plan, times, meant) {
       pairs.size == times.size and every i, pair in pairs {

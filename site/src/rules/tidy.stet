@@ -5,6 +5,7 @@ import ./pattern
 import ./plan { Phase, Plan, due_grows }
 import ./report { analyze }
 import ./roughness
+import ./slips { Slips }
 import ./tally { Hit }
 
 part proofs/tidy
@@ -67,17 +68,20 @@ pub proof fn missed_strokes_shift_nothing(
     most,
     guess.rough_delay(plan, taps, known_delay),
     :soak,
-    may_slip: true,
+    :followed,
   )
   if delay.measure(plan, taps, known_delay) is some(late) {
     // The delay is the error of one of the wash's taps, so it's as close as the guess was.
     rough = guess.rough_delay(plan, taps, known_delay)
-    with_band = tally.sort_out(plan, tally.counted(plan, taps, rough, :soak)).hits
+    with_band = tally.sort_out(plan, tally.counted(plan, taps, rough, :soak), :followed).hits
     prove any hit in with_band { hit.slot < 80 and rough + hit.error == late }
     prove least <= late <= most
-    taps_are_matched(plan, taps, meant, least, most, late, :spin, may_slip: true)
-    if roughness.hides_slips(plan, tally.sort_out(plan, tally.counted(plan, taps, late, :spin))) {
-      taps_are_matched(plan, taps, meant, least, most, late, :spin, may_slip: false)
+    taps_are_matched(plan, taps, meant, least, most, late, :spin, :followed)
+    if roughness.hides_slips(
+      plan,
+      tally.sort_out(plan, tally.counted(plan, taps, late, :spin), :followed),
+    ) {
+      taps_are_matched(plan, taps, meant, least, most, late, :spin, :ignored)
     }
   }
 }

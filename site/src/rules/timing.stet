@@ -12,6 +12,7 @@ import ./leaning { Apart }
 import ./lilt { Lilt }
 import ./pattern { slots_per_beat }
 import ./plan { Plan }
+import ./slips { Slips }
 import ./sway
 import ./tally { Hit }
 import ./turns
@@ -70,18 +71,18 @@ fn SharedLean.at(self, slot: Int) -> Int {
 
 // The hits are in order. Returns none if there are too few to tell the parts apart.
 // `known_apart` has any strokes that are to be fitted apart, whatever they do here. The drift only
-// has jumps in it if the player `may_slip`.
+// has jumps in it if slips are followed.
 pub fn separate(
   plan: Plan,
   hits: [Hit],
+  slips: Slips,
   shared_lean: SharedLean = SharedLean {},
   known_apart: Apart = Apart {},
-  may_slip: Bool = true,
 ) -> Timing? {
   claim if result is some(found) { are_splits_of(found.splits, hits) }
 
   unleaned = less(hits, slot => shared_lean.at(slot))
-  (fitted, sways) = try fit_without_sways(plan, unleaned, known_apart, may_slip)
+  (fitted, sways) = try fit_without_sways(plan, unleaned, known_apart, slips)
 
   // What was kept out of the fit goes back in, the shared lean as lilt and the sways as wobble.
   swayed = hits.map(hit => F64(sways.get(hit.slot) else 0))
@@ -118,11 +119,11 @@ fn fit_without_sways(
   plan: Plan,
   hits: [Hit],
   known_apart: Apart,
-  may_slip: Bool,
+  slips: Slips,
 ) -> (Fitted, Map<Int, Int>)? {
   // A trial fit leaves out the pulse's turns, to show which strokes lean by themselves.
-  turned = turns.find(plan, hits, may_slip: may_slip)
-  trial = try fitting.fit(plan, turns.undo(turned, hits), [], Apart {}, may_slip)
+  turned = turns.find(plan, hits, slips)
+  trial = try fitting.fit(plan, turns.undo(turned, hits), [], Apart {}, slips)
   off_pulse = List.filled_by(hits.size, i => (hits[i].slot, trial.leans[i] + trial.leftovers[i]))
   apart = leaning.set_apart(plan, off_pulse, known_apart)
   sways = sway.find(plan, hits, turned, apart)
@@ -132,13 +133,9 @@ fn fit_without_sways(
 
   // Sways can pass for turns, so those have to be found again without them.
   steadied = less(hits, slot => sways.get(slot) else 0)
-  true_turns = if sways.is_empty() {
-    turned
-  } else {
-    turns.find(plan, steadied, may_slip: may_slip)
-  }
+  true_turns = if sways.is_empty() { turned } else { turns.find(plan, steadied, slips) }
 
-  (try fitting.fit(plan, steadied, true_turns, apart, may_slip), sways)
+  (try fitting.fit(plan, steadied, true_turns, apart, slips), sways)
 }
 
 // The hits, each with so much taken off its error.

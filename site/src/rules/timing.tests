@@ -9,7 +9,7 @@ import ./tally { Hit }
 fn timing_of(pattern: Pattern, error: fn(Int) -> Int) -> Timing {
   plan = Plan { pattern, tempo: 100, soak_bars: 8 }
   hits = plan.strokes(:soak, :spin).map(slot => Hit { slot, error: error(slot) })
-  separate(plan, hits) else panic("every stroke was tapped")
+  separate(plan, hits, :followed) else panic("every stroke was tapped")
 }
 
 test "rushing is neither wobble nor lilt" {
@@ -59,7 +59,7 @@ test "whichever strokes are tapped, the parts add up to the errors" (errors: Lis
     if i < errors.size and errors[i] is some(error) { hits.push(Hit { slot, error }) }
   }
 
-  timing = separate(plan, hits) else return
+  timing = separate(plan, hits, :followed) else return
   expect timing.wobble.is_finite()
   for i, hit in hits {
     expect timing.splits[i].error().is_near(F64(hit.error), 0.001)
@@ -157,7 +157,8 @@ fn keeps_lilt(
     Hit { ..hit, error: hit.error + (slots * F64(plan.time_of(percent)) / 100.0).to_int_clamped() }
   })
 
-  (some(before), some(after)) = (separate(plan, steady), separate(plan, changed)) else return false
+  (some(before), some(after)) =
+    (separate(plan, steady, :followed), separate(plan, changed, :followed)) else return false
   List
     .filled_by(16, slot => lean_at(after.lilts, slot) - lean_at(before.lilts, slot))
     .all(difference => difference.abs() <= 5.0)

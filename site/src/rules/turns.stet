@@ -5,6 +5,7 @@
 import ./leaning
 import ./pattern { slots_per_bar }
 import ./plan { Plan }
+import ./slips { Slips }
 import ./tally { Hit }
 
 const most_turns = 6
@@ -40,8 +41,8 @@ type Fit { slots: List<Int>, left: List<F64>, axes: List<List<F64>> = [], option
 type Option { turn: Turn, novelty: F64, step: F64 }
 
 // The hits are in order. The first turn is the tempo that they start at, and there are none at all
-// if that never changes.
-pub fn find(plan: Plan, hits: [Hit], may_slip: Bool = true) -> List<Turn> {
+// if that never changes. `slips` only bears on which turns are found, and not on whether any are.
+pub fn find(plan: Plan, hits: [Hit], slips: Slips) -> List<Turn> {
   period = if plan.soak_bars < leaning.fewest_bars { plan.pattern.cycle() } else { slots_per_bar }
   strokes = hits.group_by(hit => hit.slot % period).keys()
   if hits.size < strokes.size + 3 { return [] }
@@ -59,7 +60,7 @@ pub fn find(plan: Plan, hits: [Hit], may_slip: Bool = true) -> List<Turn> {
 
   // A few jumps can pass for a swerve, well enough to keep the search from finding it. They
   // would then be drawn as slips.
-  if may_slip and found.any(turn => turn.kind == :jump) {
+  if slips == :followed and found.any(turn => turn.kind == :jump) {
     var smooth = copy steady
     for edit option in smooth.options {
       if option.turn.kind == :jump { option.novelty = 0.0 }

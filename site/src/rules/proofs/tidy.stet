@@ -83,13 +83,13 @@ proof fn taps_are_matched(
   most: Int,
   late: Int,
   until: Phase,
-  may_slip: Bool,
+  slips: Slips,
 ) {
   require is_tidy(plan, taps, meant, least, most), least <= late <= most, until is :soak | :spin
-  require tally.sort_out(plan, tally.counted(plan, taps, late, until), may_slip: may_slip) returns _
+  require tally.sort_out(plan, tally.counted(plan, taps, late, until), slips) returns _
   claim are_as_meant(
     plan,
-    tally.sort_out(plan, tally.counted(plan, taps, late, until), may_slip: may_slip).hits,
+    tally.sort_out(plan, tally.counted(plan, taps, late, until), slips).hits,
     taps,
     meant,
     late,
@@ -97,7 +97,7 @@ proof fn taps_are_matched(
   claim every i in tally.sort_out(
     plan,
     tally.counted(plan, taps, late, until),
-    may_slip: may_slip,
+    slips,
   ).hits.size..taps.size {
     taps[i] - late >= plan.start_of(until)
   }
