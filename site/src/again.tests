@@ -5,9 +5,9 @@ import ./helpers {
   play_out, store_log, store_soaks, verdict,
 }
 import ./music/speaker { Speaker }
-import ./rules/ladder { soak_lengths }
 import ./rules/plan { Plan }
 import ./rules/player { Player, own, son_clave }
+import ./rules/soak { soak_lengths }
 
 with test_tabs, Speaker = FakeSpeaker {}
 

@@ -1,12 +1,14 @@
 // What the browser remembers between visits.
 import json { Json }
 import storage
-import ./rules/ladder { Ladder, soak_lengths }
+import ./rules/ladder { Ladder }
 import ./rules/logbook { Entry }
 import ./rules/pattern { Pattern }
 import ./rules/plan { Plan, SoakBars, Tempo }
 import ./rules/rack { Draft, Rack }
 import ./rules/report { Report }
+import ./rules/soak { soak_lengths }
+import ./rules/standing { Standing }
 
 pub data Settings { pattern: Pattern = :pulse, tempo: Tempo = 100, hears_taps: Bool = true }
 pub Settings is Json
@@ -25,9 +27,10 @@ pub live log = @log_slot.value
 pub live programs = @rack_slot.value
 pub live soaks = @ladder_slot.value
 
+// The program that was chosen may have been changed or deleted since.
 pub live settings = Settings {
   ..@settings_slot.value,
-  pattern: latest(@settings_slot.value.pattern),
+  pattern: today(@settings_slot.value.pattern)?.pattern else :pulse,
 }
 
 pub live delay = @device_slot.value.delay.map(ms => Int(ms))
@@ -38,18 +41,9 @@ pub live next_plan = Plan {
   soak_bars: soak_bars(@settings.pattern),
 }
 
-// The program that was chosen may have been changed or deleted since.
-fn latest(chosen: Pattern) -> Pattern {
-  :own(own) = chosen else return chosen
-  :own(@programs.find(own.id) else return :pulse)
-}
+fn today(part: Pattern) -> Standing? { standing.of(part, @programs, @soaks) }
 
-pub fn soak_bars(part: Pattern) -> SoakBars {
-  match part {
-    :own(own) => @programs.bars(own.id) else soak_lengths[0]
-    else => @soaks.bars(part)
-  }
-}
+pub fn soak_bars(part: Pattern) -> SoakBars { today(part)?.soak_bars else soak_lengths[0] }
 
 pub fn choose(chosen: Settings) { @settings_slot.set(chosen) }
 
@@ -64,19 +58,21 @@ pub fn delete_program(id: Int) { @rack_slot.change(it => it.delete(id)) }
 
 pub fn keep_delay(measured: Int) { @device_slot.set(Device { delay: i32(measured) }) }
 
-pub fn shorten_soak() {
-  chosen = @settings.pattern
-  match chosen {
-    :own(own) => @rack_slot.change(it => it.shorten(own.id))
-    else => @ladder_slot.change(it => it.shorten(chosen))
-  }
-}
+pub fn shorten_soak() { change_soak(@settings.pattern, :shorten) }
 
 pub fn record(round: Report, repeated: Entry?) {
-  match round.plan.pattern {
-    :own(_) => @rack_slot.change(it => it.record(round))
-    else => @ladder_slot.change(it => it.record(round))
-  }
-
+  change_soak(round.plan.pattern, :record(round))
   @log_slot.change(it => logbook.add(edit it, round, repeated: repeated))
+}
+
+type SoakChange = record(Report) | shorten
+
+// The soaks are stored under two keys, and only the one that has this program's is written.
+fn change_soak(part: Pattern, change: SoakChange) {
+  match (part, change) {
+    (:own(_), :record(round)) => @rack_slot.change(it => it.record(round))
+    (:own(own), :shorten) => @rack_slot.change(it => it.shorten(own.id))
+    (_, :record(round)) => @ladder_slot.change(it => it.record(round))
+    (_, :shorten) => @ladder_slot.change(it => it.shorten(part))
+  }
 }

@@ -3,7 +3,6 @@ import ./pattern { Pattern }
 import ./plan { Plan, Tempo }
 import ./player { Player, report_of }
 import ./report
-import ./steadiness { Marks }
 
 // For other tests, a ladder on which each of these programs has earned a soak of so many bars.
 pub fn earned(soaks: [(Pattern, Int)]) -> Ladder {
@@ -14,12 +13,11 @@ pub fn rung_of(bars: Int) -> Rung {
   Rung(soak_lengths.find_where(length => length == bars) else panic("no soak has that length"))
 }
 
-const steady = Marks { drift: 0, drift_limit: 150, wobble: 0, slips: 0, strokes: 8 }
-
 test "steady rounds climb every rung, and then stay at the top" {
   var ladder = Ladder(), lengths = List<Int>()
   for _ in 0..8 {
-    ladder.climb(Plan { pattern: :tresillo, tempo: 100, soak_bars: ladder.bars(:tresillo) }, steady)
+    plan = Plan { pattern: :tresillo, tempo: 100, soak_bars: ladder.bars(:tresillo) }
+    ladder.record(Player { delay: 50 }.report(plan))
     lengths.push(ladder.bars(:tresillo))
   }
 

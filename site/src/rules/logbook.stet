@@ -5,6 +5,7 @@ import ./pattern { Pattern }
 import ./plan { Plan, SoakBars, Tempo }
 import ./rack { Rack }
 import ./report { Report }
+import ./standing
 import ./steadiness { Marks }
 
 pub const most_entries = 100
@@ -53,16 +54,10 @@ pub fn Entry.repeat(self, programs: Rack, soaks: Ladder) -> Repeat {
     }
   }
 
-  :own(logged) = @pattern else return @repeat_on(@pattern, soaks.bars(@pattern))
-  (some(today), some(bars)) =
-    (programs.find(logged.id), programs.bars(logged.id)) else return :deleted
-  if today.grid != logged.grid { return :other_socks }
-  @repeat_on(:own(today), bars)
-}
-
-fn Entry.repeat_on(self, pattern: Pattern, earned: SoakBars) -> Repeat {
-  if @soak_bars > earned { return :unearned }
-  :ready(Plan { pattern, tempo: @tempo, soak_bars: @soak_bars })
+  today = standing.of(@pattern, programs, soaks) else return :deleted
+  if today.pattern.grid() != @pattern.grid() { return :other_socks }
+  if @soak_bars > today.soak_bars { return :unearned }
+  :ready(Plan { pattern: today.pattern, tempo: @tempo, soak_bars: @soak_bars })
 }
 
 // The newest entry comes first. If the round repeats an entry, a full log drops another instead.

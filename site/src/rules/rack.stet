@@ -1,10 +1,10 @@
 // The player's own programs, and how long the silence has grown for each.
 import json { Json }
 import unicode
-import ./ladder { Rung, longest_soak, soak_lengths }
 import ./pattern { Grid, Own, Pattern, presets }
 import ./plan { SoakBars }
 import ./report { Report }
+import ./soak { Rung, longest_soak, soak_lengths }
 import ./steadiness { Marks }
 
 pub const most_programs = 8
@@ -160,7 +160,7 @@ pub fn Rack.delete(edit self, chosen: Int) {
   @programs.retain((id, _) => id != chosen)
 }
 
-// As on the ladder, it takes a report, and counts it only for the length that it was played at.
+// A round only counts for a program that has had the same socks since it began.
 pub fn Rack.record(edit self, round: Report) {
   claim every id: Int { @find(id) == old @find(id) }
   claim every id, before in old @programs {
@@ -179,10 +179,9 @@ pub fn Rack.record(edit self, round: Report) {
   claim every id, before in old @programs { @bars(id) is some(bars) and bars >= before.bars() }
 
   :own(played) = round.plan.pattern else return
-  if not round.counts() or not Marks(round).is_steady() { return }
   edit program = @programs.get(played.id) else return
-  if program.is_still(played) and program.bars() == round.plan.soak_bars {
-    program.rung = Rung.of(program.rung + 1) else return
+  if program.is_still(played) and soak.grown(program.rung, round) is some(next) {
+    program.rung = next
   }
 }
 
@@ -194,5 +193,5 @@ pub fn Rack.shorten(edit self, chosen: Int) {
   }
 
   edit program = @programs.get(chosen) else return
-  program.rung = max(0, program.rung - 1)
+  program.rung = soak.shortened(program.rung)
 }

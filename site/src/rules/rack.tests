@@ -1,3 +1,4 @@
+import ./ladder
 import ./plan { Plan }
 import ./player { Player, son_clave }
 

@@ -3,10 +3,10 @@ import icons { Icon }
 import widgets/dialog
 import ../performance
 import ../rules/delay { usual_delay }
-import ../rules/ladder { soak_lengths }
 import ../rules/pattern { Own, Pattern, presets }
 import ../rules/plan { fastest, slowest }
 import ../rules/rack { Draft }
+import ../rules/soak { soak_lengths }
 import ../saved { Settings }
 import ./dots { Dots }
 import ./pegging

@@ -1,8 +1,8 @@
 // What the page says after a round.
 import icons { Icon }
 import ../performance
-import ../rules/ladder
 import ../rules/report { Outcome, Report }
+import ../rules/soak { is_earned, longest_soak }
 import ../rules/steadiness { Marks, wobble_limit }
 import ../rules/timing { Habit }
 import ../saved
@@ -90,14 +90,13 @@ fn consequence(round: Report) -> Text {
   (before, bars) = (performance.own_soak, saved.soak_bars(round.plan.pattern))
   if round.plan.pattern is :own(played) and not saved.programs.still_has(played) {
     if saved.programs.find(played.id) is none { return "This program has been deleted." }
-    soak = if bars == before { "stays at" } else { "is now" }
-    return "This program's socks have changed since the round began. The soak {soak} {bars} bars."
+    change = if bars == before { "stays at" } else { "is now" }
+    return "This program's socks have changed since the round began. The soak {change} {bars} bars."
   }
 
-  has_earned_it = round.plan.soak_bars == before and round.counts() and Marks(round).is_steady()
-  if bars > before and has_earned_it { return "The soak grows to {bars} bars." }
+  if bars > before and is_earned(round, before) { return "The soak grows to {bars} bars." }
   if bars != before { return "The soak is now {bars} bars." }
-  if bars == ladder.longest_soak {
+  if bars == longest_soak {
     "The soak stays at {bars} bars, the longest there is."
   } else {
     "The soak stays at {bars} bars."
