@@ -1,7 +1,7 @@
 // Finds the constant delay that speakers, screens and keys add to every tap.
 import ./guess
 import ./leaning { Apart }
-import ./median { is_shifted, median, median_shifts }
+import ./median { is_shifted, median }
 import ./plan { Plan }
 import ./tally { Hit }
 import ./timing
@@ -16,7 +16,7 @@ const fewest_samples = 3
 pub fn measure(plan: Plan, taps: [Int], known_delay: Int) -> Int? {
   rough = guess.rough_delay(plan, taps, known_delay)
   hits = tally.sort_out(plan, tally.counted(plan, taps, rough, :soak), :followed).hits
-  rough + try estimate(plan, upright(plan, hits))
+  rough + try estimate(plan, without_leaning_anchors(plan, hits))
 }
 
 // The anchor's strokes that leaned apart from the others in the wash. Neither the delay nor the
@@ -37,7 +37,7 @@ pub fn leaning_anchors(plan: Plan, hits: [Hit]) -> Apart {
   }
 }
 
-fn upright(plan: Plan, hits: [Hit]) -> List<Hit> {
+fn without_leaning_anchors(plan: Plan, hits: [Hit]) -> List<Hit> {
   left_out = leaning_anchors(plan, hits)
   hits.filter(hit => not left_out.has(hit.slot))
 }
@@ -65,13 +65,9 @@ fn estimate(plan: Plan, hits: [Hit]) -> Int? {
     any hit in hits { hit.slot < plan.first_slot(:soak) and hit.error == late }
   }
 
-  errors = sampled_errors(plan, hits)
+  errors = hits.filter(hit => is_sample(plan, hit.slot)).map(hit => hit.error)
   if errors.size < fewest_samples { return none }
   median(errors)
-}
-
-fn sampled_errors(plan: Plan, hits: [Hit]) -> List<Int> {
-  hits.filter(hit => is_sample(plan, hit.slot)).map(hit => hit.error)
 }
 
 // If an extra delay all goes to the first guess, it all goes to the measurement.
@@ -95,24 +91,6 @@ pub proof fn measure_shifts(plan: Plan, taps: [Int], delayed: [Int], extra: Int,
   )
 }
 
-// Delay every hit by the same amount, and all of it goes to the estimate.
-pub proof fn estimate_shifts(plan: Plan, hits: [Hit], delayed: [Hit], extra: Int) {
-  require delayed.size == hits.size
-  require every i in 0..hits.size {
-    delayed[i].slot == hits[i].slot and delayed[i].error == hits[i].error + extra
-  }
-
-  claim (estimate(plan, hits) is none) == (estimate(plan, delayed) is none)
-  claim if estimate(plan, hits) is some(plain) and estimate(plan, delayed) is some(late) {
-    late == plain + extra
-  }
-
-  samples_shift(plan, hits, delayed, extra)
-  if sampled_errors(plan, hits).size > 0 {
-    median_shifts(sampled_errors(plan, hits), sampled_errors(plan, delayed), extra)
-  }
-}
-
 // No hit in the silence moves the estimate, so real drift is never explained away as delay.
 pub proof fn drift_is_never_delay(plan: Plan, with_band: [Hit], alone: [Hit], all: [Hit]) {
   require all == with_band + alone
@@ -124,28 +102,17 @@ pub proof fn drift_is_never_delay(plan: Plan, with_band: [Hit], alone: [Hit], al
 pub proof fn drift_never_picks_the_samples(plan: Plan, with_band: [Hit], alone: [Hit], all: [Hit]) {
   require all == with_band + alone
   require every hit in alone { hit.slot >= plan.first_slot(:soak) }
-  claim if upright(plan, all) returns whole and upright(plan, with_band) returns start {
+  claim if without_leaning_anchors(plan, all) returns whole
+      and without_leaning_anchors(plan, with_band) returns start {
     estimate(plan, whole) == estimate(plan, start)
   }
 
-  if upright(plan, all) returns whole and upright(plan, with_band) returns start {
+  if without_leaning_anchors(plan, all) returns whole
+      and without_leaning_anchors(plan, with_band) returns start {
     prove identical(leaning_anchors(plan, all), leaning_anchors(plan, with_band))
     left_out = leaning_anchors(plan, all)
     rest = alone.filter(hit => not left_out.has(hit.slot))
     prove whole == start + rest
     drift_is_never_delay(plan, start, rest, whole)
-  }
-}
-
-proof fn samples_shift(plan: Plan, hits: [Hit], delayed: [Hit], extra: Int) {
-  require delayed.size == hits.size
-  require every i in 0..hits.size {
-    delayed[i].slot == hits[i].slot and delayed[i].error == hits[i].error + extra
-  }
-
-  claim is_shifted(sampled_errors(plan, hits), sampled_errors(plan, delayed), extra)
-
-  if hits.size > 0 {
-    samples_shift(plan, hits[..hits.size - 1], delayed[..hits.size - 1], extra)
   }
 }

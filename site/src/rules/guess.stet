@@ -42,13 +42,18 @@ pub fn rough_delay(plan: Plan, taps: [Int], known_delay: Int) -> Int {
   votes = votes_of(beats_of_wash(plan), taps, span)
   if votes.is_empty() { return known_delay }
 
-  // A winner that's a whole stroke short of the span's end came from the stroke before the beat's.
+  // In a part that repeats within a beat, the winner may be another stroke's tap. There are two
+  // rules for that, and they give different answers, so they can't be joined.
   winner = median(votes)
+
+  // One of the player's own is read by the delay that's nearest to the known one, however early
+  // that is. So a winner that's a whole stroke short of the span's end came from the stroke before.
   if plan.pattern is :own(_) {
     return if winner < span.to - plan.gap() { winner + plan.gap() } else { winner }
   }
 
-  // Only the eighths' span starts sooner than that, and there it means a long delay.
+  // In the eighths, a heavy swing can leave the beat's own tap that far short. So a winner stands
+  // unless it's earlier than anyone taps, and then it's the last beat's, under a long delay.
   if winner < shortest_delay(plan) { winner + plan.time_of(slots_per_beat) } else { winner }
 }
 

@@ -57,7 +57,7 @@ test "exact playing of any rhythm is steady, and its delay isn't one to save" (d
     drift: 0,
     drift_limit: plan.time_of(1),
     wobble: 0,
-    slips: 0,
+    mistakes: 0,
     strokes: plan.soak_bars * plan.pattern.grid().bytes.count(mark => mark == 'x'),
   }
 
@@ -80,7 +80,7 @@ test "sixteen socks are read by the saved delay, and a son clave can be off them
   round =
     report_of(plan, Player { delay: 260, missed_slots: [16, 88] }.taps(plan), known_delay: 250)
   expect round.delay == 260 and round.missed == [88] and round.counts()
-  expect Marks(round) == Marks { drift: 0, drift_limit: 150, wobble: 0, slips: 1, strokes: 32 }
+  expect Marks(round) == Marks { drift: 0, drift_limit: 150, wobble: 0, mistakes: 1, strokes: 32 }
 
   expect not Playing(plan_of(son_clave, 2), _ => 0).report(known_delay: 250).counts()
 }
@@ -235,7 +235,7 @@ test "in any rhythm, a lean that comes every beat, two beats or bar is lilt and 
     leaning = strokes.filter(slot => slot % period == chosen % period)
     round =
       Playing(plan, slot => if leaning.has(slot % 16) { lean } else { 0 }, until: :done).report()
-    expect round.furthest() < 2.0 and round.timing.wobble < 2.0 and Marks(round).slips == 0
+    expect round.furthest() < 2.0 and round.timing.wobble < 2.0 and Marks(round).mistakes == 0
 
     // Where the delay is measured, the lean may be read as the others leaning the opposite way.
     if chosen % 4 == plan.pattern.anchor() and round.delay == 50 + lean {

@@ -90,7 +90,6 @@ pub fn Pattern.anchor(self) -> Int {
 pub fn Pattern.is_even(self) -> Bool {
   claim if result { @shortest_gap() is 1 | 2 | 4 }
 
-  if self is not :own(_) { return self is :pulse | :eighths | :offbeats }
   gap = @shortest_gap()
   if slots_per_bar % gap != 0 { return false }
   for slot in 0..slots_per_bar {

@@ -33,8 +33,8 @@ const readings_changed = 4
 // Even the largest change costs less than a miss, if the player has been precise. The rougher
 // they've been, the more it costs, or a reading would chase their wobble.
 const change_cost_per_slope = 0.6
-const change_cost_per_roughness = 14.0
-const roughness_gain = 0.06
+const change_cost_per_variance = 14.0
+const variance_gain = 0.06
 
 // Over a rest of more than a bar, a slope that's too slight for the gains to have caught adds up to
 // whole strokes. So the best reading also tries each slope, this near to its average so far, that
@@ -59,8 +59,8 @@ const spread_cost = 0.05
 // One account of the taps so far. The player's pulse was `offset` late at `as_of`, and gets `slope`
 // later with each millisecond. They play each place late by its lean as well.
 //
-// `surprises` has the latest at each slot of the bar. `roughness` is their recent variance, in
-// gaps, from one bar to the next, so that no lean adds to it.
+// `surprises` has the latest at each slot of the bar. `recent_variance` is how much they
+// vary, in gaps, from one bar to the next, so that no lean adds to it.
 //
 // They last slipped at `slipped_at`. If that was the latest tap, `slip` is how far they've gone.
 type Reading {
@@ -71,7 +71,7 @@ type Reading {
   slope: F64 = 0.0,
   leans: [F64; slots_per_bar] = [0.0; slots_per_bar],
   surprises: [F64; slots_per_bar] = [0.0; slots_per_bar],
-  roughness: F64 = 0.0,
+  recent_variance: F64 = 0.0,
   slipped_at: Int? = none,
   slip: F64 = 0.0,
   cost: F64 = 0.0,
@@ -172,7 +172,9 @@ fn Reading.at_other_tempos(self, silence: Int) -> List<Reading> {
     ..self,
     as_of: max(@as_of, silence),
     slope: @slope + change,
-    cost: @cost + change_cost_per_slope * change.abs() + change_cost_per_roughness * @roughness,
+    cost: @cost
+      + change_cost_per_slope * change.abs()
+      + change_cost_per_variance * @recent_variance,
   })
 }
 
@@ -267,7 +269,7 @@ fn Reading.after(self, pair: Match, time: Int, stroke: Stroke, gap: Int) -> Read
     slope: (@slope + slope_gain * surprise / span).clamp(-steepest_slope, steepest_slope),
     leans,
     surprises,
-    roughness: @roughness + roughness_gain * (variance - @roughness),
+    recent_variance: @recent_variance + variance_gain * (variance - @recent_variance),
     slipped_at: @slipped_at,
     cost: @cost + (surprise / F64(gap)).powi(2) + cost_of_misses(pair.stroke - @next_stroke),
   }

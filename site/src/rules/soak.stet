@@ -20,7 +20,7 @@ pub fn is_earned(round: Report, bars: Int) -> Bool {
       and (marks.drift > marks.drift_limit
         or marks.wobble > 30
         or marks.has_stopped_early
-        or 8 * marks.slips > marks.strokes >= 0) {
+        or 8 * marks.mistakes > marks.strokes >= 0) {
     not result
   }
 

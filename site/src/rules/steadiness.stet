@@ -6,15 +6,15 @@ import ./tally
 part proofs/steadiness
 
 pub const wobble_limit = 30
-const strokes_per_slip = 8
+const strokes_per_mistake = 8
 
 // A round's figures, rounded as the page shows them, so that the verdict agrees with what's read.
-// A slip is a missed stroke or a stray tap.
+// A mistake is a missed stroke or a stray tap.
 pub data Marks {
   drift: Int,
   drift_limit: Int,
   wobble: Int,
-  slips: Int,
+  mistakes: Int,
   strokes: Int,
   has_stopped_early: Bool = false,
 }
@@ -33,7 +33,7 @@ pub fn Marks.new(report: Report) -> Marks {
     drift: judged_drift(report),
     drift_limit: report.plan.time_of(1),
     wobble: whole_ms(report.timing.wobble),
-    slips: report.missed.size + report.strays.size,
+    mistakes: report.missed.size + report.strays.size,
     strokes: report.strokes_due(),
     has_stopped_early: report.has_stopped_early,
   }
@@ -75,11 +75,11 @@ fn both_out(a: Int, b: Int) -> Int {
   if a > 0 and b > 0 { min(a, b) } else if a < 0 and b < 0 { min(-a, -b) } else { 0 }
 }
 
-pub fn Marks.slip_limit(self) -> Int { @strokes / strokes_per_slip }
+pub fn Marks.mistake_limit(self) -> Int { @strokes / strokes_per_mistake }
 
 pub fn Marks.stayed_close(self) -> Bool { @drift <= @drift_limit }
 pub fn Marks.was_even(self) -> Bool { @wobble <= wobble_limit }
-pub fn Marks.kept_going(self) -> Bool { @slips <= @slip_limit() }
+pub fn Marks.kept_going(self) -> Bool { @mistakes <= @mistake_limit() }
 
 pub fn Marks.is_steady(self) -> Bool {
   @stayed_close() and @was_even() and @kept_going() and not @has_stopped_early

@@ -3,7 +3,7 @@ import ./player { Player, Playing, PresetPlan, report_by, since, soak_bar, soak_
 import ./report
 
 const pulse = Plan { pattern: :pulse, tempo: 100, soak_bars: 2 }
-const borderline = Marks { drift: 150, drift_limit: 150, wobble: 30, slips: 2, strokes: 16 }
+const borderline = Marks { drift: 150, drift_limit: 150, wobble: 30, mistakes: 2, strokes: 16 }
 
 expect borderline.is_steady()
 expect not Marks { ..borderline, drift: 151 }.is_steady()
@@ -13,7 +13,7 @@ expect not Marks { ..borderline, strokes: 15 }.is_steady()
 test "the marks come from the report" {
   player = Player { delay: 200, slope: -5, missed_slots: [88], strays: [14_650] }
   expect Marks(player.report(pulse))
-    == Marks { drift: 160, drift_limit: 150, wobble: 0, slips: 2, strokes: 8 }
+    == Marks { drift: 160, drift_limit: 150, wobble: 0, mistakes: 2, strokes: 8 }
 }
 
 test "a full triplet swing is steady, and uneven playing isn't" {
@@ -25,7 +25,7 @@ test "a full triplet swing is steady, and uneven playing isn't" {
 test "missing two offbeats of twelve isn't steady, even if one is the last" {
   offbeats = Plan { pattern: :offbeats, tempo: 100, soak_bars: 3 }
   marks = Marks(Player { missed_slots: [90, 126] }.report(offbeats))
-  expect marks.slips == 2 and marks.strokes == 12 and not marks.is_steady()
+  expect marks.mistakes == 2 and marks.strokes == 12 and not marks.is_steady()
 }
 
 test "hammering on the keys is never steady" (plan: PresetPlan) {

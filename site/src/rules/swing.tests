@@ -10,7 +10,7 @@ test "a swing that starts or stops with the soak isn't drift, at any delay under
   (swing, extra_swing) = each((0, 100), (100, -100), (0, -60))
   for delay in List.filled_by(55, i => 10 * i - 100) + [199, 449] {
     expect Marks(Player { delay, swing, extra_swing }.report(eighths))
-      == Marks { drift: 0, drift_limit: 150, wobble: 0, slips: 0, strokes: 32 }
+      == Marks { drift: 0, drift_limit: 150, wobble: 0, mistakes: 0, strokes: 32 }
   }
 }
 
@@ -20,7 +20,7 @@ test "nor is it at any other speed" (plan: PresetPlan, share: u8, starts: Bool) 
   (swing, extra_swing) = if starts { (0, triplet) } else { (triplet, -triplet) }
   delay = played.time_of(3) * share / 256
   marks = Marks(Player { delay, swing, extra_swing }.report(played))
-  expect marks.drift <= 1 and marks.wobble <= 1 and marks.slips == 0
+  expect marks.drift <= 1 and marks.wobble <= 1 and marks.mistakes == 0
 }
 
 test "nor is it when the pulse measured a delay that the device no longer has" {

@@ -123,8 +123,8 @@ view Checks(marks: Marks) {
     <Check has_passed={marks.was_even()} limit="{wobble_limit} ms">
       "Wobbled by {marks.wobble} ms"
     </Check>
-    <Check has_passed={marks.kept_going()} limit="{marks.slip_limit()}">
-      "{marks.slips} missed or stray"
+    <Check has_passed={marks.kept_going()} limit="{marks.mistake_limit()}">
+      "{marks.mistakes} missed or stray"
     </Check>
     if marks.has_stopped_early {
       <li class="failed">
