@@ -1,5 +1,5 @@
 import test_tabs { css, open_tab, wait }
-import ./helpers { FakeSpeaker, cue }
+import ./helpers { FakeSpeaker, cue, first_plan, log_rows, play_with, verdict }
 import ./music/speaker { Speaker }
 
 with test_tabs, Speaker = FakeSpeaker {}
@@ -25,4 +25,23 @@ test "a round goes through the cycle" {
   wait(6s)
   expect tab.is_enabled("Start the wash")
   expect Speaker.play.calls.size == 1
+}
+
+test "README.md's first round gets the report that it shows" {
+  tab = open_tab("/")
+  wash = List.filled_by(16, beat => 2400 + 600 * beat)
+  soak = List.filled_by(8, beat => 12_000 + 588 * beat)
+  play_with(tab, first_plan, (wash + soak).map(time => time + 50), () => tab.press("j"))
+
+  expect verdict(tab) == ["A steady spin!", "The soak grows to 3 bars."]
+  expect tab.texts(css(".checks li")) == [
+    "Drifted up to 96 ms within the limit of 150 ms",
+    "Wobbled by 0 ms within the limit of 30 ms",
+    "0 missed or stray within the limit of 1",
+  ]
+  expect tab.texts(css(".word")) == ["Rushing", "Straight", "Smooth"]
+  expect tab.texts(css(".detail"))[0]
+    == "You played at 102.0 BPM against the band's 100, and were 96 ms early when it came back."
+  expect tab.has_text(css("#delay"), "While the band played, your taps arrived 50 ms late.")
+  expect log_rows(tab).size == 1
 }
