@@ -82,9 +82,5 @@ test "a tap that's over a sixteenth out is wobble, unless it's the last or one o
 }
 
 test "a last tap that's only that far out by its lilt is steady" {
-  expect Marks(report_by(Plan { ..pulse, soak_bars: 4 }, slot => if slot % 16 == 12 {
-    170
-  } else {
-    0
-  })).is_steady()
+  expect marks_with(4, List.filled_by(4, i => (i + 1, 4, 170))).is_steady()
 }
